@@ -1,0 +1,84 @@
+// Reads a JUnit XML report, as pytest, Maven, Gradle, Jest, GoogleTest and most others write it.
+import ./xml
+
+// `group` is the test's class, or its suite if it has no class.
+pub data TestId { group: Text, name: Text }
+
+pub fn TestId.label(self) -> Text {
+  if @group.is_empty() { @name } else { "{@group}::{@name}" }
+}
+
+// With `passed_on_retry`, the runner says that the test failed and then passed within this job.
+pub type Status = passed | failed | passed_on_retry | skipped
+
+pub data Case { test: TestId, status: Status }
+pub data Report { cases: List<Case>, is_cut_off: Bool }
+
+// Returns none if the document is some other kind of XML. A report that's cut off or damaged has
+// the cases that were complete by then. An unfinished one is left out, since its failure may be the
+// part that's missing.
+pub fn parse(document: [u8]) -> Report? {
+  var reader = xml.Reader(document), cases = List<Case>()
+  {
+    some(:open(root)) = reader.next_tag() else fail xml.Broken {}
+    if not root.is_named("testsuites") and not root.is_named("testsuite") { return none }
+    read_suites(edit reader, root, edit cases)
+  } catch _ {
+    return Report { cases, is_cut_off: true }
+  }
+
+  Report { cases, is_cut_off: false }
+}
+
+fn read_suites(edit reader: xml.Reader, root: xml.Element, edit cases: List<Case>) {
+  var enclosing_names: List<Text> = [root.attribute("name")]
+  while reader.next_tag() is some(tag) {
+    match tag {
+      :close => enclosing_names.pop()
+      :open(element) if element.is_named("testcase") => {
+        status = read_status(edit reader, element)
+        class = element.attribute("classname")
+        group = if class.is_empty() { enclosing_names.last() else "" } else { class }
+        name = element.attribute("name")
+
+        // An interrupted pytest writes a case with no name, which is no test.
+        if not name.is_empty() { cases.push(Case { test: TestId { group, name }, status }) }
+      }
+      :open(element) => enclosing_names.push(element.attribute("name"))
+    }
+  }
+}
+
+// Reads to the end of a <testcase>.
+fn read_status(edit reader: xml.Reader, case: xml.Element) -> Status {
+  stated = stated_status(case.attribute("status").lower_ascii())
+  var has_failed = stated == :failed, has_retried = false, depth = 1
+  var is_skipped = stated == :skipped or case.attribute("result") is "skipped" | "suppressed"
+  while depth > 0 {
+    :open(child) = (reader.next_tag() else fail xml.Broken {}) else {
+      depth -= 1
+      continue
+    }
+
+    depth += 1
+    if child.is_named("failure") or child.is_named("error") { has_failed = true }
+    if child.is_named("flakyFailure") or child.is_named("flakyError") { has_retried = true }
+    if child.is_named("skipped") { is_skipped = true }
+  }
+
+  status_of(has_failed, is_skipped, has_retried)
+}
+
+// Some runners give the result in an attribute. A word that isn't known here is not a pass.
+table stated_status(word: Str) -> Status {
+  "" or "run" or "pass" or "passed" or "success" or "ok" => :passed
+  "fail" or "failed" or "failure" or "error" => :failed
+  else                                       => :skipped
+}
+
+table status_of(has_failed: Bool, is_skipped: Bool, has_retried: Bool) -> Status {
+  true  | _     | _     => :failed
+  false | true  | _     => :skipped
+  false | false | true  => :passed_on_retry
+  false | false | false => :passed
+}

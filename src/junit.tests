@@ -1,0 +1,58 @@
+const sample = """
+  <?xml version="1.0" encoding="UTF-8"?>
+  <testsuites>
+    <testsuite name="shop">
+      <properties><property name="seed" value="7"/></properties>
+      <testcase classname="Cart" name="adds[é &amp; 1]" time="0.1"/>
+      <testcase classname="Cart" name="pays">
+        <system-out><![CDATA[<testcase name="printed"/>]]></system-out>
+        <failure message="expected 1 > 2">trace</failure>
+      </testcase>
+      <testsuite name="inner"><testcase name="crashes"><error/></testcase></testsuite>
+      <testcase name="waits"><skipped/></testcase>
+      <testcase classname="Cart" name="ships"><flakyFailure><stackTrace/></flakyFailure></testcase>
+      <testcase time="0.000"/>
+    </testsuite>
+  </testsuites>
+  """
+
+fn summary(document: Str) -> Text {
+  report = parse(document) else return "not a report"
+  cases = report.cases.map(case => "{case.test.label()} {case.status.name}").join(", ")
+  if report.is_cut_off { "{cases}..." } else { cases }
+}
+
+test "each kind of case is read" {
+  expect summary(sample).split_text(", ").list() == [
+    "Cart::adds[é & 1] passed",
+    "Cart::pays failed",
+    "inner::crashes failed",
+    "shop::waits skipped",
+    "Cart::ships passed_on_retry",
+  ]
+}
+
+test summary {
+  `<coverage line-rate="1"/>` => "not a report"
+  ""                          => "..."
+  `<testsuite/>`              => ""
+  `<testsuite><testcase name="a" status="run"/></testsuite>` => "a passed"
+  `<testsuite><testcase name="a" status="notrun"/></testsuite>` => "a skipped"
+  `<testsuite><testcase name="a" status="run" result="skipped"/></testsuite>` => "a skipped"
+  `<testsuite><testcase name="a" status="FAIL"/></testsuite>` => "a failed"
+  `<testsuite><testcase name="a"><failure/><flakyError/></testcase>` => "a failed..."
+  `<testsuite><testcase name="a"/><testcase name="b"></testsuite>` => "a passed..."
+}
+
+test "wherever a report is cut, it says so, and no case changes its status" {
+  whole = parse(sample) else panic("the sample is a report")
+  for size in 0..sample.size {
+    cut = parse(sample.bytes[..size]) else panic("the start of a report is a report")
+    expect cut.is_cut_off and cut.cases == whole.cases[..cut.cases.size]
+  }
+}
+
+test "output that isn't UTF-8 doesn't spoil a report" {
+  document = concat([`<testsuite><testcase name="a">`, [0xff, 0xc3], "</testcase></testsuite>"])
+  expect parse(document)?.is_cut_off == false
+}
