@@ -1,0 +1,87 @@
+// A build server's runs and jobs, and what makes two jobs comparable.
+
+pub data Run { id: Int, workflow: Text, event: Text, branch: Text, commit: Text, url: Text }
+
+pub type Ending =
+  | succeeded
+  | failed
+  | timed_out
+  | canceled
+  | unfinished
+  | setup_failed  // The machine couldn't be prepared.
+  | machine_lost  // The job failed, though none of its steps did.
+
+pub data Job {
+  name: Text,
+  runner: Text,
+  attempt: Int,
+  started: Moment,
+  finished: Moment?,
+  ending: Ending,
+  url: Text,
+}
+
+// The source that was tested. `run` is set if the commit alone doesn't determine that.
+pub data Revision { commit: Text, run: Int? }
+
+// A job's name has its matrix values, such as a language's version, so it's part of the platform.
+pub data Platform { workflow: Text, job: Text, runner: Text }
+
+pub fn Platform.label(self) -> Text { "{@workflow}: {@job} on {@runner}" }
+
+// A pull request is tested after a merge with a branch that moves, and other events can check out
+// or be given anything. So for those, only the attempts of one run are known to test the same code.
+pub fn Run.revision(self) -> Revision {
+  tests_its_commit = @event is "push" | "schedule" | "merge_group"
+  Revision { commit: @commit, run: if tests_its_commit { none } else { @id } }
+}
+
+pub fn Run.platform_of(self, job: Job) -> Platform {
+  Platform { workflow: @workflow, job: without_shard(job.name), runner: job.runner }
+}
+
+// Shards divide the tests of one platform, and a test may move between them. This turns
+// "test (linux, 2/4)" into "test (linux)".
+fn without_shard(name: Str) -> Text {
+  (title, some(rest)) = name.cut_text(" (") else return name
+  values = rest.strip_suffix(")") else return name
+  kept = values.split_text(", ").filter(value => not is_shard(value))
+  if kept.is_empty() { title } else { "{title} ({kept.join(", ")})" }
+}
+
+fn is_shard(value: Str) -> Bool {
+  if value.strip_prefix("shard") is some(rest) and rest.trim_chars(shard_number).is_empty() {
+    return true
+  }
+
+  (first, some(second)) = value.cut('/') else return false
+  first.to_u64() is some(index) and second.to_u64() is some(count) and index <= count
+}
+
+const shard_number = ascii_set("0123456789 -_/")
+
+// When only some of a run's jobs are rerun, the server lists the others again under the new
+// attempt, with their old times. This returns the jobs that really ran.
+pub fn executions(listed: [Job]) -> List<Job> {
+  // No job is counted in two attempts.
+  claim every a in result {
+    every b in result {
+      if a.name == b.name and a.started == b.started { a.attempt == b.attempt }
+    }
+  }
+
+  // A job is left out only if an earlier attempt has it.
+  claim every job in listed {
+    result.has(job) or any original in listed {
+      original.attempt < job.attempt
+        and original.name == job.name
+        and original.started == job.started
+    }
+  }
+
+  listed.filter(job => not listed.any(original => job.is_copy_of(original)))
+}
+
+fn Job.is_copy_of(self, original: Job) -> Bool {
+  original.attempt < @attempt and original.name == @name and original.started == @started
+}
