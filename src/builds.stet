@@ -83,5 +83,22 @@ pub fn executions(listed: [Job]) -> List<Job> {
 }
 
 fn Job.is_copy_of(self, original: Job) -> Bool {
-  original.attempt < @attempt and original.name == @name and original.started == @started
+  @is_rerun_of(original) and original.started == @started
+}
+
+pub fn Job.is_rerun_of(self, earlier: Job) -> Bool {
+  earlier.attempt < @attempt and earlier.name == @name
+}
+
+// Returns the position of the latest job that this one is a rerun of.
+pub fn find_previous(jobs: [Job], rerun: Job) -> Size? {
+  claim if result is some(index) { index < jobs.size and rerun.is_rerun_of(jobs[index]) }
+
+  var latest: Size? = none
+  for index, job in jobs {
+    is_later = if latest is some(best) { job.attempt > jobs[best].attempt } else { true }
+    if rerun.is_rerun_of(job) and is_later { latest = index }
+  }
+
+  latest
 }
