@@ -1,0 +1,65 @@
+// Drops the reports that were carried over. A later job may upload an earlier one's report again,
+// from a cache, a workspace that wasn't cleaned or an artifact that it downloaded.
+import ./builds { Job }
+import ./junit
+
+// `job` is a position among the run's jobs, and `digest` is the SHA-256 of the file.
+pub data ReportFile { job: Size, digest: [u8; 32], report: junit.Report }
+
+// Returns the files of one run that hold new results. Of equal files, the first job's is kept.
+pub fn originals(jobs: [Job], take files: List<ReportFile>) -> List<ReportFile> {
+  require every file in files { file.job < jobs.size }
+
+  // A report is counted in only one attempt, and only once for a job.
+  claim has_no_repeats(jobs, result)
+
+  // No report is lost, and none is made up.
+  claim every file in old files {
+    any kept in result { kept.digest == file.digest }
+  }
+
+  claim every kept in result { (old files).has(kept) }
+
+  files.sort_by(file => (jobs[file.job].attempt, jobs[file.job].started))
+  var kept = List<ReportFile>(), positions = Map<[u8; 32], List<Size>>()
+  for done, file in files {
+    invariant has_no_repeats(jobs, kept)
+    invariant every each in kept { files.has(each) }
+    invariant every each in files[..done] {
+      any other in kept { other.digest == each.digest }
+    }
+
+    invariant every at in 0..kept.size {
+      positions.get(kept[at].digest) is some(list) and list.has(at)
+    }
+
+    invariant every digest, list in positions {
+      every at in list { at < kept.size and kept[at].digest == digest }
+    }
+
+    edit equal_files = positions.get_or_insert(file.digest, [])
+    if equal_files.all(at => ran_side_by_side(jobs, kept[at].job, file.job)) {
+      equal_files.push(kept.size)
+      kept.push(file)
+    }
+  }
+
+  kept
+}
+
+spec fn has_no_repeats(jobs: [Job], files: [ReportFile]) -> Bool {
+  every i in 0..files.size {
+    every j in 0..i {
+      (a, b) = (files[i].job, files[j].job)
+      if files[i].digest == files[j].digest {
+        a != b and a < jobs.size and b < jobs.size and jobs[a].attempt == jobs[b].attempt
+      }
+    }
+  }
+}
+
+// Neither of two such jobs can have the other's report, so equal files are a coincidence.
+fn ran_side_by_side(jobs: [Job], first: Size, second: Size) -> Bool {
+  had_finished = jobs[first].finished is some(finished) and finished <= jobs[second].started
+  first != second and jobs[first].attempt == jobs[second].attempt and not had_finished
+}
