@@ -1,5 +1,6 @@
 // Builds the values that tests need, with times in minutes.
 import ./builds { Ending, Job, Run }
+import ./junit { Case, Status, TestId }
 
 pub fn minute(count: Int) -> Moment { Moment.epoch() + 1m * count }
 
@@ -17,4 +18,20 @@ pub fn job_of(name: Str, attempt: Int, from: Int, to: Int, ending: Ending = :suc
     ending,
     url: "{name}/{attempt}",
   }
+}
+
+pub fn test_named(name: Str) -> TestId { TestId { group: "", name } }
+
+// In "a+ b- c~ d?", a passed, b failed, c passed on a retry and d was skipped.
+pub fn cases_of(words: Str) -> List<Case> {
+  words.words().map(word => {
+    status: Status = match word.last_bytes(1) {
+      "+" => :passed
+      "-" => :failed
+      "~" => :passed_on_retry
+      else => :skipped
+    }
+
+    Case { test: test_named(word.first_bytes(word.size - 1)), status }
+  })
 }
