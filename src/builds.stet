@@ -102,3 +102,8 @@ pub fn find_previous(jobs: [Job], rerun: Job) -> Size? {
 
   latest
 }
+
+// A canceled job hasn't failed. Usually another job's failure stopped it.
+pub fn Job.has_failed(self) -> Bool {
+  @ending is :failed | :timed_out | :setup_failed | :machine_lost
+}
