@@ -1,6 +1,9 @@
 // Builds the values that tests need, with times in minutes.
+import sha256
 import ./builds { Ending, Job, Run }
-import ./junit { Case, Status, TestId }
+import ./carry_over { ReportFile }
+import ./history { History, RunRecord }
+import ./junit { Case, Report, Status, TestId }
 
 pub fn minute(count: Int) -> Moment { Moment.epoch() + 1m * count }
 
@@ -34,4 +37,40 @@ pub fn cases_of(words: Str) -> List<Case> {
 
     Case { test: test_named(word.first_bytes(word.size - 1)), status }
   })
+}
+
+// A job and its report, as `cases_of` reads it. With no cases, there's no report. The job fails if
+// a test does, unless it's given an ending.
+pub data Played { name: Text, attempt: Int, cases: Text, ending: Ending?, minutes: Int }
+
+pub fn played(
+  name: Str,
+  attempt: Int,
+  cases: Str,
+  ending: Ending? = none,
+  minutes: Int = 5,
+) -> Played {
+  Played { name, attempt, cases, ending, minutes }
+}
+
+pub fn record_of(run: Run, plays: [Played]) -> RunRecord {
+  var record = RunRecord { run, jobs: [], files: [], gaps: [] }
+  for index, play in plays {
+    start = 100 * play.attempt
+    ending = play.ending else if play.cases.has('-') { Ending.failed } else { Ending.succeeded }
+    job = job_of(play.name, play.attempt, start, start + play.minutes, ending)
+    record.jobs.push(Job { ..job, url: "{run.id}/{job.url}" })
+    if play.cases.is_empty() { continue }
+
+    report = Report { cases: cases_of(play.cases), is_cut_off: false }
+    record.files.push(ReportFile { job: index, digest: sha256.sha256(job.url), report })
+  }
+
+  record
+}
+
+pub fn history_of(records: [RunRecord]) -> History {
+  var all = History()
+  for record in records { all.add(record) }
+  all
 }

@@ -1,0 +1,105 @@
+// Gathers the results of many runs, test by test.
+import ./builds { Job, Platform, Revision, Run }
+import ./carry_over { ReportFile }
+import ./junit { TestId }
+import ./reruns
+import ./results { Distrust, Tally }
+
+// Why some results are missing.
+pub table Problem | description: Str {
+  no_report       | "no new report was uploaded"
+  expired         | "the report has expired"
+  cut_off         | "the report is cut off, so only its complete results count"
+  damaged         | "the archive is damaged"
+  too_large       | "the report is larger than --max-report-mb"
+  unmatched       | "can't tell which job made the report"
+  unavailable     | "it couldn't be downloaded"
+}
+
+// `url` is the page of the job, or of the run if the job isn't known.
+pub data Gap { subject: Text, url: Text, problem: Problem }
+
+// All that was read of one run. Each job really ran, and isn't a copy from an earlier attempt.
+pub data RunRecord { run: Run, jobs: List<Job>, files: List<ReportFile>, gaps: List<Gap> }
+
+// A job whose results can be believed. `rerun_ms` is the rerun time that its failure caused.
+pub data Trial {
+  run: Run,
+  job: Job,
+  revision: Revision,
+  platform: Platform,
+  has_report: Bool,
+  failed_tests: Size,
+  rerun_ms: Int,
+}
+
+// One test's result in the trial at this position.
+pub data Sighting { trial: Size, tally: Tally }
+
+pub data SetAside { job: Job, reason: Distrust }
+
+pub type History {
+  pub readonly run_count: Size = 0,
+  pub readonly trials: List<Trial> = [],
+  pub readonly sightings: Map<TestId, List<Sighting>> = Map(),
+  pub readonly set_aside: List<SetAside> = [],
+  read_gaps: List<Gap> = [],
+}
+  // No result comes from a job whose machine was lost or never set up.
+  claim every trial in @trials { trial.job.ending is not :machine_lost | :setup_failed }
+
+  // Each result is filed under its own job's revision and platform.
+  claim every trial in @trials {
+    trial.revision == trial.run.revision() and trial.platform == trial.run.platform_of(trial.job)
+  }
+
+pub fn History.new() -> History { History {} }
+
+pub fn History.add(edit self, take record: RunRecord) {
+  RunRecord { run, jobs, files, gaps } = take record
+  @run_count += 1
+  @read_gaps.append(gaps)
+
+  counted = carry_over.originals(jobs, files)
+  charges = reruns.charges(jobs)
+  for index, job in jobs {
+    var cases = List<junit.Case>(), has_report = false
+    for file in counted {
+      if file.job != index { continue }
+      cases.extend(file.report.cases)
+      has_report = true
+    }
+
+    tallies = results.tally_cases(cases)
+    if results.distrust(job, jobs, tallies) is some(reason) {
+      if has_report or reason.is_machine_failure { @set_aside.push(SetAside { job, reason }) }
+      continue
+    }
+
+    for test, tally in tallies {
+      @sightings.get_or_insert(test, []).push(Sighting { trial: @trials.size, tally })
+    }
+
+    @trials.push(Trial {
+      run,
+      job,
+      revision: run.revision(),
+      platform: run.platform_of(job),
+      has_report,
+      failed_tests: tallies.count((_, tally) => tally.has_failure()),
+      rerun_ms: charges[index],
+    })
+  }
+}
+
+// Returns all that's known to be missing. A job should have a report if its platform ever has one.
+pub fn History.gaps(self) -> List<Gap> {
+  reporting = Set.of(@trials.filter(trial => trial.has_report).map(trial => trial.platform))
+  explained = Set.of(@read_gaps.map(gap => gap.url))
+  silent = @trials.filter(trial => {
+    not trial.has_report and reporting.has(trial.platform) and not explained.has(trial.job.url)
+  })
+
+  @read_gaps
+    + silent.map(trial => Gap { subject: trial.job.name, url: trial.job.url, problem: :no_report })
+}

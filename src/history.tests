@@ -1,0 +1,37 @@
+import ./fixtures { history_of, played, record_of, run_of, test_named }
+
+fn History.urls_with(self, name: Str) -> List<Text> {
+  seen = @sightings.get(test_named(name)) else return []
+  seen.map(sighting => @trials[sighting.trial].job.url)
+}
+
+test "results are lined up by test, without those of a failed machine" {
+  all = history_of([
+    record_of(run_of(1, "a"), [
+      played("linux", 1, "x- y-", :machine_lost),
+      played("linux", 2, "x+"),
+    ]),
+    record_of(run_of(2, "b"), [played("linux", 1, "x+ y+"), played("lint", 1, "", :canceled)]),
+  ])
+  expect all.urls_with("x") == ["1/linux/2", "2/linux/1"]
+  expect all.urls_with("y") == ["2/linux/1"]
+  expect all.set_aside.map(each => (each.job.url, each.reason)) == [("1/linux/1", :machine_lost)]
+}
+
+test "a job that has only a carried-over report has no results" {
+  var record = record_of(run_of(1, "a"), [played("linux", 1, "x-"), played("linux", 2, "")])
+  record.files.push(ReportFile { ..record.files[0], job: 1 })
+  all = history_of([record])
+  expect all.urls_with("x") == ["1/linux/1"]
+  expect all.gaps() == [Gap { subject: "linux", url: "1/linux/2", problem: :no_report }]
+}
+
+test "a gap is listed once, and not for a job that never has reports" {
+  expired = Gap { subject: "junit", url: "1/linux/1", problem: :expired }
+  record = record_of(run_of(1, "a"), [
+    played("linux", 1, ""),
+    played("lint", 1, ""),
+    played("linux", 2, "x+"),
+  ])
+  expect history_of([RunRecord { ..record, gaps: [expired] }]).gaps() == [expired]
+}
