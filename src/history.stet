@@ -33,6 +33,10 @@ pub data Trial {
   rerun_ms: Int,
 }
 
+pub fn Trial.is_comparable_to(self, other: Trial) -> Bool {
+  @revision == other.revision and @platform == other.platform
+}
+
 // One test's result in the trial at this position.
 pub data Sighting { trial: Size, tally: Tally }
 
@@ -47,6 +51,10 @@ pub type History {
 }
   // No result comes from a job whose machine was lost or never set up.
   claim every trial in @trials { trial.job.ending is not :machine_lost | :setup_failed }
+
+  claim every _, seen in @sightings {
+    every sighting in seen { sighting.trial < @trials.size }
+  }
 
   // Each result is filed under its own job's revision and platform.
   claim every trial in @trials {

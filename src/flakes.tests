@@ -1,0 +1,106 @@
+import ./builds
+import ./fixtures { Played, history_of, played, record_of, run_of }
+
+fn ranking(past: History) -> Text {
+  rank(past).map(flaky => "{flaky.test.name} {flaky.rerun_ms / 60_000}m").join(", ")
+}
+
+fn ranking_of_run(plays: [Played]) -> Text {
+  ranking(history_of([record_of(run_of(1, "a"), plays)]))
+}
+
+// Two attempts of one job, which take 6 minutes each.
+fn ranking_of_attempts(first: Str, second: Str) -> Text {
+  ranking_of_run([played("test", 1, first, minutes: 6), played("test", 2, second, minutes: 6)])
+}
+
+test ranking_of_attempts {
+  "x-", "x+"       => "x 6m"
+  "x+", "x-"       => "x 0m"
+  "x-", "x-"       => ""
+  "x-", "x?"       => ""
+  "x-", "y+"       => ""
+  "x-", ""         => ""
+  "y- x-", "x+ y+" => "x 3m, y 3m"
+  "x- y-", "x+ y-" => "x 3m"
+  "x~ y-", "x+ y+" => "y 6m, x 0m"
+  "x- x- x-", "x+" => "x 6m"
+  "x- x+", "x- x+" => ""
+  "x- x+", "x+"    => ""
+  "x- x+", "x+ x+" => "x 6m"
+}
+
+test "a pass on another platform or revision isn't evidence" {
+  expect ranking_of_run([played("test (3.11)", 1, "x-"), played("test (3.12)", 1, "x+")]) == ""
+
+  failure = record_of(run_of(1, "a"), [played("test", 1, "x-")])
+  pass = [played("test", 1, "x+")]
+  expect ranking(history_of([failure, record_of(run_of(2, "b"), pass)])) == ""
+  expect ranking(history_of([failure, record_of(run_of(2, "a"), pass)])) == "x 0m"
+}
+
+test "a test that moves to another shard is on the same platform" {
+  expect ranking_of_run([played("test (1/2)", 1, "x-"), played("test (2/2)", 2, "x+")]) == "x 0m"
+}
+
+test "a failed machine neither blames nor clears a test" {
+  expect ranking_of_run([played("test", 1, "x-", :machine_lost), played("test", 2, "x+")]) == ""
+  expect ranking_of_run([played("test", 1, "x-"), played("test", 2, "x+", :machine_lost)]) == ""
+}
+
+test "one slow rerun outranks many quick ones" {
+  plays = [
+    played("quick", 1, "often-", minutes: 1),
+    played("quick", 2, "often-", minutes: 1),
+    played("quick", 3, "often+", minutes: 1),
+    played("slow", 1, "rare-", minutes: 40),
+    played("slow", 2, "rare+", minutes: 40),
+  ]
+  expect ranking_of_run(plays) == "rare 40m, often 2m"
+}
+
+table Mark | text: Str {
+  passed   | "+"
+  failed   | "-"
+  skipped  | "?"
+  missing  | ""
+}
+
+data Sample { is_second_run: Bool, is_windows: Bool, is_lost: Bool, marks: [Mark; 2] }
+type Samples = List<Sample> where it.size <= 12
+
+test "the flaky tests are just those that the spec describes" (
+  samples: Samples,
+  is_same_commit: Bool,
+) {
+  var plays: [List<Played>; 2] = [[], []]
+  for index, sample in samples {
+    var cases = "other+"
+    for test, mark in sample.marks {
+      if mark != :missing { cases += " t{test}{mark.text}" }
+    }
+
+    name = if sample.is_windows { "windows" } else { "linux" }
+    ending: builds.Ending? = if sample.is_lost { :machine_lost } else { none }
+    plays[if sample.is_second_run { 1 } else { 0 }].push(played(name, index + 1, cases, ending))
+  }
+
+  ranked = rank(history_of([
+    record_of(run_of(1, "a"), plays[0]),
+    record_of(run_of(2, if is_same_commit { "a" } else { "b" }), plays[1]),
+  ]))
+  sound = samples.filter(sample => not sample.is_lost)
+  for test in 0..2 {
+    is_flaky = sound.any(a => sound.any(b => {
+      a.marks[test] == :failed
+        and b.marks[test] == :passed
+        and a.is_windows == b.is_windows
+        and (is_same_commit or a.is_second_run == b.is_second_run)
+    }))
+
+    expect ranked.any(flaky => flaky.test.name == "t{test}") == is_flaky
+  }
+
+  // Every job takes 5 minutes, and all but the first are in later attempts.
+  expect ranked.sum(flaky => flaky.rerun_ms) <= max(samples.size - 1, 0) * 5 * 60_000
+}
