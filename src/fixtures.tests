@@ -74,3 +74,15 @@ pub fn history_of(records: [RunRecord]) -> History {
   for record in records { all.add(record) }
   all
 }
+
+// One job's history, oldest first, with "; " between revisions and ", " between attempts.
+pub fn revisions_of(story: Str) -> History {
+  var records = List<RunRecord>()
+  for index, revision in story.split_text("; ").list() {
+    attempts = revision.split_text(", ").list()
+    plays = List.filled_by(attempts.size, at => played("test", at + 1, attempts[at]))
+    records.push(record_of(run_of(index + 1, "commit{index}"), plays))
+  }
+
+  history_of(records.reversed())
+}

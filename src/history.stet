@@ -37,6 +37,12 @@ pub fn Trial.is_comparable_to(self, other: Trial) -> Bool {
   @revision == other.revision and @platform == other.platform
 }
 
+// Trials in the same line follow one another, so a later one's result replaces an earlier one's.
+pub fn Trial.line(self) -> (Text, Platform) { (@run.branch, @platform) }
+
+// Runs are numbered as they're created. Rerunning an old one doesn't make its revision newer.
+pub fn Trial.order(self) -> (Int, Int) { (@run.id, @job.attempt) }
+
 // One test's result in the trial at this position.
 pub data Sighting { trial: Size, tally: Tally }
 
