@@ -1,4 +1,5 @@
 // Builds the values that tests need, with times in minutes.
+import crc
 import sha256
 import ./builds { Ending, Job, Run }
 import ./carry_over { ReportFile }
@@ -85,4 +86,37 @@ pub fn revisions_of(story: Str) -> History {
   }
 
   history_of(records.reversed())
+}
+
+// Writes the cases that `cases_of` reads. Reports with different stamps have different bytes.
+pub fn junit_of(words: Str, stamp: Str = "") -> Text {
+  cases = cases_of(words).map(case => {
+    child = match case.status {
+      :passed => ""
+      :failed => "<failure/>"
+      :passed_on_retry => "<flakyFailure/>"
+      :skipped => "<skipped/>"
+    }
+
+    "<testcase name='{case.test.name}'>{child}</testcase>"
+  })
+
+  "<testsuite timestamp='{stamp}'>{cases.join("")}</testsuite>"
+}
+
+// Stores each name and its contents in an archive, uncompressed.
+pub fn zip_of(files: [(Str, Str)]) -> List<u8> {
+  var archive = List<u8>(), directory = List<u8>()
+  for (name, contents) in files {
+    var header = List.filled(10, u8(0))
+    header.put_le32(crc.crc32(0, contents))
+    for _ in 0..2 { header.put_le32(u32(contents.size)) }
+    header.put_le32(u32(name.size))
+    directory += concat(["PK", [1, 2, 0, 0], header, [0; 10], u32(archive.size).le_bytes(), name])
+    archive += concat(["PK", [3, 4], header, name, contents])
+  }
+
+  count = u16(files.size).le_bytes()
+  place = concat([u32(directory.size).le_bytes(), u32(archive.size).le_bytes()])
+  concat([archive, directory, "PK", [5, 6, 0, 0, 0, 0], count, count, place, [0, 0]])
 }

@@ -1,0 +1,33 @@
+import ./fixtures { junit_of, zip_of }
+
+fn Bundle.names(self) -> Text {
+  @files.flat_map(file => file.report.cases.map(case => case.test.name)).join(" ")
+}
+
+test "only the JUnit files are read" {
+  archive = zip_of([
+    ("a.xml", junit_of("a+")),
+    ("coverage.xml", "<coverage/>"),
+    ("log.txt", junit_of("printed+")),
+    ("deep/B.XML", junit_of("b-")),
+  ])
+  bundle = read(archive, 0, 1000)
+  expect bundle.names() == "a b" and bundle.problem is none
+}
+
+test "what's whole is kept, and what isn't is reported" {
+  cut = read(zip_of([("a.xml", junit_of("a+ b-").cut_text("<failure").0)]), 0, 1000)
+  expect cut.names() == "a" and cut.problem == :cut_off
+
+  archive = zip_of([("a.xml", junit_of("a+")), ("b.xml", junit_of("b-"))])
+  changed = read(archive.replace("<failure/>", "<xxxxxxx/>"), 0, 1000)
+  expect changed.names() == "a" and changed.problem == :damaged
+  expect read(archive[..archive.size - 1], 0, 1000) == Bundle { problem: :damaged }
+}
+
+test "the limit covers all of an archive's reports together" {
+  report = junit_of("a+")
+  archive = zip_of([("a.xml", report), ("b.xml", report)])
+  expect read(archive, 0, 2 * report.size).problem is none
+  expect read(archive, 0, 2 * report.size - 1) == Bundle { problem: :too_large }
+}
