@@ -1,0 +1,176 @@
+// Reads runs, jobs and artifacts from the GitHub Actions API. It only ever sends GET requests.
+import json { Json }
+import web
+import ./artifacts { Artifact }
+import ./builds { Ending, Job, Run }
+
+pub type Repository { api: web.Client, owner: Text, name: Text }
+
+// A call that failed for good, after any retries.
+pub data CallFailed { reason: Text }
+
+pub fn Repository.new(url: Url, take auth: web.Auth?, owner: Str, name: Str) -> Repository {
+  api = web.Client {
+    site: web.site(url),
+    auth,
+    timeout: 30s,
+    headers: [("accept", "application/vnd.github+json"), ("user-agent", "flaky")],
+    retry: web.Retry { statuses: [500, 502, 503, 504], first_delay: 1s, max_delay: 10s },
+  }
+
+  Repository { api, owner, name }
+}
+
+data ListedRun is Json {
+  id: Int,
+  path: Text,
+  event: Text,
+  status: Text?,
+  head_branch: Text?,
+  head_sha: Text,
+  head_repository: Source?,
+  repository: Source,
+  html_url: Text,
+}
+
+data Source is Json { full_name: Text }
+
+// Returns up to `count` finished runs, with the newest first.
+pub fn Repository.runs(self, count: Size, workflow: Text?, branch: Text?) -> List<Run> {
+  path: Url = if workflow is some(file) {
+    "{@actions()}/workflows/{file}/runs?per_page=100"
+  } else {
+    "{@actions()}/runs?per_page=100"
+  }
+
+  query: Url = if branch is some(name) { "{path}&branch={name}" } else { path }
+
+  var runs = List<Run>()
+  @each_item(query, "workflow_runs", item => {
+    listed = item.decode<ListedRun>()
+    if listed.status == "completed" { runs.push(listed.run()) }
+    runs.size < count
+  })
+
+  runs
+}
+
+fn ListedRun.run(self) -> Run {
+  // A fork's "main" isn't this repository's.
+  source = @head_repository?.full_name else "a deleted fork"
+  name = @head_branch else "no branch"
+  branch = if source == @repository.full_name { name } else { "{source}:{name}" }
+  workflow = @path.cut('@').0.trim_prefix(".github/workflows/")
+  Run { id: @id, workflow, event: @event, branch, commit: @head_sha, url: @html_url }
+}
+
+data ListedJob is Json {
+  name: Text,
+  run_attempt: Int,
+  conclusion: Text?,
+  started_at: Moment?,
+  completed_at: Moment?,
+  labels: List<Text> = [],
+  steps: List<Step> = [],
+  html_url: Text?,
+}
+
+data Step is Json { name: Text, conclusion: Text? }
+
+// Returns the jobs that ran, in all of a run's attempts.
+pub fn Repository.jobs(self, run: Run) -> List<Job> {
+  var jobs = List<Job>()
+  @each_item("{@actions()}/runs/{run.id}/jobs?filter=all&per_page=100", "jobs", item => {
+    if item.decode<ListedJob>().job(run) is some(job) { jobs.push(job) }
+    true
+  })
+
+  builds.executions(jobs)
+}
+
+fn ListedJob.job(self, run: Run) -> Job? {
+  // The list also has checks that actions post, which have neither a runner nor steps.
+  if @conclusion == "skipped" or (@labels.is_empty() and @steps.is_empty()) { return none }
+
+  Job {
+    name: @name,
+    runner: if @labels.is_empty() { "a runner group" } else { @labels.sorted().join("+") },
+    attempt: @run_attempt,
+    started: try @started_at,
+    finished: @completed_at,
+    ending: ending_of(@conclusion, @steps),
+    url: @html_url else "{run.url}/attempts/{@run_attempt}",
+  }
+}
+
+fn ending_of(conclusion: Text?, steps: [Step]) -> Ending {
+  match conclusion else return :unfinished {
+    "success" | "neutral" => :succeeded
+    "timed_out" => :timed_out
+    "startup_failure" => :setup_failed
+    "failure" => {
+      step = steps.first_where(each => each.conclusion == "failure") else return :machine_lost
+      is_setup = step.name is "Set up job" | "Set up runner" | "Initialize containers"
+      if is_setup { :setup_failed } else { :failed }
+    }
+    else => :canceled
+  }
+}
+
+data ListedArtifact is Json { id: Int, name: Text, created_at: Moment, expired: Bool }
+
+pub fn Repository.artifacts(self, run: Run) -> List<Artifact> {
+  var found = List<Artifact>()
+  @each_item("{@actions()}/runs/{run.id}/artifacts?per_page=100", "artifacts", item => {
+    ListedArtifact { id, name, created_at, expired } = item.decode<ListedArtifact>()
+    found.push(Artifact { id, name, uploaded: created_at, is_expired: expired })
+    true
+  })
+
+  found
+}
+
+fn Repository.actions(self) -> Url { "/repos/{@owner}/{@name}/actions" }
+
+// Passes on each item of a paged list until `visit` returns false. An item that's added meanwhile
+// pushes others onto the next page, so they're seen twice, but only passed on once.
+fn Repository.each_item(self, query: Url, key: Str, visit: fn(json.Node) -> Bool fails json.Error) {
+  var seen = Set<Int>(), page = 1
+  loop {
+    response = @get("{query}&page={page}", web.Request { decompress: true })
+    if response.status != 200 { fail refusal(response.status) }
+
+    seen_before = seen.size
+    {
+      for item in json.parse(response.body).at(key).items() {
+        if seen.add(item.at("id").int()) and not visit(item) { return }
+      }
+    } catch e {
+      fail CallFailed { reason: "the server's list of {key} can't be read: {e}" }
+    }
+
+    if not (response.header("link") else "").contains(`rel="next"`) { return }
+    if seen.size == seen_before {
+      fail CallFailed { reason: "the server's list of {key} repeats" }
+    }
+
+    page += 1
+  }
+}
+
+fn Repository.get(self, path: Url, request: web.Request) -> web.Response {
+  match @api.send(path, request) {
+    :response(response) => response
+    other => fail CallFailed { reason: other.describe() }
+  }
+}
+
+fn refusal(status: u16) -> CallFailed {
+  hint = match status {
+    401 => ", so check GITHUB_TOKEN"
+    403 | 404 => ", so check the name, and that GITHUB_TOKEN may read its actions"
+    else => ""
+  }
+
+  CallFailed { reason: "the server answered {status}{hint}" }
+}

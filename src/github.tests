@@ -1,0 +1,68 @@
+import ./fixtures { run_of }
+
+fn shop() -> Repository { Repository("https://api.example", none, "acme", "shop") }
+
+fn run_json(id: Int, status: Str = "completed", source: Str = "acme/shop") -> Text {
+  """
+    \{"id": {id}, "path": ".github/workflows/ci.yml", "event": "push", "status": "{status}",
+     "head_branch": "main", "head_sha": "abc", "html_url": "run/{id}",
+     "repository": \{"full_name": "acme/shop"}, "head_repository": \{"full_name": "{source}"}}
+    """
+}
+
+fn page_of(key: Str, items: [Text], has_next: Bool = false) -> web.SendResult {
+  link = if has_next { `<page>; rel="next"` } else { `<page>; rel="prev"` }
+  web.reply(200, "\{\"{key}\": [{items.join(",")}]}", [("link", link)])
+}
+
+test "finished runs are read across pages, each once, until there are enough" {
+  var http = web.FakeHttp {
+    replies: [
+      page_of("workflow_runs", [run_json(9, "in_progress"), run_json(8)], has_next: true),
+      web.reply(502),
+      page_of("workflow_runs", [run_json(8), run_json(7, source: "bo/shop"), run_json(6)], true),
+    ],
+  }
+
+  with Http = edit http {
+    expect shop().runs(2, "ci.yml", "a&b") == [run_of(8, "abc"), run_of(7, "abc", "bo/shop:main")]
+  }
+
+  expect http.sent[2].url
+    == "https://api.example/repos/acme/shop/actions/workflows/ci.yml/runs?per_page=100&branch=a%26b&page=2"
+}
+
+test "a list that never moves on, or isn't one, is an error" {
+  page = page_of("workflow_runs", [run_json(8)], has_next: true)
+  var http = web.FakeHttp { replies: [page, each(page, web.reply(200, "<html>"), web.reply(404))] }
+  with Http = edit http { expect shop().runs(5, none, none) fails CallFailed { .. } }
+}
+
+fn job_json(id: Int, attempt: Int, conclusion: Str, labels: Str = `["x64", "linux"]`) -> Text {
+  """
+    \{"id": {id}, "name": "test", "run_attempt": {attempt}, "conclusion": "{conclusion}",
+     "started_at": "2027-01-05T10:00:00Z", "completed_at": null, "labels": {labels}}
+    """
+}
+
+test "copies, skipped jobs and posted checks aren't jobs that ran" {
+  listed = [
+    job_json(1, 1, "success"),
+    job_json(2, 2, "success"),
+    job_json(3, 1, "skipped"),
+    job_json(4, 1, "failure", labels: "[]"),
+  ]
+  var http = web.FakeHttp { replies: [page_of("jobs", listed)] }
+  with Http = edit http {
+    expect shop().jobs(run_of(1, "abc")).map(job => (job.attempt, job.runner)) == [(1, "linux+x64")]
+  }
+}
+
+test ending_of {
+  none, []        => :unfinished
+  "success", []   => :succeeded
+  "cancelled", [] => :canceled
+  "failure", [Step { name: "Test", conclusion: "failure" }] => :failed
+  "failure", [Step { name: "Test", conclusion: none }] => :machine_lost
+  "failure", [Step { name: "Set up job", conclusion: "failure" }] => :setup_failed
+}
