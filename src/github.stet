@@ -1,10 +1,11 @@
 // Reads runs, jobs and artifacts from the GitHub Actions API. It only ever sends GET requests.
 import json { Json }
+import tasks
 import web
 import ./artifacts { Artifact }
 import ./builds { Ending, Job, Run }
 
-pub type Repository { api: web.Client, owner: Text, name: Text }
+pub type Repository { api: web.Client, url: Url, owner: Text, name: Text }
 
 // A call that failed for good, after any retries.
 pub data CallFailed { reason: Text }
@@ -18,7 +19,7 @@ pub fn Repository.new(url: Url, take auth: web.Auth?, owner: Str, name: Str) -> 
     retry: web.Retry { statuses: [500, 502, 503, 504], first_delay: 1s, max_delay: 10s },
   }
 
-  Repository { api, owner, name }
+  Repository { api, url, owner, name }
 }
 
 data ListedRun is Json {
@@ -130,6 +131,34 @@ pub fn Repository.artifacts(self, run: Run) -> List<Artifact> {
   found
 }
 
+pub type Download = archive(List<u8>) | expired | too_large
+
+// An artifact can be listed before it's ready, and a transfer can break off. Each try starts from
+// the API, because the link that it gives is only good for a minute.
+pub fn Repository.download(self, artifact: Artifact, max_bytes: Int) -> Download {
+  if artifact.is_expired { return :expired }
+
+  for pause in [2s, 4s, 8s] {
+    _ = { return @try_download(artifact, max_bytes) } catch _ { tasks.sleep(pause) }
+  }
+
+  @try_download(artifact, max_bytes)
+}
+
+fn Repository.try_download(self, artifact: Artifact, max_bytes: Int) -> Download {
+  redirect = @get("{@actions()}/artifacts/{artifact.id}/zip", web.Request {})
+  if redirect.status == 410 { return :expired }
+  link = redirect.header("location") else fail refusal(redirect.status)
+
+  // The link is signed, and leads to a storage service that mustn't be given the token.
+  request = web.Request { max_body: max_bytes, timeout: 10m, max_redirects: 5 }
+  match take web.send_public(web.full_url(link), request, also: [@url.origin()]) {
+    :response(response) if response.status == 200 => :archive(response.body)
+    :too_large(200, _) => :too_large
+    other => fail CallFailed { reason: "from its storage: {other.describe()}" }
+  }
+}
+
 fn Repository.actions(self) -> Url { "/repos/{@owner}/{@name}/actions" }
 
 // Passes on each item of a paged list until `visit` returns false. An item that's added meanwhile
@@ -158,11 +187,39 @@ fn Repository.each_item(self, query: Url, key: Str, visit: fn(json.Node) -> Bool
   }
 }
 
+// A long history can take more calls than an hour's quota, so this waits for the next.
 fn Repository.get(self, path: Url, request: web.Request) -> web.Response {
-  match @api.send(path, request) {
-    :response(response) => response
-    other => fail CallFailed { reason: other.describe() }
+  var waits = 0
+  loop {
+    response = match take @api.send(path, request) {
+      :response(answer) => answer
+      other => fail CallFailed { reason: other.describe() }
+    }
+
+    pause = rate_limit_pause(response, Clock.now()) else return response
+    if waits == 3 {
+      fail CallFailed { reason: "the server's rate limit didn't lift" }
+    }
+
+    waits += 1
+    Log.line("flaky: waiting {pause} for the server's rate limit")
+    _ = tasks.sleep(pause)
   }
+}
+
+// Returns how long to wait, if the response is a refusal for making too many calls.
+fn rate_limit_pause(response: web.Response, now: Moment) -> Duration? {
+  if response.status is not 403 | 429 { return none }
+  if response.retry_after(now, limit: 1h) is some(pause) { return pause }
+
+  if response.header("x-ratelimit-remaining") == "0"
+      and response.header("x-ratelimit-reset")?.to_int() is some(seconds)
+      and Moment.checked_from_seconds(seconds) is some(reset) {
+    // Quotas last an hour, so anything outside this range is down to the two clocks.
+    return min(max(reset - now + 1s, 10s), 1h)
+  }
+
+  if response.status == 429 { 1m } else { none }
 }
 
 fn refusal(status: u16) -> CallFailed {

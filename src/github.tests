@@ -66,3 +66,51 @@ test ending_of {
   "failure", [Step { name: "Test", conclusion: none }] => :machine_lost
   "failure", [Step { name: "Set up job", conclusion: "failure" }] => :setup_failed
 }
+
+const report = Artifact { id: 5, name: "junit", uploaded: Moment.epoch(), is_expired: false }
+
+fn link() -> web.SendResult {
+  web.reply(302, "", [("location", "https://store.example/5?sig=x")])
+}
+
+test "a download that isn't ready or breaks off is tried again" {
+  var http = web.FakeHttp {
+    replies: [web.reply(404), link(), :truncated(200, :ended_early), link(), web.reply(200, "zip")],
+  }
+
+  with Http = edit http {
+    expect shop().download(report, 100) == :archive(copy "zip".bytes)
+  }
+}
+
+test "an expired report is told from one that can't be had" {
+  var http = web.FakeHttp { replies: [web.reply(410)] + List.filled(4, web.reply(404)) }
+  with Http = edit http {
+    expect shop().download(Artifact { ..report, is_expired: true }, 100) == :expired
+    expect shop().download(report, 100) == :expired
+    expect shop().download(report, 100) fails CallFailed { .. }
+  }
+}
+
+fn pause_after(status: u16, headers: [(Str, Str)]) -> Duration? {
+  rate_limit_pause(web.Response { status, headers: web.Headers.of(headers) }, Moment.epoch() + 100s)
+}
+
+test pause_after {
+  403, []                      => none
+  429, []                      => 1m
+  403, [("retry-after", "30")] => 30s
+  403, [("x-ratelimit-remaining", "0"), ("x-ratelimit-reset", "700")] => 601s
+  403, [("x-ratelimit-remaining", "0"), ("x-ratelimit-reset", "99999")] => 1h
+  200, [("x-ratelimit-remaining", "0"), ("x-ratelimit-reset", "700")] => none
+}
+
+test "a call waits out a rate limit, but not forever" {
+  limited = web.reply(403, "", [("retry-after", "600")])
+  var http = web.FakeHttp { replies: [limited, page_of("artifacts", [])] + List.filled(4, limited) }
+  start = Clock.now()
+  with Http = edit http {
+    expect shop().artifacts(run_of(1, "abc")).is_empty() and Clock.now() - start >= 600s
+    expect shop().artifacts(run_of(1, "abc")) fails CallFailed { .. }
+  }
+}
