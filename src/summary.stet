@@ -1,0 +1,98 @@
+// Lays out the findings for a person to read.
+import printf
+import ./absences { Absence }
+import ./failures { Verdict }
+import ./findings { Findings, Flaky, Place }
+
+const max_examples = 3
+
+// Shows the first `top` items of each section, and says how many more there are.
+pub fn text(found: Findings, top: Size) -> Text {
+  var page = Page { top }
+  page.add(
+    "Read {found.run_count.with_noun("run", "runs")}, with test reports from "
+      + "{found.jobs_with_reports.with_noun("job", "jobs")}."
+  )
+  if not found.is_complete() {
+    page.add("Some downloads failed, so these findings are incomplete.")
+  }
+
+  if found.jobs_with_reports == 0 {
+    page.add("There are no results to judge. Does --artifact match the reports' names?")
+  } else if found.flaky.is_empty() {
+    page.add("No test both passed and failed on the same revision and platform.")
+  }
+
+  page.section("Flaky, by the rerun time that they caused", found.flaky, each => flaky_lines(each))
+  for verdict in Verdict.all {
+    page.section(verdict.heading, found.failing.filter(each => each.verdict == verdict), each => {
+      var lines: List<Text> = [
+        "{each.test}: failed in {each.urls.size.with_noun("job", "jobs")}",
+        "  {label(each.place)}",
+      ]
+      lines + each.urls.first_items(max_examples).map(url => "    failed {url}")
+    })
+  }
+
+  for absence in Absence.all {
+    page.section(absence.heading, found.absent.filter(each => each.absence == absence), each => {
+      [each.test, "  {label(each.place)}", "    {each.url}"]
+    })
+  }
+
+  page.section("Jobs set aside", found.set_aside, each => {
+    ["{each.job}: {each.reason.description}", "    {each.url}"]
+  })
+
+  page.section("Missing results, which don't count as passes", found.gaps, gap => {
+    ["{gap.subject}: {gap.problem.description}", "    {gap.url}"]
+  })
+
+  page.output
+}
+
+fn flaky_lines(flaky: Flaky) -> List<Text> {
+  flakes = flaky.examples.size.with_noun("flake", "flakes")
+  results = flaky.result_count.with_noun("result", "results")
+  var lines: List<Text> = [
+    "{flaky.test}: {duration(flaky.rerun_ms)} of reruns, {flakes} in {results}",
+  ]
+  for example in flaky.examples.first_items(max_examples) {
+    lines.push("  {label(example.place)}")
+    if example.failed_url == example.passed_url {
+      lines.push("    failed, then passed on a retry {example.failed_url}")
+    } else {
+      lines.push("    failed {example.failed_url}")
+      lines.push("    passed {example.passed_url}")
+    }
+  }
+
+  lines
+}
+
+fn label(place: Place) -> Text {
+  "{place.branch} at {place.commit.first_bytes(7)}, {place.platform.label()}"
+}
+
+fn duration(ms: Int) -> Text {
+  seconds = ms / 1000
+  if seconds < 60 { return "{seconds}s" }
+  if seconds < 3600 { return "{seconds / 60}m {(seconds % 60).zero_pad(2)}s" }
+  "{seconds / 3600}h {(seconds / 60 % 60).zero_pad(2)}m"
+}
+
+type Page { top: Size, output: Text = "" }
+
+// Anyone who opens a pull request can name a test, so a name mustn't be able to forge a line.
+fn Page.add(edit self, line: Str) { @output.add("{printf.replace_control_chars(line)}\n") }
+
+fn Page.section<T>(edit self, heading: Str, items: [T], lines_of: fn(T) -> List<Text>) {
+  if items.is_empty() { return }
+  @add("")
+  @add("{heading} ({items.size})")
+  for item in items.first_items(@top) {
+    for line in lines_of(item) { @add("  {line}") }
+  }
+
+  if items.size > @top { @add("  and {items.size - @top} more") }
+}
