@@ -1,5 +1,6 @@
 // Reads runs, jobs and artifacts from the GitHub Actions API. It only ever sends GET requests.
 import json { Json }
+import system
 import tasks
 import web
 import ./artifacts { Artifact }
@@ -9,6 +10,10 @@ pub type Repository { api: web.Client, url: Url, owner: Text, name: Text }
 
 // A call that failed for good, after any retries.
 pub data CallFailed { reason: Text }
+
+pub CallFailed is Shown {
+  fn text(self) -> LogLine { system.unquoted_line(@reason) }
+}
 
 pub fn Repository.new(url: Url, take auth: web.Auth?, owner: Str, name: Str) -> Repository {
   api = web.Client {

@@ -1,0 +1,109 @@
+// GitHub's API and its artifact storage, as they behave on a good day.
+import server/scenarios { FakeResponse, PeerRequest, Peers }
+import ./fixtures { junit_of, zip_of }
+
+pub const token = "placeholder-token"
+
+// The simulated clock starts at 09:00 on this day.
+fn time_at(minute: Int) -> Text {
+  "2027-03-01T{(minute / 60).zero_pad(2)}:{(minute % 60).zero_pad(2)}:00Z"
+}
+
+// An attempt starts on the hour of its number, and each job takes ten minutes. A copy keeps the
+// times of the attempt that it `ran_in`.
+pub data FakeJob { run: Int, name: Text, attempt: Int, ending: Text, ran_in: Int? = none }
+
+pub data FakeArtifact {
+  run: Int,
+  name: Text,
+  attempt: Int,
+  archive: List<u8>,
+  is_expired: Bool = false,
+}
+
+pub fn upload(run: Int, name: Str, attempt: Int, cases: Str) -> FakeArtifact {
+  report = junit_of(cases, stamp: "{run} {name} {attempt}")
+  FakeArtifact { run, name, attempt, archive: zip_of([("junit.xml", report)]) }
+}
+
+pub shared type FakeGithub {
+  pub jobs: List<FakeJob>,
+  pub artifacts: List<FakeArtifact>,
+  pub storage_url: Text = "",
+}
+
+pub FakeGithub is Peers {
+  fn respond(self, request: PeerRequest) -> FakeResponse {
+    expect request.route[0] == "GET"
+    if request.peer == "storage" {
+      expect not request.header_text.contains(token)
+      return FakeResponse { binary_body: @artifacts[number(request.route[1])].archive }
+    }
+
+    if request.header("authorization") != "Bearer {token}" { return FakeResponse { status: 401 } }
+    match request.route {
+      [_, "repos", "acme", "shop", "actions", "runs"] => {
+        ids = Set.of(@jobs.map(job => job.run)).keys().sorted().reversed()
+        page_of(request, "workflow_runs", ids.map(id => run_json(id)))
+      }
+      [_, "repos", "acme", "shop", "actions", "runs", run, "jobs"] => {
+        expect request.query.get("filter") == "all"
+        var items = List<Text>()
+        for id, job in @jobs {
+          if job.run == number(run) { items.push(job_json(id, job)) }
+        }
+
+        page_of(request, "jobs", items)
+      }
+      [_, "repos", "acme", "shop", "actions", "runs", run, "artifacts"] => {
+        var items = List<Text>()
+        for id, artifact in @artifacts {
+          if artifact.run == number(run) { items.push(artifact_json(id, artifact)) }
+        }
+
+        page_of(request, "artifacts", items)
+      }
+      [_, "repos", "acme", "shop", "actions", "artifacts", id, "zip"] => {
+        FakeResponse { status: 302, headers: [("location", "{@storage_url}/{id}?sig=signed")] }
+      }
+      else => FakeResponse { status: 404 }
+    }
+  }
+}
+
+fn number(text: Str) -> Int { text.to_int() else panic("an id or a page is a number") }
+
+const page_size = 4
+
+fn page_of(request: PeerRequest, key: Str, items: [Text]) -> FakeResponse {
+  rest = items[(number(request.query.get("page") else "1") - 1) * page_size..]
+  FakeResponse {
+    headers: if rest.size > page_size { [("link", `<page>; rel="next"`)] } else { [] },
+    body: "\{\"{key}\": [{rest.first_items(page_size).join(",")}]}",
+  }
+}
+
+fn run_json(id: Int) -> Text {
+  """
+    \{"id": {id}, "path": ".github/workflows/ci.yml", "event": "push", "status": "completed",
+     "head_branch": "main", "head_sha": "commit{id}", "html_url": "run/{id}",
+     "repository": \{"full_name": "acme/shop"}, "head_repository": \{"full_name": "acme/shop"}}
+    """
+}
+
+fn job_json(id: Int, job: FakeJob) -> Text {
+  start = 60 * (job.ran_in else job.attempt)
+  conclusion = if job.ending == "lost" { "failure" } else { job.ending }
+  """
+    \{"id": {id}, "name": "{job.name}", "run_attempt": {job.attempt}, "conclusion": "{conclusion}",
+     "started_at": "{time_at(start)}", "completed_at": "{time_at(start + 10)}", "labels": ["x64"],
+     "steps": [\{"name": "Test", "conclusion": "{job.ending}"}], "html_url": "job/{id}"}
+    """
+}
+
+fn artifact_json(id: Int, artifact: FakeArtifact) -> Text {
+  """
+    \{"id": {id}, "name": "{artifact.name}", "expired": {artifact.is_expired},
+     "created_at": "{time_at(60 * artifact.attempt + 9)}"}
+    """
+}
