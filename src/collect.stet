@@ -2,13 +2,14 @@
 import glob
 import tasks
 import ./artifacts { Artifact }
-import ./builds { Run }
+import ./builds { Job, Run }
 import ./bundles { Bundle }
 import ./github { Repository }
 import ./history { Gap, History, RunRecord }
 
-// `patterns` match the names of the artifacts that hold reports.
-pub data Plan { patterns: List<Text>, max_bytes: Int }
+// `patterns` match the names of the artifacts that hold reports. `grace` is how long after its job
+// ends a report may still turn up.
+pub data Plan { patterns: List<Text>, max_bytes: Int, grace: Duration }
 
 // This is few enough for GitHub's limit on concurrent calls, and bounds the reports held in memory.
 const runs_at_once = 8
@@ -29,14 +30,41 @@ pub fn read_history(repository: Repository, runs: [Run], plan: Plan) -> History 
   past
 }
 
-fn read_run(repository: Repository, run: Run, plan: Plan) -> RunRecord {
+data Listing { jobs: List<Job>, reports: List<Artifact>, sources: List<Size?> }
+
+fn list_run(repository: Repository, run: Run, plan: Plan) -> Listing {
   // The artifacts are listed first. If a rerun starts in between, its reports then can't be taken
   // for an earlier attempt's.
   reports = repository.artifacts(run).filter(artifact => plan.wants(artifact))
   jobs = repository.jobs(run)
+  Listing { jobs, reports, sources: artifacts.find_sources(jobs, reports) }
+}
 
+// Returns how long to wait for the reports of jobs that have only just ended.
+fn Listing.time_to_wait(self, grace: Duration, now: Moment) -> Duration {
+  var longest = 0s
+  for index, job in @jobs {
+    if job.finished is some(finished) and not @sources.has(index) {
+      // The server's clock may be ahead of this one.
+      longest = max(longest, grace - max(now - finished, 0s))
+    }
+  }
+
+  longest
+}
+
+fn read_run(repository: Repository, run: Run, plan: Plan) -> RunRecord {
+  listed_at = Clock.now()
+  var listing = list_run(repository, run, plan)
+  pause = listing.time_to_wait(plan.grace, listed_at)
+  if pause > 0s {
+    _ = tasks.sleep(pause)
+    listing = list_run(repository, run, plan)
+  }
+
+  Listing { jobs, reports, sources } = take listing
   var record = RunRecord { run, jobs, files: [], gaps: [] }
-  for index, source in artifacts.find_sources(jobs, reports) {
+  for index, source in sources {
     subject = reports[index].name
     job = source else {
       record.gaps.push(Gap { subject, url: run.url, problem: :unmatched })

@@ -19,6 +19,7 @@ pub data FakeArtifact {
   attempt: Int,
   archive: List<u8>,
   is_expired: Bool = false,
+  listed_from: Moment = Moment.epoch(),
 }
 
 pub fn upload(run: Int, name: Str, attempt: Int, cases: Str) -> FakeArtifact {
@@ -58,7 +59,9 @@ pub FakeGithub is Peers {
       [_, "repos", "acme", "shop", "actions", "runs", run, "artifacts"] => {
         var items = List<Text>()
         for id, artifact in @artifacts {
-          if artifact.run == number(run) { items.push(artifact_json(id, artifact)) }
+          if artifact.run == number(run) and artifact.listed_from <= request.at {
+            items.push(artifact_json(id, artifact))
+          }
         }
 
         page_of(request, "artifacts", items)

@@ -21,6 +21,7 @@ data Options {
   // names of artifacts with reports, in place of *junit*, *test?result* and *test?report*
   artifacts: List<Name>,
   top: Count = 20,                 // how many items to show in each section
+  wait: Duration = 1m,             // give a job this long after it ends to deliver its report
   max_report_mb: Megabytes = 256,  // leave out an artifact that's larger than this
 }
 
@@ -68,6 +69,7 @@ fn run(options: Options) -> u8 {
   plan = collect.Plan {
     patterns: if options.artifacts.is_empty() { default_patterns } else { options.artifacts },
     max_bytes: Int(options.max_report_mb) << 20,
+    grace: options.wait,
   }
 
   found = findings.of(collect.read_history(repository, runs, plan))

@@ -1,5 +1,5 @@
 // These tests run the real main against a fake GitHub, on a simulated network and clock.
-import server/scenarios { CommandResult, Peers, peer_address, run_command }
+import server/scenarios { CommandResult, Peers, peer_address, run_command, wait }
 import ./fake_github { FakeArtifact, FakeGithub, FakeJob, upload }
 
 with scenarios
@@ -88,5 +88,41 @@ test "a wrong command line or token is explained" {
       exit_code: 1,
       stderr: "flaky: can't list the runs: the server answered 401, so check GITHUB_TOKEN\n",
     }
+  })
+}
+
+// Goes to just after a job of attempt 9 has ended, whose report takes another `delay` to appear.
+fn finish_late_job(delay: Duration) {
+  wait(10m)
+  Peers.jobs = [
+    FakeJob { run: 1, name: "test", attempt: 8, ending: "failure" },
+    FakeJob { run: 1, name: "test", attempt: 9, ending: "success" },
+  ]
+  Peers.artifacts = [
+    upload(1, "junit", 8, "pays-"),
+    FakeArtifact { ..upload(1, "junit", 9, "pays+"), listed_from: Clock.now() + delay },
+  ]
+}
+
+test "a late report is waited for" {
+  with_github(() => {
+    finish_late_job(40s)
+    expect run_command("acme/shop").stdout.contains("pays: 10m 00s of reruns")
+  })
+}
+
+test "a report that's later than --wait is missing, though its job succeeded" {
+  with_github(() => {
+    finish_late_job(40s)
+    output = run_command("acme/shop --wait 20s").stdout
+    expect output.contains("Failed once") and not output.contains("Flaky")
+    expect output.contains("test: no new report was uploaded")
+  })
+}
+
+test "nothing is waited for once the jobs are old" {
+  with_github(() => {
+    start = Clock.now()
+    expect run_command("acme/shop").exit_code == 0 and Clock.now() - start < 5s
   })
 }
