@@ -1,6 +1,7 @@
 // These tests run the real main against a fake GitHub, on a simulated network and clock.
-import server/scenarios { CommandResult, Peers, peer_address, run_command, wait }
+import server/scenarios { CommandResult, Peers, peer_address, run_command, set_peer, wait }
 import ./fake_github { FakeArtifact, FakeGithub, FakeJob, upload }
+import ./fixtures { junit_of, zip_of }
 
 with scenarios
 
@@ -124,5 +125,74 @@ test "nothing is waited for once the jobs are old" {
   with_github(() => {
     start = Clock.now()
     expect run_command("acme/shop").exit_code == 0 and Clock.now() - start < 5s
+  })
+}
+
+test "a report that a rerun uploads again is counted once" {
+  with_github(() => {
+    failure = upload(1, "junit", 1, "pays-")
+    Peers.jobs = [1, 2].map(attempt => FakeJob { run: 1, name: "test", attempt, ending: "failure" })
+    Peers.artifacts = [failure, FakeArtifact { ..failure, attempt: 2 }]
+    output = run_command("acme/shop").stdout
+    expect output.contains("pays: failed in 1 job\n") and not output.contains("Broken")
+  })
+}
+
+table Fault   | description: Str {
+  cut_report  | "the report is cut off"
+  cut_archive | "the archive is damaged"
+  huge        | "larger than --max-report-mb"
+}
+
+test "a pass that can't be read doesn't make a test flaky" {
+  fault = each(Fault.all)
+  with_github(() => {
+    report = junit_of("tax+ pays+")
+    Peers.artifacts[2].archive = match fault {
+      :cut_report => zip_of([("junit.xml", report.trim_suffix("</testcase></testsuite>"))])
+      :cut_archive => copy zip_of([("junit.xml", report)])[..report.size]
+      :huge => zip_of([("junit.xml", report + " ".repeat(1 << 20))])
+    }
+
+    run = run_command("acme/shop --max-report-mb 1")
+    expect run.exit_code == 0 and run.stdout.contains(fault.description)
+    expect not run.stdout.contains("Flaky")
+  })
+}
+
+test "a report that could be from either of two jobs is listed, and not counted" {
+  with_github(() => {
+    Peers.artifacts = [upload(2, "junit", 1, "pays-"), upload(2, "junit", 2, "pays+")]
+    output = run_command("acme/shop").stdout
+    expect output.contains("from 0 jobs") and output.contains("junit: can't tell which job")
+  })
+}
+
+test "when storage is down, the findings are marked as incomplete" {
+  with_github(() => {
+    set_peer("storage", each(:down, :drop, :status(503)))
+    run = run_command("acme/shop")
+    expect run.exit_code == 3 and run.stdout.contains("these findings are incomplete")
+    expect run.stderr.contains("can't download artifact 0") and not run.stderr.contains("signed")
+  })
+}
+
+// Whatever went wrong, the answer is the right one or says that it isn't whole.
+fn expect_honest(run: CommandResult) {
+  match run.exit_code {
+    0 => expect run.stdout == shop_summary
+    1 => expect run.stdout == "" and run.stderr.contains("can't list the runs")
+    else => {
+      expect run.exit_code == 3 and run.stdout.contains("couldn't be downloaded")
+      expect run.stdout.lines().all(line => not line.contains("of reruns") or line.contains("pays"))
+    }
+  }
+}
+
+test "unreliable servers never cause a wrong answer that looks whole" {
+  with_github(() => {
+    set_peer("api", :flaky(40))
+    set_peer("storage", :flaky(40))
+    expect_honest(simulate(only: [], () => run_command("acme/shop")))
   })
 }
