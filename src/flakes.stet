@@ -53,13 +53,23 @@ fn find_flakes(trials: [Trial], seen: [Sighting]) -> List<Flake> {
   proved require every sighting in seen { sighting.trial < trials.size }
   claim every flake in result { is_evidence(trials, seen, flake) }
 
+  if not seen.any(each => each.tally.has_failure() or each.tally.passes_on_retry > 0) { return [] }
+
+  // Grouping spares a long-broken test from comparing each failure with its whole history.
   var flakes = List<Flake>()
-  for failed in seen {
-    if failed.tally.passes_on_retry > 0 {
-      flakes.push(Flake { failed, passed: failed })
-    } else if failed.tally.has_failure() {
-      passed = seen.first_where(other => contradicts(trials, other, failed)) else continue
-      flakes.push(Flake { failed, passed })
+  for _, group in seen.group_by(sighting => trials[sighting.trial].revision) {
+    invariant every flake in flakes { is_evidence(trials, seen, flake) }
+
+    prove every sighting in group { seen.has(sighting) }
+    for failed in group {
+      invariant every flake in flakes { is_evidence(trials, seen, flake) }
+
+      if failed.tally.passes_on_retry > 0 {
+        flakes.push(Flake { failed, passed: failed })
+      } else if failed.tally.has_failure() {
+        passed = group.first_where(other => contradicts(trials, other, failed)) else continue
+        flakes.push(Flake { failed, passed })
+      }
     }
   }
 
