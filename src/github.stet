@@ -153,7 +153,8 @@ pub fn Repository.download(self, artifact: Artifact, max_bytes: Int) -> Download
 fn Repository.try_download(self, artifact: Artifact, max_bytes: Int) -> Download {
   redirect = @get("{@actions()}/artifacts/{artifact.id}/zip", web.Request {})
   if redirect.status == 410 { return :expired }
-  link = redirect.header("location") else fail refusal(redirect.status)
+  if redirect.status is not 302 | 303 | 307 { fail refusal(redirect.status) }
+  link = redirect.header("location") else fail CallFailed { reason: "the server gave no link" }
 
   // The link is signed, and leads to a storage service that mustn't be given the token.
   request = web.Request { max_body: max_bytes, timeout: 10m, max_redirects: 5 }
@@ -229,6 +230,7 @@ fn rate_limit_pause(response: web.Response, now: Moment) -> Duration? {
 
 fn refusal(status: u16) -> CallFailed {
   hint = match status {
+    301 => ", so the repository may have been renamed"
     401 => ", so check GITHUB_TOKEN"
     403 | 404 => ", so check the name, and that GITHUB_TOKEN may read its actions"
     else => ""

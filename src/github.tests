@@ -114,3 +114,12 @@ test "a call waits out a rate limit, but not forever" {
     expect shop().artifacts(run_of(1, "abc")) fails CallFailed { .. }
   }
 }
+
+test "a repository that has moved is explained" {
+  var http = web.FakeHttp { replies: [web.reply(301, "", [("location", "/repositories/1")])] }
+  with Http = edit http {
+    expect shop().runs(5, none, none) fails CallFailed {
+      reason: "the server answered 301, so the repository may have been renamed",
+    }
+  }
+}

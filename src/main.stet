@@ -20,9 +20,9 @@ data Options {
   branch: Name?,      // read only this branch's runs
   // names of artifacts with reports, in place of *junit*, *test?result* and *test?report*
   artifacts: List<Name>,
-  top: Count = 20,                 // how many items to show in each section
-  wait: Duration = 1m,             // give a job this long after it ends to deliver its report
-  max_report_mb: Megabytes = 256,  // leave out an artifact that's larger than this
+  top: Count = 20,             // how many items to show in each section
+  wait: Duration = 1m,         // give a job this long after it ends to deliver its report
+  max_report_mb: Count = 256,  // leave out an artifact that's larger than this
 }
 
 Options is cli.Cli {
@@ -34,8 +34,7 @@ Options is cli.Cli {
 
 type RepositoryName = Text where is_repository_name(it), "must be a name such as acme/shop"
 type Name = Text where not it.is_empty(), "can't be empty"
-type Count = Size where it >= 1
-type Megabytes = u32 where it >= 1
+type Count = u32 where it >= 1
 
 fn is_repository_name(text: Str) -> Bool {
   parts = text.split('/').list()
@@ -46,7 +45,7 @@ const default_patterns: List<Text> = ["*junit*", "*test?result*", "*test?report*
 
 table Exit   | code: u8 {
   complete   | 0
-  no_report  | 1
+  failed     | 1
   bad_setup  | 2
   incomplete | 3
 }
@@ -63,7 +62,7 @@ fn run(options: Options) -> u8 {
   }
 
   runs = repository.runs(options.runs, options.workflow, options.branch) catch e {
-    return io.report(Exit.no_report.code, "flaky: can't list the runs: {e}")
+    return io.report(Exit.failed.code, "flaky: can't list the runs: {e}")
   }
 
   plan = collect.Plan {
@@ -75,7 +74,7 @@ fn run(options: Options) -> u8 {
   found = findings.of(collect.read_history(repository, runs, plan))
   output = summary.text(found, options.top)
   io.with_stdout(print => print(output)) catch e {
-    return io.report(Exit.no_report.code, "flaky: the output is incomplete: {e}")
+    return io.report(Exit.failed.code, "flaky: the output is incomplete: {e}")
   }
 
   if found.is_complete() { Exit.complete.code } else { Exit.incomplete.code }
