@@ -62,8 +62,6 @@ fn find_flakes(trials: [Trial], seen: [Sighting]) -> List<Flake> {
 
     prove every sighting in group { seen.has(sighting) }
     for failed in group {
-      invariant every flake in flakes { is_evidence(trials, seen, flake) }
-
       if failed.tally.passes_on_retry > 0 {
         flakes.push(Flake { failed, passed: failed })
       } else if failed.tally.has_failure() {

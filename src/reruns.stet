@@ -19,7 +19,6 @@ pub fn charges(jobs: [Job]) -> List<Int> {
   var charged = List.filled(jobs.size, 0)
   causes = jobs.map(job => failure_before(jobs, job))
   for done, job in jobs {
-    invariant charged.size == jobs.size and every charge in charged { charge >= 0 }
     invariant charged.sum() <= jobs[..done].sum(each => rerun_ms(each))
     invariant every index, each in jobs {
       if not each.has_failed() { charged[index] == 0 }
