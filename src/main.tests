@@ -196,3 +196,12 @@ test "unreliable servers never cause a wrong answer that looks whole" {
     expect_honest(simulate(only: [], () => run_command("acme/shop")))
   })
 }
+
+test "with no GITHUB_API_URL, the token is for github.com" {
+  scenarios.run(main, autostart: false, settings: ["GITHUB_TOKEN=placeholder"], () => {
+    run = run_command("acme/shop")
+
+    // The call is allowed and is made, but nothing listens there on the simulated network.
+    expect run.exit_code == 1 and run.stderr.ends_with("connection refused\n")
+  })
+}
