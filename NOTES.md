@@ -3,6 +3,13 @@
 ## Open questions
 - **Which build server?** SPEC.md names none. Its runs, attempts, parallel jobs and expiring reports
   are those of GitHub Actions, so the program reads that API, and JUnit XML in a run's artifacts.
+- **When did "the whole machine" fail?** Here it's when a job failed with no failed step, failed in
+  its setup, or failed at least 10 tests and more than half of those that ran. A commit that really
+  breaks most of the suite is therefore listed as a job set aside, and not as broken tests.
+- **Is a pass and a failure within one job a flake?** Only if the runner marks it as a retry, with
+  `flakyFailure` or `flakyError`. Otherwise it may be two tests with one name, or two platforms'
+  reports merged, so it's listed as unclear, unless another job passes that name more often and
+  never fails it.
 
 ## Rules that must always hold
 1. A test is called flaky only if it both passed and failed on the same revision and platform.
@@ -13,3 +20,34 @@
 5. Tests are never blamed for more rerun time than was spent, and the costliest is listed first.
 6. If a part of the history couldn't be read, the output says so.
 7. The token goes to the build server and nowhere else.
+
+## Other rules
+- A test is its class (or its suite, if it has none) and its name. An `<error>` is a failure.
+- A platform is the workflow, the job's name and its runner's labels. A matrix value such as `2/4`
+  or `shard 2` is left out, so shards are one platform.
+- A revision is a commit, for pushes, schedules and merge queues. For pull requests and other
+  events, only the attempts of one run are the same revision.
+- Rerun time is job time in attempts after the first. A failed job is charged for its own rerun, and
+  an equal share of that attempt's jobs that hadn't failed. Its failed tests share the charge
+  equally, and a flaky test is ranked by its shares for the failures that a pass contradicts.
+- Ties in the ranking go to more flakes, and then by name. The three newest examples are shown.
+- A test is broken on a branch and platform if it has failed in two or more jobs since the last
+  revision on which it passed. It stays so while it has no result, even if it was deleted. It can
+  also be listed as flaky, for another revision or platform.
+- A test never ran if every counted report that has it says it was skipped. It has stopped running
+  if it ran on a branch and platform, but not on the latest revision there that has a report.
+- A fork's branch is separate from this repository's branch of the same name.
+- Runs that haven't finished are left out. With `--branch`, GitHub lists at most 1,000 runs.
+- Canceled jobs are set aside, and so are jobs of one attempt that share a name and a runner. They're
+  listed only if they have a report. A job that GitHub marks as timed out still counts.
+- An artifact goes to the job whose name shares most words with its own, then to one that was
+  running at the upload, then to one whose whole name matches. After that a tie is listed as missing.
+- A report is carried over if the same bytes came from an earlier attempt of the run, from a job
+  that had already ended, or from the same job. Reports aren't compared between runs.
+- A cut-off XML file counts for its complete test cases. A cut-off archive counts for nothing.
+- A job with no report is listed as missing only if its platform has a report in some other job.
+- If a job ended less than `--wait` ago and has no report, its run is read again after that time.
+- A failed download is tried four times. A rate limit is waited out, for up to an hour at a time and
+  three times for one call.
+- `--max-report-mb` limits both an artifact and the XML in it. Reports that are too large, expired,
+  damaged or unmatched are listed, but leave the exit code at 0.
