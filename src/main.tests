@@ -2,6 +2,7 @@
 import server/scenarios { CommandResult, Peers, peer_address, run_command, set_peer, wait }
 import ./fake_github { FakeArtifact, FakeGithub, FakeJob, upload }
 import ./fixtures { junit_of, zip_of }
+import ./stories { Play, Stopped, play, stopped_in }
 
 with scenarios
 
@@ -203,5 +204,87 @@ test "with no GITHUB_API_URL, the token is for github.com" {
 
     // The call is allowed and is made, but nothing listens there on the simulated network.
     expect run.exit_code == 1 and run.stderr.ends_with("connection refused\n")
+  })
+}
+
+fn output_after(plays: [Play]) -> Text {
+  Peers.jobs = stories.jobs_of(plays)
+  Peers.artifacts = stories.artifacts_of(plays)
+  run = run_command("acme/shop")
+  expect run.exit_code == 0 and run.stderr == ""
+  run.stdout
+}
+
+// In run 1, each of two shards passes its two tests.
+fn output_after_good_run(later: [Play]) -> Text {
+  output_after([play(1, "1/2", "a+ b+"), play(1, "2/2", "c+ d+")] + later)
+}
+
+fn stopped_at_run_2(test: Str, job: Str = "test") -> List<Stopped> {
+  [Stopped { test, place: "main at commit2, ci.yml: {job} on x64" }]
+}
+
+test "the tests of a shard that was canceled haven't stopped" {
+  with_github(() => {
+    output = output_after_good_run([play(2, "1/2", "a- b+"), play(2, "2/2", "", :canceled)])
+    expect stopped_in(output) == []
+    expect output.contains("Failed once, and not run since (1)\n  a: failed in 1 job\n")
+  })
+}
+
+test "the tests of a report that expired haven't stopped" {
+  with_github(() => {
+    output = output_after_good_run([play(2, "1/2", "a+ b+"), play(2, "2/2", "c+ d+", :expired)])
+    expect stopped_in(output) == []
+    expect output.contains("junit-2-attempt-1: the report has expired")
+  })
+}
+
+test "the tests that a report lost when it was cut off haven't stopped" {
+  with_github(() => {
+    expect stopped_in(output_after([play(1, "", "a+ b+ c+"), play(2, "", "a+ b+", :cut_off)])) == []
+  })
+}
+
+test "a test that the newest whole run lacks has stopped, unless it has run since" {
+  is_back = each(false, true)
+  with_github(() => {
+    output = output_after_good_run([
+      play(2, "1/2", "a+"),
+      play(2, "2/2", "c+ d+"),
+      play(3, "1/2", if is_back { "a- b+" } else { "a-" }),
+      play(3, "2/2", "", :canceled),
+    ])
+    expect stopped_in(output) == if is_back { [] } else { stopped_at_run_2("b") }
+  })
+}
+
+test "a rerun of the canceled shard makes a run whole" {
+  with_github(() => {
+    output = output_after_good_run([
+      play(2, "1/2", "a+ b+"),
+      play(2, "2/2", "", :canceled),
+      play(2, "2/2", "c+ d?", attempt: 2),
+    ])
+    expect stopped_in(output) == stopped_at_run_2("d")
+  })
+}
+
+test "the tests that a shard didn't reach before it timed out haven't stopped" {
+  with_github(() => {
+    output = output_after_good_run([play(2, "1/2", "a+ b+"), play(2, "2/2", "c+", :timed_out)])
+    expect stopped_in(output) == []
+  })
+}
+
+test "a run can be whole for one platform and not for another" {
+  with_github(() => {
+    output = output_after([
+      play(1, "linux", "a+ b+"),
+      play(1, "windows", "a+ b+"),
+      play(2, "linux", "a-"),
+      play(2, "windows", "", :canceled),
+    ])
+    expect stopped_in(output) == stopped_at_run_2("b", "test (linux)")
   })
 }

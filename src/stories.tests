@@ -1,0 +1,54 @@
+// Turns what became of each job into what the fake GitHub lists, and reads which tests the command
+// then calls stopped.
+import ./fake_github { FakeArtifact, FakeJob, upload }
+import ./fixtures { junit_of, zip_of }
+
+// With no `conclusion`, the job fails if one of its tests does.
+pub table Fate | conclusion: Text? {
+  fine         | none
+  canceled     | "cancelled"
+  timed_out    | "timed_out"
+  expired      | none
+  cut_off      | none
+}
+
+// One attempt of the job "test (`matrix`)". `cases_of` reads its cases, and with none there's no
+// report.
+pub data Play { run: Int, matrix: Text, cases: Text, fate: Fate, attempt: Int }
+
+pub fn play(run: Int, matrix: Str, cases: Str, fate: Fate = :fine, attempt: Int = 1) -> Play {
+  Play { run, matrix, cases, fate, attempt }
+}
+
+pub fn jobs_of(plays: [Play]) -> List<FakeJob> {
+  plays.map(each => FakeJob {
+    run: each.run,
+    name: if each.matrix.is_empty() { "test" } else { "test ({each.matrix})" },
+    attempt: each.attempt,
+    ending: each.fate.conclusion else if each.cases.has('-') { "failure" } else { "success" },
+  })
+}
+
+pub fn artifacts_of(plays: [Play]) -> List<FakeArtifact> { plays.flat_map(each => each.uploads()) }
+
+fn Play.uploads(self) -> List<FakeArtifact> {
+  if @cases.is_empty() { return [] }
+  name = "junit-{@matrix.cut('/').0}-attempt-{@attempt}"
+  intact = upload(@run, name, @attempt, @cases)
+  match @fate {
+    :fine | :canceled | :timed_out => [intact]
+    :expired => [FakeArtifact { ..intact, is_expired: true }]
+    :cut_off => {
+      report = junit_of(@cases, stamp: name).trim_suffix("</testcase></testsuite>")
+      [FakeArtifact { ..intact, archive: zip_of([("junit.xml", report)]) }]
+    }
+  }
+}
+
+pub data Stopped { test: Text, place: Text }
+
+pub fn stopped_in(output: Str) -> List<Stopped> {
+  (_, some(rest)) = output.cut_text("\nStopped running") else return []
+  lines = rest.cut_text("\n\n").0.lines()
+  lines[1..].chunks(3).map(entry => Stopped { test: entry[0].trim(), place: entry[1].trim() })
+}
