@@ -9,9 +9,21 @@ fn time_at(minute: Int) -> Text {
   "2027-03-01T{(minute / 60).zero_pad(2)}:{(minute % 60).zero_pad(2)}:00Z"
 }
 
+pub data FakeRun { commit: Text, branch: Text = "main", event: Text = "push" }
+
+// A job that never started is listed with no start time, or with no runner's labels.
+pub type Start = started | no_time | no_labels
+
 // An attempt starts on the hour of its number, and each job takes ten minutes. A copy keeps the
 // times of the attempt that it `ran_in`.
-pub data FakeJob { run: Int, name: Text, attempt: Int, ending: Text, ran_in: Int? = none }
+pub data FakeJob {
+  run: Int,
+  name: Text,
+  attempt: Int,
+  ending: Text,
+  ran_in: Int? = none,
+  start: Start = :started,
+}
 
 pub data FakeArtifact {
   run: Int,
@@ -30,6 +42,7 @@ pub fn upload(run: Int, name: Str, attempt: Int, cases: Str) -> FakeArtifact {
 pub shared type FakeGithub {
   pub jobs: List<FakeJob>,
   pub artifacts: List<FakeArtifact>,
+  pub runs: Map<Int, FakeRun> = Map(),  // Any other run is a push of a new commit to main.
   pub storage_url: Text = "",
 }
 
@@ -45,7 +58,8 @@ pub FakeGithub is Peers {
     match request.route {
       [_, "repos", "acme", "shop", "actions", "runs"] => {
         ids = Set.of(@jobs.map(job => job.run)).keys().sorted().reversed()
-        page_of(request, "workflow_runs", ids.map(id => run_json(id)))
+        items = ids.map(id => run_json(id, @runs.get(id) else FakeRun { commit: "commit{id}" }))
+        page_of(request, "workflow_runs", items)
       }
       [_, "repos", "acme", "shop", "actions", "runs", run, "jobs"] => {
         expect request.query.get("filter") == "all"
@@ -86,10 +100,10 @@ fn page_of(request: PeerRequest, key: Str, items: [Text]) -> FakeResponse {
   }
 }
 
-fn run_json(id: Int) -> Text {
+fn run_json(id: Int, run: FakeRun) -> Text {
   """
-    \{"id": {id}, "path": ".github/workflows/ci.yml", "event": "push", "status": "completed",
-     "head_branch": "main", "head_sha": "commit{id}", "html_url": "run/{id}",
+    \{"id": {id}, "path": ".github/workflows/ci.yml", "event": "{run.event}", "status": "completed",
+     "head_branch": "{run.branch}", "head_sha": "{run.commit}", "html_url": "run/{id}",
      "repository": \{"full_name": "acme/shop"}, "head_repository": \{"full_name": "acme/shop"}}
     """
 }
@@ -97,10 +111,18 @@ fn run_json(id: Int) -> Text {
 fn job_json(id: Int, job: FakeJob) -> Text {
   start = 60 * (job.ran_in else job.attempt)
   conclusion = if job.ending == "lost" { "failure" } else { job.ending }
+  started_at = if job.start == :no_time { "null" } else { "\"{time_at(start)}\"" }
+  labels = if job.start == :no_labels { "" } else { `"x64"` }
+  step = if job.start == :started {
+    "\{\"name\": \"Test\", \"conclusion\": \"{job.ending}\"}"
+  } else {
+    ""
+  }
+
   """
     \{"id": {id}, "name": "{job.name}", "run_attempt": {job.attempt}, "conclusion": "{conclusion}",
-     "started_at": "{time_at(start)}", "completed_at": "{time_at(start + 10)}", "labels": ["x64"],
-     "steps": [\{"name": "Test", "conclusion": "{job.ending}"}], "html_url": "job/{id}"}
+     "started_at": {started_at}, "completed_at": "{time_at(start + 10)}", "labels": [{labels}],
+     "steps": [{step}], "html_url": "job/{id}"}
     """
 }
 

@@ -2,7 +2,8 @@
 import server/scenarios { CommandResult, Peers, peer_address, run_command, set_peer, wait }
 import ./fake_github { FakeArtifact, FakeGithub, FakeJob, upload }
 import ./fixtures { junit_of, zip_of }
-import ./stories { Play, Stopped, play, stopped_in }
+import ./stopped_model { DrawnRuns }
+import ./stories { Fate, Play, Stopped, play, stopped_in }
 
 with scenarios
 
@@ -286,5 +287,26 @@ test "a run can be whole for one platform and not for another" {
       play(2, "windows", "", :canceled),
     ])
     expect stopped_in(output) == stopped_at_run_2("b", "test (linux)")
+  })
+}
+
+test "while no test is dropped, none has stopped, whatever becomes of the jobs and reports" {
+  (first, second) = (each(Fate.all), each(Fate.all))
+  with_github(() => {
+    // Only a job that's fine gets as far as its second test.
+    output = output_after_good_run([
+      play(2, "1/2", if first == :fine { "a+ b+" } else { "a+" }, first),
+      play(2, "2/2", if second == :fine { "c+ d+" } else { "c+" }, second),
+    ])
+    expect stopped_in(output) == []
+  })
+}
+
+test "the stopped tests are just those that the rule describes" (drawn: DrawnRuns) {
+  model = stopped_model.of(drawn)
+  with_github(() => {
+    Peers.runs = model.runs
+    listed = stopped_in(output_after(model.plays))
+    expect listed.sorted_by(each => (each.test, each.place)) == model.stopped()
   })
 }
