@@ -1,15 +1,7 @@
 # Notes
 
 ## Open questions
-- **Which build server?** SPEC.md names none. Its runs, attempts, parallel jobs and expiring reports
-  are those of GitHub Actions, so the program reads that API, and JUnit XML in a run's artifacts.
-- **When did "the whole machine" fail?** Here it's when a job failed with no failed step, failed in
-  its setup, or failed at least 10 tests and more than half of those that ran. A commit that really
-  breaks most of the suite is therefore listed as a job set aside, and not as broken tests.
-- **Is a pass and a failure within one job a flake?** Only if the runner marks it as a retry, with
-  `flakyFailure` or `flakyError`. Otherwise it may be two tests with one name, or two platforms'
-  reports merged, so it's listed as unclear, unless another job passes that name more often and
-  never fails it.
+None.
 
 ## Rules that must always hold
 1. A test is called flaky only if it both passed and failed on the same revision and platform.
@@ -20,8 +12,20 @@
 5. Tests are never blamed for more rerun time than was spent, and the costliest is listed first.
 6. If a part of the history couldn't be read, the output says so.
 7. The token goes to the build server and nowhere else.
+8. A test is never listed as stopped because a job was canceled, set aside or timed out, or because a
+   report is listed as missing.
+9. A test that ran earlier, and has no pass or failure from the newest whole run's revision onward,
+   is listed as stopped.
 
 ## Other rules
+- The build server is GitHub Actions, and the reports are JUnit XML in a run's artifacts.
+- The whole machine failed if a job failed with no failed step, failed in its setup, or failed at
+  least 10 tests and more than half of those that ran. A commit that really breaks most of the suite
+  is therefore listed as a job set aside, and not as broken tests.
+- A pass and a failure within one job is a flake only if the runner marks it as a retry, with
+  `flakyFailure` or `flakyError`. Otherwise it may be two tests with one name, or two platforms'
+  reports merged, so it's listed as unclear, unless another job passes that name more often and
+  never fails it.
 - A test is its class (or its suite, if it has none) and its name. An `<error>` is a failure.
 - A platform is the workflow, the job's name and its runner's labels. A matrix value such as `2/4`
   or `shard 2` is left out, so shards are one platform.
@@ -34,12 +38,24 @@
 - A test is broken on a branch and platform if it has failed in two or more jobs since the last
   revision on which it passed. It stays so while it has no result, even if it was deleted. It can
   also be listed as flaky, for another revision or platform.
-- A test never ran if every counted report that has it says it was skipped. It has stopped running
-  if it ran on a branch and platform, but not on the latest revision there that has a report.
+- A test never ran if every counted report that has it says it was skipped.
+- A run is whole for a platform if it has jobs there, and each of them (each shard, even one that
+  never started) has an attempt that has a counted report, wasn't set aside, didn't time out, and has
+  no report listed as missing. A job that merely failed can be whole. A run with a report that
+  matches no job is whole for no platform.
+- A test has stopped running on a branch and platform if it ran there before the newest whole run,
+  and has no pass or failure there on that run's revision or in any later run. Results from a job
+  that was set aside don't count. It's shown with that run's commit and one of its jobs on the
+  platform. With no whole run, nothing is listed.
+- A shard that was skipped never started. One that's listed with no runner is expected on every
+  runner that has its job. If it isn't named as a shard, a skipped job or a check that an action
+  posted doesn't keep a run from being whole.
+- A run isn't whole where two jobs of one attempt share a name and a runner, even after a rerun.
 - A fork's branch is separate from this repository's branch of the same name.
 - Runs that haven't finished are left out. With `--branch`, GitHub lists at most 1,000 runs.
 - Canceled jobs are set aside, and so are jobs of one attempt that share a name and a runner. They're
-  listed only if they have a report. A job that GitHub marks as timed out still counts.
+  listed only if they have a report. A job that GitHub marks as timed out still has its results
+  counted.
 - An artifact goes to the job whose name shares most words with its own, then to one that was
   running at the upload, then to one whose whole name matches. After that a tie is listed as missing.
 - A report is carried over if the same bytes came from an earlier attempt of the run, from a job

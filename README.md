@@ -38,6 +38,10 @@ from, so put the job's matrix values in its name, as in `junit-ubuntu-latest-3.1
 names match `*junit*`, `*test?result*` or `*test?report*`, or else the patterns given by `--artifact`.
 If a rerun removes an earlier attempt's artifacts, those results are listed as missing.
 
+A test is listed as stopped only by a *whole* run, in which every shard of the platform delivered its
+reports. **A test runner that quits at its first failure leaves a report that looks whole,** so the
+tests that it didn't reach are listed as stopped. Turn off options such as `pytest -x` to avoid that.
+
 ## What's proved and what's tested
 Proved, for the jobs and test cases that were read:
 - A test is ranked as flaky only if it has a pass and a failure on the same revision and platform,

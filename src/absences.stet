@@ -4,25 +4,26 @@ import ./junit { TestId }
 
 pub table Absence | heading: Str {
   never_ran       | "Never ran: skipped in every report"
-  stopped         | "Stopped running: no pass or failure on the branch's latest revision"
+  stopped         | "Stopped running: no pass or failure in the branch's latest whole run, or since"
 }
 
-// `trial` is the position of the newest trial that shows the absence.
+// `trial` is the position of a trial that shows the absence.
 pub data AbsentTest { test: TestId, absence: Absence, trial: Size }
 
 pub fn find(past: History) -> List<AbsentTest> {
-  latest = latest_in_line(past.trials)
+  latest = latest_whole_in_line(past)
   is_current = List.filled_by(past.trials.size, at => {
-    past.trials[at].is_comparable_to(past.trials[latest[at]])
+    latest[at] is some(whole) and is_as_recent(past.trials[at], past.trials[whole])
   })
 
   var found = List<AbsentTest>()
   for test, seen in past.sightings {
-    // For each line that the test ever ran in, whether it ran on that line's latest revision.
+    // For the latest whole run of each line that the test ran in, whether it ran then or since.
     var still_runs = Map<Size, Bool>()
     for sighting in seen {
       if not sighting.tally.did_run() { continue }
-      edit runs = still_runs.get_or_insert(latest[sighting.trial], false)
+      whole = latest[sighting.trial] else continue
+      edit runs = still_runs.get_or_insert(whole, false)
       runs = runs or is_current[sighting.trial]
     }
 
@@ -30,7 +31,7 @@ pub fn find(past: History) -> List<AbsentTest> {
       if not runs { found.push(AbsentTest { test, absence: :stopped, trial }) }
     }
 
-    if still_runs.is_empty()
+    if not seen.any(each => each.tally.did_run())
         and seen.max_by(each => past.trials[each.trial].order()) is some(newest) {
       found.push(AbsentTest { test, absence: :never_ran, trial: newest.trial })
     }
@@ -39,14 +40,13 @@ pub fn find(past: History) -> List<AbsentTest> {
   found.sorted_by(absent => absent.test.label())
 }
 
-// Returns, for each trial, the newest in its line that has a report. A job with no report is listed
-// once as a gap, and not once for each of its tests.
-fn latest_in_line(trials: [Trial]) -> List<Size> {
-  var latest = List.filled_by(trials.size, at => Size(at))
-  for _, line in latest.filter(at => trials[at].has_report).group_by(at => trials[at].line()) {
-    newest = line.max_by(at => trials[at].order()) else panic("a group is never empty")
-    for at in line { latest[at] = newest }
-  }
+// Returns, for each trial, one from the newest whole run in its line. Any other run may lack a test
+// only because its results are missing.
+fn latest_whole_in_line(past: History) -> List<Size?> {
+  by_line = past.whole.group_by(at => past.trials[at].line())
+  past.trials.map(trial => by_line.get(trial.line())?.max_by(at => past.trials[at].order()))
+}
 
-  latest
+fn is_as_recent(trial: Trial, whole: Trial) -> Bool {
+  trial.revision == whole.revision or trial.run.id > whole.run.id
 }

@@ -1,4 +1,7 @@
+import ./builds
+import ./carry_over { ReportFile }
 import ./fixtures { history_of, played, record_of, revisions_of, run_of }
+import ./history { RunRecord }
 
 fn absences_in(past: History) -> Text {
   find(past)
@@ -24,4 +27,54 @@ test "a test isn't missed on a platform or a branch that never had it" {
     record_of(run_of(2, "b"), [played("linux", 1, "x+"), played("windows", 1, "x?")]),
   ])
   expect absences_in(past) == ""
+}
+
+fn absences_after_shards(later: RunRecord) -> Text {
+  first = record_of(run_of(1, "a"), [played("test (1/2)", 1, "x+"), played("test (2/2)", 1, "y+")])
+  absences_in(history_of([first, later]))
+}
+
+test "a stopped test is shown with a job of the whole run that lacks no results" {
+  later = record_of(run_of(2, "b"), [
+    played("test (1/2)", 1, "", :canceled),
+    played("test (2/2)", 1, "z+"),
+    played("test (1/2)", 2, "x+"),
+    played("test (2/2)", 3, ""),
+    played("docs", 4, "z+"),
+  ])
+  expect absences_after_shards(later) == "y stopped 2/test (1/2)/2"
+}
+
+test "a report that was carried over doesn't make a run whole" {
+  var later = record_of(run_of(2, "b"), [
+    played("test (1/2)", 1, "x+"),
+    played("test (2/2)", 1, "z+", :timed_out),
+    played("test (2/2)", 2, ""),
+  ])
+  later.files.push(ReportFile { ..later.files[1], job: 2 })
+  expect absences_after_shards(later) == ""
+}
+
+test "a rerun of one of two jobs with the same name doesn't make a run whole" {
+  plays = [played("test", 1, "x-"), played("test", 1, "y+"), played("test", 2, "x+")]
+  expect absences_after_shards(record_of(run_of(2, "b"), plays)) == ""
+}
+
+test "a shard that never started holds back only the platforms that it may be for" {
+  later = record_of(run_of(2, "b"), [played("test (1/2)", 1, "x+")])
+  runner: Text? = each("ubuntu", "windows", none)
+  unstarted = builds.Slot { name: "test (2/2)", runner, attempt: 1 }
+  expect absences_after_shards(RunRecord { ..later, unstarted: [unstarted] })
+    == if runner == "windows" { "y stopped 2/test (1/2)/1" } else { "" }
+}
+
+test "shards that were listed alike, with no runner, can still be made up by a rerun" {
+  later = record_of(run_of(2, "b"), [played("test (1/2)", 1, "x+"), played("test (2/2)", 2, "z+")])
+  unstarted = List.filled(2, builds.Slot { name: "test (2/2)", runner: none, attempt: 1 })
+  expect absences_after_shards(RunRecord { ..later, unstarted }) == "y stopped 2/test (2/2)/2"
+}
+
+test "a test that ran in a run that isn't whole did run" {
+  past = history_of([record_of(run_of(1, "a"), [played("test", 1, "x+ y?", :timed_out)])])
+  expect absences_in(past) == "y never_ran 1/test/1"
 }

@@ -21,6 +21,12 @@ pub data Job {
   url: Text,
 }
 
+// A job that an attempt was meant to run, whether or not it started. One that didn't may not say
+// which runner it was for.
+pub data Slot { name: Text, runner: Text?, attempt: Int }
+
+pub fn Job.slot(self) -> Slot { Slot { name: @name, runner: @runner, attempt: @attempt } }
+
 // The source that was tested. `run` is set if the commit alone doesn't determine that.
 pub data Revision { commit: Text, run: Int? }
 
@@ -39,6 +45,12 @@ pub fn Run.revision(self) -> Revision {
 pub fn Run.platform_of(self, job: Job) -> Platform {
   Platform { workflow: @workflow, job: without_shard(job.name), runner: job.runner }
 }
+
+pub fn Slot.may_be_on(self, platform: Platform) -> Bool {
+  (@runner is none or @runner == platform.runner) and without_shard(@name) == platform.job
+}
+
+pub fn names_a_shard(name: Str) -> Bool { without_shard(name) != name }
 
 // Shards divide the tests of one platform, and a test may move between them. This turns
 // "test (linux, 2/4)" into "test (linux)".

@@ -2,7 +2,7 @@
 import glob
 import tasks
 import ./artifacts { Artifact }
-import ./builds { Job, Run }
+import ./builds { Job, Run, Slot }
 import ./bundles { Bundle }
 import ./github { Repository }
 import ./history { Gap, History, RunRecord }
@@ -21,7 +21,7 @@ pub fn read_history(repository: Repository, runs: [Run], plan: Plan) -> History 
     records = tasks.map(batch, run => read_run(repository, run, plan) catch e {
       Log.line("flaky: can't read run {run.id}: {e}")
       gap = Gap { subject: "run {run.id}", url: run.url, problem: :unavailable }
-      RunRecord { run, jobs: [], files: [], gaps: [gap] }
+      RunRecord { run, jobs: [], unstarted: [], files: [], gaps: [gap] }
     })
 
     for record in take records { past.add(record) }
@@ -30,14 +30,19 @@ pub fn read_history(repository: Repository, runs: [Run], plan: Plan) -> History 
   past
 }
 
-data Listing { jobs: List<Job>, reports: List<Artifact>, sources: List<Size?> }
+data Listing {
+  jobs: List<Job>,
+  unstarted: List<Slot>,
+  reports: List<Artifact>,
+  sources: List<Size?>,
+}
 
 fn list_run(repository: Repository, run: Run, plan: Plan) -> Listing {
   // The artifacts are listed first. If a rerun starts in between, its reports then can't be taken
   // for an earlier attempt's.
   reports = repository.artifacts(run).filter(artifact => plan.wants(artifact))
-  jobs = repository.jobs(run)
-  Listing { jobs, reports, sources: artifacts.find_sources(jobs, reports) }
+  github.RunJobs { ran, unstarted } = repository.jobs(run)
+  Listing { jobs: ran, unstarted, reports, sources: artifacts.find_sources(ran, reports) }
 }
 
 // Returns how long to wait for the reports of jobs that have only just ended.
@@ -62,8 +67,8 @@ fn read_run(repository: Repository, run: Run, plan: Plan) -> RunRecord {
     listing = list_run(repository, run, plan)
   }
 
-  Listing { jobs, reports, sources } = take listing
-  var record = RunRecord { run, jobs, files: [], gaps: [] }
+  Listing { jobs, unstarted, reports, sources } = take listing
+  var record = RunRecord { run, jobs, unstarted, files: [], gaps: [] }
   for index, source in sources {
     subject = reports[index].name
     job = source else {
@@ -79,7 +84,7 @@ fn read_run(repository: Repository, run: Run, plan: Plan) -> RunRecord {
     }
 
     if bundle.problem is some(problem) {
-      record.gaps.push(Gap { subject, url: jobs[job].url, problem })
+      record.gaps.push(Gap { subject, url: jobs[job].url, problem, job })
     }
 
     record.files.append(bundle.files)

@@ -55,7 +55,7 @@ pub fn played(
 }
 
 pub fn record_of(run: Run, plays: [Played]) -> RunRecord {
-  var record = RunRecord { run, jobs: [], files: [], gaps: [] }
+  var record = RunRecord { run, jobs: [], unstarted: [], files: [], gaps: [] }
   for index, play in plays {
     start = 100 * play.attempt
     ending = play.ending else if play.cases.has('-') { Ending.failed } else { Ending.succeeded }

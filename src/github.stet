@@ -4,7 +4,7 @@ import system
 import tasks
 import web
 import ./artifacts { Artifact }
-import ./builds { Ending, Job, Run }
+import ./builds { Ending, Job, Run, Slot }
 
 pub type Repository { api: web.Client, url: Url, owner: Text, name: Text }
 
@@ -83,24 +83,46 @@ data ListedJob is Json {
 
 data Step is Json { name: Text, conclusion: Text? }
 
-// Returns the jobs that ran, in all of a run's attempts.
-pub fn Repository.jobs(self, run: Run) -> List<Job> {
-  var jobs = List<Job>()
+pub data RunJobs { ran: List<Job>, unstarted: List<Slot> }
+
+// Returns the jobs of all of a run's attempts.
+pub fn Repository.jobs(self, run: Run) -> RunJobs {
+  var jobs = List<Job>(), unstarted = List<Slot>()
   @each_item("{@actions()}/runs/{run.id}/jobs?filter=all&per_page=100", "jobs", item => {
-    if item.decode<ListedJob>().job(run) is some(job) { jobs.push(job) }
+    listed = item.decode<ListedJob>()
+    if listed.job(run) is some(job) {
+      jobs.push(job)
+    } else if listed.is_meant_to_run() or builds.names_a_shard(listed.name) {
+      // A shard's tests are missed, however it's listed.
+      unstarted.push(Slot {
+        name: listed.name,
+        runner: listed.runner(),
+        attempt: listed.run_attempt,
+      })
+    }
+
     true
   })
 
-  builds.executions(jobs)
+  RunJobs { ran: builds.executions(jobs), unstarted }
+}
+
+// The list also has checks that actions post, which have neither a runner nor steps. A matrix that
+// was skipped is listed as one job, without its values.
+fn ListedJob.is_meant_to_run(self) -> Bool {
+  @conclusion != "skipped" and not (@labels.is_empty() and @steps.is_empty())
+}
+
+fn ListedJob.runner(self) -> Text? {
+  if @labels.is_empty() { none } else { @labels.sorted().join("+") }
 }
 
 fn ListedJob.job(self, run: Run) -> Job? {
-  // The list also has checks that actions post, which have neither a runner nor steps.
-  if @conclusion == "skipped" or (@labels.is_empty() and @steps.is_empty()) { return none }
+  if not @is_meant_to_run() { return none }
 
   Job {
     name: @name,
-    runner: if @labels.is_empty() { "a runner group" } else { @labels.sorted().join("+") },
+    runner: @runner() else "a runner group",
     attempt: @run_attempt,
     started: try @started_at,
     finished: @completed_at,

@@ -54,7 +54,29 @@ test "copies, skipped jobs and posted checks aren't jobs that ran" {
   ]
   var http = web.FakeHttp { replies: [page_of("jobs", listed)] }
   with Http = edit http {
-    expect shop().jobs(run_of(1, "abc")).map(job => (job.attempt, job.runner)) == [(1, "linux+x64")]
+    expect shop().jobs(run_of(1, "abc")).ran.map(job => (job.attempt, job.runner))
+      == [(1, "linux+x64")]
+  }
+}
+
+test "jobs that never started are kept apart, without posted checks or a skipped matrix" {
+  listed = [
+    job_json(1, 1, "skipped"),
+    job_json(2, 1, "failure", labels: "[]"),
+    job_json(3, 1, "cancelled").replace(`"2027-01-05T10:00:00Z"`, "null"),
+    job_json(4, 1, "skipped").replace("test", "test (1/2)"),
+    job_json(5, 1, "cancelled", labels: "[]").replace("test", "test (2/2)"),
+  ]
+  var http = web.FakeHttp { replies: [page_of("jobs", listed)] }
+  with Http = edit http {
+    expect shop().jobs(run_of(1, "abc")) == RunJobs {
+      ran: [],
+      unstarted: [
+        Slot { name: "test", runner: "linux+x64", attempt: 1 },
+        Slot { name: "test (1/2)", runner: "linux+x64", attempt: 1 },
+        Slot { name: "test (2/2)", runner: none, attempt: 1 },
+      ],
+    }
   }
 }
 

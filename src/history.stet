@@ -1,9 +1,10 @@
 // Gathers the results of many runs, test by test.
-import ./builds { Job, Platform, Revision, Run }
+import ./builds { Job, Platform, Revision, Run, Slot }
 import ./carry_over { ReportFile }
 import ./junit { TestId }
 import ./reruns
 import ./results { Distrust, Tally }
+import ./whole_runs
 
 // Why some results are missing.
 pub table Problem | description: Str {
@@ -16,11 +17,19 @@ pub table Problem | description: Str {
   unavailable     | "it couldn't be downloaded"
 }
 
-// `url` is the page of the job, or of the run if the job isn't known.
-pub data Gap { subject: Text, url: Text, problem: Problem }
+// `url` is the page of the job, or of the run if the job isn't known. `job` is the position, among
+// the run's jobs, of the one that uploaded the report.
+pub data Gap { subject: Text, url: Text, problem: Problem, job: Size? = none }
 
-// All that was read of one run. Each job really ran, and isn't a copy from an earlier attempt.
-pub data RunRecord { run: Run, jobs: List<Job>, files: List<ReportFile>, gaps: List<Gap> }
+// All that was read of one run. Each of `jobs` really ran, and isn't a copy from an earlier
+// attempt.
+pub data RunRecord {
+  run: Run,
+  jobs: List<Job>,
+  unstarted: List<Slot>,
+  files: List<ReportFile>,
+  gaps: List<Gap>,
+}
 
 // A job whose results can be believed. `rerun_ms` is the rerun time that its failure caused.
 pub data Trial {
@@ -52,6 +61,8 @@ pub type History {
   pub readonly run_count: Size = 0,
   pub readonly trials: List<Trial> = [],
   pub readonly sightings: Map<TestId, List<Sighting>> = Map(),
+  // For each run, and each platform that it's whole for, the position of one of its trials there.
+  pub readonly whole: List<Size> = [],
   pub readonly set_aside: List<SetAside> = [],
   read_gaps: List<Gap> = [],
 }
@@ -70,12 +81,13 @@ pub type History {
 pub fn History.new() -> History { History {} }
 
 pub fn History.add(edit self, take record: RunRecord) {
-  RunRecord { run, jobs, files, gaps } = take record
+  RunRecord { run, jobs, unstarted, files, gaps } = take record
   @run_count += 1
   @read_gaps.append(gaps)
 
   counted = carry_over.originals(jobs, files)
   charges = reruns.charges(jobs)
+  var complete = List<Size>()
   for index, job in jobs {
     var cases = List<junit.Case>(), has_report = false
     for file in counted {
@@ -94,6 +106,10 @@ pub fn History.add(edit self, take record: RunRecord) {
       @sightings.get_or_insert(test, []).push(Sighting { trial: @trials.size, tally })
     }
 
+    // A report that matches no job could be this one's.
+    has_gap = gaps.any(gap => gap.job is none or gap.job == index)
+    if has_report and not has_gap and job.ending != :timed_out { complete.push(@trials.size) }
+
     @trials.push(Trial {
       run,
       job,
@@ -103,6 +119,13 @@ pub fn History.add(edit self, take record: RunRecord) {
       failed_tests: tallies.count((_, tally) => tally.has_failure()),
       rerun_ms: charges[index],
     })
+  }
+
+  slots = jobs.map(job => job.slot()) + unstarted
+  for platform, there in complete.group_by(at => @trials[at].platform) {
+    if whole_runs.is_whole(platform, slots, there.map(at => @trials[at].job)) {
+      @whole.push(there.max_by(at => @trials[at].order()) else panic("a group is never empty"))
+    }
   }
 }
 

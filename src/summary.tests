@@ -25,7 +25,7 @@ test "each kind of finding has a section" {
         main at commit0, ci.yml: test on ubuntu
           1/test/1
 
-    Stopped running: no pass or failure on the branch's latest revision (1)
+    Stopped running: no pass or failure in the branch's latest whole run, or since (1)
       gone
         main at commit1, ci.yml: test on ubuntu
           2/test/2
