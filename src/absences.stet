@@ -1,5 +1,5 @@
 // Finds the tests that never ran, or have stopped running.
-import ./history { History, Trial }
+import ./history { History, Sighting, Trial }
 import ./junit { TestId }
 
 pub table Absence | heading: Str {
@@ -11,6 +11,20 @@ pub table Absence | heading: Str {
 pub data AbsentTest { test: TestId, absence: Absence, trial: Size }
 
 pub fn find(past: History) -> List<AbsentTest> {
+  // A test is listed as stopped only by the newest whole run, and only if it hasn't run since.
+  claim every absent in result {
+    if absent.absence == :stopped { is_shown_stopped(past, absent.test, absent.trial) }
+  }
+
+  // Every such test is listed.
+  claim every test, seen in past.sightings {
+    every whole in past.whole {
+      if is_only_newest_whole(past, whole) and has_stopped(past.trials, seen, whole) {
+        result.has(AbsentTest { test, absence: :stopped, trial: whole })
+      }
+    }
+  }
+
   latest = latest_whole_in_line(past)
   is_current = List.filled_by(past.trials.size, at => {
     latest[at] is some(whole) and is_as_recent(past.trials[at], past.trials[whole])
@@ -18,18 +32,30 @@ pub fn find(past: History) -> List<AbsentTest> {
 
   var found = List<AbsentTest>()
   for test, seen in past.sightings {
-    // For the latest whole run of each line that the test ran in, whether it ran then or since.
-    var still_runs = Map<Size, Bool>()
-    for sighting in seen {
-      if not sighting.tally.did_run() { continue }
-      whole = latest[sighting.trial] else continue
-      edit runs = still_runs.get_or_insert(whole, false)
-      runs = runs or is_current[sighting.trial]
+    invariant every absent in found {
+      if absent.absence == :stopped { is_shown_stopped(past, absent.test, absent.trial) }
     }
 
-    for trial, runs in still_runs {
-      if not runs { found.push(AbsentTest { test, absence: :stopped, trial }) }
+    invariant every done, earlier in past.sightings {
+      every whole in past.whole {
+        if not _rest.has(done)
+            and is_only_newest_whole(past, whole)
+            and has_stopped(past.trials, earlier, whole) {
+          found.has(AbsentTest { test: done, absence: :stopped, trial: whole })
+        }
+      }
     }
+
+    stops = stops_of(seen, latest, is_current)
+    prove every whole in stops { is_newest_whole(past, whole) }
+    prove every whole in stops { has_stopped(past.trials, seen, whole) }
+    prove every whole in past.whole {
+      if is_only_newest_whole(past, whole) and has_stopped(past.trials, seen, whole) {
+        stops.has(whole)
+      }
+    }
+
+    found.append(stops.map(trial => AbsentTest { test, absence: :stopped, trial }))
 
     if not seen.any(each => each.tally.did_run())
         and seen.max_by(each => past.trials[each.trial].order()) is some(newest) {
@@ -40,9 +66,117 @@ pub fn find(past: History) -> List<AbsentTest> {
   found.sorted_by(absent => absent.test.label())
 }
 
+// Returns the latest whole run of each line in which the test ran, but not then or since.
+fn stops_of(seen: [Sighting], latest: [Size?], is_current: [Bool]) -> List<Size> {
+  proved require every each in seen { each.trial < latest.size and each.trial < is_current.size }
+  claim every whole: Size {
+    result.has(whole)
+      == (ran_under(seen, latest, whole) and not still_runs_under(seen, latest, is_current, whole))
+  }
+
+  var still_runs = Map<Size, Bool>()
+  for done, sighting in seen {
+    invariant every whole: Size {
+      still_runs.has(whole) == ran_under(seen[..done], latest, whole)
+        and (still_runs.get(whole) == true)
+          == still_runs_under(seen[..done], latest, is_current, whole)
+    }
+
+    if not sighting.tally.did_run() { continue }
+    whole = latest[sighting.trial] else continue
+    edit runs = still_runs.get_or_insert(whole, false)
+    runs = runs or is_current[sighting.trial]
+  }
+
+  still_runs.keys().filter(whole => not still_runs[whole])
+}
+
+spec fn ran_under(seen: [Sighting], latest: [Size?], whole: Size) -> Bool {
+  any each in seen {
+    each.tally.did_run() and each.trial < latest.size and latest[each.trial] == whole
+  }
+}
+
+spec fn still_runs_under(
+  seen: [Sighting],
+  latest: [Size?],
+  is_current: [Bool],
+  whole: Size,
+) -> Bool {
+  any each in seen {
+    each.tally.did_run()
+      and each.trial < latest.size
+      and each.trial < is_current.size
+      and latest[each.trial] == whole
+      and is_current[each.trial]
+  }
+}
+
+spec fn is_only_newest_whole(past: History, whole: Size) -> Bool {
+  past.whole.has(whole) and every other in past.whole {
+    if other != whole and in_same_line(past.trials[other], past.trials[whole]) {
+      past.trials[other].run.id < past.trials[whole].run.id
+    }
+  }
+}
+
+spec fn is_shown_stopped(past: History, test: TestId, whole: Size) -> Bool {
+  is_newest_whole(past, whole)
+    and past.sightings.get(test) is some(seen)
+    and has_stopped(past.trials, seen, whole)
+}
+
+spec fn is_newest_whole(past: History, whole: Size) -> Bool {
+  past.whole.has(whole) and every other in past.whole {
+    if in_same_line(past.trials[other], past.trials[whole]) {
+      past.trials[other].run.id <= past.trials[whole].run.id
+    }
+  }
+}
+
+spec fn has_stopped(trials: [Trial], seen: [Sighting], whole: Size) -> Bool {
+  (any sighting in seen { ran_in_line(trials, sighting, whole) }) and every sighting in seen {
+    if ran_in_line(trials, sighting, whole) {
+      trials[sighting.trial].run.id <= trials[whole].run.id
+        and trials[sighting.trial].revision != trials[whole].revision
+    }
+  }
+}
+
+spec fn ran_in_line(trials: [Trial], sighting: Sighting, whole: Size) -> Bool {
+  tally = sighting.tally
+  tally.passes + tally.failures + tally.passes_on_retry > 0
+    and sighting.trial < trials.size
+    and whole < trials.size
+    and in_same_line(trials[sighting.trial], trials[whole])
+}
+
+spec fn in_same_line(a: Trial, b: Trial) -> Bool {
+  a.run.branch == b.run.branch and a.platform == b.platform
+}
+
 // Returns, for each trial, one from the newest whole run in its line. Any other run may lack a test
 // only because its results are missing.
 fn latest_whole_in_line(past: History) -> List<Size?> {
+  claim result.size == past.trials.size
+  claim every at, latest in result {
+    if latest is some(whole) {
+      is_newest_whole(past, whole) and in_same_line(past.trials[at], past.trials[whole])
+    }
+  }
+
+  claim every at, latest in result {
+    every whole in past.whole {
+      if in_same_line(past.trials[at], past.trials[whole]) { latest is not none }
+    }
+  }
+
+  claim every a in 0..result.size {
+    every b in 0..result.size {
+      if in_same_line(past.trials[a], past.trials[b]) { result[a] == result[b] }
+    }
+  }
+
   by_line = past.whole.group_by(at => past.trials[at].line())
   past.trials.map(trial => by_line.get(trial.line())?.max_by(at => past.trials[at].order()))
 }

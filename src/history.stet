@@ -73,10 +73,17 @@ pub type History {
     every sighting in seen { sighting.trial < @trials.size }
   }
 
+  // A whole run is shown by a job that ran to its end and has a report.
+  claim every at in @whole { ran_to_its_end(@trials, at) }
+
   // Each result is filed under its own job's revision and platform.
   claim every trial in @trials {
     trial.revision == trial.run.revision() and trial.platform == trial.run.platform_of(trial.job)
   }
+
+spec fn ran_to_its_end(trials: [Trial], at: Size) -> Bool {
+  at < trials.size and trials[at].has_report and trials[at].job.ending is :succeeded | :failed
+}
 
 pub fn History.new() -> History { History {} }
 
@@ -89,6 +96,9 @@ pub fn History.add(edit self, take record: RunRecord) {
   charges = reruns.charges(jobs)
   var complete = List<Size>()
   for index, job in jobs {
+    invariant every at in complete { ran_to_its_end(@trials, at) }
+    invariant every at in @whole { ran_to_its_end(@trials, at) }
+
     var cases = List<junit.Case>(), has_report = false
     for file in counted {
       if file.job != index { continue }
@@ -123,6 +133,9 @@ pub fn History.add(edit self, take record: RunRecord) {
 
   slots = jobs.map(job => job.slot()) + unstarted
   for platform, there in complete.group_by(at => @trials[at].platform) {
+    invariant every at in @whole { ran_to_its_end(@trials, at) }
+
+    prove every at in there { complete.has(at) }
     if whole_runs.is_whole(platform, slots, there.map(at => @trials[at].job)) {
       @whole.push(there.max_by(at => @trials[at].order()) else panic("a group is never empty"))
     }
