@@ -54,10 +54,17 @@ Proved, for the jobs and test cases that were read:
   are taken from. Recognizing such jobs, and those where most tests failed, is only tested.
 - A run's jobs are charged no more time than its reruns took, and only if they failed. Dividing a
   job's charge among its tests is only tested.
+- A test is listed as stopped just when it ran on a branch and platform, but has no pass or failure
+  there on the revision of the newest run that was taken as whole, or in a later run.
+- A run is taken as whole only if each of its jobs on the platform, started or not, has an attempt
+  that succeeded or merely failed, with a report and none that's missing or unmatched. That the
+  report wasn't carried over, that the attempt wasn't set aside for its mass failures or its name,
+  and that every whole run is found are only tested.
 
 The rest is only tested: ZIP, DEFLATE and XML, matching artifacts to jobs, what counts as a revision
-or a platform, the lists of broken and absent tests, the output, and the HTTP calls, including that
-storage never gets the token. The runtime also checks where the token may go.
+or a platform, which listed jobs never started, the lists of tests that are broken or never ran, the
+output, and the HTTP calls, including that storage never gets the token. The runtime also checks
+where the token may go.
 
 The tests use fake servers that follow GitHub's API. **It has never been run against GitHub itself.**
 On one such server, 1,000 runs with 33 million results took 26 s of processor time and 1.2 GB.

@@ -31,6 +31,16 @@ pub data RunRecord {
   gaps: List<Gap>,
 }
 
+fn RunRecord.slots(self) -> List<Slot> {
+  claim every job in @jobs {
+    result.has(Slot { name: job.name, runner: job.runner, attempt: job.attempt })
+  }
+
+  claim every slot in @unstarted { result.has(slot) }
+
+  @jobs.map(job => job.slot()) + @unstarted
+}
+
 // A job whose results can be believed. `rerun_ms` is the rerun time that its failure caused.
 pub data Trial {
   run: Run,
@@ -88,7 +98,18 @@ spec fn ran_to_its_end(trials: [Trial], at: Size) -> Bool {
 pub fn History.new() -> History { History {} }
 
 pub fn History.add(edit self, take record: RunRecord) {
-  RunRecord { run, jobs, unstarted, files, gaps } = take record
+  // A run is never taken as whole where a job, started or not, has no attempt that delivered.
+  claim every at in @whole {
+    (old @whole).has(at) or every slot in (old record).slots() {
+      if slot.may_be_on(@trials[at].platform) {
+        has_delivered(old record, slot.name, @trials[at].platform)
+      }
+    }
+  }
+
+  spec given = record
+  slots = record.slots()
+  RunRecord { run, jobs, files, gaps, .. } = take record
   @run_count += 1
   @read_gaps.append(gaps)
 
@@ -98,9 +119,17 @@ pub fn History.add(edit self, take record: RunRecord) {
   for index, job in jobs {
     invariant every at in complete { ran_to_its_end(@trials, at) }
     invariant every at in @whole { ran_to_its_end(@trials, at) }
+    invariant @whole == old @whole
+    invariant every at in complete {
+      has_delivered(given, @trials[at].job.name, @trials[at].platform)
+    }
 
     var cases = List<junit.Case>(), has_report = false
     for file in counted {
+      invariant if has_report {
+        any each in given.files { each.job == index }
+      }
+
       if file.job != index { continue }
       cases.extend(file.report.cases)
       has_report = true
@@ -131,14 +160,35 @@ pub fn History.add(edit self, take record: RunRecord) {
     })
   }
 
-  slots = jobs.map(job => job.slot()) + unstarted
   for platform, there in complete.group_by(at => @trials[at].platform) {
     invariant every at in @whole { ran_to_its_end(@trials, at) }
 
-    prove every at in there { complete.has(at) }
+    invariant every at in @whole {
+      (old @whole).has(at) or every slot in slots {
+        if slot.may_be_on(@trials[at].platform) {
+          has_delivered(given, slot.name, @trials[at].platform)
+        }
+      }
+    }
+
+    prove every at in there { complete.has(at) and @trials[at].platform == platform }
     if whole_runs.is_whole(platform, slots, there.map(at => @trials[at].job)) {
+      prove every slot in slots {
+        if slot.may_be_on(platform) { has_delivered(given, slot.name, platform) }
+      }
+
       @whole.push(there.max_by(at => @trials[at].order()) else panic("a group is never empty"))
     }
+  }
+}
+
+spec fn has_delivered(record: RunRecord, name: Text, platform: Platform) -> Bool {
+  any index, job in record.jobs {
+    job.name == name
+      and job.runner == platform.runner
+      and job.ending is :succeeded | :failed
+      and (any file in record.files { file.job == index })
+      and every gap in record.gaps { gap.job is some(other) and other != index }
   }
 }
 

@@ -4,6 +4,14 @@ import ./builds { Job, Platform, Slot }
 // `slots` has all that the run was meant to do, and `complete` has its jobs on the platform that
 // lack no results.
 pub fn is_whole(platform: Platform, slots: [Slot], complete: [Job]) -> Bool {
+  claim if result {
+    every slot in slots {
+      if slot.may_be_on(platform) {
+        any job in complete { job.name == slot.name }
+      }
+    }
+  }
+
   expected = slots.filter(slot => slot.may_be_on(platform))
   expected.all(slot => {
     complete.any(job => job.name == slot.name) and not has_namesake(slot, expected)
