@@ -112,6 +112,7 @@ spec fn still_runs_under(
   }
 }
 
+// This rules out a tie, which would take a run that was added to the history twice.
 spec fn is_only_newest_whole(past: History, whole: Size) -> Bool {
   past.whole.has(whole) and every other in past.whole {
     if other != whole and in_same_line(past.trials[other], past.trials[whole]) {
