@@ -56,8 +56,13 @@ None.
 - Canceled jobs are set aside, and so are jobs of one attempt that share a name and a runner. They're
   listed only if they have a report. A job that GitHub marks as timed out still has its results
   counted.
-- An artifact goes to the job whose name shares most words with its own, then to one that was
-  running at the upload, then to one whose whole name matches. After that a tie is listed as missing.
+- An artifact goes to the job whose name shares most words with its own. Within one matrix, it then
+  goes to a job whose values are all in its name. Then it goes to one that was running at the upload,
+  and then to one whose whole name matches, apart from a count of shards. After that a tie is listed
+  as missing.
+- An artifact that's named in full for a job that had ended may be that job's late report. So it's
+  listed as missing, and not given to a job that only wins by running, unless it's named in full for
+  that job too and the two aren't in one matrix. A plain `junit` is named for a job that's just `test`.
 - A report is carried over if the same bytes came from an earlier attempt of the run, from a job
   that had already ended, or from the same job. Reports aren't compared between runs.
 - A cut-off XML file counts for its complete test cases. A cut-off archive counts for nothing.

@@ -28,7 +28,7 @@ pub fn find_sources(jobs: [Job], artifacts: [Artifact]) -> List<Size?> {
 // A wrong guess could mix two platforms' results, so a tie is never broken by chance.
 fn best_fit(jobs: [Job], artifact: Artifact) -> Size? {
   (words, attempt) = words_and_attempt(artifact.name)
-  var candidates = List<Size>()
+  var fits = List<Fit>()
   for index, job in jobs {
     is_in_attempt = if attempt is some(stated) {
       job.attempt == stated
@@ -36,22 +36,85 @@ fn best_fit(jobs: [Job], artifact: Artifact) -> Size? {
       not jobs.any(later => later.is_rerun_of(job) and later.started <= artifact.uploaded)
     }
 
-    if is_in_attempt and job.started <= artifact.uploaded { candidates.push(index) }
+    if is_in_attempt and job.started <= artifact.uploaded {
+      fits.push(fit_of(index, job, words, artifact.uploaded))
+    }
   }
 
-  fits = candidates.map(index => fit(jobs[index], words, artifact.uploaded))
-  best = try fits.max()
-  if fits.count(each => each == best) > 1 { return none }
-  candidates[try fits.find(best)]
+  // The name comes before the time, since a late report arrives while other jobs are running.
+  closest = closest_by_name(fits)
+  best = try closest.max_by(fit => fit.rank())
+  if closest.any(fit => fit.job != best.job and fit.casts_doubt_on(best)) { none } else { best.job }
 }
 
-// Greater is better. The name comes before the time, since a late report arrives while other jobs
-// are running.
-fn fit(job: Job, artifact_words: [Text], uploaded: Moment) -> (Int, Bool, Bool) {
-  job_words = Set.of(words_of(job.name).filter(word => not common_words.has(word)))
-  shared = job_words.count(word => artifact_words.has(word))
-  was_running = uploaded <= (job.finished else uploaded)
-  (shared, was_running, shared == job_words.size)
+// How well an artifact fits the job at position `job`.
+data Fit {
+  job: Size,
+  matrix: Text?,  // the part of the job's name before its matrix values, if it has any
+  shared_words: Size,
+  has_all_values: Bool,
+  has_whole_name: Bool,
+  is_named: Bool,  // The name is enough to suspect this job, even if it had ended.
+  was_running: Bool,
+}
+
+fn Fit.rank(self) -> (Bool, Bool) { (@was_running, @has_whole_name) }
+
+// A report that's named for one job may be late, so it isn't given to another just for running. But
+// "linux" and "linux tests" are both named by "junit-linux", and are stages that the time tells
+// apart.
+fn Fit.casts_doubt_on(self, best: Fit) -> Bool {
+  in_one_matrix = @matrix is not none and @matrix == best.matrix
+  @rank() == best.rank() or (@is_named and (in_one_matrix or not best.is_named))
+}
+
+fn fit_of(position: Size, job: Job, artifact_words: [Text], uploaded: Moment) -> Fit {
+  name = without_shard_counts(job.name)
+  (title, values) = name.cut_text(" (")
+  own_words = telling_words(name)
+  has_whole_name = own_words.all(word => artifact_words.has(word))
+
+  // A job that's just called "test" has no telling words, so nor has a report that's named for it.
+  is_plain_pair =
+    name.lower_ascii() is "test" | "tests" and artifact_words.all(word => common_words.has(word))
+
+  Fit {
+    job: position,
+    matrix: if values is none { none } else { title },
+    shared_words: telling_words(job.name).count(word => artifact_words.has(word)),
+    has_all_values: telling_words(values else "").all(word => artifact_words.has(word)),
+    has_whole_name,
+    is_named: (has_whole_name and not own_words.is_empty()) or is_plain_pair,
+    was_running: uploaded <= (job.finished else uploaded),
+  }
+}
+
+// A report's name has all of its job's matrix values, so if there's a "test (linux)" then
+// "junit-linux" isn't from "test (linux, debug)".
+fn closest_by_name(fits: [Fit]) -> List<Fit> {
+  most = fits.map(fit => fit.shared_words).max() else return []
+  closest = fits.filter(fit => fit.shared_words == most)
+  closest.filter(fit => {
+    fit.has_all_values
+      or not closest.any(other => other.has_all_values and other.matrix == fit.matrix)
+  })
+}
+
+// A report's name may leave out how many shards there are. This turns "test (1/4)" into "test (1
+// )".
+fn without_shard_counts(name: Str) -> Text {
+  var kept = ""
+  for index, part in name.split('/').list() {
+    kept.add(if index == 0 { part } else { " {part[part.skip(0, digits)..]}" })
+  }
+
+  kept
+}
+
+const digits = ascii_set("0123456789")
+
+fn telling_words(name: Str) -> Set<Text> {
+  Set.of(words_of(name).filter(word => not common_words.has(word)))
 }
 
 // Nearly every report's name has one of these, so they don't tell jobs apart.

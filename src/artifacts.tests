@@ -49,3 +49,140 @@ test "a report that arrives during the next attempt goes to the attempt that lac
   on_time = Artifact { ..late, id: 2, uploaded: minute(18) }
   expect find_sources(jobs, [on_time, late]) == [1, 0]
 }
+
+// The first job has ended by the time of the upload, and the second is still running.
+fn source_after_first_ends(ended: Str, running: Str, name: Str) -> Text {
+  source_among([job_of(ended, 1, 0, 5), job_of(running, 1, 0, 9)], name, 6)
+}
+
+test source_after_first_ends {
+  "test (linux)", "test (linux, debug)", "junit-linux" => "test (linux)/1"
+  "unit (linux)", "unit (linux-arm)", "junit-linux"    => "unit (linux)/1"
+  "test (2/2)", "test (1/2)", "junit-2"                => "test (2/2)/1"
+  "unit", "unit (2)", "junit-unit"                     => "unknown"
+  "test (linux)", "build (linux)", "junit-linux"       => "unknown"
+  "test (15, 16)", "test (16, 15)", "junit-15-16"      => "unknown"
+  "test", "test-windows", "junit"                      => "unknown"
+  "test", "e2e", "playwright-test-report"              => "e2e/1"
+  "linux", "linux tests", "junit-linux"                => "linux tests/1"
+  "Test Report", "build", "test-results"               => "build/1"
+  "build (linux)", "test (linux)", "junit-linux"       => "test (linux)/1"
+  "build (linux)", "unit (linux)", "junit-linux"       => "unit (linux)/1"
+}
+
+test "a name is whole without the count of shards" {
+  jobs = [job_of("test (linux, 1/2)", 1, 0, 9), job_of("test (linux-arm, 1/2)", 1, 0, 9)]
+  expect source_among(jobs, "junit-linux-1", 8) == "test (linux, 1/2)/1"
+}
+
+table Title | text: Str {
+  plain     | "test"
+  unit      | "unit"
+  unit_docs | "unit docs"
+}
+
+table Value | text: Str {
+  linux     | "linux"
+  linux_arm | "linux-arm"
+  debug     | "debug"
+  two       | "2"
+}
+
+type Values = List<Value> where it.size <= 2
+type Shard = Int where 1 <= it <= 2
+type Minutes = Int where 0 <= it <= 4
+
+// Attempts start ten minutes apart, so a report can arrive during the next one, or after it.
+type Delay = Int where 0 <= it <= 20
+
+data DrawnAttempt { start: Minutes, length: Minutes, uploads_after: Delay? }
+
+data DrawnJob {
+  title: Title,
+  values: Values,
+  shard: Shard?,
+  first: DrawnAttempt,
+  rerun: DrawnAttempt?,
+}
+
+type DrawnJobs = List<DrawnJob> where it.size <= 8
+
+// What a workflow puts in its artifacts' names, besides the matrix values.
+data Naming { has_title: Bool, has_shard_count: Bool, has_attempt: Bool }
+
+// `sources` has the position of the job that really made each artifact.
+data DrawnRun { jobs: List<Job> = [], artifacts: List<Artifact> = [], sources: List<Size> = [] }
+
+fn DrawnJob.name(self) -> Text {
+  var values: List<Text> = @values.map(value => "{value.text}")
+  if @shard is some(shard) { values.push("{shard}/2") }
+  if values.is_empty() { @title.text } else { "{@title.text} ({values.join(", ")})" }
+}
+
+fn DrawnJob.artifact_name(self, naming: Naming, attempt: Int) -> Text {
+  var name = "junit"
+  if naming.has_title { name += "-{@title.text}" }
+  for value in @values { name += "-{value.text}" }
+  if @shard is some(shard) {
+    name += if naming.has_shard_count { "-{shard}-of-2" } else { "-{shard}" }
+  }
+
+  if naming.has_attempt { name += "-attempt-{attempt}" }
+  name
+}
+
+fn run_with(drawn: [DrawnJob], naming: Naming) -> DrawnRun {
+  var run = DrawnRun {}
+  for job in drawn {
+    if run.jobs.any(other => other.name == job.name()) { continue }
+    var attempts: List<DrawnAttempt> = [job.first]
+    if job.rerun is some(rerun) { attempts.push(rerun) }
+    for index, attempt in attempts {
+      start = 10 * index + attempt.start
+      if attempt.uploads_after is some(delay) {
+        name = job.artifact_name(naming, index + 1)
+        run.artifacts.push(Artifact {
+          id: 1,
+          name,
+          uploaded: minute(start + delay),
+          is_expired: false,
+        })
+
+        run.sources.push(run.jobs.size)
+      }
+
+      run.jobs.push(job_of(job.name(), index + 1, start, start + attempt.length))
+    }
+  }
+
+  run
+}
+
+test "a report that's named for its job never goes to another, however late it is" (
+  drawn: DrawnJobs,
+  has_shard_count: Bool,
+  has_attempt: Bool,
+) {
+  run = run_with(drawn, Naming { has_title: true, has_shard_count, has_attempt })
+  for index, source in find_sources(run.jobs, run.artifacts) {
+    found = run.jobs[source else continue]
+    real = run.jobs[run.sources[index]]
+    expect found.name == real.name
+    if has_attempt { expect found.attempt == real.attempt }
+  }
+}
+
+test "in one matrix, its values and the attempt are enough to match every report" (
+  title: Title,
+  attempts: [(DrawnAttempt, DrawnAttempt?); 8],
+  has_shard_count: Bool,
+) {
+  rows: List<Values> = [[:linux], [:linux_arm], [:linux, :debug], [:linux_arm, :debug]]
+  matrix = List.filled_by(8, at => {
+    (first, rerun) = attempts[at]
+    DrawnJob { title, values: rows[at / 2], shard: at % 2 + 1, first, rerun }
+  })
+
+  run = run_with(matrix, Naming { has_title: false, has_shard_count, has_attempt: true })
+  for index, source in find_sources(run.jobs, run.artifacts) { expect source == run.sources[index] }
+}

@@ -170,6 +170,22 @@ test "a report that could be from either of two jobs is listed, and not counted"
   })
 }
 
+test "a late report from one platform doesn't make a test flaky on another" {
+  with_github(() => {
+    Peers.jobs = [
+      FakeJob { run: 1, name: "test (linux)", attempt: 1, ending: "success" },
+      FakeJob { run: 1, name: "test (linux, debug)", attempt: 1, ending: "failure" },
+      FakeJob { run: 1, name: "test (linux, debug)", attempt: 2, ending: "failure" },
+    ]
+    Peers.artifacts = [
+      upload(1, "junit-linux-debug", 1, "pays-"),
+      upload(1, "junit-linux", 2, "pays+"),
+    ]
+    output = run_command("acme/shop").stdout
+    expect output.contains("from 2 jobs.\nNo test both") and output.contains("Failed once")
+  })
+}
+
 test "when storage is down, the findings are marked as incomplete" {
   with_github(() => {
     set_peer("storage", each(:down, :drop, :status(503)))
