@@ -1,6 +1,7 @@
 // Finds the tests that never ran, or have stopped running.
-import ./history { History, Sighting, Trial }
+import ./history { History, Trial }
 import ./junit { TestId }
+import ./sightings { Sighting }
 
 pub table Absence | heading: Str {
   never_ran       | "Never ran: skipped in every report"

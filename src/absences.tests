@@ -1,7 +1,7 @@
 import ./builds
 import ./carry_over { ReportFile }
 import ./fixtures { history_of, played, record_of, revisions_of, run_of }
-import ./history { RunRecord }
+import ./records { RunRecord }
 
 fn absences_in(past: History) -> Text {
   find(past)

@@ -1,8 +1,8 @@
 // Takes the test reports out of a downloaded artifact.
 import sha256
 import ./carry_over { ReportFile }
-import ./history { Problem }
 import ./junit
+import ./records { Problem }
 import ./zip
 
 // With a problem, `files` has what could still be read.

@@ -7,26 +7,32 @@ import ./junit
 pub data ReportFile { job: Size, digest: [u8; 32], report: junit.Report }
 
 // Returns the files of one run that hold new results. Of equal files, the first job's is kept.
-pub fn originals(jobs: [Job], take files: List<ReportFile>) -> List<ReportFile> {
+pub fn originals(jobs: [Job], files: [ReportFile]) -> List<ReportFile> {
   require every file in files { file.job < jobs.size }
 
   // A report is counted in only one attempt, and only once for a job.
   claim has_no_repeats(jobs, result)
 
   // No report is lost, and none is made up.
-  claim every file in old files {
+  claim every file in files {
     any kept in result { kept.digest == file.digest }
   }
 
-  claim every kept in result { (old files).has(kept) }
+  claim every kept in result { files.has(kept) }
 
-  files.sort_by(file => (jobs[file.job].attempt, jobs[file.job].started))
+  oldest_first = List.filled_by(files.size, at => at).sorted_by(at => {
+    job = jobs[files[at].job]
+    (job.attempt, job.started)
+  })
+
+  prove every at in 0..files.size { oldest_first.has(at) }
+
   var kept = List<ReportFile>(), positions = Map<[u8; 32], List<Size>>()
-  for done, file in files {
+  for done, next in oldest_first {
     invariant has_no_repeats(jobs, kept)
     invariant every each in kept { files.has(each) }
-    invariant every each in files[..done] {
-      any other in kept { other.digest == each.digest }
+    invariant every each in oldest_first[..done] {
+      any other in kept { other.digest == files[each].digest }
     }
 
     invariant every at in 0..kept.size {
@@ -37,6 +43,7 @@ pub fn originals(jobs: [Job], take files: List<ReportFile>) -> List<ReportFile> 
       every at in list { at < kept.size and kept[at].digest == digest }
     }
 
+    file = files[next]
     edit equal_files = positions.get_or_insert(file.digest, [])
     if equal_files.all(at => ran_side_by_side(jobs, kept[at].job, file.job)) {
       equal_files.push(kept.size)

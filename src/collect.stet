@@ -5,7 +5,8 @@ import ./artifacts { Artifact }
 import ./builds { Job, Run, Slot }
 import ./bundles { Bundle }
 import ./github { Repository }
-import ./history { Gap, History, RunRecord }
+import ./history { History }
+import ./records { Gap, RunRecord }
 
 // `patterns` match the names of the artifacts that hold reports. `grace` is how long after its job
 // ends a report may still turn up.
@@ -18,13 +19,13 @@ const runs_at_once = 8
 pub fn read_history(repository: Repository, runs: [Run], plan: Plan) -> History {
   var past = History()
   for batch in runs.chunks(runs_at_once) {
-    records = tasks.map(batch, run => read_run(repository, run, plan) catch e {
+    fetched = tasks.map(batch, run => read_run(repository, run, plan) catch e {
       Log.line("flaky: can't read run {run.id}: {e}")
       gap = Gap { subject: "run {run.id}", url: run.url, problem: :unavailable }
       RunRecord { run, jobs: [], unstarted: [], files: [], gaps: [gap] }
     })
 
-    for record in take records { past.add(record) }
+    for record in fetched { past.add(record) }
   }
 
   past

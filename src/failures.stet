@@ -1,8 +1,9 @@
 // Finds the tests that are failing now, with no sign that it's at random.
 import ./builds { Platform, Revision }
 import ./flakes { FlakyTest }
-import ./history { History, Sighting, Trial }
+import ./history { History, Trial }
 import ./junit { TestId }
+import ./sightings { Sighting }
 
 pub table Verdict | heading: Str {
   broken          | "Broken: failed at least twice, and not passed since"

@@ -3,7 +3,8 @@ import ./absences { Absence }
 import ./builds { Platform }
 import ./failures { Verdict }
 import ./flakes { FlakyTest }
-import ./history { Gap, History, Trial }
+import ./history { History, Trial }
+import ./records { Gap }
 import ./results { Distrust }
 
 pub data Place { branch: Text, commit: Text, platform: Platform }

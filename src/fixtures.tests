@@ -3,8 +3,9 @@ import crc
 import sha256
 import ./builds { Ending, Job, Run }
 import ./carry_over { ReportFile }
-import ./history { History, RunRecord }
+import ./history { History }
 import ./junit { Case, Report, Status, TestId }
+import ./records { RunRecord }
 
 pub fn minute(count: Int) -> Moment { Moment.epoch() + 1m * count }
 

@@ -1,6 +1,7 @@
 // Finds the tests that fail at random, and ranks them by the rerun time that they caused.
-import ./history { History, Sighting, Trial }
+import ./history { History, Trial }
 import ./junit { TestId }
+import ./sightings { Sighting }
 
 // The evidence that a test is flaky. If its runner retried it, both are the same sighting.
 pub data Flake { failed: Sighting, passed: Sighting }

@@ -1,50 +1,18 @@
 // Gathers the results of many runs, test by test.
-import ./builds { Job, Platform, Revision, Run, Slot }
-import ./carry_over { ReportFile }
-import ./junit { TestId }
+import ./builds { Job, Platform, Revision, Run }
+import ./carry_over
+import ./junit { Case, TestId }
+import ./records { Gap, RunRecord }
 import ./reruns
 import ./results { Distrust, Tally }
+import ./sightings { Sighting }
 import ./whole_runs
-
-// Why some results are missing.
-pub table Problem | description: Str {
-  no_report       | "no new report was uploaded"
-  expired         | "the report has expired"
-  cut_off         | "the report is cut off, so only its complete results count"
-  damaged         | "the archive is damaged"
-  too_large       | "the report is larger than --max-report-mb"
-  unmatched       | "can't tell which job made the report"
-  unavailable     | "it couldn't be downloaded"
-}
-
-// `url` is the page of the job, or of the run if the job isn't known. `job` is the position, among
-// the run's jobs, of the one that uploaded the report.
-pub data Gap { subject: Text, url: Text, problem: Problem, job: Size? = none }
-
-// All that was read of one run. Each of `jobs` really ran, and isn't a copy from an earlier
-// attempt.
-pub data RunRecord {
-  run: Run,
-  jobs: List<Job>,
-  unstarted: List<Slot>,
-  files: List<ReportFile>,
-  gaps: List<Gap>,
-}
-
-fn RunRecord.slots(self) -> List<Slot> {
-  claim every job in @jobs {
-    result.has(Slot { name: job.name, runner: job.runner, attempt: job.attempt })
-  }
-
-  claim every slot in @unstarted { result.has(slot) }
-
-  @jobs.map(job => job.slot()) + @unstarted
-}
 
 // A job whose results can be believed. `rerun_ms` is the rerun time that its failure caused.
 pub data Trial {
   run: Run,
   job: Job,
+  position: Size,  // among its run's jobs
   revision: Revision,
   platform: Platform,
   has_report: Bool,
@@ -62,9 +30,6 @@ pub fn Trial.line(self) -> (Text, Platform) { (@run.branch, @platform) }
 // Runs are numbered as they're created. Rerunning an old one doesn't make its revision newer.
 pub fn Trial.order(self) -> (Int, Int) { (@run.id, @job.attempt) }
 
-// One test's result in the trial at this position.
-pub data Sighting { trial: Size, tally: Tally }
-
 pub data SetAside { job: Job, reason: Distrust }
 
 pub type History {
@@ -75,12 +40,26 @@ pub type History {
   pub readonly whole: List<Size> = [],
   pub readonly set_aside: List<SetAside> = [],
   read_gaps: List<Gap> = [],
+  // The test cases that were counted for each trial.
+  pub readonly cases: ProofOnly<List<List<Case>>> = proof_only([]),
 }
   // No result comes from a job whose machine was lost or never set up.
   claim every trial in @trials { trial.job.ending is not :machine_lost | :setup_failed }
 
   claim every _, seen in @sightings {
     every sighting in seen { sighting.trial < @trials.size }
+  }
+
+  // A test has one sighting in each trial that has a case for it, with just those cases' results.
+  claim @cases.size == @trials.size
+  claim sightings.are_just(@sightings, @cases)
+
+  // No result comes from a job in which most tests failed.
+  claim every at in 0..@trials.size {
+    not results.is_mass_failure(
+      sightings.failed_in(@sightings, at),
+      sightings.ran_in(@sightings, at),
+    )
   }
 
   // A whole run is shown by a job that ran to its end and has a report.
@@ -97,89 +76,129 @@ spec fn ran_to_its_end(trials: [Trial], at: Size) -> Bool {
 
 pub fn History.new() -> History { History {} }
 
-pub fn History.add(edit self, take record: RunRecord) {
+pub fn History.add(edit self, record: RunRecord) {
+  // What was there is left as it was.
+  claim (old @trials).is_prefix_of(@trials) and (old @cases).is_prefix_of(@cases)
+
+  // Each new trial is a different job of this run. It has the cases of that job's own files,
+  // without those that were carried over.
+  claim are_from(
+    record,
+    carry_over.originals(record.jobs, record.files),
+    @trials,
+    @cases,
+    old @trials.size,
+  )
+
+  // A job becomes a trial just when it can be believed.
+  claim every index, reading in record.readings(carry_over.originals(record.jobs, record.files)) {
+    (reading.distrust is none) == has_trial(@trials, old @trials.size, index)
+  }
+
   // A run is never taken as whole where a job, started or not, has no attempt that delivered.
   claim every at in @whole {
-    (old @whole).has(at) or every slot in (old record).slots() {
+    (old @whole).has(at) or every slot in record.slots() {
       if slot.may_be_on(@trials[at].platform) {
-        has_delivered(old record, slot.name, @trials[at].platform)
+        has_delivered(record, slot.name, @trials[at].platform)
       }
     }
   }
 
-  spec given = record
-  slots = record.slots()
-  RunRecord { run, jobs, files, gaps, .. } = take record
   @run_count += 1
-  @read_gaps.append(gaps)
+  @read_gaps.extend(record.gaps)
 
-  counted = carry_over.originals(jobs, files)
-  charges = reruns.charges(jobs)
-  var complete = List<Size>()
-  for index, job in jobs {
-    invariant every at in complete { ran_to_its_end(@trials, at) }
-    invariant every at in @whole { ran_to_its_end(@trials, at) }
-    invariant @whole == old @whole
-    invariant every at in complete {
-      has_delivered(given, @trials[at].job.name, @trials[at].platform)
+  counted = carry_over.originals(record.jobs, record.files)
+  readings = record.readings(counted)
+  whole = whole_runs.find(record, readings)
+  charges = reruns.charges(record.jobs)
+  spec first = @trials.size
+  for index, job in record.jobs {
+    invariant (old @trials).is_prefix_of(@trials) and (old @cases).is_prefix_of(@cases)
+    invariant every at in first..@trials.size { @trials[at].position < index }
+    invariant are_from(record, counted, @trials, @cases, first)
+    invariant every done in 0..index {
+      (readings[done].distrust is none) == has_trial(@trials, first, done)
     }
 
-    var cases = List<junit.Case>(), has_report = false
-    for file in counted {
-      invariant if has_report {
-        any each in given.files { each.job == index }
+    invariant every at in @whole {
+      (old @whole).has(at) or (at >= first and whole.has(@trials[at].position))
+    }
+
+    reading = readings[index]
+    if reading.distrust is some(reason) {
+      if reading.has_report or reason.is_machine_failure {
+        @set_aside.push(SetAside { job, reason })
       }
 
-      if file.job != index { continue }
-      cases.extend(file.report.cases)
-      has_report = true
-    }
-
-    tallies = results.tally_cases(cases)
-    if results.distrust(job, jobs, tallies) is some(reason) {
-      if has_report or reason.is_machine_failure { @set_aside.push(SetAside { job, reason }) }
       continue
     }
 
-    for test, tally in tallies {
-      @sightings.get_or_insert(test, []).push(Sighting { trial: @trials.size, tally })
-    }
-
-    // A report that matches no job could be this one's.
-    has_gap = gaps.any(gap => gap.job is none or gap.job == index)
-    if has_report and not has_gap and job.ending != :timed_out { complete.push(@trials.size) }
-
-    @trials.push(Trial {
-      run,
+    trial = Trial {
+      run: record.run,
       job,
-      revision: run.revision(),
-      platform: run.platform_of(job),
-      has_report,
-      failed_tests: tallies.count((_, tally) => tally.has_failure()),
+      position: index,
+      revision: record.run.revision(),
+      platform: record.run.platform_of(job),
+      has_report: reading.has_report,
+      failed_tests: reading.tallies.count((_, tally) => tally.has_failure()),
       rerun_ms: charges[index],
-    })
-  }
-
-  for platform, there in complete.group_by(at => @trials[at].platform) {
-    invariant every at in @whole { ran_to_its_end(@trials, at) }
-
-    invariant every at in @whole {
-      (old @whole).has(at) or every slot in slots {
-        if slot.may_be_on(@trials[at].platform) {
-          has_delivered(given, slot.name, @trials[at].platform)
-        }
-      }
     }
 
-    prove every at in there { complete.has(at) and @trials[at].platform == platform }
-    if whole_runs.is_whole(platform, slots, there.map(at => @trials[at].job)) {
-      prove every slot in slots {
-        if slot.may_be_on(platform) { has_delivered(given, slot.name, platform) }
-      }
-
-      @whole.push(there.max_by(at => @trials[at].order()) else panic("a group is never empty"))
-    }
+    @add_trial(
+      trial,
+      reading.tallies,
+      proof_only(records.cases_from(counted, index)),
+      whole.has(index),
+    )
   }
+}
+
+fn History.add_trial(
+  edit self,
+  trial: Trial,
+  tallies: Map<TestId, Tally>,
+  cases: ProofOnly<List<Case>>,
+  is_whole: Bool,
+) {
+  proved require results.are_tallies_of(tallies, cases)
+  proved require not results.has_mass_failure(tallies)
+  proved require trial.job.ending is not :machine_lost | :setup_failed
+  proved require trial.revision == trial.run.revision()
+    and trial.platform == trial.run.platform_of(trial.job)
+  proved require if is_whole {
+    trial.has_report and trial.job.ending is :succeeded | :failed
+  }
+
+  claim @trials == old @trials + [trial] and @cases == old @cases + [cases]
+  claim @whole == if is_whole { old @whole + [old @trials.size] } else { old @whole }
+
+  sightings.add(edit @sightings, @trials.size, tallies)
+  proof sightings.stay_just(old @sightings, @sightings, @cases, tallies, cases)
+  proof sightings.none_in_new_trial(old @sightings, @trials.size)
+  if is_whole { @whole.push(@trials.size) }
+  @trials.push(trial)
+  @cases = proof_only(@cases + [cases])
+}
+
+spec fn are_from(
+  record: RunRecord,
+  counted: [carry_over.ReportFile],
+  trials: [Trial],
+  cases: [List<Case>],
+  first: Size,
+) -> Bool {
+  every at in first..trials.size {
+    trial = trials[at]
+    trial.run == record.run
+      and record.jobs.get(trial.position) == trial.job
+      and at < cases.size
+      and cases[at] == records.cases_from(counted, trial.position)
+      and every earlier in first..at { trials[earlier].position != trial.position }
+  }
+}
+
+spec fn has_trial(trials: [Trial], first: Size, position: Int) -> Bool {
+  any at in first..trials.size { trials[at].position == position }
 }
 
 spec fn has_delivered(record: RunRecord, name: Text, platform: Platform) -> Bool {

@@ -20,10 +20,17 @@ test "results are lined up by test, without those of a failed machine" {
 
 test "a job that has only a carried-over report has no results" {
   var record = record_of(run_of(1, "a"), [played("linux", 1, "x-"), played("linux", 2, "")])
-  record.files.push(ReportFile { ..record.files[0], job: 1 })
+  record.files.push(carry_over.ReportFile { ..record.files[0], job: 1 })
   all = history_of([record])
   expect all.urls_with("x") == ["1/linux/1"]
   expect all.gaps() == [Gap { subject: "linux", url: "1/linux/2", problem: :no_report }]
+}
+
+test "a job in which most tests failed has no results, and doesn't spoil another's" {
+  plays = [played("linux", 1, "x+ a- b- c- d- e- f- g- h- i- j-"), played("windows", 1, "x+ a-")]
+  all = history_of([record_of(run_of(1, "a"), plays)])
+  expect all.urls_with("x") == ["1/windows/1"] and all.urls_with("a") == ["1/windows/1"]
+  expect all.urls_with("b") == []
 }
 
 test "a gap is listed once, and not for a job that never has reports" {

@@ -10,15 +10,21 @@ pub fn Tally.has_pass(self) -> Bool { @passes > 0 or @passes_on_retry > 0 }
 pub fn Tally.has_failure(self) -> Bool { @failures > 0 }
 pub fn Tally.did_run(self) -> Bool { @has_pass() or @has_failure() }
 
+// Other claims use these three, so a slip in one would otherwise change the claims with the code.
+claim every tally: Tally {
+  passes = tally.passes + tally.passes_on_retry
+  tally.has_pass() == (passes != 0)
+    and tally.has_failure() == (tally.failures != 0)
+    and tally.did_run() == (passes + tally.failures != 0)
+}
+
 pub fn tally_cases(cases: [Case]) -> Map<TestId, Tally> {
   // A test has just the passes and failures that are in the reports, so a missing one has none.
-  claim every test: TestId { is_tally_of(result.get(test) else Tally {}, test, cases) }
+  claim are_tallies_of(result, cases)
 
   var tallies = Map<TestId, Tally>()
   for done, case in cases {
-    invariant every test: TestId {
-      is_tally_of(tallies.get(test) else Tally {}, test, cases[..done])
-    }
+    invariant are_tallies_of(tallies, cases[..done])
 
     edit tally = tallies.get_or_insert(case.test, Tally {})
     match case.status {
@@ -32,7 +38,18 @@ pub fn tally_cases(cases: [Case]) -> Map<TestId, Tally> {
   tallies
 }
 
-spec fn is_tally_of(tally: Tally, test: TestId, cases: [Case]) -> Bool {
+pub spec fn are_tallies_of(tallies: Map<TestId, Tally>, cases: [Case]) -> Bool {
+  every test: TestId {
+    tallies.has(test) == has_case(cases, test)
+      and is_tally_of(tallies.get(test) else Tally {}, test, cases)
+  }
+}
+
+pub spec fn has_case(cases: [Case], test: TestId) -> Bool {
+  any case in cases { case.test == test }
+}
+
+pub spec fn is_tally_of(tally: Tally, test: TestId, cases: [Case]) -> Bool {
   tally.passes == count_of(cases, test, :passed)
     and tally.failures == count_of(cases, test, :failed)
     and tally.passes_on_retry == count_of(cases, test, :passed_on_retry)
@@ -57,6 +74,7 @@ const min_mass_failures = 10
 
 pub fn distrust(job: Job, run_jobs: [Job], tallies: Map<TestId, Tally>) -> Distrust? {
   claim if job.ending is :machine_lost | :setup_failed { result is not none }
+  claim (result is none) == is_believable(job, run_jobs, tallies)
 
   failed = tallies.count((_, tally) => tally.has_failure())
   ran = tallies.count((_, tally) => tally.did_run())
@@ -77,4 +95,28 @@ pub fn distrust(job: Job, run_jobs: [Job], tallies: Map<TestId, Tally>) -> Distr
       none
     }
   }
+}
+
+pub spec fn is_believable(job: Job, run_jobs: [Job], tallies: Map<TestId, Tally>) -> Bool {
+  job.ending is :succeeded | :failed | :timed_out
+    and not has_mass_failure(tallies)
+    and run_jobs.count(
+      other => other.attempt == job.attempt
+        and other.name == job.name
+        and other.runner == job.runner
+    ) <= 1
+}
+
+pub spec fn has_mass_failure(tallies: Map<TestId, Tally>) -> Bool {
+  is_mass_failure(failed_count(tallies), ran_count(tallies))
+}
+
+pub spec fn is_mass_failure(failed: Int, ran: Int) -> Bool { failed >= 10 and 2 * failed > ran }
+
+pub spec fn failed_count(tallies: Map<TestId, Tally>) -> Int {
+  tallies.entry_list().count(entry => entry.value.has_failure())
+}
+
+pub spec fn ran_count(tallies: Map<TestId, Tally>) -> Int {
+  tallies.entry_list().count(entry => entry.value.did_run())
 }
