@@ -1,4 +1,5 @@
 // Finds the tests that fail at random, and ranks them by the rerun time that they caused.
+import ./blame
 import ./history { History, Trial }
 import ./junit { TestId }
 import ./sightings { Sighting }
@@ -15,8 +16,22 @@ pub fn rank(past: History) -> List<FlakyTest> {
 
   claim every i in 1..result.size { result[i - 1].rerun_ms >= result[i].rerun_ms }
 
+  // A test is blamed for its shares in its flakes, and all of them for no more than the jobs were
+  // charged.
+  claim every flaky in result { flaky.rerun_ms == cost_of(past.trials, flaky.flakes) }
+  claim result.sum(flaky => flaky.rerun_ms) <= history.charged_ms(past.trials)
+
+  proof blame.stays_within_charges(past, past.trials.size)
+  spec entries = past.sightings.entry_list()
+  spec var done = 0
   var found = List<FlakyTest>()
   for test, seen in past.sightings {
+    invariant every flaky in found { flaky.rerun_ms == cost_of(past.trials, flaky.flakes) }
+    invariant done + _rest.size() == entries.size
+    invariant found.sum(flaky => flaky.rerun_ms)
+      <= entries[..done].sum(entry => blame.shares(past.trials, entry.value))
+
+    spec done += 1
     flakes = find_flakes(past.trials, seen)
     if flakes.is_empty() { continue }
 
@@ -24,11 +39,15 @@ pub fn rank(past: History) -> List<FlakyTest> {
       test,
       flakes,
       result_count: seen.count(sighting => sighting.tally.did_run()),
-      rerun_ms: flakes.sum(flake => share_of(past.trials, flake.failed)),
+      rerun_ms: flakes.sum(flake => blame.share_of(past.trials, flake.failed)),
     })
   }
 
   found.sorted_by(flaky => (-flaky.rerun_ms, -flaky.flakes.size, flaky.test.label()))
+}
+
+spec fn cost_of(trials: [Trial], flakes: [Flake]) -> Int {
+  flakes.sum(flake => blame.share(trials, flake.failed))
 }
 
 spec fn has_evidence(past: History, flaky: FlakyTest) -> Bool {
@@ -52,23 +71,26 @@ spec fn is_evidence(trials: [Trial], seen: [Sighting], flake: Flake) -> Bool {
 // Returns a flake for each of one test's failures that a pass contradicts.
 fn find_flakes(trials: [Trial], seen: [Sighting]) -> List<Flake> {
   proved require every sighting in seen { sighting.trial < trials.size }
+  proved require every trial in trials { trial.rerun_ms >= 0 }
   claim every flake in result { is_evidence(trials, seen, flake) }
+  claim cost_of(trials, result) <= blame.shares(trials, seen)
 
   if not seen.any(each => each.tally.has_failure() or each.tally.passes_on_retry > 0) { return [] }
 
   // Grouping spares a long-broken test from comparing each failure with its whole history.
+  by_revision = seen.group_by(sighting => trials[sighting.trial].revision)
   var flakes = List<Flake>()
-  for _, group in seen.group_by(sighting => trials[sighting.trial].revision) {
+  for done, failed in seen {
     invariant every flake in flakes { is_evidence(trials, seen, flake) }
+    invariant cost_of(trials, flakes) <= blame.shares(trials, seen[..done])
 
-    prove every sighting in group { seen.has(sighting) }
-    for failed in group {
-      if failed.tally.passes_on_retry > 0 {
-        flakes.push(Flake { failed, passed: failed })
-      } else if failed.tally.has_failure() {
-        passed = group.first_where(other => contradicts(trials, other, failed)) else continue
-        flakes.push(Flake { failed, passed })
-      }
+    if failed.tally.passes_on_retry > 0 {
+      flakes.push(Flake { failed, passed: failed })
+    } else if failed.tally.has_failure() {
+      group = by_revision[trials[failed.trial].revision]
+      prove every sighting in group { seen.has(sighting) }
+      passed = group.first_where(other => contradicts(trials, other, failed)) else continue
+      flakes.push(Flake { failed, passed })
     }
   }
 
@@ -81,10 +103,4 @@ fn contradicts(trials: [Trial], passed: Sighting, failed: Sighting) -> Bool {
   not passed.tally.has_failure()
     and passed.tally.passes + passed.tally.passes_on_retry > failed.tally.passes
     and trials[passed.trial].is_comparable_to(trials[failed.trial])
-}
-
-// The tests that failed in a job share its rerun time equally, whether or not they're flaky.
-fn share_of(trials: [Trial], sighting: Sighting) -> Int {
-  trial = trials[sighting.trial]
-  if sighting.tally.has_failure() { trial.rerun_ms / trial.failed_tests } else { 0 }
 }

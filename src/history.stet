@@ -62,6 +62,11 @@ pub type History {
     )
   }
 
+  // A trial's charge is divided by the number of tests that really failed in it.
+  claim every at, trial in @trials {
+    trial.failed_tests == sightings.failed_in(@sightings, at) and trial.rerun_ms >= 0
+  }
+
   // A whole run is shown by a job that ran to its end and has a report.
   claim every at in @whole { ran_to_its_end(@trials, at) }
 
@@ -95,6 +100,9 @@ pub fn History.add(edit self, record: RunRecord) {
     (reading.distrust is none) == has_trial(@trials, old @trials.size, index)
   }
 
+  // The new trials are charged no more time than the run's later attempts took.
+  claim charged_ms(@trials) <= charged_ms(old @trials) + reruns.spent_ms(record.jobs)
+
   // A run is never taken as whole where a job, started or not, has no attempt that delivered.
   claim every at in @whole {
     (old @whole).has(at) or every slot in record.slots() {
@@ -115,6 +123,7 @@ pub fn History.add(edit self, record: RunRecord) {
   for index, job in record.jobs {
     invariant (old @trials).is_prefix_of(@trials) and (old @cases).is_prefix_of(@cases)
     invariant every at in first..@trials.size { @trials[at].position < index }
+    invariant charged_ms(@trials) <= charged_ms(old @trials) + charges[..index].sum()
     invariant are_from(record, counted, @trials, @cases, first)
     invariant every done in 0..index {
       (readings[done].distrust is none) == has_trial(@trials, first, done)
@@ -162,6 +171,7 @@ fn History.add_trial(
 ) {
   proved require results.are_tallies_of(tallies, cases)
   proved require not results.has_mass_failure(tallies)
+  proved require trial.failed_tests == results.failed_count(tallies) and trial.rerun_ms >= 0
   proved require trial.job.ending is not :machine_lost | :setup_failed
   proved require trial.revision == trial.run.revision()
     and trial.platform == trial.run.platform_of(trial.job)
@@ -196,6 +206,8 @@ spec fn are_from(
       and every earlier in first..at { trials[earlier].position != trial.position }
   }
 }
+
+pub spec fn charged_ms(trials: [Trial]) -> Int { trials.sum(trial => trial.rerun_ms) }
 
 spec fn has_trial(trials: [Trial], first: Size, position: Int) -> Bool {
   any at in first..trials.size { trials[at].position == position }

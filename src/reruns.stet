@@ -9,7 +9,7 @@ pub fn charges(jobs: [Job]) -> List<Int> {
   claim every charge in result { charge >= 0 }
 
   // No time is charged twice, and none from the first attempt.
-  claim result.sum() <= jobs.sum(job => rerun_ms(job))
+  claim result.sum() <= spent_ms(jobs)
 
   // A job that didn't fail is never charged.
   claim every index, job in jobs {
@@ -19,7 +19,7 @@ pub fn charges(jobs: [Job]) -> List<Int> {
   var charged = List.filled(jobs.size, 0)
   causes = jobs.map(job => failure_before(jobs, job))
   for done, job in jobs {
-    invariant charged.sum() <= jobs[..done].sum(each => rerun_ms(each))
+    invariant charged.sum() <= spent_ms(jobs[..done])
     invariant every index, each in jobs {
       if not each.has_failed() { charged[index] == 0 }
     }
@@ -36,7 +36,15 @@ pub fn charges(jobs: [Job]) -> List<Int> {
   charged
 }
 
+// The job time in a run's attempts after the first.
+pub spec fn spent_ms(jobs: [Job]) -> Int { jobs.sum(job => spent_on(job)) }
+
+spec fn spent_on(job: Job) -> Int {
+  if job.attempt >= 2 and job.finished is some(end) { max((end - job.started).ms(), 0) } else { 0 }
+}
+
 fn rerun_ms(job: Job) -> Int {
+  claim result == spent_on(job)
   claim result >= 0
   claim if job.attempt <= 1 { result == 0 }
 

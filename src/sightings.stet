@@ -88,8 +88,11 @@ pub spec fn is_added(
 
 // How many tests failed in a trial.
 pub spec fn failed_in(by_test: ByTest, trial: Int) -> Int {
-  by_test.entry_list()
-    .sum(entry => entry.value.count(each => each.trial == trial and each.tally.has_failure()))
+  by_test.entry_list().sum(entry => failures_in(entry.value, trial))
+}
+
+pub spec fn failures_in(seen: [Sighting], trial: Int) -> Int {
+  seen.count(each => each.trial == trial and each.tally.has_failure())
 }
 
 pub spec fn ran_in(by_test: ByTest, trial: Int) -> Int {
