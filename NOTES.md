@@ -34,6 +34,7 @@ None.
 - Rerun time is job time in attempts after the first. A failed job is charged for its own rerun, and
   an equal share of that attempt's jobs that hadn't failed. Its failed tests share the charge
   equally, and a flaky test is ranked by its shares for the failures that a pass contradicts.
+- A job is a rerun of the latest earlier job with its name, on its own runner if there's one.
 - Ties in the ranking go to more flakes, and then by name. The three newest examples are shown.
 - A test is broken on a branch and platform if it has failed in two or more jobs since the last
   revision on which it passed. It stays so while it has no result, even if it was deleted. It can

@@ -50,6 +50,17 @@ test "a report that arrives during the next attempt goes to the attempt that lac
   expect find_sources(jobs, [on_time, late]) == [1, 0]
 }
 
+test "a report that arrives during the next attempt stays on its own runner" {
+  on_windows = [job_of("test", 1, 0, 9), job_of("test", 2, 10, 19)].map(job => Job {
+    ..job,
+    runner: "windows",
+  })
+
+  late = Artifact { id: 1, name: "junit", uploaded: minute(11), is_expired: false }
+  on_time = Artifact { ..late, id: 2, uploaded: minute(18) }
+  expect find_sources([job_of("test", 1, 0, 5)] + on_windows, [on_time, late]) == [2, 1]
+}
+
 // The first job has ended by the time of the upload, and the second is still running.
 fn source_after_first_ends(ended: Str, running: Str, name: Str) -> Text {
   source_among([job_of(ended, 1, 0, 5), job_of(running, 1, 0, 9)], name, 6)

@@ -102,17 +102,25 @@ pub fn Job.is_rerun_of(self, earlier: Job) -> Bool {
   earlier.attempt < @attempt and earlier.name == @name
 }
 
-// Returns the position of the latest job that this one is a rerun of.
+// Returns the position of the latest job that this one is a rerun of. Jobs on several runners may
+// share its name, so one on its own runner comes first.
 pub fn find_previous(jobs: [Job], rerun: Job) -> Size? {
   claim if result is some(index) { index < jobs.size and rerun.is_rerun_of(jobs[index]) }
-
-  var latest: Size? = none
-  for index, job in jobs {
-    is_later = if latest is some(best) { job.attempt > jobs[best].attempt } else { true }
-    if rerun.is_rerun_of(job) and is_later { latest = index }
+  claim every job in jobs {
+    if job.name == rerun.name and job.runner == rerun.runner and job.attempt < rerun.attempt {
+      result is some(index)
+        and jobs[index].runner == job.runner
+        and jobs[index].attempt >= job.attempt
+    }
   }
 
-  latest
+  earlier =
+    List.filled_by(jobs.size, index => index).filter(index => rerun.is_rerun_of(jobs[index]))
+  prove every index, job in jobs {
+    if rerun.is_rerun_of(job) { earlier.has(index) }
+  }
+
+  earlier.max_by(index => (jobs[index].runner == rerun.runner, jobs[index].attempt))
 }
 
 // A canceled job hasn't failed. Usually another job's failure stopped it.

@@ -16,12 +16,25 @@ pub fn charges(jobs: [Job]) -> List<Int> {
     if not job.has_failed() { result[index] == 0 }
   }
 
+  // One that did is charged at least for its own rerun.
+  claim every job in jobs {
+    if builds.find_previous(jobs, job) is some(previous) and jobs[previous].has_failed() {
+      result[previous] >= spent_on(job)
+    }
+  }
+
   var charged = List.filled(jobs.size, 0)
   causes = jobs.map(job => failure_before(jobs, job))
   for done, job in jobs {
     invariant charged.sum() <= spent_ms(jobs[..done])
     invariant every index, each in jobs {
       if not each.has_failed() { charged[index] == 0 }
+    }
+
+    invariant every at in 0..done {
+      if causes[at] is some(cause) {
+        cause < charged.size and charged[cause] >= spent_on(jobs[at])
+      }
     }
 
     culprits: List<Size> = if causes[done] is some(own) {
@@ -79,10 +92,15 @@ fn share_out(edit charged: List<Int>, culprits: [Size], ms: Int) {
     charge >= (old charged)[index] and (culprits.has(index) or charge == (old charged)[index])
   }
 
+  claim if culprits.size == 1 { charged[culprits[0]] == (old charged)[culprits[0]] + ms }
+
   if culprits.is_empty() { return }
   share = ms / culprits.size
   for done, culprit in culprits {
     invariant charged.sum() == (old charged).sum() + done * share
+    invariant if culprits.size == 1 and culprits[0] < charged.size {
+      charged[culprits[0]] == (old charged)[culprits[0]] + done * share
+    }
 
     charged[culprit] += share
   }

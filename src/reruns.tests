@@ -34,3 +34,12 @@ test "a failure isn't charged for an attempt that didn't rerun it" {
   ]
   expect minutes_charged(jobs) == [3, 0, 0, 0]
 }
+
+test "of two jobs with one name, the one on the rerun's own runner is charged" {
+  jobs = [
+    job_of("test", 1, 0, 5, each(builds.Ending.succeeded, builds.Ending.failed)),
+    Job { ..job_of("test", 1, 0, 5, :failed), runner: "windows" },
+    Job { ..job_of("test", 2, 10, 17), runner: "windows" },
+  ]
+  expect minutes_charged(jobs) == [0, 7, 0]
+}
