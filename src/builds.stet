@@ -38,11 +38,16 @@ pub fn Platform.label(self) -> Text { "{@workflow}: {@job} on {@runner}" }
 // A pull request is tested after a merge with a branch that moves, and other events can check out
 // or be given anything. So for those, only the attempts of one run are known to test the same code.
 pub fn Run.revision(self) -> Revision {
+  claim result.commit == @commit
+  claim if @event == "pull_request" { result.run == @id }
+
   tests_its_commit = @event is "push" | "schedule" | "merge_group"
   Revision { commit: @commit, run: if tests_its_commit { none } else { @id } }
 }
 
 pub fn Run.platform_of(self, job: Job) -> Platform {
+  claim result.workflow == @workflow and result.runner == job.runner
+
   Platform { workflow: @workflow, job: without_shard(job.name), runner: job.runner }
 }
 

@@ -14,6 +14,10 @@ pub fn rank(past: History) -> List<FlakyTest> {
   // A test is called flaky only if it both passed and failed on the same revision and platform.
   claim every flaky in result { has_evidence(past, flaky) }
 
+  // Every failure that a pass contradicts is among its test's flakes, and no test is listed twice.
+  claim every test, seen in past.sightings { lists_all(result, past.trials, test, seen) }
+  claim result.all_distinct(flaky => flaky.test)
+
   claim every i in 1..result.size { result[i - 1].rerun_ms >= result[i].rerun_ms }
 
   // A test is blamed for its shares in its flakes, and all of them for no more than the jobs were
@@ -27,6 +31,12 @@ pub fn rank(past: History) -> List<FlakyTest> {
   var found = List<FlakyTest>()
   for test, seen in past.sightings {
     invariant every flaky in found { flaky.rerun_ms == cost_of(past.trials, flaky.flakes) }
+    invariant every flaky in found { has_evidence(past, flaky) and not _rest.has(flaky.test) }
+    invariant found.all_distinct(flaky => flaky.test)
+    invariant every each, earlier in past.sightings {
+      _rest.has(each) or lists_all(found, past.trials, each, earlier)
+    }
+
     invariant done + _rest.size() == entries.size
     invariant found.sum(flaky => flaky.rerun_ms)
       <= entries[..done].sum(entry => blame.shares(past.trials, entry.value))
@@ -50,6 +60,36 @@ spec fn cost_of(trials: [Trial], flakes: [Flake]) -> Int {
   flakes.sum(flake => blame.share(trials, flake.failed))
 }
 
+spec fn lists_all(ranked: [FlakyTest], trials: [Trial], test: TestId, seen: [Sighting]) -> Bool {
+  has_all_flakes([], trials, seen) or any flaky in ranked {
+    flaky.test == test and has_all_flakes(flaky.flakes, trials, seen)
+  }
+}
+
+spec fn has_all_flakes(flakes: [Flake], trials: [Trial], seen: [Sighting]) -> Bool {
+  every failed in seen {
+    if is_flake(trials, seen, failed) {
+      any flake in flakes { flake.failed == failed }
+    }
+  }
+}
+
+pub spec fn is_flake(trials: [Trial], seen: [Sighting], failed: Sighting) -> Bool {
+  failed.tally.passes_on_retry > 0
+    or (failed.tally.failures > 0 and any passed in seen {
+      passed.tally.failures == 0
+        and passed.tally.passes + passed.tally.passes_on_retry > failed.tally.passes
+        and in_same_setting(trials, failed.trial, passed.trial)
+    })
+}
+
+pub spec fn in_same_setting(trials: [Trial], a: Size, b: Size) -> Bool {
+  a < trials.size
+    and b < trials.size
+    and trials[a].revision == trials[b].revision
+    and trials[a].platform == trials[b].platform
+}
+
 spec fn has_evidence(past: History, flaky: FlakyTest) -> Bool {
   past.sightings.get(flaky.test) is some(seen)
     and flaky.flakes.size > 0
@@ -62,10 +102,8 @@ spec fn is_evidence(trials: [Trial], seen: [Sighting], flake: Flake) -> Bool {
     and seen.has(passed)
     and (failed.tally.failures > 0 or failed.tally.passes_on_retry > 0)
     and (passed.tally.passes > 0 or passed.tally.passes_on_retry > 0)
-    and failed.trial < trials.size
-    and passed.trial < trials.size
-    and trials[failed.trial].revision == trials[passed.trial].revision
-    and trials[failed.trial].platform == trials[passed.trial].platform
+    and in_same_setting(trials, failed.trial, passed.trial)
+    and is_flake(trials, seen, failed)
 }
 
 // Returns a flake for each of one test's failures that a pass contradicts.
@@ -73,6 +111,7 @@ fn find_flakes(trials: [Trial], seen: [Sighting]) -> List<Flake> {
   proved require every sighting in seen { sighting.trial < trials.size }
   proved require every trial in trials { trial.rerun_ms >= 0 }
   claim every flake in result { is_evidence(trials, seen, flake) }
+  claim has_all_flakes(result, trials, seen)
   claim cost_of(trials, result) <= blame.shares(trials, seen)
 
   if not seen.any(each => each.tally.has_failure() or each.tally.passes_on_retry > 0) { return [] }
@@ -82,6 +121,12 @@ fn find_flakes(trials: [Trial], seen: [Sighting]) -> List<Flake> {
   var flakes = List<Flake>()
   for done, failed in seen {
     invariant every flake in flakes { is_evidence(trials, seen, flake) }
+    invariant every each in seen[..done] {
+      if is_flake(trials, seen, each) {
+        any flake in flakes { flake.failed == each }
+      }
+    }
+
     invariant cost_of(trials, flakes) <= blame.shares(trials, seen[..done])
 
     if failed.tally.passes_on_retry > 0 {
