@@ -66,6 +66,8 @@ None.
   that job too and the two aren't in one matrix. A plain `junit` is named for a job that's just `test`.
 - A report is carried over if the same bytes came from an earlier attempt of the run, from a job
   that had already ended, or from the same job. Reports aren't compared between runs.
+- A report that's carried over from a job that was set aside counts for neither job, and is listed
+  as missing for the later one.
 - A cut-off XML file counts for its complete test cases. A cut-off archive counts for nothing.
 - A job with no report is listed as missing only if its platform has a report in some other job.
 - If a job ended less than `--wait` ago and has no report, its run is read again after that time.

@@ -112,13 +112,14 @@ pub fn History.add(edit self, record: RunRecord) {
     }
   }
 
-  @run_count += 1
-  @read_gaps.extend(record.gaps)
-
   counted = carry_over.originals(record.jobs, record.files)
   readings = record.readings(counted)
-  whole = whole_runs.find(record, readings)
+  gaps = record.all_gaps(counted, readings)
+  whole = whole_runs.find(record, readings, gaps)
   charges = reruns.charges(record.jobs)
+
+  @run_count += 1
+  @read_gaps.extend(gaps)
   spec first = @trials.size
   for index, job in record.jobs {
     invariant (old @trials).is_prefix_of(@trials) and (old @cases).is_prefix_of(@cases)

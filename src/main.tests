@@ -287,6 +287,33 @@ test "a rerun of the canceled shard makes a run whole" {
   })
 }
 
+test "tests haven't stopped because their report was carried over from a job that was set aside" {
+  ending = each("cancelled", "lost", "failure")
+  with_github(() => {
+    Peers.jobs = [
+      FakeJob { run: 1, name: "test", attempt: 1, ending: "success" },
+      FakeJob { run: 2, name: "test", attempt: 1, ending },
+      FakeJob { run: 2, name: "test", attempt: 2, ending: "success" },
+    ]
+
+    // The rerun takes one module's report from its build cache, and runs only the other module.
+    (cached, fresh) = (junit_of("a+", stamp: "cached"), junit_of("b+", stamp: "fresh"))
+    Peers.artifacts = [
+      upload(1, "junit", 1, "a+ b+"),
+      FakeArtifact { run: 2, name: "junit", attempt: 1, archive: zip_of([("a.xml", cached)]) },
+      FakeArtifact {
+        run: 2,
+        name: "junit",
+        attempt: 2,
+        archive: zip_of([("a.xml", cached), ("b.xml", fresh)]),
+      },
+    ]
+    output = run_command("acme/shop").stdout
+    expect stopped_in(output) == []
+    expect output.contains("test: a report was carried over from a job") == (ending != "failure")
+  })
+}
+
 test "the tests that a shard didn't reach before it timed out haven't stopped" {
   with_github(() => {
     output = output_after_good_run([play(2, "1/2", "a+ b+"), play(2, "2/2", "c+", :timed_out)])

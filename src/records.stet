@@ -12,6 +12,7 @@ pub table Problem | description: Str {
   damaged         | "the archive is damaged"
   too_large       | "the report is larger than --max-report-mb"
   unmatched       | "can't tell which job made the report"
+  lost_copy       | "a report was carried over from a job that was set aside"
   unavailable     | "it couldn't be downloaded"
 }
 
@@ -39,13 +40,8 @@ pub fn RunRecord.slots(self) -> List<Slot> {
   @jobs.map(job => job.slot()) + @unstarted
 }
 
-// What one job's own reports say. With `is_complete`, it's believed and lacks no results.
-pub data Reading {
-  has_report: Bool,
-  tallies: Map<TestId, Tally>,
-  distrust: Distrust?,
-  is_complete: Bool,
-}
+// What one job's own reports say.
+pub data Reading { has_report: Bool, tallies: Map<TestId, Tally>, distrust: Distrust? }
 
 // Returns a reading for each job. `counted` has the run's files that weren't carried over.
 pub fn RunRecord.readings(self, counted: [ReportFile]) -> List<Reading> {
@@ -66,15 +62,88 @@ fn RunRecord.read_job(self, counted: [ReportFile], index: Size) -> Reading {
     if file.job == index { cases.extend(file.report.cases) }
   }
 
-  job = @jobs[index]
-  has_report = counted.any(file => file.job == index)
   tallies = results.tally_cases(cases)
-  distrust = results.distrust(job, @jobs, tallies)
+  distrust = results.distrust(@jobs[index], @jobs, tallies)
+  Reading { has_report: counted.any(file => file.job == index), tallies, distrust }
+}
 
-  // A report that matches no job could be this one's.
-  has_gap = @gaps.any(gap => gap.job is none or gap.job == index)
-  is_complete = distrust is none and has_report and not has_gap and job.ending != :timed_out
-  Reading { has_report, tallies, distrust, is_complete }
+// Returns the run's gaps, with one more for each job that reused a report from a job that was set
+// aside. Such a report counts for neither, so its results are missing.
+pub fn RunRecord.all_gaps(self, counted: [ReportFile], readings: [Reading]) -> List<Gap> {
+  require every file in counted { file.job < readings.size }
+  claim every gap in @gaps { result.has(gap) }
+  claim every gap in result {
+    @gaps.has(gap)
+      or (gap.problem == :lost_copy
+        and gap.job is some(job)
+        and has_lost_copy(self, counted, readings, job))
+  }
+
+  claim every job in 0..readings.size {
+    if has_lost_copy(self, counted, readings, job) {
+      any gap in result { gap.job == job }
+    }
+  }
+
+  believed = Set.of(counted.filter_map(file => if readings[file.job].distrust is none {
+    file.digest
+  } else {
+    none
+  }))
+
+  prove every file in @files {
+    believed.has(file.digest) == is_believed(counted, readings, file.digest)
+  }
+
+  var gaps = copy @gaps
+  for index, reading in readings {
+    invariant every gap in @gaps { gaps.has(gap) }
+    invariant every gap in gaps {
+      @gaps.has(gap)
+        or (gap.problem == :lost_copy
+          and gap.job is some(job)
+          and has_lost_copy(self, counted, readings, job))
+    }
+
+    invariant every job in 0..index {
+      if has_lost_copy(self, counted, readings, job) {
+        any gap in gaps { gap.job == job }
+      }
+    }
+
+    if reading.has_report
+        and reading.distrust is none
+        and @files.any(file => file.job == index and not believed.has(file.digest)) {
+      gaps.push(Gap {
+        subject: @jobs[index].name,
+        url: @jobs[index].url,
+        problem: :lost_copy,
+        job: index,
+      })
+    }
+  }
+
+  gaps
+}
+
+spec fn has_lost_copy(
+  record: RunRecord,
+  counted: [ReportFile],
+  readings: [Reading],
+  job: Int,
+) -> Bool {
+  readings.get(job) is some(reading)
+    and reading.has_report
+    and reading.distrust is none
+    and any file in record.files {
+      file.job == job and not is_believed(counted, readings, file.digest)
+    }
+}
+
+spec fn is_believed(counted: [ReportFile], readings: [Reading], digest: [u8; 32]) -> Bool {
+  any file in counted {
+    file.digest == digest and file.job < readings.size and readings[file.job].distrust is none
+  }
 }
 
 pub spec fn is_reading_of(
@@ -87,11 +156,6 @@ pub spec fn is_reading_of(
   reading.has_report == (any file in counted { file.job == index })
     and results.are_tallies_of(reading.tallies, cases_from(counted, index))
     and (reading.distrust is none) == results.is_believable(job, record.jobs, reading.tallies)
-    and reading.is_complete
-      == (reading.distrust is none
-        and reading.has_report
-        and job.ending is :succeeded | :failed
-        and every gap in record.gaps { gap.job is some(other) and other != index })
 }
 
 pub spec fn cases_from(files: [ReportFile], job: Int) -> [Case] {
