@@ -84,6 +84,7 @@ pub fn History.new() -> History { History {} }
 pub fn History.add(edit self, record: RunRecord) {
   // What was there is left as it was.
   claim (old @trials).is_prefix_of(@trials) and (old @cases).is_prefix_of(@cases)
+  claim every at in 0..old @trials.size { @whole.has(at) == (old @whole).has(at) }
 
   // Each new trial is a different job of this run. It has the cases of that job's own files,
   // without those that were carried over.
@@ -105,10 +106,35 @@ pub fn History.add(edit self, record: RunRecord) {
 
   // A run is never taken as whole where a job, started or not, has no attempt that delivered.
   claim every at in @whole {
-    (old @whole).has(at) or every slot in record.slots() {
-      if slot.may_be_on(@trials[at].platform) {
-        has_delivered(record, slot.name, @trials[at].platform)
-      }
+    (old @whole).has(at) or every slot in record.slots_on(@trials[at].platform) {
+      has_delivered(record, slot.name, @trials[at].platform)
+    }
+  }
+
+  // It's taken as whole just where each of them has a complete attempt, and only once.
+  claim every at in @whole {
+    kept = carry_over.originals(record.jobs, record.files)
+    read = record.readings(kept)
+    missing = record.all_gaps(kept, read)
+    platform = @trials[at].platform
+    (old @whole).has(at)
+      or whole_runs.are_filled(record.jobs, read, missing, record.slots_on(platform), platform)
+  }
+
+  claim every index, job in record.jobs {
+    kept = carry_over.originals(record.jobs, record.files)
+    read = record.readings(kept)
+    missing = record.all_gaps(kept, read)
+    platform = record.run.platform_of(job)
+    if whole_runs.is_complete(record.jobs, read, missing, index)
+        and whole_runs.are_filled(record.jobs, read, missing, record.slots_on(platform), platform) {
+      any at in @whole { at >= old @trials.size and @trials[at].platform == platform }
+    }
+  }
+
+  claim every a in @whole {
+    every b in @whole {
+      if old @trials.size <= a < b { @trials[a].platform != @trials[b].platform }
     }
   }
 
@@ -117,6 +143,13 @@ pub fn History.add(edit self, record: RunRecord) {
   gaps = record.all_gaps(counted, readings)
   whole = whole_runs.find(record, readings, gaps)
   charges = reruns.charges(record.jobs)
+  prove every at in whole {
+    platform = record.run.platform_of(record.jobs[at])
+    every slot in record.slots_on(platform) { has_delivered(record, slot.name, platform) }
+  } by {
+    platform = record.run.platform_of(record.jobs[at])
+    filled_slots_delivered(record, counted, readings, gaps, record.slots_on(platform), platform)
+  }
 
   @run_count += 1
   @read_gaps.extend(gaps)
@@ -133,6 +166,9 @@ pub fn History.add(edit self, record: RunRecord) {
     invariant every at in @whole {
       (old @whole).has(at) or (at >= first and whole.has(@trials[at].position))
     }
+
+    invariant every at in 0..first { @whole.has(at) == (old @whole).has(at) }
+    invariant every at in first..@trials.size { @whole.has(at) == whole.has(@trials[at].position) }
 
     reading = readings[index]
     if reading.distrust is some(reason) {
@@ -160,6 +196,13 @@ pub fn History.add(edit self, record: RunRecord) {
       proof_only(records.cases_from(counted, index)),
       whole.has(index),
     )
+  }
+
+  prove every position in whole { has_trial(@trials, first, position) }
+  prove every position in whole {
+    any at in @whole {
+      at >= first and @trials[at].platform == record.run.platform_of(record.jobs[position])
+    }
   }
 }
 
@@ -222,6 +265,24 @@ spec fn has_delivered(record: RunRecord, name: Text, platform: Platform) -> Bool
       and (any file in record.files { file.job == index })
       and every gap in record.gaps { gap.job is some(other) and other != index }
   }
+}
+
+proof fn filled_slots_delivered(
+  record: RunRecord,
+  counted: [carry_over.ReportFile],
+  readings: [records.Reading],
+  gaps: [Gap],
+  slots: [builds.Slot],
+  platform: Platform,
+) {
+  require every file in counted { record.files.has(file) }
+  require every gap in record.gaps { gaps.has(gap) }
+  require every index, reading in readings {
+    records.is_reading_of(record, counted, index, reading)
+  }
+
+  require whole_runs.are_filled(record.jobs, readings, gaps, slots, platform)
+  claim every slot in slots { has_delivered(record, slot.name, platform) }
 }
 
 // Returns all that's known to be missing. A job should have a report if its platform ever has one.

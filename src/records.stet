@@ -1,5 +1,5 @@
 // What was read of one run, and what each of its jobs says of its tests.
-import ./builds { Job, Run, Slot }
+import ./builds { Job, Platform, Run, Slot }
 import ./carry_over { ReportFile }
 import ./junit { Case, TestId }
 import ./results { Distrust, Tally }
@@ -36,8 +36,16 @@ pub fn RunRecord.slots(self) -> List<Slot> {
   }
 
   claim every slot in @unstarted { result.has(slot) }
+  claim result.size == @jobs.size + @unstarted.size
 
   @jobs.map(job => job.slot()) + @unstarted
+}
+
+pub fn RunRecord.slots_on(self, platform: Platform) -> List<Slot> {
+  claim every slot in @slots() { result.has(slot) == slot.may_be_on(platform) }
+  claim every slot in result { @slots().has(slot) and slot.may_be_on(platform) }
+
+  @slots().filter(slot => slot.may_be_on(platform))
 }
 
 // What one job's own reports say.

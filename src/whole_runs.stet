@@ -8,34 +8,44 @@ pub fn find(record: RunRecord, readings: [Reading], gaps: [Gap]) -> List<Size> {
   claim every at in result { is_complete(record.jobs, readings, gaps, at) }
   claim every at in result {
     platform = record.run.platform_of(record.jobs[at])
-    every slot in record.slots() {
-      if slot.may_be_on(platform) { is_filled(record.jobs, readings, gaps, slot.name, platform) }
+    are_filled(record.jobs, readings, gaps, record.slots_on(platform), platform)
+  }
+
+  // No platform is missed, and none is given twice.
+  claim every index, job in record.jobs {
+    platform = record.run.platform_of(job)
+    if is_complete(record.jobs, readings, gaps, index)
+        and are_filled(record.jobs, readings, gaps, record.slots_on(platform), platform) {
+      any at in result { record.run.platform_of(record.jobs[at]) == platform }
     }
   }
 
-  slots = record.slots()
+  claim every a in result {
+    every b in result {
+      a == b or record.run.platform_of(record.jobs[a]) != record.run.platform_of(record.jobs[b])
+    }
+  }
+
+  platforms = record.jobs.map(job => record.run.platform_of(job))
   complete = complete_jobs(record.jobs, readings, gaps)
+  by_platform = complete.group_by(at => platforms[at])
   var found = List<Size>()
-  for platform, there in complete.group_by(at => record.run.platform_of(record.jobs[at])) {
-    invariant every at in found { complete.has(at) }
-    invariant every at in found {
-      its_platform = record.run.platform_of(record.jobs[at])
-      every slot in slots {
-        if slot.may_be_on(its_platform) {
-          is_filled(record.jobs, readings, gaps, slot.name, its_platform)
-        }
+  for platform, there in by_platform {
+    invariant every at in found { complete.has(at) and not _rest.has(platforms[at]) }
+    invariant every a in found {
+      every b in found { a == b or platforms[a] != platforms[b] }
+    }
+
+    invariant every at in complete {
+      if not _rest.has(platforms[at]) {
+        are_filled(record.jobs, readings, gaps, record.slots_on(platforms[at]), platforms[at])
+          == any other in found { platforms[other] == platforms[at] }
       }
     }
 
-    prove every at in there {
-      complete.has(at) and record.run.platform_of(record.jobs[at]) == platform
-    }
-
-    if is_whole(platform, slots, there.map(at => record.jobs[at])) {
-      prove every slot in slots {
-        if slot.may_be_on(platform) { is_filled(record.jobs, readings, gaps, slot.name, platform) }
-      }
-
+    prove every at in there { complete.has(at) and platforms[at] == platform }
+    expected = record.slots_on(platform)
+    if is_whole(record.jobs, readings, gaps, expected, platform) {
       found.push(there.max_by(at => record.jobs[at].attempt) else panic("a group is never empty"))
     }
   }
@@ -52,19 +62,64 @@ fn complete_jobs(jobs: [Job], readings: [Reading], gaps: [Gap]) -> List<Size> {
   }
 
   var complete = List<Size>()
-  for index, reading in readings {
+  for index in 0..jobs.size {
     invariant every at in complete { is_complete(jobs, readings, gaps, at) }
     invariant every at in 0..index {
       if is_complete(jobs, readings, gaps, at) { complete.has(at) }
     }
 
-    // A report that matches no job could be this one's.
-    has_gap = gaps.any(gap => gap.job is none or gap.job == index)
-    is_counted = reading.has_report and reading.distrust is none
-    if is_counted and not has_gap and jobs[index].ending != :timed_out { complete.push(index) }
+    if lacks_nothing(jobs, readings, gaps, index) { complete.push(index) }
   }
 
   complete
+}
+
+fn lacks_nothing(jobs: [Job], readings: [Reading], gaps: [Gap], at: Size) -> Bool {
+  require at < jobs.size, at < readings.size
+  claim result == is_complete(jobs, readings, gaps, at)
+
+  // A report that matches no job could be this one's.
+  has_gap = gaps.any(gap => gap.job is none or gap.job == at)
+  is_counted = readings[at].has_report and readings[at].distrust is none
+  is_counted and not has_gap and jobs[at].ending != :timed_out
+}
+
+// `expected` has all that the run was meant to do on the platform.
+fn is_whole(
+  jobs: [Job],
+  readings: [Reading],
+  gaps: [Gap],
+  expected: [Slot],
+  platform: Platform,
+) -> Bool {
+  require readings.size == jobs.size
+  claim result == are_filled(jobs, readings, gaps, expected, platform)
+
+  expected.all(slot => {
+    has_complete_attempt(jobs, readings, gaps, slot.name, platform)
+      and not has_namesake(slot, expected)
+  })
+}
+
+fn has_complete_attempt(
+  jobs: [Job],
+  readings: [Reading],
+  gaps: [Gap],
+  name: Text,
+  platform: Platform,
+) -> Bool {
+  require readings.size == jobs.size
+  claim result == is_filled(jobs, readings, gaps, name, platform)
+
+  for at, job in jobs {
+    if job.name == name
+        and job.runner == platform.runner
+        and lacks_nothing(jobs, readings, gaps, at) {
+      return true
+    }
+  }
+
+  false
 }
 
 pub spec fn is_complete(jobs: [Job], readings: [Reading], gaps: [Gap], at: Int) -> Bool {
@@ -88,21 +143,18 @@ pub spec fn is_filled(
   }
 }
 
-// `slots` has all that the run was meant to do, and `complete` has its jobs on the platform that
-// lack no results.
-fn is_whole(platform: Platform, slots: [Slot], complete: [Job]) -> Bool {
-  claim if result {
-    every slot in slots {
-      if slot.may_be_on(platform) {
-        any job in complete { job.name == slot.name }
-      }
-    }
+// Each job that was expected has a complete attempt, and no two of one attempt are alike.
+pub spec fn are_filled(
+  jobs: [Job],
+  readings: [Reading],
+  gaps: [Gap],
+  expected: [Slot],
+  platform: Platform,
+) -> Bool {
+  every slot in expected {
+    is_filled(jobs, readings, gaps, slot.name, platform)
+      and (slot.runner is none or expected.count(other => other == slot) <= 1)
   }
-
-  expected = slots.filter(slot => slot.may_be_on(platform))
-  expected.all(slot => {
-    complete.any(job => job.name == slot.name) and not has_namesake(slot, expected)
-  })
 }
 
 // If two jobs share a name and a runner, there's no telling which of them a later attempt reran.
