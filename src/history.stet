@@ -2,7 +2,7 @@
 import ./builds { Job, Platform, Revision, Run }
 import ./carry_over
 import ./junit { Case, TestId }
-import ./records { Gap, RunRecord }
+import ./records { Gap, Reading, RunRecord }
 import ./reruns
 import ./results { Distrust, Tally }
 import ./sightings { Sighting }
@@ -16,6 +16,7 @@ pub data Trial {
   revision: Revision,
   platform: Platform,
   has_report: Bool,
+  has_gap: Bool,  // One of its reports is already listed as missing.
   failed_tests: Size,
   rerun_ms: Int,
 }
@@ -39,7 +40,7 @@ pub type History {
   // For each run, and each platform that it's whole for, the position of one of its trials there.
   pub readonly whole: List<Size> = [],
   pub readonly set_aside: List<SetAside> = [],
-  read_gaps: List<Gap> = [],
+  pub readonly read_gaps: List<Gap> = [],
   // The test cases that were counted for each trial.
   pub readonly cases: ProofOnly<List<List<Case>>> = proof_only([]),
 }
@@ -99,6 +100,18 @@ pub fn History.add(edit self, record: RunRecord) {
   // A job becomes a trial just when it can be believed.
   claim every index, reading in record.readings(carry_over.originals(record.jobs, record.files)) {
     (reading.distrust is none) == has_trial(@trials, old @trials.size, index)
+  }
+
+  // No gap is lost, and a trial with no report is only marked as having one if it does.
+  claim (old @read_gaps).is_prefix_of(@read_gaps)
+  claim every gap in record.gaps { @read_gaps.has(gap) }
+  claim have_own_gaps(record, @trials, old @trials.size)
+  claim @run_count == old @run_count + 1
+
+  // A job is listed as set aside if that leaves out a report, or if its machine failed.
+  claim (old @set_aside).is_prefix_of(@set_aside)
+  claim every index, reading in record.readings(carry_over.originals(record.jobs, record.files)) {
+    is_accounted_for(@set_aside, record.jobs[index], reading)
   }
 
   // The new trials are charged no more time than the run's later attempts took.
@@ -167,6 +180,13 @@ pub fn History.add(edit self, record: RunRecord) {
       (old @whole).has(at) or (at >= first and whole.has(@trials[at].position))
     }
 
+    invariant @read_gaps == old @read_gaps + gaps and @run_count == old @run_count + 1
+    invariant have_own_gaps(record, @trials, first)
+    invariant (old @set_aside).is_prefix_of(@set_aside)
+    invariant every done in 0..index {
+      is_accounted_for(@set_aside, record.jobs[done], readings[done])
+    }
+
     invariant every at in 0..first { @whole.has(at) == (old @whole).has(at) }
     invariant every at in first..@trials.size { @whole.has(at) == whole.has(@trials[at].position) }
 
@@ -186,6 +206,7 @@ pub fn History.add(edit self, record: RunRecord) {
       revision: record.run.revision(),
       platform: record.run.platform_of(job),
       has_report: reading.has_report,
+      has_gap: gaps.any(gap => gap.job == index),
       failed_tests: reading.tallies.count((_, tally) => tally.has_failure()),
       rerun_ms: charges[index],
     }
@@ -225,6 +246,9 @@ fn History.add_trial(
 
   claim @trials == old @trials + [trial] and @cases == old @cases + [cases]
   claim @whole == if is_whole { old @whole + [old @trials.size] } else { old @whole }
+  claim @read_gaps == old @read_gaps
+    and @set_aside == old @set_aside
+    and @run_count == old @run_count
 
   sightings.add(edit @sightings, @trials.size, tallies)
   proof sightings.stay_just(old @sightings, @sightings, @cases, tallies, cases)
@@ -251,6 +275,22 @@ spec fn are_from(
   }
 }
 
+spec fn have_own_gaps(record: RunRecord, trials: [Trial], first: Size) -> Bool {
+  every at in first..trials.size {
+    trials[at].has_report
+      or trials[at].has_gap == any gap in record.gaps { gap.job == trials[at].position }
+  }
+}
+
+spec fn is_accounted_for(set_aside: [SetAside], job: Job, reading: Reading) -> Bool {
+  reason = reading.distrust else return true
+  if reading.has_report or reason is :machine_lost | :setup_failed | :most_tests_failed {
+    set_aside.has(SetAside { job, reason })
+  } else {
+    true
+  }
+}
+
 pub spec fn charged_ms(trials: [Trial]) -> Int { trials.sum(trial => trial.rerun_ms) }
 
 spec fn has_trial(trials: [Trial], first: Size, position: Int) -> Bool {
@@ -270,7 +310,7 @@ spec fn has_delivered(record: RunRecord, name: Text, platform: Platform) -> Bool
 proof fn filled_slots_delivered(
   record: RunRecord,
   counted: [carry_over.ReportFile],
-  readings: [records.Reading],
+  readings: [Reading],
   gaps: [Gap],
   slots: [builds.Slot],
   platform: Platform,
@@ -287,12 +327,24 @@ proof fn filled_slots_delivered(
 
 // Returns all that's known to be missing. A job should have a report if its platform ever has one.
 pub fn History.gaps(self) -> List<Gap> {
+  claim @read_gaps.is_prefix_of(result)
+  claim every trial in @trials {
+    if is_silent(@trials, trial) {
+      result.has(Gap { subject: trial.job.name, url: trial.job.url, problem: :no_report })
+    }
+  }
+
   reporting = Set.of(@trials.filter(trial => trial.has_report).map(trial => trial.platform))
-  explained = Set.of(@read_gaps.map(gap => gap.url))
   silent = @trials.filter(trial => {
-    not trial.has_report and reporting.has(trial.platform) and not explained.has(trial.job.url)
+    not trial.has_report and not trial.has_gap and reporting.has(trial.platform)
   })
 
   @read_gaps
     + silent.map(trial => Gap { subject: trial.job.name, url: trial.job.url, problem: :no_report })
+}
+
+spec fn is_silent(trials: [Trial], trial: Trial) -> Bool {
+  not trial.has_report
+    and not trial.has_gap
+    and any other in trials { other.has_report and other.platform == trial.platform }
 }

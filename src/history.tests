@@ -34,11 +34,22 @@ test "a job in which most tests failed has no results, and doesn't spoil another
 }
 
 test "a gap is listed once, and not for a job that never has reports" {
-  expired = Gap { subject: "junit", url: "1/linux/1", problem: :expired }
+  expired = Gap { subject: "junit", url: "1/linux/1", problem: :expired, job: 0 }
   record = record_of(run_of(1, "a"), [
     played("linux", 1, ""),
     played("lint", 1, ""),
     played("linux", 2, "x+"),
   ])
   expect history_of([RunRecord { ..record, gaps: [expired] }]).gaps() == [expired]
+}
+
+test "one job's gap doesn't hide another's, where the server gives them one page" {
+  var record = record_of(run_of(1, "a"), [
+    played("test (1/3)", 1, ""),
+    played("test (2/3)", 1, ""),
+    played("test (3/3)", 1, "x+"),
+  ])
+  for edit job in record.jobs { job.url = "run/1/attempts/1" }
+  record.gaps.push(Gap { subject: "junit-1", url: "run/1/attempts/1", problem: :expired, job: 0 })
+  expect history_of([record]).gaps().map(gap => gap.subject) == ["junit-1", "test (2/3)"]
 }
