@@ -10,12 +10,34 @@ pub data Bundle { files: List<ReportFile> = [], problem: Problem? = none }
 
 // `max_bytes` limits the unpacked size, since a pull request can upload a zip bomb.
 pub fn read(archive: [u8], job: Size, max_bytes: Int) -> Bundle {
+  claim every file in result.files { file.job == job }
+
+  // A bundle has no problem only if every XML file was unpacked, and every report is there in full.
+  claim if result.problem is none {
+    any zip.entries(_) returned entries {
+      every entry in entries { not is_xml(entry) or zip.unpack(entry: entry) returned _ }
+    }
+  }
+
+  claim every junit.parse(_) returned parsed {
+    if parsed is some(report) {
+      (any file in result.files { file.report == report })
+        and not (report.is_cut_off and result.problem is none)
+    }
+  }
+
+  claim if result.problem is none { junit.parse.calls.size == zip.unpack.calls.size }
+
   entries = zip.entries(archive) catch _ { return Bundle { problem: :damaged } }
-  documents = entries.filter(entry => entry.name.lower_ascii().ends_with(".xml"))
+  documents = entries.filter(entry => is_xml(entry))
   if documents.sum(entry => Int(entry.size)) > max_bytes { return Bundle { problem: :too_large } }
 
   var bundle = Bundle {}
-  for entry in documents {
+  prove every entry in entries { not is_xml(entry) or documents.has(entry) }
+  for done, entry in documents {
+    invariant bundle.problem is not none
+      or every each in documents[..done] { zip.unpack(entry: each) returned _ }
+
     document = zip.unpack(archive, entry) catch _ {
       bundle.problem = :damaged
       continue
@@ -28,3 +50,5 @@ pub fn read(archive: [u8], job: Size, max_bytes: Int) -> Bundle {
 
   bundle
 }
+
+fn is_xml(entry: zip.Entry) -> Bool { entry.name.lower_ascii().ends_with(".xml") }

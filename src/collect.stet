@@ -17,18 +17,33 @@ const runs_at_once = 8
 
 // What can't be read becomes a gap in the history, and the rest is still read.
 pub fn read_history(repository: Repository, runs: [Run], plan: Plan) -> History {
+  claim result.run_count == runs.size
+  claim every read_batch(_, _, _) returned fetched {
+    every record in fetched {
+      every gap in record.gaps { result.read_gaps.has(gap) }
+    }
+  }
+
   var past = History()
   for batch in runs.chunks(runs_at_once) {
-    fetched = tasks.map(batch, run => read_run(repository, run, plan) catch e {
-      Log.line("flaky: can't read run {run.id}: {e}")
-      gap = Gap { subject: "run {run.id}", url: run.url, problem: :unavailable }
-      RunRecord { run, jobs: [], unstarted: [], files: [], gaps: [gap] }
-    })
+    invariant past.run_count + _rest.remaining().sum(later => later.size) == runs.size
 
-    for record in fetched { past.add(record) }
+    spec before = past.run_count
+    for done, record in read_batch(repository, batch, plan) {
+      invariant past.run_count == before + done
+
+      past.add(record)
+    }
   }
 
   past
+}
+
+fn read_batch(repository: Repository, runs: [Run], plan: Plan) -> List<RunRecord> {
+  claim result.size == runs.size
+  claim every at, record in result { record.run == runs[at] }
+
+  tasks.map(runs, run => read_run(repository, run, plan))
 }
 
 data Listing {
@@ -59,33 +74,65 @@ fn Listing.time_to_wait(self, grace: Duration, now: Moment) -> Duration {
   longest
 }
 
-fn read_run(repository: Repository, run: Run, plan: Plan) -> RunRecord {
+fn list_after_grace(repository: Repository, run: Run, plan: Plan) -> Listing {
   listed_at = Clock.now()
-  var listing = list_run(repository, run, plan)
+  listing = list_run(repository, run, plan)
   pause = listing.time_to_wait(plan.grace, listed_at)
-  if pause > 0s {
-    _ = tasks.sleep(pause)
-    listing = list_run(repository, run, plan)
+  if pause == 0s { return listing }
+
+  _ = tasks.sleep(pause)
+  list_run(repository, run, plan)
+}
+
+fn read_run(repository: Repository, run: Run, plan: Plan) -> RunRecord {
+  claim result.run == run
+
+  // Unless each of its reports is accounted for, the whole run is listed as missing.
+  claim (any gap in result.gaps { gap.url == run.url and gap.problem == :unavailable })
+    or any list_after_grace(_, _, _) returned listing {
+      any read_reports(_, _, given, _) returned record { given == listing and record == result }
+    }
+
+  listing = list_after_grace(repository, run, plan) catch e {
+    Log.line("flaky: can't read run {run.id}: {e}")
+    gap = Gap { subject: "run {run.id}", url: run.url, problem: :unavailable }
+    return RunRecord { run, jobs: [], unstarted: [], files: [], gaps: [gap] }
   }
 
-  Listing { jobs, unstarted, reports, sources } = take listing
-  var record = RunRecord { run, jobs, unstarted, files: [], gaps: [] }
-  for index, source in sources {
-    subject = reports[index].name
+  read_reports(repository, run, listing, plan)
+}
+
+fn read_reports(repository: Repository, run: Run, listing: Listing, plan: Plan) -> RunRecord {
+  claim result.run == run and result.jobs == listing.jobs and result.unstarted == listing.unstarted
+
+  // Each report is listed as missing, or was read in full for the job that it was matched to.
+  claim every index, source in listing.sources {
+    is_accounted_for(result, listing.reports[index], source)
+  }
+
+  var record = RunRecord {
+    run,
+    jobs: listing.jobs,
+    unstarted: listing.unstarted,
+    files: [],
+    gaps: [],
+  }
+
+  for index, source in listing.sources {
+    invariant every done in 0..index {
+      done < listing.reports.size
+        and is_accounted_for(record, listing.reports[done], listing.sources[done])
+    }
+
+    report = listing.reports[index]
     job = source else {
-      record.gaps.push(Gap { subject, url: run.url, problem: :unmatched })
+      record.gaps.push(Gap { subject: report.name, url: run.url, problem: :unmatched })
       continue
     }
 
-    var bundle = read_bundle(repository, reports[index], job, plan)
-
-    // A transfer that's cut off can look complete, until the archive is opened.
-    if bundle.problem == :damaged and bundle.files.is_empty() {
-      bundle = read_bundle(repository, reports[index], job, plan)
-    }
-
+    bundle = read_bundle(repository, report, job, plan)
     if bundle.problem is some(problem) {
-      record.gaps.push(Gap { subject, url: jobs[job].url, problem, job })
+      record.gaps.push(Gap { subject: report.name, url: listing.jobs[job].url, problem, job })
     }
 
     record.files.append(bundle.files)
@@ -94,12 +141,42 @@ fn read_run(repository: Repository, run: Run, plan: Plan) -> RunRecord {
   record
 }
 
+spec fn is_accounted_for(record: RunRecord, report: Artifact, source: Size?) -> Bool {
+  (any gap in record.gaps { gap.subject == report.name and gap.job == source })
+    or any read_bundle(_, artifact, job, _) returned bundle {
+      artifact == report
+        and source == job
+        and bundle.problem is none
+        and every file in bundle.files { record.files.has(file) }
+    }
+}
+
 fn Plan.wants(self, artifact: Artifact) -> Bool {
   name = artifact.name.lower_ascii()
   @patterns.any(pattern => glob.matches_wildcard(pattern.lower_ascii(), name))
 }
 
 fn read_bundle(repository: Repository, artifact: Artifact, job: Size, plan: Plan) -> Bundle {
+  claim every file in result.files { file.job == job }
+  claim if result.problem is none {
+    any Repository.download(_, wanted, _) returned :archive(archive) {
+      wanted == artifact and any bundles.read(opened, _, _) returned bundle {
+        opened == archive and bundle == result
+      }
+    }
+  }
+
+  bundle = download_bundle(repository, artifact, job, plan)
+
+  // A transfer that's cut off can look complete, until the archive is opened.
+  if bundle.problem == :damaged and bundle.files.is_empty() {
+    return download_bundle(repository, artifact, job, plan)
+  }
+
+  bundle
+}
+
+fn download_bundle(repository: Repository, artifact: Artifact, job: Size, plan: Plan) -> Bundle {
   download = repository.download(artifact, plan.max_bytes) catch e {
     Log.line("flaky: can't download artifact {artifact.id}: {e}")
     return Bundle { problem: :unavailable }

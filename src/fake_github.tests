@@ -44,6 +44,7 @@ pub shared type FakeGithub {
   pub artifacts: List<FakeArtifact>,
   pub runs: Map<Int, FakeRun> = Map(),  // Any other run is a push of a new commit to main.
   pub storage_url: Text = "",
+  pub broken_path: Text? = none,  // The API answers 500 to a path that ends with this.
 }
 
 pub FakeGithub is Peers {
@@ -55,6 +56,10 @@ pub FakeGithub is Peers {
     }
 
     if request.header("authorization") != "Bearer {token}" { return FakeResponse { status: 401 } }
+    if @broken_path is some(end) and request.route.join("/").ends_with(end) {
+      return FakeResponse { status: 500 }
+    }
+
     match request.route {
       [_, "repos", "acme", "shop", "actions", "runs"] => {
         ids = Set.of(@jobs.map(job => job.run)).keys().sorted().reversed()

@@ -3,7 +3,7 @@ import server/scenarios { CommandResult, Peers, peer_address, run_command, set_p
 import ./fake_github { FakeArtifact, FakeGithub, FakeJob, upload }
 import ./fixtures { junit_of, zip_of }
 import ./stopped_model { DrawnRuns }
-import ./stories { Fate, Play, Stopped, play, stopped_in }
+import ./stories { Fate, Play, Stopped, play, section_of, stopped_in }
 
 with scenarios
 
@@ -195,6 +195,16 @@ test "when storage is down, the findings are marked as incomplete" {
   })
 }
 
+test "a run that can't be listed is missing, and the others are still read" {
+  with_github(() => {
+    Peers.broken_path = each("runs/2/jobs", "runs/2/artifacts")
+    run = run_command("acme/shop")
+    expect run.exit_code == 3 and run.stdout.contains("these findings are incomplete")
+    expect section_of(run.stdout, "Missing") == ["run 2: it couldn't be downloaded", "run/2"]
+    expect run.stdout.contains("pays: 10m 00s of reruns, 1 flake in 3 results")
+  })
+}
+
 // Whatever went wrong, the answer is the right one or says that it isn't whole.
 fn expect_honest(run: CommandResult) {
   match run.exit_code {
@@ -351,5 +361,33 @@ test "the stopped tests are just those that the rule describes" (drawn: DrawnRun
     Peers.runs = model.runs
     listed = stopped_in(output_after(model.plays))
     expect listed.sorted_by(each => (each.test, each.place)) == model.stopped()
+  })
+}
+
+// What the output has to say of a shard.
+fn notice_of(fate: Fate, shard: Int) -> Text? {
+  (job, report) = ("test ({shard}/2)", "junit-{shard}-attempt-1")
+  match fate {
+    :fine | :timed_out | :left_in_queue | :had_no_runner | :skipped => none
+    :canceled => "{job}: it was canceled"
+    :machine_lost => "{job}: the machine was lost"
+    :most_failed => "{job}: most of its tests failed at once"
+    :no_report => "{job}: no new report was uploaded"
+    :expired => "{report}: the report has expired"
+    :cut_off => "{report}: the report is cut off, so only its complete results count"
+    :damaged => "{report}: the archive is damaged"
+    :one_expired => "{report}-slow: the report has expired"
+    :one_unmatched => "junit-attempt-99: can't tell which job made the report"
+  }
+}
+
+test "each report that wasn't counted in full is listed, once, with its reason" {
+  (first, second) = (each(Fate.all), each(Fate.all))
+  with_github(() => {
+    output =
+      output_after_good_run([play(2, "1/2", "a+ b+", first), play(2, "2/2", "c+ d+", second)])
+    lines = section_of(output, "Jobs set aside") + section_of(output, "Missing results")
+    expected = [notice_of(first, 1), notice_of(second, 2)].filter_map(notice => notice)
+    expect lines.chunks(2).map(entry => entry[0]).sorted() == expected.sorted()
   })
 }

@@ -1,5 +1,5 @@
-// Turns what became of each job into what the fake GitHub lists, and reads which tests the command
-// then calls stopped.
+// Turns what became of each job into what the fake GitHub lists, and reads what the command then
+// prints.
 import ./fake_github { FakeArtifact, FakeJob, Start, upload }
 import ./fixtures { junit_of, zip_of }
 
@@ -63,7 +63,12 @@ fn Play.uploads(self) -> List<FakeArtifact> {
 pub data Stopped { test: Text, place: Text }
 
 pub fn stopped_in(output: Str) -> List<Stopped> {
-  (_, some(rest)) = output.cut_text("\nStopped running") else return []
-  lines = rest.cut_text("\n\n").0.lines()
-  lines[1..].chunks(3).map(entry => Stopped { test: entry[0].trim(), place: entry[1].trim() })
+  lines = section_of(output, "Stopped running")
+  lines.chunks(3).map(entry => Stopped { test: entry[0], place: entry[1] })
+}
+
+// Returns the lines below a heading, without their indentation.
+pub fn section_of(output: Str, heading: Str) -> List<Text> {
+  (_, some(rest)) = output.cut_text("\n{heading}") else return []
+  rest.cut_text("\n\n").0.lines()[1..].map(line => "{line.trim()}")
 }
