@@ -26,6 +26,15 @@ pub fn find(past: History) -> List<AbsentTest> {
     }
   }
 
+  // A test is listed as never having run just if it's in a report, and was skipped in each.
+  claim every absent in result {
+    if absent.absence == :never_ran { is_shown_skipped(past, absent.test, absent.trial) }
+  }
+
+  claim every test, seen in past.sightings {
+    if was_always_skipped(seen) { lists_as_never_run(result, test) }
+  }
+
   latest = latest_whole_in_line(past)
   is_current = List.filled_by(past.trials.size, at => {
     latest[at] is some(whole) and is_as_recent(past.trials[at], past.trials[whole])
@@ -47,6 +56,14 @@ pub fn find(past: History) -> List<AbsentTest> {
       }
     }
 
+    invariant every absent in found {
+      if absent.absence == :never_ran { is_shown_skipped(past, absent.test, absent.trial) }
+    }
+
+    invariant every done, earlier in past.sightings {
+      if not _rest.has(done) and was_always_skipped(earlier) { lists_as_never_run(found, done) }
+    }
+
     stops = stops_of(seen, latest, is_current)
     prove every whole in stops { is_newest_whole(past, whole) }
     prove every whole in stops { has_stopped(past.trials, seen, whole) }
@@ -65,6 +82,22 @@ pub fn find(past: History) -> List<AbsentTest> {
   }
 
   found.sorted_by(absent => absent.test.label())
+}
+
+spec fn was_always_skipped(seen: [Sighting]) -> Bool {
+  seen.size > 0 and every each in seen {
+    each.tally.passes + each.tally.failures + each.tally.passes_on_retry == 0
+  }
+}
+
+spec fn is_shown_skipped(past: History, test: TestId, trial: Size) -> Bool {
+  past.sightings.get(test) is some(seen)
+    and was_always_skipped(seen)
+    and any each in seen { each.trial == trial }
+}
+
+spec fn lists_as_never_run(listed: [AbsentTest], test: TestId) -> Bool {
+  any absent in listed { absent.test == test and absent.absence == :never_ran }
 }
 
 // Returns the latest whole run of each line in which the test ran, but not then or since.
