@@ -27,12 +27,11 @@ pub data Findings {
 }
 
 pub fn of(past: History) -> Findings {
-  ranked = flakes.rank(past)
   Findings {
     run_count: past.run_count,
     jobs_with_reports: past.trials.count(trial => trial.has_report),
-    flaky: ranked.map(each => describe_flaky(past.trials, each)),
-    failing: failures.find(past, ranked).map(each => Failing {
+    flaky: flakes.rank(past).map(each => describe_flaky(past.trials, each)),
+    failing: failures.find(past).map(each => Failing {
       test: each.test.label(),
       verdict: each.verdict,
       place: place_of(past.trials[each.trials[0]]),

@@ -107,12 +107,13 @@ spec fn is_evidence(trials: [Trial], seen: [Sighting], flake: Flake) -> Bool {
 }
 
 // Returns a flake for each of one test's failures that a pass contradicts.
-fn find_flakes(trials: [Trial], seen: [Sighting]) -> List<Flake> {
+pub fn find_flakes(trials: [Trial], seen: [Sighting]) -> List<Flake> {
   proved require every sighting in seen { sighting.trial < trials.size }
-  proved require every trial in trials { trial.rerun_ms >= 0 }
   claim every flake in result { is_evidence(trials, seen, flake) }
   claim has_all_flakes(result, trials, seen)
-  claim cost_of(trials, result) <= blame.shares(trials, seen)
+  claim if trials.all(trial => trial.rerun_ms >= 0) {
+    cost_of(trials, result) <= blame.shares(trials, seen)
+  }
 
   if not seen.any(each => each.tally.has_failure() or each.tally.passes_on_retry > 0) { return [] }
 
@@ -127,7 +128,9 @@ fn find_flakes(trials: [Trial], seen: [Sighting]) -> List<Flake> {
       }
     }
 
-    invariant cost_of(trials, flakes) <= blame.shares(trials, seen[..done])
+    invariant if trials.all(trial => trial.rerun_ms >= 0) {
+      cost_of(trials, flakes) <= blame.shares(trials, seen[..done])
+    }
 
     if failed.tally.passes_on_retry > 0 {
       flakes.push(Flake { failed, passed: failed })
