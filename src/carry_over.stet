@@ -20,6 +20,13 @@ pub fn originals(jobs: [Job], files: [ReportFile]) -> List<ReportFile> {
 
   claim every kept in result { files.has(kept) }
 
+  // It's counted for the attempt that made it, and never for one that it was carried into.
+  claim every kept in result {
+    every file in files {
+      if file.digest == kept.digest { jobs[kept.job].attempt <= jobs[file.job].attempt }
+    }
+  }
+
   oldest_first = List.filled_by(files.size, at => at).sorted_by(at => {
     job = jobs[files[at].job]
     (job.attempt, job.started)
@@ -33,6 +40,18 @@ pub fn originals(jobs: [Job], files: [ReportFile]) -> List<ReportFile> {
     invariant every each in kept { files.has(each) }
     invariant every each in oldest_first[..done] {
       any other in kept { other.digest == files[each].digest }
+    }
+
+    invariant every each in kept {
+      every later in done..oldest_first.size {
+        jobs[each.job].attempt <= jobs[files[oldest_first[later]].job].attempt
+      }
+    }
+
+    invariant every each in kept {
+      every at in oldest_first[..done] {
+        if files[at].digest == each.digest { jobs[each.job].attempt <= jobs[files[at].job].attempt }
+      }
     }
 
     invariant every at in 0..kept.size {

@@ -1,8 +1,8 @@
 // All that the program has to say about a history, with positions replaced by what they stand for.
 import ./absences { Absence }
 import ./builds { Platform }
-import ./failures { Verdict }
-import ./flakes { FlakyTest }
+import ./failures { FailingTest, Verdict }
+import ./flakes { Flake, FlakyTest }
 import ./history { History, Trial }
 import ./records { Gap }
 import ./results { Distrust }
@@ -27,16 +27,40 @@ pub data Findings {
 }
 
 pub fn of(past: History) -> Findings {
+  // Each list says just what the proved one does, in the same order.
+  claim result.flaky.size == flakes.rank(past).size
+  claim every at, flaky in flakes.rank(past) {
+    result.flaky[at].test == flaky.test.label()
+      and shows_flaky(past.trials, result.flaky[at], flaky)
+  }
+
+  claim result.failing.size == failures.find(past).size
+  claim every at, failing in failures.find(past) {
+    shown = result.failing[at]
+    shown.test == failing.test.label() and shows_failing(past.trials, shown, failing)
+  }
+
+  claim result.absent.size == absences.find(past).size
+  claim every at, absent in absences.find(past) {
+    shown = result.absent[at]
+    shown.test == absent.test.label()
+      and shown.absence == absent.absence
+      and is_place_of(past.trials, absent.trial, shown.place)
+      and is_url_of(past.trials, absent.trial, shown.url)
+  }
+
+  claim result.set_aside.size == past.set_aside.size
+  claim every at, each in past.set_aside {
+    result.set_aside[at] == SetAside { job: each.job.name, reason: each.reason, url: each.job.url }
+  }
+
+  claim result.gaps == past.gaps() and result.run_count == past.run_count
+
   Findings {
     run_count: past.run_count,
     jobs_with_reports: past.trials.count(trial => trial.has_report),
     flaky: flakes.rank(past).map(each => describe_flaky(past.trials, each)),
-    failing: failures.find(past).map(each => Failing {
-      test: each.test.label(),
-      verdict: each.verdict,
-      place: place_of(past.trials[each.trials[0]]),
-      urls: each.trials.map(at => past.trials[at].job.url),
-    }),
+    failing: failures.find(past).map(each => describe_failing(past.trials, each)),
     absent: absences.find(past).map(each => Absent {
       test: each.test.label(),
       absence: each.absence,
@@ -52,10 +76,52 @@ pub fn of(past: History) -> Findings {
   }
 }
 
+spec fn shows_flaky(trials: [Trial], shown: Flaky, flaky: FlakyTest) -> Bool {
+  shown.rerun_ms == flaky.rerun_ms
+    and shown.result_count == flaky.result_count
+    and shown.examples.size == flaky.flakes.size
+    and (every example in shown.examples {
+      any flake in flaky.flakes { shows_flake(trials, example, flake) }
+    })
+    and every flake in flaky.flakes {
+      any example in shown.examples { shows_flake(trials, example, flake) }
+    }
+}
+
+spec fn shows_flake(trials: [Trial], example: Example, flake: Flake) -> Bool {
+  is_place_of(trials, flake.failed.trial, example.place)
+    and is_url_of(trials, flake.failed.trial, example.failed_url)
+    and is_url_of(trials, flake.passed.trial, example.passed_url)
+}
+
+spec fn shows_failing(trials: [Trial], shown: Failing, failing: FailingTest) -> Bool {
+  shown.verdict == failing.verdict
+    and is_place_of(trials, failing.trials[0], shown.place)
+    and shown.urls.size == failing.trials.size
+    and every at, url in shown.urls { is_url_of(trials, failing.trials[at], url) }
+}
+
+spec fn is_place_of(trials: [Trial], at: Size, place: Place) -> Bool {
+  trials.get(at) is some(trial)
+    and place.branch == trial.run.branch
+    and place.commit == trial.run.commit
+    and place.platform == trial.platform
+}
+
+spec fn is_url_of(trials: [Trial], at: Size, url: Text) -> Bool {
+  at < trials.size and url == trials[at].job.url
+}
+
 // Another try might find more if this is false. An expired or damaged report is gone for good.
-pub fn Findings.is_complete(self) -> Bool { not @gaps.any(gap => gap.problem == :unavailable) }
+pub fn Findings.is_complete(self) -> Bool {
+  claim result == every gap in @gaps { gap.problem != :unavailable }
+
+  not @gaps.any(gap => gap.problem == :unavailable)
+}
 
 fn describe_flaky(trials: [Trial], flaky: FlakyTest) -> Flaky {
+  claim result.test == flaky.test.label() and shows_flaky(trials, result, flaky)
+
   newest_first = flaky.flakes.sorted_by(flake => trials[flake.failed.trial].order()).reversed()
   examples = newest_first.map(flake => Example {
     place: place_of(trials[flake.failed.trial]),
@@ -68,6 +134,17 @@ fn describe_flaky(trials: [Trial], flaky: FlakyTest) -> Flaky {
     rerun_ms: flaky.rerun_ms,
     result_count: flaky.result_count,
     examples,
+  }
+}
+
+fn describe_failing(trials: [Trial], failing: FailingTest) -> Failing {
+  claim result.test == failing.test.label() and shows_failing(trials, result, failing)
+
+  Failing {
+    test: failing.test.label(),
+    verdict: failing.verdict,
+    place: place_of(trials[failing.trials[0]]),
+    urls: failing.trials.map(at => trials[at].job.url),
   }
 }
 

@@ -102,7 +102,7 @@ pub fn History.add(edit self, record: RunRecord) {
     (reading.distrust is none) == has_trial(@trials, old @trials.size, index)
   }
 
-  // No gap is lost, and a trial with no report is only marked as having one if it does.
+  // No gap is lost, and a trial with no report is marked as having a gap just if it has one.
   claim (old @read_gaps).is_prefix_of(@read_gaps)
   claim every gap in record.gaps { @read_gaps.has(gap) }
   claim have_own_gaps(record, @trials, old @trials.size)
@@ -114,7 +114,8 @@ pub fn History.add(edit self, record: RunRecord) {
     is_accounted_for(@set_aside, record.jobs[index], reading)
   }
 
-  // The new trials are charged no more time than the run's later attempts took.
+  // Each new trial has its own job's charge, and all have no more than the later attempts took.
+  claim have_charges(@trials, old @trials.size, reruns.charges(record.jobs))
   claim charged_ms(@trials) <= charged_ms(old @trials) + reruns.spent_ms(record.jobs)
 
   // A run is never taken as whole where a job, started or not, has no attempt that delivered.
@@ -171,6 +172,7 @@ pub fn History.add(edit self, record: RunRecord) {
     invariant (old @trials).is_prefix_of(@trials) and (old @cases).is_prefix_of(@cases)
     invariant every at in first..@trials.size { @trials[at].position < index }
     invariant charged_ms(@trials) <= charged_ms(old @trials) + charges[..index].sum()
+    invariant have_charges(@trials, first, charges)
     invariant are_from(record, counted, @trials, @cases, first)
     invariant every done in 0..index {
       (readings[done].distrust is none) == has_trial(@trials, first, done)
@@ -269,6 +271,7 @@ spec fn are_from(
     trial = trials[at]
     trial.run == record.run
       and record.jobs.get(trial.position) == trial.job
+      and trial.has_report == (any file in counted { file.job == trial.position })
       and at < cases.size
       and cases[at] == records.cases_from(counted, trial.position)
       and every earlier in first..at { trials[earlier].position != trial.position }
@@ -289,6 +292,10 @@ spec fn is_accounted_for(set_aside: [SetAside], job: Job, reading: Reading) -> B
   } else {
     true
   }
+}
+
+spec fn have_charges(trials: [Trial], first: Size, charges: [Int]) -> Bool {
+  every at in first..trials.size { charges.get(trials[at].position) == trials[at].rerun_ms }
 }
 
 pub spec fn charged_ms(trials: [Trial]) -> Int { trials.sum(trial => trial.rerun_ms) }

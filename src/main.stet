@@ -57,6 +57,19 @@ fn connect(full_name: RepositoryName) -> github.Repository {
 }
 
 fn run(options: Options) -> u8 {
+  // It exits with 0 or 3 only once it has printed the findings, and with 3 if a download failed.
+  claim before findings.of(past) {
+    last collect.read_history returned read and identical(read, past)
+  }
+
+  claim if result is 0 | 3 {
+    any findings.of(_) returned found {
+      (result == 0) == found.is_complete() and any summary.text(shown, _) returned output {
+        shown == found and io.printed() == output.bytes
+      }
+    }
+  }
+
   repository = connect(options.repository) catch e {
     return io.report(Exit.bad_setup.code, "flaky: {e}")
   }

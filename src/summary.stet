@@ -5,17 +5,28 @@ import ./failures { Verdict }
 import ./findings { Findings, Flaky, Place }
 
 const max_examples = 3
+const missing_heading = "Missing results, which don't count as passes"
+const incomplete_notice = "Some downloads failed, so these findings are incomplete."
+
+// Anyone who opens a pull request can name a test, so a name mustn't be able to forge a line.
+pub fn text(found: Findings, top: Size) -> Text {
+  lay_out(found, top).map(line => "{printf.replace_control_chars(line)}\n").join("")
+}
 
 // Shows the first `top` items of each section, and says how many more there are.
-pub fn text(found: Findings, top: Size) -> Text {
+fn lay_out(found: Findings, top: Size) -> List<Text> {
+  // However few items are shown, it says how many results are missing, and if a download failed.
+  claim if found.gaps.size > 0 { result.has(heading_line(missing_heading, found.gaps.size)) }
+  claim every gap in found.gaps {
+    if gap.problem == :unavailable { result.has(incomplete_notice) }
+  }
+
   var page = Page { top }
   page.add(
     "Read {found.run_count.with_noun("run", "runs")}, with test reports from "
       + "{found.jobs_with_reports.with_noun("job", "jobs")}."
   )
-  if not found.is_complete() {
-    page.add("Some downloads failed, so these findings are incomplete.")
-  }
+  if not found.is_complete() { page.add(incomplete_notice) }
 
   if found.jobs_with_reports == 0 {
     page.add("There are no results to judge. Does --artifact match the reports' names?")
@@ -44,11 +55,11 @@ pub fn text(found: Findings, top: Size) -> Text {
     ["{each.job}: {each.reason.description}", "    {each.url}"]
   })
 
-  page.section("Missing results, which don't count as passes", found.gaps, gap => {
+  page.section(missing_heading, found.gaps, gap => {
     ["{gap.subject}: {gap.problem.description}", "    {gap.url}"]
   })
 
-  page.output
+  page.lines
 }
 
 fn flaky_lines(flaky: Flaky) -> List<Text> {
@@ -81,15 +92,19 @@ fn duration(ms: Int) -> Text {
   "{seconds / 3600}h {(seconds / 60 % 60).zero_pad(2)}m"
 }
 
-type Page { top: Size, output: Text = "" }
+type Page { top: Size, lines: List<Text> = [] }
 
-// Anyone who opens a pull request can name a test, so a name mustn't be able to forge a line.
-fn Page.add(edit self, line: Str) { @output.add("{printf.replace_control_chars(line)}\n") }
+fn Page.add(edit self, line: Str) { @lines.push(line) }
+
+fn heading_line(heading: Str, count: Size) -> Text { "{heading} ({count})" }
 
 fn Page.section<T>(edit self, heading: Str, items: [T], lines_of: fn(T) -> List<Text>) {
+  claim every line in old @lines { @lines.has(line) }
+  claim if items.size > 0 { @lines.has(heading_line(heading, items.size)) }
+
   if items.is_empty() { return }
   @add("")
-  @add("{heading} ({items.size})")
+  @add(heading_line(heading, items.size))
   for item in items.first_items(@top) {
     for line in lines_of(item) { @add("  {line}") }
   }

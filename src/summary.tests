@@ -1,4 +1,5 @@
 import ./fixtures { revisions_of }
+import ./stories { section_of }
 
 test "each kind of finding has a section" {
   past = revisions_of("pays- gone+ off?, pays+ gone+; pays+ ships~ tax-, pays+ ships+ tax-, ")
@@ -35,6 +36,18 @@ test "each kind of finding has a section" {
           2/test/3
 
     """
+}
+
+test "a flaky test is shown with its three newest examples" {
+  lines = section_of(text(findings.of(revisions_of("x-, x+; x-, x-, x+; x+, x-")), 20), "Flaky")
+  expect lines.filter(line => line.starts_with("failed"))
+    == ["failed 3/test/2", "failed 2/test/2", "failed 2/test/1"]
+}
+
+test "tests that cost the same are ranked by their flakes, and then by name" {
+  lines = section_of(text(findings.of(revisions_of("z~; b~ z~ a~")), 20), "Flaky")
+  expect lines.filter(line => line.contains("of reruns")).map(line => line.cut(':').0).join(" ")
+    == "z a b"
 }
 
 test "a long section is shortened, and says so" {
