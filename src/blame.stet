@@ -41,6 +41,8 @@ pub proof fn stays_within_charge(past: History, at: Size) {
     <= past.trials[at].rerun_ms
 
   adds_up_by_trial(past.trials, past.sightings.entry_list(), at)
+
+  // A share is rounded down, so the shares never add up to more than the charge.
   prove equal_part(past.trials[at]) * past.trials[at].failed_tests <= past.trials[at].rerun_ms
 }
 

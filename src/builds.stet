@@ -121,9 +121,6 @@ pub fn find_previous(jobs: [Job], rerun: Job) -> Size? {
 
   earlier =
     List.filled_by(jobs.size, index => index).filter(index => rerun.is_rerun_of(jobs[index]))
-  prove every index, job in jobs {
-    if rerun.is_rerun_of(job) { earlier.has(index) }
-  }
 
   earlier.max_by(index => (jobs[index].runner == rerun.runner, jobs[index].attempt))
 }

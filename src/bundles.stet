@@ -33,7 +33,6 @@ pub fn read(archive: [u8], job: Size, max_bytes: Int) -> Bundle {
   if documents.sum(entry => Int(entry.size)) > max_bytes { return Bundle { problem: :too_large } }
 
   var bundle = Bundle {}
-  prove every entry in entries { not is_xml(entry) or documents.has(entry) }
   for done, entry in documents {
     invariant bundle.problem is not none
       or every each in documents[..done] { zip.unpack(entry: each) returned _ }

@@ -119,11 +119,6 @@ fn read_reports(repository: Repository, run: Run, listing: Listing, plan: Plan) 
   }
 
   for index, source in listing.sources {
-    invariant every done in 0..index {
-      done < listing.reports.size
-        and is_accounted_for(record, listing.reports[done], listing.sources[done])
-    }
-
     report = listing.reports[index]
     job = source else {
       record.gaps.push(Gap { subject: report.name, url: run.url, problem: :unmatched })

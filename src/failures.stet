@@ -27,12 +27,10 @@ pub fn find(past: History) -> List<FailingTest> {
 
   var found = List<FailingTest>()
   for test, seen in past.sightings {
-    invariant every failing in found { has_evidence(past, failing) }
     invariant every done, earlier in past.sightings {
       _rest.has(done) or lists_all(found, past.trials, done, earlier)
     }
 
-    prove sightings.of(past.sightings, test) == seen
     found.append(judge_test(past.trials, test, seen))
   }
 

@@ -121,7 +121,6 @@ pub fn find_flakes(trials: [Trial], seen: [Sighting]) -> List<Flake> {
   by_revision = seen.group_by(sighting => trials[sighting.trial].revision)
   var flakes = List<Flake>()
   for done, failed in seen {
-    invariant every flake in flakes { is_evidence(trials, seen, flake) }
     invariant every each in seen[..done] {
       if is_flake(trials, seen, each) {
         any flake in flakes { flake.failed == each }

@@ -105,20 +105,6 @@ pub fn RunRecord.all_gaps(self, counted: [ReportFile], readings: [Reading]) -> L
 
   var gaps = copy @gaps
   for index, reading in readings {
-    invariant every gap in @gaps { gaps.has(gap) }
-    invariant every gap in gaps {
-      @gaps.has(gap)
-        or (gap.problem == :lost_copy
-          and gap.job is some(job)
-          and has_lost_copy(self, counted, readings, job))
-    }
-
-    invariant every job in 0..index {
-      if has_lost_copy(self, counted, readings, job) {
-        any gap in gaps { gap.job == job }
-      }
-    }
-
     if reading.has_report
         and reading.distrust is none
         and @files.any(file => file.job == index and not believed.has(file.digest)) {

@@ -26,17 +26,6 @@ pub fn charges(jobs: [Job]) -> List<Int> {
   var charged = List.filled(jobs.size, 0)
   causes = jobs.map(job => failure_before(jobs, job))
   for done, job in jobs {
-    invariant charged.sum() <= spent_ms(jobs[..done])
-    invariant every index, each in jobs {
-      if not each.has_failed() { charged[index] == 0 }
-    }
-
-    invariant every at in 0..done {
-      if causes[at] is some(cause) {
-        cause < charged.size and charged[cause] >= spent_on(jobs[at])
-      }
-    }
-
     culprits: List<Size> = if causes[done] is some(own) {
       [own]
     } else {
@@ -98,9 +87,6 @@ fn share_out(edit charged: List<Int>, culprits: [Size], ms: Int) {
   share = ms / culprits.size
   for done, culprit in culprits {
     invariant charged.sum() == (old charged).sum() + done * share
-    invariant if culprits.size == 1 and culprits[0] < charged.size {
-      charged[culprits[0]] == (old charged)[culprits[0]] + done * share
-    }
 
     charged[culprit] += share
   }

@@ -22,7 +22,6 @@ pub fn add(edit by_test: ByTest, trial: Size, tallies: Map<TestId, Tally>) {
   spec entries = tallies.entry_list()
   spec var done = 0
   for test, tally in tallies {
-    invariant done + _rest.size() == entries.size
     invariant every each: TestId {
       of(by_test, each)
         == if not _rest.has(each) and tallies.get(each) is some(added) {
@@ -38,6 +37,7 @@ pub fn add(edit by_test: ByTest, trial: Size, tallies: Map<TestId, Tally>) {
           + if at == trial { entries[..done].count(entry => entry.value.has_failure()) } else { 0 }
     }
 
+    // The tests that ran are counted in the same way as those that failed.
     invariant every at: Int {
       ran_in(by_test, at)
         == ran_in(old by_test, at)

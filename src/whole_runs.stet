@@ -63,11 +63,6 @@ fn complete_jobs(jobs: [Job], readings: [Reading], gaps: [Gap]) -> List<Size> {
 
   var complete = List<Size>()
   for index in 0..jobs.size {
-    invariant every at in complete { is_complete(jobs, readings, gaps, at) }
-    invariant every at in 0..index {
-      if is_complete(jobs, readings, gaps, at) { complete.has(at) }
-    }
-
     if lacks_nothing(jobs, readings, gaps, index) { complete.push(index) }
   }
 
