@@ -63,14 +63,19 @@ fn RunRecord.read_job(self, counted: [ReportFile], index: Size) -> Reading {
   require index < @jobs.size
   claim is_reading_of(self, counted, index, result)
 
-  var cases = List<Case>()
+  var tallies = Map<TestId, Tally>()
   for done, file in counted {
-    invariant cases == cases_from(counted[..done], index)
+    invariant results.are_tallies_of(tallies, cases_from(counted[..done], index))
 
-    if file.job == index { cases.extend(file.report.cases) }
+    if file.job == index {
+      results.add_cases(
+        edit tallies,
+        proof_only(cases_from(counted[..done], index)),
+        file.report.cases,
+      )
+    }
   }
 
-  tallies = results.tally_cases(cases)
   distrust = results.distrust(@jobs[index], @jobs, tallies)
   Reading { has_report: counted.any(file => file.job == index), tallies, distrust }
 }

@@ -18,13 +18,15 @@ claim every tally: Tally {
     and tally.did_run() == (passes + tally.failures != 0)
 }
 
-pub fn tally_cases(cases: [Case]) -> Map<TestId, Tally> {
-  // A test has just the passes and failures that are in the reports, so a missing one has none.
-  claim are_tallies_of(result, cases)
+// Adds one report's cases to the tallies of the job's `earlier` ones.
+pub fn add_cases(edit tallies: Map<TestId, Tally>, earlier: ProofOnly<List<Case>>, cases: [Case]) {
+  proved require are_tallies_of(tallies, earlier)
 
-  var tallies = Map<TestId, Tally>()
+  // A test has just the passes and failures that are in the reports, so a missing one has none.
+  claim are_tallies_of(tallies, earlier + cases)
+
   for done, case in cases {
-    invariant are_tallies_of(tallies, cases[..done])
+    invariant are_tallies_of(tallies, earlier + cases[..done])
 
     edit tally = tallies.get_or_insert(case.test, Tally {})
     match case.status {
@@ -34,8 +36,6 @@ pub fn tally_cases(cases: [Case]) -> Map<TestId, Tally> {
       :skipped => {}
     }
   }
-
-  tallies
 }
 
 pub spec fn are_tallies_of(tallies: Map<TestId, Tally>, cases: [Case]) -> Bool {

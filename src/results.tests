@@ -1,5 +1,11 @@
 import ./fixtures { cases_of, job_of, test_named }
 
+fn tally_cases(cases: [Case]) -> Map<TestId, Tally> {
+  var tallies = Map<TestId, Tally>()
+  add_cases(edit tallies, proof_only([]), cases)
+  tallies
+}
+
 test "a skipped test has no pass, and a missing one has no tally" {
   tallies = tally_cases(cases_of("a+ b? a- a~ a+"))
   expect tallies.get(test_named("a")) == Tally { passes: 2, failures: 1, passes_on_retry: 1 }
