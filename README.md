@@ -43,28 +43,61 @@ reports. **A test runner that quits at its first failure leaves a report that lo
 tests that it didn't reach are listed as stopped. Turn off options such as `pytest -x` to avoid that.
 
 ## What's proved and what's tested
-Proved, for the jobs and test cases that were read:
-- A test is ranked as flaky only if it has a pass and a failure on the same revision and platform,
-  and the ranking is in order of rerun time. That every such test is found is only tested.
-- A job's tally for a test has just the passes and failures in the cases that it's given, so a test
-  that's skipped or absent has no pass. Reading those cases from a cut-off report is only tested.
-- A job that's listed again in a later attempt is kept in only one. Of a run's report files with the
-  same SHA-256, at least one is kept, never in two attempts, and never twice for a job.
-- No job that's marked as having lost its machine, or failed its setup, is among those that results
-  are taken from. Recognizing such jobs, and those where most tests failed, is only tested.
-- A run's jobs are charged no more time than its reruns took, and only if they failed. Dividing a
-  job's charge among its tests is only tested.
-- A test is listed as stopped just when it ran on a branch and platform, but has no pass or failure
-  there on the revision of the newest run that was taken as whole, or in a later run.
-- A run is taken as whole only if each of its jobs on the platform, started or not, has an attempt
-  that succeeded or merely failed, with a report and none that's missing or unmatched. That the
-  report wasn't carried over, that the attempt wasn't set aside for its mass failures or its name,
-  and that every whole run is found are only tested.
+The proofs start from the jobs and test cases that were read, and from the job that each artifact was
+matched to. They're about calls that return, and don't rule out a crash.
 
-The rest is only tested: ZIP, DEFLATE and XML, matching artifacts to jobs, what counts as a revision
-or a platform, which listed jobs never started, the lists of tests that are broken or never ran, the
-output, and the HTTP calls, including that storage never gets the token. The runtime also checks
-where the token may go.
+**Which results count**
+- A test's results in a job are just the passes and failures in that job's counted reports, so a
+  test that's skipped or absent has no pass. Reading cases from a cut-off report is only tested.
+- A job that's listed again in a later attempt is kept in only one. Of a run's report files with the
+  same SHA-256, at least one is kept, only in the earliest attempt that has it, and never twice for a
+  job. Which jobs of that attempt keep it is only tested.
+- A job's results count unless it's marked as canceled, unfinished, or having lost its machine or
+  failed its setup, or it shares its name and runner, or at least 10 and more than half of the tests
+  that it ran failed. Reading those marks from GitHub's answer is only tested.
+
+**What's said of a test**
+- A test is ranked as flaky only if it has a pass and a failure on the same revision and platform.
+  Every test that has a flake, as NOTES.md defines one, is ranked once, with all of its flakes.
+- The ranking is in order of rerun time. A run's jobs are charged no more than its reruns took, and
+  only if they failed, and then at least for their own rerun. A job's failed tests get equal shares
+  that add up to no more than its charge. Sharing out the rest of an attempt's time, and breaking
+  ties, are only tested.
+- A test is listed as broken, or as having failed once, with just its failures on a branch and
+  platform since the last revision on which it passed, and as broken just if they're in two or more
+  jobs. Any other failure on its newest revision there is a flake, or is listed as unclear. That only
+  the newest revision's failures are called unclear is only tested.
+- A test is listed as never having run just if it's in a counted report, and is skipped in each.
+- A test is listed as stopped just when it ran on a branch and platform, but has no pass or failure
+  there on the revision of the newest whole run, or in a later run.
+- A run is taken as whole for a platform just if it has jobs there, no two of one attempt share a
+  name and a runner, and each, started or not, has an attempt whose results count, that didn't time
+  out, with a counted report and none that's missing or unmatched.
+
+**What couldn't be read**
+- Each artifact that was chosen as a report is listed as missing, by itself or with its run, unless
+  it was downloaded, all of its XML files were unpacked, and none was found to be cut off. Choosing
+  the artifacts, noticing damage and giving the right reason are only tested, and so is handing each
+  run back from the task that read it.
+- A job whose results would count, but that has no report, is listed as missing if another such job
+  on its platform has one. A job that's set aside is listed if it has a counted report, or was set
+  aside for its machine.
+- If anything is listed as missing, the summary has that heading and the full count, whatever `--top`
+  is. If it's listed as a failed download, the summary says that it's incomplete, and the exit code
+  isn't 0.
+
+**What's printed**
+- The findings that are laid out have just the tests, verdicts, times, places and links of the lists
+  above, with the tests in the same order. Once the command line is read, the program exits with 0 or
+  3 only if it has printed their summary. The rest of the layout, the order of a test's examples and
+  the escaping of names are only tested.
+
+The rest is only tested: ZIP, DEFLATE and XML, what counts as a revision or a platform, which listed
+jobs never started, and the HTTP calls, including that storage never gets the token. The runtime also
+checks where the token may go. **Matching artifacts to jobs is only tested,** on generated runs whose
+true sources are known, with late uploads and job names that share words. A late report that has no
+attempt in its name can still go to another attempt of its job.
 
 The tests use fake servers that follow GitHub's API. **It has never been run against GitHub itself.**
-On one such server, 1,000 runs with 33 million results took 26 s of processor time and 1.2 GB.
+On one such server, 1,000 runs with 33 million results took about half a minute of processor time and
+1.3 GB.
