@@ -251,6 +251,15 @@ fn stopped_at_run_2(test: Str, job: Str = "test") -> List<Stopped> {
   [Stopped { test, place: "main at commit2, ci.yml: {job} on x64" }]
 }
 
+test "a test that always fails isn't flaky because another shard has a test of its name" {
+  with_github(() => {
+    output =
+      output_after([play(1, "1/2", "x+"), play(1, "2/2", "x-"), play(1, "2/2", "x-", attempt: 2)])
+    expect section_of(output, "Flaky") == []
+    expect section_of(output, "Unclear").first() == "x: failed in 2 jobs"
+  })
+}
+
 test "the tests of a shard that was canceled haven't stopped" {
   with_github(() => {
     output = output_after_good_run([play(2, "1/2", "a- b+"), play(2, "2/2", "", :canceled)])
