@@ -80,7 +80,23 @@ pub spec fn is_flake(trials: [Trial], seen: [Sighting], failed: Sighting) -> Boo
       passed.tally.failures == 0
         and passed.tally.passes + passed.tally.passes_on_retry > failed.tally.passes
         and in_same_setting(trials, failed.trial, passed.trial)
+        and (trials[failed.trial].job.name == trials[passed.trial].job.name
+          or not has_run_in_two_shards(trials, seen))
     })
+}
+
+spec fn has_run_in_two_shards(trials: [Trial], seen: [Sighting]) -> Bool {
+  any j in 0..seen.size {
+    any i in 0..j {
+      seen[i].tally.did_run()
+        and seen[j].tally.did_run()
+        and trials.get(seen[i].trial) is some(a)
+        and trials.get(seen[j].trial) is some(b)
+        and a.run.id == b.run.id
+        and a.job.attempt == b.job.attempt
+        and a.platform == b.platform
+    }
+  }
 }
 
 pub spec fn in_same_setting(trials: [Trial], a: Size, b: Size) -> Bool {

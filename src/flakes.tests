@@ -104,3 +104,32 @@ test "the flaky tests are just those that the spec describes" (
   // Every job takes 5 minutes, and all but the first are in later attempts.
   expect ranked.sum(flaky => flaky.rerun_ms) <= max(samples.size - 1, 0) * 5 * 60_000
 }
+
+type Shard = Int where 1 <= it <= 3
+
+// A test that's always in the same shard, and always has the same result.
+data SteadyTest { has_other_name: Bool, shard: Shard, mark: Mark }
+type SteadyTests = List<SteadyTest> where it.size <= 6
+type Reruns = List<Shard> where it.size <= 4
+
+fn shard_played(tests: [SteadyTest], shard: Shard, attempt: Int) -> Played {
+  own = tests.filter(test => test.shard == shard and test.mark != :missing)
+  cases = own.map(test => "t{Int(test.has_other_name)}{test.mark.text}")
+  played("test ({shard}/3)", attempt, cases.join(" "))
+}
+
+test "tests whose results never change aren't flaky, whatever their names and shards" (
+  tests: SteadyTests,
+  reruns: Reruns,
+) {
+  first = List.filled_by(3, at => shard_played(tests, at + 1, 1))
+  later = List.filled_by(reruns.size, at => shard_played(tests, reruns[at], at + 2))
+
+  // Run 3 has lost the reports of its first attempt.
+  past = history_of([
+    record_of(run_of(1, "a"), first + later),
+    record_of(run_of(2, "a"), first),
+    record_of(run_of(3, "b"), later),
+  ])
+  expect ranking(past) == ""
+}
