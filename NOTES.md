@@ -29,6 +29,8 @@ None.
 - A test is its class (or its suite, if it has none) and its name. An `<error>` is a failure.
 - A platform is the workflow, the job's name and its runner's labels. A matrix value such as `2/4`
   or `shard 2` is left out, so shards are one platform.
+- A name that has ever run in two shards of one attempt may be two tests, so it's only compared within
+  a shard. A failure that only another shard's pass stands against is listed as unclear.
 - A revision is a commit, for pushes, schedules and merge queues. For pull requests and other
   events, only the attempts of one run are the same revision.
 - Rerun time is job time in attempts after the first. A failed job is charged for its own rerun, and

@@ -1,5 +1,6 @@
 // Finds the tests that fail at random, and ranks them by the rerun time that they caused.
 import ./blame
+import ./builds { Platform }
 import ./history { History, Trial }
 import ./junit { TestId }
 import ./sightings { Sighting }
@@ -135,6 +136,7 @@ pub fn find_flakes(trials: [Trial], seen: [Sighting]) -> List<Flake> {
 
   // Grouping spares a long-broken test from comparing each failure with its whole history.
   by_revision = seen.group_by(sighting => trials[sighting.trial].revision)
+  is_split = is_split_across_shards(trials, seen)
   var flakes = List<Flake>()
   for done, failed in seen {
     invariant every each in seen[..done] {
@@ -152,7 +154,8 @@ pub fn find_flakes(trials: [Trial], seen: [Sighting]) -> List<Flake> {
     } else if failed.tally.has_failure() {
       group = by_revision[trials[failed.trial].revision]
       prove every sighting in group { seen.has(sighting) }
-      passed = group.first_where(other => contradicts(trials, other, failed)) else continue
+      passed =
+        group.first_where(other => contradicts(trials, other, failed, is_split)) else continue
       flakes.push(Flake { failed, passed })
     }
   }
@@ -162,8 +165,36 @@ pub fn find_flakes(trials: [Trial], seen: [Sighting]) -> List<Flake> {
 
 // Several tests may share a name, and then one of them passing says nothing of another. So the job
 // has to pass the name more often than the failed job did, and never fail it.
-fn contradicts(trials: [Trial], passed: Sighting, failed: Sighting) -> Bool {
+fn contradicts(trials: [Trial], passed: Sighting, failed: Sighting, is_split: Bool) -> Bool {
   not passed.tally.has_failure()
     and passed.tally.passes + passed.tally.passes_on_retry > failed.tally.passes
     and trials[passed.trial].is_comparable_to(trials[failed.trial])
+    and (not is_split or trials[passed.trial].job.name == trials[failed.trial].job.name)
+}
+
+// A test may move between shards, but it's only in one at a time. So a name that has ever run in
+// two shards of one attempt is taken to be a different test in each.
+fn is_split_across_shards(trials: [Trial], seen: [Sighting]) -> Bool {
+  proved require every sighting in seen { sighting.trial < trials.size }
+  claim result == has_run_in_two_shards(trials, seen)
+
+  var attempts = Set<(Int, Int, Platform)>()
+  for done, sighting in seen {
+    invariant not has_run_in_two_shards(trials, seen[..done])
+    invariant every attempt: (Int, Int, Platform) {
+      attempts.has(attempt) == any at in 0..done {
+        seen[at].tally.did_run() and attempt_of(trials[seen[at].trial]) == attempt
+      }
+    }
+
+    if sighting.tally.did_run() and not attempts.add(attempt_of(trials[sighting.trial])) {
+      return true
+    }
+  }
+
+  false
+}
+
+fn attempt_of(trial: Trial) -> (Int, Int, Platform) {
+  (trial.run.id, trial.job.attempt, trial.platform)
 }
