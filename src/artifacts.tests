@@ -81,6 +81,22 @@ test source_after_first_ends {
   "build (linux)", "unit (linux)", "junit-linux"       => "unit (linux)/1"
 }
 
+test "a late report doesn't go to a running job that only has more words, or another order" {
+  (ended, running, name) = each(
+    ("Test on linux", "Test on linux debug", "junit-linux"),
+    ("unit-linux", "unit-linux-arm", "junit-linux"),
+    ("unit (true, false)", "unit (false, true)", "junit-true-false"),
+  )
+  expect source_after_first_ends(ended, running, name) == "unknown"
+}
+
+test "a late report that names its runner doesn't go to a namesake on another" {
+  on_windows = Job { ..job_of("test", each(1, 2), 5, 15), runner: "windows" }
+  jobs = [job_of("test", 1, 0, 3), on_windows]
+  expect source_among(jobs, "junit-ubuntu", 11) == "unknown"
+  expect source_among(jobs, "junit-windows", 11) == on_windows.url
+}
+
 test "a name is whole without the count of shards" {
   jobs = [job_of("test (linux, 1/2)", 1, 0, 9), job_of("test (linux-arm, 1/2)", 1, 0, 9)]
   expect source_among(jobs, "junit-linux-1", 8) == "test (linux, 1/2)/1"
