@@ -140,6 +140,17 @@ data Naming { has_title: Bool, has_shard_count: Bool, has_attempt: Bool }
 // `sources` has the position of the job that really made each artifact.
 data DrawnRun { jobs: List<Job> = [], artifacts: List<Artifact> = [], sources: List<Size> = [] }
 
+fn DrawnRun.add(edit self, job: Str, runner: Str, attempt: Int, times: DrawnAttempt, report: Str) {
+  start = 10 * (attempt - 1) + times.start
+  if times.uploads_after is some(delay) {
+    uploaded = minute(start + delay)
+    @artifacts.push(Artifact { id: 1, name: report, uploaded, is_expired: false })
+    @sources.push(@jobs.size)
+  }
+
+  @jobs.push(Job { ..job_of(job, attempt, start, start + times.length), runner })
+}
+
 fn DrawnJob.name(self) -> Text {
   var values: List<Text> = @values.map(value => "{value.text}")
   if @shard is some(shard) { values.push("{shard}/2") }
@@ -165,20 +176,7 @@ fn run_with(drawn: [DrawnJob], naming: Naming) -> DrawnRun {
     var attempts: List<DrawnAttempt> = [job.first]
     if job.rerun is some(rerun) { attempts.push(rerun) }
     for index, attempt in attempts {
-      start = 10 * index + attempt.start
-      if attempt.uploads_after is some(delay) {
-        name = job.artifact_name(naming, index + 1)
-        run.artifacts.push(Artifact {
-          id: 1,
-          name,
-          uploaded: minute(start + delay),
-          is_expired: false,
-        })
-
-        run.sources.push(run.jobs.size)
-      }
-
-      run.jobs.push(job_of(job.name(), index + 1, start, start + attempt.length))
+      run.add(job.name(), "ubuntu", index + 1, attempt, job.artifact_name(naming, index + 1))
     }
   }
 
@@ -212,4 +210,51 @@ test "in one matrix, its values and the attempt are enough to match every report
 
   run = run_with(matrix, Naming { has_title: false, has_shard_count, has_attempt: true })
   for index, source in find_sources(run.jobs, run.artifacts) { expect source == run.sources[index] }
+}
+
+// How a workflow names a matrix's jobs.
+table Style | before: Str | between: Str | after: Str {
+  default   | "unit ("    | ", "         | ")"
+  dashes    | "unit-"     | "-"          | ""
+  sentence  | "Test on "  | " "          | ""
+  called    | "ci / "     | " / "        | " / test"
+}
+
+table Runner | label: Str            | word: Str {
+  ubuntu     | "ubuntu-latest"       | "ubuntu"
+  large      | "ubuntu-latest-large" | "ubuntu-large"
+  windows    | "windows-latest"      | "windows"
+}
+
+data Row { value: Value, other_values: Values, runner: Runner, attempts: Attempts }
+type Attempts = List<DrawnAttempt> where it.size <= 2
+type Rows = List<Row> where it.size <= 8
+
+// A report's name has its job's runner and values, and a job's name has only the values.
+fn run_of_rows(rows: [Row], style: Style, has_attempt: Bool) -> DrawnRun {
+  var run = DrawnRun {}
+  for row in rows {
+    values = ([row.value] + row.other_values).map(value => value.text)
+    name = "{style.before}{values.join(style.between)}{style.after}"
+    report = "junit-{row.runner.word}-{values.join("-")}"
+    for index, attempt in row.attempts {
+      suffix = if has_attempt { "-attempt-{index + 1}" } else { "" }
+      run.add(name, row.runner.label, index + 1, attempt, report + suffix)
+    }
+  }
+
+  run
+}
+
+test "a report with its job's values and runner never goes to another platform" (
+  rows: Rows,
+  style: Style,
+  has_attempt: Bool,
+) {
+  run = run_of_rows(rows, style, has_attempt)
+  for index, source in find_sources(run.jobs, run.artifacts) {
+    found = run.jobs[source else continue]
+    real = run.jobs[run.sources[index]]
+    expect (found.name, found.runner) == (real.name, real.runner)
+  }
 }
