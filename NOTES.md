@@ -66,6 +66,8 @@ None.
 - An artifact that's named in full for a job that had ended may be that job's late report. So it's
   listed as missing, and not given to a job that only wins by running, unless it's named in full for
   that job too and the two aren't in one matrix. A plain `junit` is named for a job that's just `test`.
+- It's also listed as missing if the winner's name only adds to, or reorders, the words of a job that
+  shares as many with it, or if it's closer to the runner of another job with the winner's name.
 - A report is carried over if the same bytes came from an earlier attempt of the run, from a job
   that had already ended, or from the same job. Reports aren't compared between runs.
 - A report that's carried over from a job that was set aside counts for neither job, and is listed

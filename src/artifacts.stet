@@ -44,7 +44,33 @@ fn best_fit(jobs: [Job], artifact: Artifact) -> Size? {
   // The name comes before the time, since a late report arrives while other jobs are running.
   closest = closest_by_name(fits)
   best = try closest.max_by(fit => fit.rank())
-  if closest.any(fit => fit.job != best.job and fit.casts_doubt_on(best)) { none } else { best.job }
+  if closest.any(fit => fit.job != best.job and fit.casts_doubt_on(best)) { return none }
+
+  chosen = jobs[best.job]
+  if best.shared_words > 0 and closest.any(fit => is_variant_of(chosen.name, jobs[fit.job].name)) {
+    return none
+  }
+
+  if jobs.any(other => has_closer_runner(other, chosen, words)) { none } else { best.job }
+}
+
+// True if `name` only adds matrix values to `base`, or has them in another order, so a report that
+// fits both may be late from `base`. A name that adds a word such as "tests" is a later stage.
+fn is_variant_of(name: Str, base: Str) -> Bool {
+  (words, base_words) = (Set.of(words_of(name)), Set.of(words_of(base)))
+  name != base
+    and words.has_all(base_words)
+    and common_words.all(word => words.has(word) == base_words.has(word))
+}
+
+// True if the two jobs differ only by runner, and the artifact's name is closer to the first's.
+fn has_closer_runner(job: Job, chosen: Job, artifact_words: [Text]) -> Bool {
+  if job.name != chosen.name or job.runner == chosen.runner { return false }
+
+  hints = Set.of(artifact_words).difference(telling_words(job.name))
+  (own, others) = (telling_words(job.runner), telling_words(chosen.runner))
+  (named, others_named) = (own.intersection(hints).size, others.intersection(hints).size)
+  named > others_named or (named > 0 and named == others_named and others.has_all(own))
 }
 
 // How well an artifact fits the job at position `job`.
