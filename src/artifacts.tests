@@ -50,6 +50,13 @@ test "a report that arrives during the next attempt goes to the attempt that lac
   expect find_sources(jobs, [on_time, late]) == [1, 0]
 }
 
+test "a report that's uploaded twice stays with the attempt that it names" {
+  jobs = [job_of("test", 1, 0, 9, :failed), job_of("test", 2, 10, 19)]
+  first = Artifact { id: 1, name: "junit-attempt-2", uploaded: minute(17), is_expired: false }
+  again = Artifact { ..first, id: 2, uploaded: minute(18) }
+  expect find_sources(jobs, [first, again]) == [1, 1]
+}
+
 test "a report that arrives during the next attempt stays on its own runner" {
   on_windows = [job_of("test", 1, 0, 9), job_of("test", 2, 10, 19)].map(job => Job {
     ..job,
