@@ -5,6 +5,11 @@ pub data Artifact { id: Int, name: Text, uploaded: Moment, is_expired: Bool }
 
 // Returns the position of the job that made each artifact, or none where that's in doubt.
 pub fn find_sources(jobs: [Job], artifacts: [Artifact]) -> List<Size?> {
+  claim result.size == artifacts.size
+
+  // A report that names its attempt never goes to another.
+  claim every index, source in result { is_in_named_attempt(jobs, artifacts[index], source) }
+
   var sources = artifacts.map(artifact => best_fit(jobs, artifact))
 
   // A job uploads a name only once. If it seems to have two, the older is a late report from the
@@ -23,6 +28,12 @@ pub fn find_sources(jobs: [Job], artifacts: [Artifact]) -> List<Size?> {
   }
 
   sources
+}
+
+spec fn is_in_named_attempt(jobs: [Job], artifact: Artifact, source: Size?) -> Bool {
+  at = source else return true
+  named = words_and_attempt(artifact.name).1
+  at < jobs.size and (named is none or named == jobs[at].attempt)
 }
 
 // A wrong guess could mix two platforms' results, so a tie is never broken by chance.
