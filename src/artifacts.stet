@@ -13,12 +13,14 @@ pub fn find_sources(jobs: [Job], artifacts: [Artifact]) -> List<Size?> {
   var sources = artifacts.map(artifact => best_fit(jobs, artifact))
 
   // A job uploads a name only once. If it seems to have two, the older is a late report from the
-  // attempt before.
+  // attempt before, unless its name says otherwise.
   var taken = Set<(Size, Text)>()
   positions = List.filled_by(artifacts.size, index => index)
   for index in reverse positions.sorted_by(each => artifacts[each].uploaded) {
     var source = sources[index] else continue
     name = artifacts[index].name
+    if words_and_attempt(name).1 is not none { continue }
+
     while taken.has((source, name)) and builds.find_previous(jobs, jobs[source]) is some(earlier) {
       source = earlier
     }
@@ -38,9 +40,13 @@ spec fn is_in_named_attempt(jobs: [Job], artifact: Artifact, source: Size?) -> B
 
 // A wrong guess could mix two platforms' results, so a tie is never broken by chance.
 fn best_fit(jobs: [Job], artifact: Artifact) -> Size? {
+  claim is_in_named_attempt(jobs, artifact, result)
+
   (words, attempt) = words_and_attempt(artifact.name)
   var fits = List<Fit>()
   for index, job in jobs {
+    invariant every fit in fits { is_in_named_attempt(jobs, artifact, fit.job) }
+
     is_in_attempt = if attempt is some(stated) {
       job.attempt == stated
     } else {
@@ -106,6 +112,8 @@ fn Fit.casts_doubt_on(self, best: Fit) -> Bool {
 }
 
 fn fit_of(position: Size, job: Job, artifact_words: [Text], uploaded: Moment) -> Fit {
+  claim result.job == position
+
   name = without_shard_counts(job.name)
   (title, values) = name.cut_text(" (")
   own_words = telling_words(name)
@@ -129,6 +137,8 @@ fn fit_of(position: Size, job: Job, artifact_words: [Text], uploaded: Moment) ->
 // A report's name has all of its job's matrix values, so if there's a "test (linux)" then
 // "junit-linux" isn't from "test (linux, debug)".
 fn closest_by_name(fits: [Fit]) -> List<Fit> {
+  claim every fit in result { fits.has(fit) }
+
   most = fits.map(fit => fit.shared_words).max() else return []
   closest = fits.filter(fit => fit.shared_words == most)
   closest.filter(fit => {
