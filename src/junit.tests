@@ -44,6 +44,11 @@ test summary {
   `<testsuite><testcase name="a"/><testcase name="b"></testsuite>` => "a passed..."
 }
 
+test "a test that was interrupted hasn't passed" {
+  case = `<testcase name="a" status="run" result="interrupted"/>`
+  expect summary("<testsuite>{case}</testsuite>") == "a skipped"
+}
+
 test "wherever a report is cut, it says so, and no case changes its status" {
   whole = parse(sample) else panic("the sample is a report")
   for size in 0..sample.size {
