@@ -49,6 +49,20 @@ test "a test that was interrupted hasn't passed" {
   expect summary("<testsuite>{case}</testsuite>") == "a skipped"
 }
 
+test "a word means the same in either attribute, and only a known one is a pass" (drawn: u32) {
+  (word, expected) = each(
+    ("completed", "passed"),
+    ("PASS", "passed"),
+    ("Failed", "failed"),
+    ("error", "failed"),
+    ("Skipped", "skipped"),
+    ("suppressed", "skipped"),
+    ("x{Int(drawn).to_radix(36, 0)}", "skipped"),
+  )
+  case = "<testcase name='a' {each("result", "status")}='{word}'/>"
+  expect summary("<testsuite>{case}</testsuite>") == "a {expected}"
+}
+
 test "wherever a report is cut, it says so, and no case changes its status" {
   whole = parse(sample) else panic("the sample is a report")
   for size in 0..sample.size {
