@@ -27,6 +27,8 @@ None.
   reports merged, so it's listed as unclear, unless another job passes that name more often and
   never fails it.
 - A test is its class (or its suite, if it has none) and its name. An `<error>` is a failure.
+- A case whose `status` or `result` is an unknown word, such as `interrupted`, counts as skipped,
+  unless it has a failure.
 - A platform is the workflow, the job's name and its runner's labels. A matrix value such as `2/4`
   or `shard 2` is left out, so shards are one platform.
 - A name that has ever run in two shards of one attempt may be two tests, so it's only compared within

@@ -51,9 +51,12 @@ fn read_suites(edit reader: xml.Reader, root: xml.Element, edit cases: List<Case
 
 // Reads to the end of a <testcase>.
 fn read_status(edit reader: xml.Reader, case: xml.Element) -> Status {
-  stated = stated_status(case.attribute("status").lower_ascii())
-  var has_failed = stated == :failed, has_retried = false, depth = 1
-  var is_skipped = stated == :skipped or case.attribute("result") is "skipped" | "suppressed"
+  stated = [
+    stated_status(case.attribute("status").lower_ascii()),
+    stated_status(case.attribute("result").lower_ascii()),
+  ]
+  var has_failed = stated.has(:failed), is_skipped = stated.has(:skipped)
+  var has_retried = false, depth = 1
   while depth > 0 {
     :open(child) = (reader.next_tag() else fail xml.Broken {}) else {
       depth -= 1
@@ -71,7 +74,8 @@ fn read_status(edit reader: xml.Reader, case: xml.Element) -> Status {
 
 // Some runners give the result in an attribute. A word that isn't known here is not a pass.
 table stated_status(word: Str) -> Status {
-  "" or "run" or "pass" or "passed" or "success" or "ok" => :passed
+  "" or "run" or "completed"                 => :passed
+  "pass" or "passed" or "success" or "ok"    => :passed
   "fail" or "failed" or "failure" or "error" => :failed
   else                                       => :skipped
 }
