@@ -75,3 +75,10 @@ test "output that isn't UTF-8 doesn't spoil a report" {
   document = concat([`<testsuite><testcase name="a">`, [0xff, 0xc3], "</testcase></testsuite>"])
   expect parse(document)?.is_cut_off == false
 }
+
+test "a report in UTF-16 isn't taken for some other kind of XML" {
+  text = `<testsuite><testcase name="a"><failure/></testcase></testsuite>`
+  var document: List<u8> = [0xff, 0xfe]
+  for byte in text.bytes { document.put_le16(byte) }
+  expect parse(document)?.cases.map(case => case.status) == [:failed]
+}
