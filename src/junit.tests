@@ -82,3 +82,24 @@ test "a report in UTF-16 isn't taken for some other kind of XML" {
   for byte in text.bytes { document.put_le16(byte) }
   expect parse(document)?.cases.map(case => case.status) == [:failed]
 }
+
+// The sample has no character that takes two units.
+fn encode(text: Str, unit_size: Size, is_big_endian: Bool) -> List<u8> {
+  text.char_list().flat_map(c => {
+    var unit = copy u32(Int(c)).le_bytes()[..unit_size]
+    if is_big_endian { unit.reverse() }
+    unit
+  })
+}
+
+test "in any wide encoding, a report is read in full or says that it wasn't" {
+  (unit_size, mark) = (each(2, 4), each("\u{feff}", ""))
+  text = "{mark}{sample.lines()[each(0, 1)..].join("\n")}"
+  expected: Report? = if unit_size == 2 and mark != "" {
+    parse(sample)
+  } else {
+    Report { cases: [], is_cut_off: true }
+  }
+
+  expect parse(encode(text, unit_size, each(false, true))) == expected
+}
