@@ -74,6 +74,7 @@ None.
   that had already ended, or from the same job. Reports aren't compared between runs.
 - A report that's carried over from a job that was set aside counts for neither job, and is listed
   as missing for the later one.
+- A report is UTF-8, or UTF-16 with a byte-order mark. Other wide encodings are listed as cut off.
 - A cut-off XML file counts for its complete test cases. A cut-off archive counts for nothing.
 - A job with no report is listed as missing only if its platform has a report in some other job.
 - If a job ended less than `--wait` ago and has no report, its run is read again after that time.

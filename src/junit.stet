@@ -18,7 +18,8 @@ pub data Report { cases: List<Case>, is_cut_off: Bool }
 // the cases that were complete by then. An unfinished one is left out, since its failure may be the
 // part that's missing.
 pub fn parse(document: [u8]) -> Report? {
-  var reader = xml.Reader(document), cases = List<Case>()
+  decoded = xml.from_utf16(document)
+  var reader = xml.Reader(decoded?.bytes else document), cases = List<Case>()
   {
     some(:open(root)) = reader.next_tag() else fail xml.Broken {}
     if not root.is_named("testsuites") and not root.is_named("testsuite") { return none }

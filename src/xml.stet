@@ -12,7 +12,21 @@ pub data Broken {}
 
 pub type Reader { rest: [u8], open_names: List<[u8]> = [], is_in_empty_element: Bool = false }
 
-const ends_name = ascii_set(" \t\r\n<>/=\"'")
+// With a zero byte, the document is in an encoding that can't be read, so it counts as broken.
+const ends_name = ascii_set("\u{0} \t\r\n<>/=\"'")
+
+// Returns the document in UTF-8, or none if it doesn't start with a byte-order mark of UTF-16.
+pub fn from_utf16(document: [u8]) -> Text? {
+  is_big_endian = document.be16(0) == byte_order_mark
+  if not is_big_endian and document.le16(0) != byte_order_mark { return none }
+
+  // One that's cut off may end with half a unit.
+  units =
+    document.chunks(2).filter_map(unit => if is_big_endian { unit.be16(0) } else { unit.le16(0) })
+  Text.from_utf16(units)
+}
+
+const byte_order_mark = 0xfeff
 
 pub fn Reader.new(document: [u8]) -> Reader { Reader { rest: document } }
 
