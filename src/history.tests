@@ -26,6 +26,14 @@ test "a job that has only a carried-over report has no results" {
   expect all.gaps() == [Gap { subject: "linux", url: "1/linux/2", problem: :no_report }]
 }
 
+test "a job whose only report came from a job that was set aside is listed as missing it" {
+  plays = [played("linux", 1, "x+", :canceled), played("linux", 2, "")]
+  var record = record_of(run_of(1, "a"), plays)
+  record.files.push(carry_over.ReportFile { ..record.files[0], job: 1 })
+  expect history_of([record]).gaps()
+    == [Gap { subject: "linux", url: "1/linux/2", problem: :lost_copy, job: 1 }]
+}
+
 test "a job in which most tests failed has no results, and doesn't spoil another's" {
   plays = [played("linux", 1, "x+ a- b- c- d- e- f- g- h- i- j-"), played("windows", 1, "x+ a-")]
   all = history_of([record_of(run_of(1, "a"), plays)])
