@@ -105,6 +105,7 @@ pub fn History.add(edit self, record: RunRecord) {
   // No gap is lost, and a trial with no report is marked as having a gap just if it has one.
   claim (old @read_gaps).is_prefix_of(@read_gaps)
   claim every gap in record.gaps { @read_gaps.has(gap) }
+  claim every gap in all_gaps_of(record) { @read_gaps.has(gap) }
   claim have_own_gaps(record, @trials, old @trials.size)
   claim @run_count == old @run_count + 1
 
@@ -276,6 +277,11 @@ spec fn are_from(
       and cases[at] == records.cases_from(counted, trial.position)
       and every earlier in first..at { trials[earlier].position != trial.position }
   }
+}
+
+spec fn all_gaps_of(record: RunRecord) -> [Gap] {
+  kept = carry_over.originals(record.jobs, record.files)
+  record.all_gaps(kept, record.readings(kept))
 }
 
 spec fn have_own_gaps(record: RunRecord, trials: [Trial], first: Size) -> Bool {

@@ -131,12 +131,9 @@ spec fn has_lost_copy(
   readings: [Reading],
   job: Int,
 ) -> Bool {
-  readings.get(job) is some(reading)
-    and reading.has_report
-    and reading.distrust is none
-    and any file in record.files {
-      file.job == job and not is_believed(counted, readings, file.digest)
-    }
+  readings.get(job) is some(reading) and reading.distrust is none and any file in record.files {
+    file.job == job and not is_believed(counted, readings, file.digest)
+  }
 }
 
 spec fn is_believed(counted: [ReportFile], readings: [Reading], digest: [u8; 32]) -> Bool {
