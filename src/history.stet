@@ -102,11 +102,11 @@ pub fn History.add(edit self, record: RunRecord) {
     (reading.distrust is none) == has_trial(@trials, old @trials.size, index)
   }
 
-  // No gap is lost, and a trial with no report is marked as having a gap just if it has one.
+  // No gap is lost, and a trial is marked as having a gap just if it has one.
   claim (old @read_gaps).is_prefix_of(@read_gaps)
   claim every gap in record.gaps { @read_gaps.has(gap) }
   claim every gap in all_gaps_of(record) { @read_gaps.has(gap) }
-  claim have_own_gaps(record, @trials, old @trials.size)
+  claim have_own_gaps(all_gaps_of(record), @trials, old @trials.size)
   claim @run_count == old @run_count + 1
 
   // A job is listed as set aside if that leaves out a report, or if its machine failed.
@@ -184,7 +184,7 @@ pub fn History.add(edit self, record: RunRecord) {
     }
 
     invariant @read_gaps == old @read_gaps + gaps and @run_count == old @run_count + 1
-    invariant have_own_gaps(record, @trials, first)
+    invariant have_own_gaps(gaps, @trials, first)
     invariant (old @set_aside).is_prefix_of(@set_aside)
     invariant every done in 0..index {
       is_accounted_for(@set_aside, record.jobs[done], readings[done])
@@ -284,10 +284,9 @@ spec fn all_gaps_of(record: RunRecord) -> [Gap] {
   record.all_gaps(kept, record.readings(kept))
 }
 
-spec fn have_own_gaps(record: RunRecord, trials: [Trial], first: Size) -> Bool {
+spec fn have_own_gaps(gaps: [Gap], trials: [Trial], first: Size) -> Bool {
   every at in first..trials.size {
-    trials[at].has_report
-      or trials[at].has_gap == any gap in record.gaps { gap.job == trials[at].position }
+    trials[at].has_gap == any gap in gaps { gap.job == trials[at].position }
   }
 }
 

@@ -110,8 +110,7 @@ pub fn RunRecord.all_gaps(self, counted: [ReportFile], readings: [Reading]) -> L
 
   var gaps = copy @gaps
   for index, reading in readings {
-    if reading.has_report
-        and reading.distrust is none
+    if reading.distrust is none
         and @files.any(file => file.job == index and not believed.has(file.digest)) {
       gaps.push(Gap {
         subject: @jobs[index].name,
