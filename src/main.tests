@@ -114,6 +114,14 @@ test "a late report is waited for" {
   })
 }
 
+test "a late report is waited for, though its job has delivered another" {
+  with_github(() => {
+    finish_late_job(40s)
+    Peers.artifacts.push(upload(1, "junit-docs", 9, "links+"))
+    expect run_command("acme/shop").stdout.contains("pays: 10m 00s of reruns")
+  })
+}
+
 test "a report that's later than --wait is missing, though its job succeeded" {
   with_github(() => {
     finish_late_job(40s)
