@@ -63,6 +63,13 @@ fn list_run(repository: Repository, run: Run, plan: Plan) -> Listing {
 
 // Returns how long to wait for the reports of jobs that have only just ended.
 fn Listing.time_to_wait(self, grace: Duration, now: Moment) -> Duration {
+  // Every job has all of its time, since there's no telling how many reports it will deliver.
+  claim every job in @jobs {
+    if job.finished is some(finished) { result >= grace - max(now - finished, 0s) }
+  }
+
+  claim result <= max(grace, 0s)
+
   var longest = 0s
   for index, job in @jobs {
     if job.finished is some(finished) and not @sources.has(index) {
