@@ -77,7 +77,7 @@ None.
 - A report is UTF-8, or UTF-16 with a byte-order mark. Other wide encodings are listed as cut off.
 - A cut-off XML file counts for its complete test cases. A cut-off archive counts for nothing.
 - A job with no report is listed as missing only if its platform has a report in some other job.
-- If a job ended less than `--wait` ago and has no report, its run is read again after that time.
+- If a job ended less than `--wait` ago, its run is read again after that time.
 - A failed download is tried four times. A rate limit is waited out, for up to an hour at a time and
   three times for one call.
 - `--max-report-mb` limits both an artifact and the XML in it. Reports that are too large, expired,

@@ -71,8 +71,8 @@ fn Listing.time_to_wait(self, grace: Duration, now: Moment) -> Duration {
   claim result <= max(grace, 0s)
 
   var longest = 0s
-  for index, job in @jobs {
-    if job.finished is some(finished) and not @sources.has(index) {
+  for job in @jobs {
+    if job.finished is some(finished) {
       // The server's clock may be ahead of this one.
       longest = max(longest, grace - max(now - finished, 0s))
     }
