@@ -31,3 +31,10 @@ test "the limit covers all of an archive's reports together" {
   expect read(archive, 0, 2 * report.size).problem is none
   expect read(archive, 0, 2 * report.size - 1) == Bundle { problem: :too_large }
 }
+
+test "a suite's long name can't get around the limit by going to each of its tests" {
+  report = "<testsuite name='{"s".repeat(1000)}'>{"<testcase name='a'/>".repeat(100)}</testsuite>"
+  archive = zip_of([("a.xml", report), ("b.xml", report)])
+  expect read(archive, 0, 200 * 1001).problem is none
+  expect read(archive, 0, 200 * 1001 - 1).problem == :too_large
+}
