@@ -11,6 +11,7 @@ pub data Bundle { files: List<ReportFile> = [], problem: Problem? = none }
 // `max_bytes` limits the unpacked size, since a pull request can upload a zip bomb.
 pub fn read(archive: [u8], job: Size, max_bytes: Int) -> Bundle {
   claim every file in result.files { file.job == job }
+  claim result.files.sum(file => file.report.name_bytes()) <= max(max_bytes, 0)
 
   // A bundle has no problem only if every XML file was unpacked, and every report is there in full.
   claim if result.problem is none {

@@ -8,11 +8,15 @@ pub fn TestId.label(self) -> Text {
   if @group.is_empty() { @name } else { "{@group}::{@name}" }
 }
 
+fn TestId.size(self) -> Int { @group.size + @name.size }
+
 // With `passed_on_retry`, the runner says that the test failed and then passed within this job.
 pub type Status = passed | failed | passed_on_retry | skipped
 
 pub data Case { test: TestId, status: Status }
 pub data Report { cases: List<Case>, is_cut_off: Bool }
+
+pub fn Report.name_bytes(self) -> Int { @cases.sum(case => case.test.size()) }
 
 // Returns none if the document is some other kind of XML. A report that's cut off or damaged has
 // the cases that were complete by then. An unfinished one is left out, since its failure may be the
