@@ -80,5 +80,6 @@ None.
 - If a job ended less than `--wait` ago, its run is read again after that time.
 - A failed download is tried four times. A rate limit is waited out, for up to an hour at a time and
   three times for one call.
-- `--max-report-mb` limits both an artifact and the XML in it. Reports that are too large, expired,
+- `--max-report-mb` limits an artifact, the XML in it, and the full names of all its test cases. If
+  the names go over, the files before that one still count. Reports that are too large, expired,
   damaged or unmatched are listed, but leave the exit code at 0.

@@ -8,10 +8,11 @@ import ./zip
 // With a problem, `files` has what could still be read.
 pub data Bundle { files: List<ReportFile> = [], problem: Problem? = none }
 
-// `max_bytes` limits the unpacked size, since a pull request can upload a zip bomb.
+// `max_bytes` limits the unpacked size and the tests' names, since a pull request can upload a zip
+// bomb.
 pub fn read(archive: [u8], job: Size, max_bytes: Int) -> Bundle {
   claim every file in result.files { file.job == job }
-  claim result.files.sum(file => file.report.name_bytes()) <= max(max_bytes, 0)
+  claim result.files.sum(file => junit.name_bytes(file.report.cases)) <= max(max_bytes, 0)
 
   // A bundle has no problem only if every XML file was unpacked, and every report is there in full.
   claim if result.problem is none {
@@ -33,8 +34,10 @@ pub fn read(archive: [u8], job: Size, max_bytes: Int) -> Bundle {
   documents = entries.filter(entry => is_xml(entry))
   if documents.sum(entry => Int(entry.size)) > max_bytes { return Bundle { problem: :too_large } }
 
-  var bundle = Bundle {}
+  var bundle = Bundle {}, room = max_bytes
   for done, entry in documents {
+    invariant room >= 0
+      and bundle.files.sum(file => junit.name_bytes(file.report.cases)) + room == max_bytes
     invariant bundle.problem is not none
       or every each in documents[..done] { zip.unpack(entry: each) returned _ }
 
@@ -43,7 +46,10 @@ pub fn read(archive: [u8], job: Size, max_bytes: Int) -> Bundle {
       continue
     }
 
-    report = junit.parse(document) else continue
+    parsed = junit.parse(document, room) catch _ { return Bundle { ..bundle, problem: :too_large } }
+
+    report = parsed else continue
+    room -= report.cases.sum(case => case.test.size())
     if report.is_cut_off and bundle.problem is none { bundle.problem = :cut_off }
     bundle.files.push(ReportFile { job, digest: sha256.sha256(document), report })
   }

@@ -8,7 +8,7 @@ pub fn TestId.label(self) -> Text {
   if @group.is_empty() { @name } else { "{@group}::{@name}" }
 }
 
-fn TestId.size(self) -> Int { @group.size + @name.size }
+pub fn TestId.size(self) -> Int { @group.size + @name.size }
 
 // With `passed_on_retry`, the runner says that the test failed and then passed within this job.
 pub type Status = passed | failed | passed_on_retry | skipped
@@ -16,38 +16,63 @@ pub type Status = passed | failed | passed_on_retry | skipped
 pub data Case { test: TestId, status: Status }
 pub data Report { cases: List<Case>, is_cut_off: Bool }
 
-pub fn Report.name_bytes(self) -> Int { @cases.sum(case => case.test.size()) }
+pub spec fn name_bytes(cases: [Case]) -> Int {
+  cases.sum(case => case.test.group.size + case.test.name.size)
+}
+
+// The cases' names are over the limit. Each may have its suite's, so they can far outgrow the XML.
+pub data TooLarge {}
 
 // Returns none if the document is some other kind of XML. A report that's cut off or damaged has
 // the cases that were complete by then. An unfinished one is left out, since its failure may be the
 // part that's missing.
-pub fn parse(document: [u8]) -> Report? {
+pub fn parse(document: [u8], max_name_bytes: Int = Int.max_value()) -> Report? {
+  claim if succeeds and result is some(report) {
+    name_bytes(report.cases) <= max(max_name_bytes, 0)
+  }
+
   decoded = xml.from_utf16(document)
   var reader = xml.Reader(decoded?.bytes else document), cases = List<Case>()
   {
     some(:open(root)) = reader.next_tag() else fail xml.Broken {}
     if not root.is_named("testsuites") and not root.is_named("testsuite") { return none }
-    read_suites(edit reader, root, edit cases)
-  } catch _ {
+    read_suites(edit reader, root, edit cases, max_name_bytes)
+  } catch xml.Broken(_) {
     return Report { cases, is_cut_off: true }
   }
 
   Report { cases, is_cut_off: false }
 }
 
-fn read_suites(edit reader: xml.Reader, root: xml.Element, edit cases: List<Case>) {
+fn read_suites(
+  edit reader: xml.Reader,
+  root: xml.Element,
+  edit cases: List<Case>,
+  max_name_bytes: Int,
+) {
+  claim name_bytes(cases) <= name_bytes(old cases) + max(max_name_bytes, 0)
+
   var enclosing_names: List<Text> = [root.attribute("name")]
+  var room = max(max_name_bytes, 0)
   while reader.next_tag() is some(tag) {
+    invariant room >= 0
+      and name_bytes(cases) + room == name_bytes(old cases) + max(max_name_bytes, 0)
+
     match tag {
       :close => enclosing_names.pop()
       :open(element) if element.is_named("testcase") => {
         status = read_status(edit reader, element)
-        class = element.attribute("classname")
-        group = if class.is_empty() { enclosing_names.last() else "" } else { class }
         name = element.attribute("name")
 
         // An interrupted pytest writes a case with no name, which is no test.
-        if not name.is_empty() { cases.push(Case { test: TestId { group, name }, status }) }
+        if name.is_empty() { continue }
+
+        class = element.attribute("classname")
+        group = if class.is_empty() { enclosing_names.last() else "" } else { class }
+        test = TestId { group, name }
+        if test.size() > room { fail TooLarge {} }
+        room -= test.size()
+        cases.push(Case { test, status })
       }
       :open(element) => enclosing_names.push(element.attribute("name"))
     }
