@@ -38,3 +38,19 @@ test "a suite's long name can't get around the limit by going to each of its tes
   expect read(archive, 0, 200 * 1001).problem is none
   expect read(archive, 0, 200 * 1001 - 1).problem == :too_large
 }
+
+// An archive whose directory lists its one file `count` times.
+fn zip_repeating(contents: Str, count: Size) -> List<u8> {
+  plain = zip_of([("a.xml", contents)])
+  start = plain.le32(plain.size - 6) else panic("an archive ends with its directory's place")
+  end = plain.size - 22
+  directory = concat(List.filled(count, plain[Int(start)..end]))
+  size = u32(directory.size).le_bytes()
+  concat([plain[..Int(start)], directory, plain[end..end + 12], size, plain[end + 16..]])
+}
+
+test "an archive can't have the same bytes unpacked again and again" {
+  report = junit_of("a+") + " ".repeat(1000)
+  expect read(zip_repeating(report, 1), 0, 1 << 20).names() == "a"
+  expect read(zip_repeating(report, 50), 0, 1 << 20) == Bundle { problem: :damaged }
+}
