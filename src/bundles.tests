@@ -54,3 +54,9 @@ test "an archive can't have the same bytes unpacked again and again" {
   expect read(zip_repeating(report, 1), 0, 1 << 20).names() == "a"
   expect read(zip_repeating(report, 50), 0, 1 << 20) == Bundle { problem: :damaged }
 }
+
+test "no more is unpacked than an uncompressed archive holds" (padding: u8, count: u8) {
+  report = junit_of("a+") + " ".repeat(padding)
+  archive = zip_repeating(report, count)
+  expect read(archive, 0, 1 << 20).files.size * report.size <= archive.size
+}
