@@ -34,6 +34,11 @@ pub fn read(archive: [u8], job: Size, max_bytes: Int) -> Bundle {
   documents = entries.filter(entry => is_xml(entry))
   if documents.sum(entry => Int(entry.size)) > max_bytes { return Bundle { problem: :too_large } }
 
+  // Entries that overlap could have the same bytes unpacked any number of times.
+  if documents.sum(entry => Int(entry.packed_size)) > archive.size {
+    return Bundle { problem: :damaged }
+  }
+
   var bundle = Bundle {}, room = max_bytes
   for done, entry in documents {
     invariant room >= 0

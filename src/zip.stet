@@ -9,9 +9,9 @@ pub data Damaged {}
 pub type Entry {
   pub readonly name: Text,
   pub readonly size: u32,  // once it's unpacked
+  pub readonly packed_size: u32,
   method: u16,
   checksum: u32,
-  packed_size: u32,
   header_offset: u32,
 }
 
