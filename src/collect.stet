@@ -51,7 +51,7 @@ data Listing {
   unstarted: List<Slot>,
   reports: List<Artifact>,
   sources: List<Size?>,
-}
+} where sources.size == reports.size
 
 fn list_run(repository: Repository, run: Run, plan: Plan) -> Listing {
   // The artifacts are listed first. If a rerun starts in between, its reports then can't be taken
@@ -113,8 +113,8 @@ fn read_reports(repository: Repository, run: Run, listing: Listing, plan: Plan) 
   claim result.run == run and result.jobs == listing.jobs and result.unstarted == listing.unstarted
 
   // Each report is listed as missing, or was read in full for the job that it was matched to.
-  claim every index, source in listing.sources {
-    is_accounted_for(result, listing.reports[index], source)
+  claim every index, report in listing.reports {
+    is_accounted_for(result, report, listing.sources[index])
   }
 
   var record = RunRecord {
