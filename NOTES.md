@@ -1,7 +1,28 @@
 # Notes
 
 ## Open questions
-None.
+1. **Should a report with no attempt in its name be refused when it could be late?** It goes to the
+   attempt that had started by its upload. So a lost machine's late report can count for the rerun
+   and make a test flaky, against rule 4, and a very late one can swap two attempts' results. Refusing
+   it whenever the attempt before has none would also refuse most good reruns of a lost machine.
+2. **Should an artifact have to name its job in full?** The best fit wins. So a late `junit` goes to
+   whichever job of a matrix is still running, and the `junit-linux` of a job called `test` goes to
+   `build (linux)`. That can hide a flaky test, or mix platforms, against rule 1. Asking for the full
+   name would stop it, but many workflows would get no results until they renamed their artifacts.
+3. **Should reports be compared between runs?** They aren't. So a pass that's left in a workspace
+   from an older commit, and uploaded again, makes a broken test flaky. Comparing them would drop the
+   real results of runners whose reports have no timestamps. Within a run, that already happens.
+4. **Which other names are shards?** `test (1, 2)` and `test (2, 2)` are two platforms, so a test that
+   moves between them is listed as stopped. Such numbers may be versions, so it would take an option.
+5. **Is waiting for a runner rerun time?** A job's time runs from its listed start to its end, even if
+   it ran no step. One that's canceled after a day in the queue may add that day to a flaky test.
+   Such jobs could be left out, once it's known how GitHub lists them.
+6. **Should the output warn of more that may be missing (rule 6)?** It says nothing of a platform that
+   never has a report, or that GitHub's limit of 1,000 runs ended a `--branch` list. The first warning
+   would also name every job that runs no tests.
+7. **Should a whole run have a size limit?** `--max-report-mb` is for each artifact, and a run's are
+   all held at once. A pull request's ten tiny ones took 2.2 GB, and more could use up the memory. A
+   limit for the run would also refuse the reports of a very large matrix.
 
 ## Rules that must always hold
 1. A test is called flaky only if it both passed and failed on the same revision and platform.
@@ -37,7 +58,8 @@ None.
   events, only the attempts of one run are the same revision.
 - Rerun time is job time in attempts after the first. A failed job is charged for its own rerun, and
   an equal share of that attempt's jobs that hadn't failed. Its failed tests share the charge
-  equally, and a flaky test is ranked by its shares for the failures that a pass contradicts.
+  equally, and a flaky test is ranked by its shares for the failures that a pass contradicts. A
+  marked retry contradicts any failure of that name in its job.
 - A job is a rerun of the latest earlier job with its name, on its own runner if there's one.
 - Ties in the ranking go to more flakes, and then by name. The three newest examples are shown.
 - A test is broken on a branch and platform if it has failed in two or more jobs since the last

@@ -33,9 +33,10 @@ storage has a private address, allow that range with `STET_TREAT_AS_PUBLIC=10.1.
 
 ## What the workflow has to do
 Each test job uploads its reports, even when it fails. GitHub doesn't say which job an artifact came
-from, so put the job's matrix values in its name, as in `junit-ubuntu-latest-3.12`. Adding
-`-attempt-${{ github.run_attempt }}` keeps a rerun from overwriting it. Artifacts are read if their
-names match `*junit*`, `*test?result*` or `*test?report*`, or else the patterns given by `--artifact`.
+from, so put the job's matrix values in its name, as in `junit-ubuntu-latest-3.12`, and no words that
+belong only to other jobs. Adding `-attempt-${{ github.run_attempt }}` keeps a rerun from overwriting
+it, and a late report from counting for the wrong attempt. Artifacts are read if their names match
+`*junit*`, `*test?result*` or `*test?report*`, or else the patterns given by `--artifact`.
 If a rerun removes an earlier attempt's artifacts, those results are listed as missing.
 
 A test is listed as stopped only by a *whole* run, in which every shard of the platform delivered its
@@ -51,7 +52,10 @@ matched to. They're about calls that return, and don't rule out a crash.
   test that's skipped or absent has no pass. Reading cases from a cut-off report is only tested.
 - A job that's listed again in a later attempt is kept in only one. Of a run's report files with the
   same SHA-256, at least one is kept, only in the earliest attempt that has it, and never twice for a
-  job. Which jobs of that attempt keep it is only tested.
+  job. Which jobs of that attempt keep it is only tested, and so is passing GitHub's list of jobs
+  through that check.
+- An artifact that names its attempt is never matched to a job of another. Reading the attempt from
+  its name is only tested.
 - A job's results count unless it's marked as canceled, unfinished, or having lost its machine or
   failed its setup, or it shares its name and runner, or at least 10 and more than half of the tests
   that it ran failed. Reading those marks from GitHub's answer is only tested.
@@ -80,11 +84,11 @@ matched to. They're about calls that return, and don't rule out a crash.
   the artifacts, noticing damage and giving the right reason are only tested, and so is handing each
   run back from the task that read it.
 - A job whose results would count, but that has no report, is listed as missing if another such job
-  on its platform has one. A job that's set aside is listed if it has a counted report, or was set
-  aside for its machine.
+  on its platform has one. So is one that reused a report that's counted only for jobs set aside. A
+  job that's set aside is listed if it has a counted report, or was set aside for its machine.
 - If anything is listed as missing, the summary has that heading and the full count, whatever `--top`
   is. If it's listed as a failed download, the summary says that it's incomplete, and the exit code
-  isn't 0.
+  isn't 0. Joining the summary's lines into the text that's printed is only tested.
 
 **What's printed**
 - The findings that are laid out have just the tests, verdicts, times, places and links of the lists
@@ -94,9 +98,10 @@ matched to. They're about calls that return, and don't rule out a crash.
 
 The rest is only tested: ZIP, DEFLATE and XML, what counts as a revision or a platform, which listed
 jobs never started, and the HTTP calls, including that storage never gets the token. The runtime also
-checks where the token may go. **Matching artifacts to jobs is only tested,** on generated runs whose
-true sources are known, with late uploads and job names that share words. A late report that has no
-attempt in its name can still go to another attempt of its job.
+checks where the token may go. **Which job an artifact goes to is only tested,** on generated runs
+whose true sources are known, with late uploads, several runners and job names that share words. A
+report whose name lacks its attempt or its job's values can still go to the wrong one, as NOTES.md's
+open questions explain.
 
 The tests use fake servers that follow GitHub's API. **It has never been run against GitHub itself.**
 On one such server, 1,000 runs with 33 million results took about half a minute of processor time and
