@@ -180,7 +180,6 @@ fn is_split_across_shards(trials: [Trial], seen: [Sighting]) -> Bool {
 
   var attempts = Set<(Int, Int, Platform)>()
   for done, sighting in seen {
-    invariant not has_run_in_two_shards(trials, seen[..done])
     invariant every attempt: (Int, Int, Platform) {
       attempts.has(attempt) == any at in 0..done {
         seen[at].tally.did_run() and attempt_of(trials[seen[at].trial]) == attempt

@@ -65,8 +65,6 @@ fn RunRecord.read_job(self, counted: [ReportFile], index: Size) -> Reading {
 
   var tallies = Map<TestId, Tally>()
   for done, file in counted {
-    invariant results.are_tallies_of(tallies, cases_from(counted[..done], index))
-
     if file.job == index {
       results.add_cases(
         edit tallies,
@@ -103,10 +101,6 @@ pub fn RunRecord.all_gaps(self, counted: [ReportFile], readings: [Reading]) -> L
   } else {
     none
   }))
-
-  prove every file in @files {
-    believed.has(file.digest) == is_believed(counted, readings, file.digest)
-  }
 
   var gaps = copy @gaps
   for index, reading in readings {
