@@ -30,6 +30,7 @@ pub data FakeArtifact {
   name: Text,
   attempt: Int,
   archive: List<u8>,
+  minute: Int = 9,  // when it's uploaded, counting from its attempt's start
   is_expired: Bool = false,
   listed_from: Moment = Moment.epoch(),
 }
@@ -134,6 +135,6 @@ fn job_json(id: Int, job: FakeJob) -> Text {
 fn artifact_json(id: Int, artifact: FakeArtifact) -> Text {
   """
     \{"id": {id}, "name": "{artifact.name}", "expired": {artifact.is_expired},
-     "created_at": "{time_at(60 * artifact.attempt + 9)}"}
+     "created_at": "{time_at(60 * artifact.attempt + artifact.minute)}"}
     """
 }

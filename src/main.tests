@@ -148,6 +148,73 @@ test "a report that a rerun uploads again is counted once" {
   })
 }
 
+// Each entry of the section on missing results, with its link.
+fn missing_in(output: Str) -> List<Text> {
+  section_of(output, "Missing results").chunks(2).map(entry => entry.join(" at "))
+}
+
+test "a pass that's left over from another run doesn't make a test flaky, if it has a timestamp" {
+  stamp = each("2027-03-01T01:00:00", "")
+  with_github(() => {
+    Peers.jobs = [
+      FakeJob { run: 1, name: "test", attempt: 1, ending: "success" },
+      FakeJob { run: 2, name: "test", attempt: 1, ending: "failure" },
+      FakeJob { run: 2, name: "test", attempt: 2, ending: "failure" },
+    ]
+    archive = zip_of([("junit.xml", junit_of("a+ b+", stamp))])
+    pass = FakeArtifact { run: 1, name: "junit", attempt: 1, archive }
+    Peers.artifacts = [pass, FakeArtifact { ..pass, run: 2 }, upload(2, "junit", 2, "a- b+")]
+    output = run_command("acme/shop").stdout
+    if stamp == "" {
+      expect output.contains("from 3 jobs.\n\nFlaky") and missing_in(output) == []
+    } else {
+      expect output.contains("from 2 jobs.\nNo test both")
+      expect section_of(output, "Failed once").first() == "a: failed in 1 job"
+      expect missing_in(output) == ["test: a report was carried over from another run at job/1"]
+    }
+  })
+}
+
+test "an old run's rerun doesn't count a newer run's report" {
+  with_github(() => {
+    Peers.jobs = [
+      FakeJob { run: 1, name: "test", attempt: 1, ending: "failure" },
+      FakeJob { run: 2, name: "test", attempt: 1, ending: "success" },
+      FakeJob { run: 1, name: "test", attempt: 2, ending: "success" },
+    ]
+    pass = upload(2, "junit", 1, "a+")
+    Peers.artifacts = [
+      upload(1, "junit", 1, "a-"),
+      pass,
+      FakeArtifact { ..pass, run: 1, attempt: 2 },
+    ]
+    expect run_command("acme/shop").stdout == """
+      Read 2 runs, with test reports from 2 jobs.
+      No test both passed and failed on the same revision and platform.
+
+      Missing results, which don't count as passes (1)
+        test: a report was carried over from another run
+            job/2
+
+      """
+  })
+}
+
+test "a job's other files still count, and the tests of its stale one haven't stopped" {
+  with_github(() => {
+    Peers.jobs = [1, 2].map(run => FakeJob { run, name: "test", attempt: 1, ending: "success" })
+    stale = junit_of("a+", stamp: "monday")
+    Peers.artifacts = [(1, "b+"), (2, "b-")].map(((run, cases)) => {
+      archive = zip_of([("a.xml", stale), ("b.xml", junit_of(cases))])
+      FakeArtifact { run, name: "junit", attempt: 1, archive }
+    })
+
+    output = run_command("acme/shop").stdout
+    expect stopped_in(output) == [] and output.contains("b: failed in 1 job\n")
+    expect missing_in(output) == ["test: a report was carried over from another run at job/1"]
+  })
+}
+
 table Fault   | description: Str {
   cut_report  | "the report is cut off"
   cut_archive | "the archive is damaged"
