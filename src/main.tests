@@ -2,6 +2,7 @@
 import server/scenarios { CommandResult, Peers, peer_address, run_command, set_peer, wait }
 import ./fake_github { FakeArtifact, FakeGithub, FakeJob, upload }
 import ./fixtures { junit_of, zip_of }
+import ./stale_model { Uploads }
 import ./stopped_model { DrawnRuns }
 import ./stories { Fate, Play, Stopped, play, section_of, stopped_in }
 
@@ -212,6 +213,24 @@ test "a job's other files still count, and the tests of its stale one haven't st
     output = run_command("acme/shop").stdout
     expect stopped_in(output) == [] and output.contains("b: failed in 1 job\n")
     expect missing_in(output) == ["test: a report was carried over from another run at job/1"]
+  })
+}
+
+test "a report with a timestamp counts once, in the run that uploaded it first" (drawn: Uploads) {
+  model = stale_model.of(drawn)
+  with_github(() => {
+    Peers.jobs = model.jobs()
+    Peers.artifacts = model.artifacts()
+    output = run_command("acme/shop --top 100").stdout
+    flaky = section_of(output, "Flaky")
+    for file, test in stale_model.tests {
+      counted = flaky.find_where(line => line.starts_with(test))
+      expect counted.map(at => flaky[at + 2].cut_last(' ').1 else "") == model.counted_in(file)
+      if counted is some(at) { expect flaky[at].ends_with(" 1 flake in 1 result") }
+    }
+
+    expect missing_in(output).filter(entry => entry.contains("another run")).sorted()
+      == model.listed().map(url => "test: a report was carried over from another run at {url}")
   })
 }
 
