@@ -9,18 +9,15 @@
    whichever job of a matrix is still running, and the `junit-linux` of a job called `test` goes to
    `build (linux)`. That can hide a flaky test, or mix platforms, against rule 1. Asking for the full
    name would stop it, but many workflows would get no results until they renamed their artifacts.
-3. **Should reports be compared between runs?** They aren't. So a pass that's left in a workspace
-   from an older commit, and uploaded again, makes a broken test flaky. Comparing them would drop the
-   real results of runners whose reports have no timestamps. Within a run, that already happens.
-4. **Which other names are shards?** `test (1, 2)` and `test (2, 2)` are two platforms, so a test that
+3. **Which other names are shards?** `test (1, 2)` and `test (2, 2)` are two platforms, so a test that
    moves between them is listed as stopped. Such numbers may be versions, so it would take an option.
-5. **Is waiting for a runner rerun time?** A job's time runs from its listed start to its end, even if
+4. **Is waiting for a runner rerun time?** A job's time runs from its listed start to its end, even if
    it ran no step. One that's canceled after a day in the queue may add that day to a flaky test.
    Such jobs could be left out, once it's known how GitHub lists them.
-6. **Should the output warn of more that may be missing (rule 6)?** It says nothing of a platform that
+5. **Should the output warn of more that may be missing (rule 6)?** It says nothing of a platform that
    never has a report, or that GitHub's limit of 1,000 runs ended a `--branch` list. The first warning
    would also name every job that runs no tests.
-7. **Should a whole run have a size limit?** `--max-report-mb` is for each artifact, and a run's are
+6. **Should a whole run have a size limit?** `--max-report-mb` is for each artifact, and a run's are
    all held at once. A pull request's ten tiny ones took 2.2 GB, and more could use up the memory. A
    limit for the run would also refuse the reports of a very large matrix.
 
@@ -37,6 +34,7 @@
    report is listed as missing.
 9. A test that ran earlier, and has no pass or failure from the newest whole run's revision onward,
    is listed as stopped.
+10. A report with a timestamp is counted in one run at most.
 
 ## Other rules
 - The build server is GitHub Actions, and the reports are JUnit XML in a run's artifacts.
@@ -93,7 +91,10 @@
 - It's also listed as missing if the winner's name only adds to, or reorders, the words of a job that
   shares as many with it, or if it's closer to the runner of another job with the winner's name.
 - A report is carried over if the same bytes came from an earlier attempt of the run, from a job
-  that had already ended, or from the same job. Reports aren't compared between runs.
+  that had already ended, or from the same job.
+- A file in which a `testsuite` or `testsuites` has a non-empty `timestamp` counts only in the run
+  that uploaded those bytes first, or on a tie the older run. Each other run's job that uploaded it is
+  listed once as missing, unless it's set aside, and its other files still count.
 - A report that's carried over from a job that was set aside counts for neither job, and is listed
   as missing for the later one.
 - A report is UTF-8, or UTF-16 with a byte-order mark. Other wide encodings are listed as cut off.

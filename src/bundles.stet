@@ -10,7 +10,7 @@ pub data Bundle { files: List<ReportFile> = [], problem: Problem? = none }
 
 // `max_bytes` limits the unpacked size and the tests' names, since a pull request can upload a zip
 // bomb.
-pub fn read(archive: [u8], job: Size, max_bytes: Int) -> Bundle {
+pub fn read(archive: [u8], job: Size, uploaded: Moment, max_bytes: Int) -> Bundle {
   claim every file in result.files { file.job == job }
   claim result.files.sum(file => junit.name_bytes(file.report.cases)) <= max(max_bytes, 0)
 
@@ -56,7 +56,7 @@ pub fn read(archive: [u8], job: Size, max_bytes: Int) -> Bundle {
     report = parsed else continue
     room -= report.cases.sum(case => case.test.size())
     if report.is_cut_off and bundle.problem is none { bundle.problem = :cut_off }
-    bundle.files.push(ReportFile { job, digest: sha256.sha256(document), report })
+    bundle.files.push(ReportFile { job, uploaded, digest: sha256.sha256(document), report })
   }
 
   bundle

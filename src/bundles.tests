@@ -1,5 +1,7 @@
 import ./fixtures { junit_of, zip_of }
 
+fn open(archive: [u8], max_bytes: Int) -> Bundle { read(archive, 0, Moment.epoch(), max_bytes) }
+
 fn Bundle.names(self) -> Text {
   @files.flat_map(file => file.report.cases.map(case => case.test.name)).join(" ")
 }
@@ -11,32 +13,32 @@ test "only the JUnit files are read" {
     ("log.txt", junit_of("printed+")),
     ("deep/B.XML", junit_of("b-")),
   ])
-  bundle = read(archive, 0, 1000)
+  bundle = open(archive, 1000)
   expect bundle.names() == "a b" and bundle.problem is none
 }
 
 test "what's whole is kept, and what isn't is reported" {
-  cut = read(zip_of([("a.xml", junit_of("a+ b-").cut_text("<failure").0)]), 0, 1000)
+  cut = open(zip_of([("a.xml", junit_of("a+ b-").cut_text("<failure").0)]), 1000)
   expect cut.names() == "a" and cut.problem == :cut_off
 
   archive = zip_of([("a.xml", junit_of("a+")), ("b.xml", junit_of("b-"))])
-  changed = read(archive.replace("<failure/>", "<xxxxxxx/>"), 0, 1000)
+  changed = open(archive.replace("<failure/>", "<xxxxxxx/>"), 1000)
   expect changed.names() == "a" and changed.problem == :damaged
-  expect read(archive[..archive.size - 1], 0, 1000) == Bundle { problem: :damaged }
+  expect open(archive[..archive.size - 1], 1000) == Bundle { problem: :damaged }
 }
 
 test "the limit covers all of an archive's reports together" {
   report = junit_of("a+")
   archive = zip_of([("a.xml", report), ("b.xml", report)])
-  expect read(archive, 0, 2 * report.size).problem is none
-  expect read(archive, 0, 2 * report.size - 1) == Bundle { problem: :too_large }
+  expect open(archive, 2 * report.size).problem is none
+  expect open(archive, 2 * report.size - 1) == Bundle { problem: :too_large }
 }
 
 test "a suite's long name can't get around the limit by going to each of its tests" {
   report = "<testsuite name='{"s".repeat(1000)}'>{"<testcase name='a'/>".repeat(100)}</testsuite>"
   archive = zip_of([("a.xml", report), ("b.xml", report)])
-  expect read(archive, 0, 200 * 1001).problem is none
-  expect read(archive, 0, 200 * 1001 - 1).problem == :too_large
+  expect open(archive, 200 * 1001).problem is none
+  expect open(archive, 200 * 1001 - 1).problem == :too_large
 }
 
 // An archive whose directory lists its one file `count` times.
@@ -51,12 +53,12 @@ fn zip_repeating(contents: Str, count: Size) -> List<u8> {
 
 test "an archive can't have the same bytes unpacked again and again" {
   report = junit_of("a+") + " ".repeat(1000)
-  expect read(zip_repeating(report, 1), 0, 1 << 20).names() == "a"
-  expect read(zip_repeating(report, 50), 0, 1 << 20) == Bundle { problem: :damaged }
+  expect open(zip_repeating(report, 1), 1 << 20).names() == "a"
+  expect open(zip_repeating(report, 50), 1 << 20) == Bundle { problem: :damaged }
 }
 
 test "no more is unpacked than an uncompressed archive holds" (padding: u8, count: u8) {
   report = junit_of("a+") + " ".repeat(padding)
   archive = zip_repeating(report, count)
-  expect read(archive, 0, 1 << 20).files.size * report.size <= archive.size
+  expect open(archive, 1 << 20).files.size * report.size <= archive.size
 }

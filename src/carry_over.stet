@@ -3,8 +3,9 @@
 import ./builds { Job }
 import ./junit
 
-// `job` is a position among the run's jobs, and `digest` is the SHA-256 of the file.
-pub data ReportFile { job: Size, digest: [u8; 32], report: junit.Report }
+// `job` is a position among the run's jobs, `uploaded` is its artifact's time, and `digest` is the
+// SHA-256 of the file.
+pub data ReportFile { job: Size, uploaded: Moment, digest: [u8; 32], report: junit.Report }
 
 // Returns the files of one run that hold new results. Of equal files, the first job's is kept.
 pub fn originals(jobs: [Job], files: [ReportFile]) -> List<ReportFile> {

@@ -1,4 +1,4 @@
-import ./fixtures { job_of }
+import ./fixtures { job_of, minute }
 
 // Each file is its job's position and a letter for its contents.
 fn kept_of(files: [(Size, u8)]) -> Text {
@@ -9,8 +9,10 @@ fn kept_of(files: [(Size, u8)]) -> Text {
     job_of("windows", 2, 10, 15),
   ]
   report = junit.Report { cases: [], is_cut_off: false }
-  kept =
-    originals(jobs, files.map(((job, letter)) => ReportFile { job, digest: [letter; 32], report }))
+  kept = originals(jobs, files.map(((job, letter)) => {
+    ReportFile { job, uploaded: minute(20), digest: [letter; 32], report }
+  }))
+
   kept.map(file => "{jobs[file.job].url} {Char(file.digest[0])}").join(", ")
 }
 

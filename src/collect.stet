@@ -6,7 +6,9 @@ import ./builds { Job, Run, Slot }
 import ./bundles { Bundle }
 import ./github { Repository }
 import ./history { History }
+import ./junit { Case }
 import ./records { Gap, RunRecord }
+import ./stale
 
 // `patterns` match the names of the artifacts that hold reports. `grace` is how long after its job
 // ends a report may still turn up.
@@ -24,19 +26,44 @@ pub fn read_history(repository: Repository, runs: [Run], plan: Plan) -> History 
     }
   }
 
+  // No two runs are counted with the same report, if it has a timestamp.
+  claim every History.add(_, a) returned _ {
+    every History.add(_, b) returned _ { stale.are_apart(a, b) }
+  }
+
+  // Any run may have had a report first, so nothing is counted until all have been read.
+  var held = read_runs(repository, runs, plan)
+  stale.drop(edit held)
+
   var past = History()
-  for batch in runs.chunks(runs_at_once) {
-    invariant past.run_count + _rest.remaining().sum(later => later.size) == runs.size
+  spec sifted = held
+  for done, record in take held {
+    invariant past.run_count == done
+    invariant every History.add(_, added) returned _ { sifted.has(added) }
 
-    spec before = past.run_count
-    for done, record in read_batch(repository, batch, plan) {
-      invariant past.run_count == before + done
-
-      past.add(record)
-    }
+    past.add(record)
   }
 
   past
+}
+
+// The records share their cases, or a long history's names would use up the memory.
+fn read_runs(repository: Repository, runs: [Run], plan: Plan) -> List<RunRecord> {
+  claim result.size == runs.size
+  claim every read_batch(_, _, _) returned fetched {
+    every record in fetched { result.has(record) }
+  }
+
+  var held = List<RunRecord>(), known = Set<Case>()
+  for batch in runs.chunks(runs_at_once) {
+    invariant held.size + _rest.remaining().sum(later => later.size) == runs.size
+
+    var fetched = read_batch(repository, batch, plan)
+    for edit record in fetched { record.share_cases(edit known) }
+    held.append(fetched)
+  }
+
+  held
 }
 
 fn read_batch(repository: Repository, runs: [Run], plan: Plan) -> List<RunRecord> {
@@ -162,7 +189,7 @@ fn read_bundle(repository: Repository, artifact: Artifact, job: Size, plan: Plan
   claim every file in result.files { file.job == job }
   claim if result.problem is none {
     any Repository.download(_, wanted, _) returned :archive(archive) {
-      wanted == artifact and any bundles.read(opened, _, _) returned bundle {
+      wanted == artifact and any bundles.read(opened, _, _, _) returned bundle {
         opened == archive and bundle == result
       }
     }
@@ -185,7 +212,7 @@ fn download_bundle(repository: Repository, artifact: Artifact, job: Size, plan: 
   }
 
   match download {
-    :archive(archive) => bundles.read(archive, job, plan.max_bytes)
+    :archive(archive) => bundles.read(archive, job, artifact.uploaded, plan.max_bytes)
     :expired => Bundle { problem: :expired }
     :too_large => Bundle { problem: :too_large }
   }

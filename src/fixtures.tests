@@ -4,7 +4,7 @@ import sha256
 import ./builds { Ending, Job, Run }
 import ./carry_over { ReportFile }
 import ./history { History }
-import ./junit { Case, Report, Status, TestId }
+import ./junit { Case, Outcome, Report, Status, TestId }
 import ./records { RunRecord }
 
 pub fn minute(count: Int) -> Moment { Moment.epoch() + 1m * count }
@@ -37,7 +37,7 @@ pub fn cases_of(words: Str) -> List<Case> {
       else => :skipped
     }
 
-    Case { test: test_named(word.first_bytes(word.size - 1)), status }
+    Frozen.of(Outcome { test: test_named(word.first_bytes(word.size - 1)), status })
   })
 }
 
@@ -65,7 +65,8 @@ pub fn record_of(run: Run, plays: [Played]) -> RunRecord {
     if play.cases.is_empty() { continue }
 
     report = Report { cases: cases_of(play.cases), is_cut_off: false }
-    record.files.push(ReportFile { job: index, digest: sha256.sha256(job.url), report })
+    digest = sha256.sha256(job.url)
+    record.files.push(ReportFile { job: index, uploaded: job.started, digest, report })
   }
 
   record

@@ -13,8 +13,13 @@ pub fn TestId.size(self) -> Int { @group.size + @name.size }
 // With `passed_on_retry`, the runner says that the test failed and then passed within this job.
 pub type Status = passed | failed | passed_on_retry | skipped
 
-pub data Case { test: TestId, status: Status }
-pub data Report { cases: List<Case>, is_cut_off: Bool }
+pub data Outcome { test: TestId, status: Status }
+
+// Most runs have the same cases, so they can share them.
+pub type Case = Frozen<Outcome>
+
+// `has_timestamp` is true if any of its suites says when it ran.
+pub data Report { cases: List<Case>, is_cut_off: Bool, has_timestamp: Bool = false }
 
 pub spec fn name_bytes(cases: [Case]) -> Int {
   cases.sum(case => case.test.group.size + case.test.name.size)
@@ -32,31 +37,41 @@ pub fn parse(document: [u8], max_name_bytes: Int = Int.max_value()) -> Report? {
   }
 
   decoded = xml.from_utf16(document)
-  var reader = xml.Reader(decoded?.bytes else document), cases = List<Case>()
+  var reader = xml.Reader(decoded?.bytes else document)
+  var report = Report { cases: [], is_cut_off: false }
   {
     some(:open(root)) = reader.next_tag() else fail xml.Broken {}
-    if not root.is_named("testsuites") and not root.is_named("testsuite") { return none }
-    read_suites(edit reader, root, edit cases, max_name_bytes)
+    if not is_suite(root) { return none }
+    read_suites(edit reader, root, edit report, max_name_bytes)
   } catch xml.Broken(_) {
-    return Report { cases, is_cut_off: true }
+    report.is_cut_off = true
   }
 
-  Report { cases, is_cut_off: false }
+  report
+}
+
+fn is_suite(element: xml.Element) -> Bool {
+  element.is_named("testsuites") or element.is_named("testsuite")
+}
+
+fn is_dated_suite(element: xml.Element) -> Bool {
+  is_suite(element) and not element.attribute("timestamp").is_empty()
 }
 
 fn read_suites(
   edit reader: xml.Reader,
   root: xml.Element,
-  edit cases: List<Case>,
+  edit report: Report,
   max_name_bytes: Int,
 ) {
-  claim name_bytes(cases) <= name_bytes(old cases) + max(max_name_bytes, 0)
+  claim name_bytes(report.cases) <= name_bytes(old report.cases) + max(max_name_bytes, 0)
 
+  report.has_timestamp = is_dated_suite(root)
   var enclosing_names: List<Text> = [root.attribute("name")]
   var room = max(max_name_bytes, 0)
   while reader.next_tag() is some(tag) {
     invariant room >= 0
-      and name_bytes(cases) + room == name_bytes(old cases) + max(max_name_bytes, 0)
+      and name_bytes(report.cases) + room == name_bytes(old report.cases) + max(max_name_bytes, 0)
 
     match tag {
       :close => enclosing_names.pop()
@@ -72,9 +87,12 @@ fn read_suites(
         test = TestId { group, name }
         if test.size() > room { fail TooLarge {} }
         room -= test.size()
-        cases.push(Case { test, status })
+        report.cases.push(Frozen.of(Outcome { test, status }))
       }
-      :open(element) => enclosing_names.push(element.attribute("name"))
+      :open(element) => {
+        if is_dated_suite(element) { report.has_timestamp = true }
+        enclosing_names.push(element.attribute("name"))
+      }
     }
   }
 }

@@ -44,6 +44,17 @@ test summary {
   `<testsuite><testcase name="a"/><testcase name="b"></testsuite>` => "a passed..."
 }
 
+fn has_timestamp(document: Str) -> Bool? { parse(document)?.has_timestamp }
+
+test has_timestamp {
+  `<testsuite timestamp="monday"/>`                          => true
+  `<testsuites timestamp="monday"><testsuite/></testsuites>` => true
+  `<testsuites><testsuite/><testsuite timestamp="monday"/><testsuite/></testsuites>` => true
+  `<testsuite timestamp="monday"><testcase na`               => true
+  `<testsuite timestamp=""/>`                                => false
+  `<testsuite><testcase name="a" timestamp="monday"/><other timestamp="monday"/></testsuite>` => false
+}
+
 test "a test that was interrupted hasn't passed" {
   case = `<testcase name="a" status="run" result="interrupted"/>`
   expect summary("<testsuite>{case}</testsuite>") == "a skipped"

@@ -13,6 +13,7 @@ pub table Problem | description: Str {
   too_large       | "the report is larger than --max-report-mb"
   unmatched       | "can't tell which job made the report"
   lost_copy       | "a report was carried over from a job that was set aside"
+  stale_copy      | "a report was carried over from another run"
   unavailable     | "it couldn't be downloaded"
 }
 
@@ -28,6 +29,24 @@ pub data RunRecord {
   unstarted: List<Slot>,
   files: List<ReportFile>,
   gaps: List<Gap>,
+  stale_jobs: List<Size> = [],  // those that uploaded another run's file, which isn't in `files`
+}
+
+// Frees each case that's equal to one in `known`, and refers to that one instead.
+pub fn RunRecord.share_cases(edit self, edit known: Set<Case>) {
+  claim self == old self
+
+  for edit file in @files {
+    file.report.cases = file.report.cases.map(case => share(case, edit known))
+  }
+}
+
+fn share(case: Case, edit known: Set<Case>) -> Case {
+  claim result == case
+
+  if known.position(case) is some(at) { return known.key_at(at) }
+  known.add(case)
+  case
 }
 
 pub fn RunRecord.slots(self) -> List<Slot> {
@@ -78,8 +97,8 @@ fn RunRecord.read_job(self, counted: [ReportFile], index: Size) -> Reading {
   Reading { has_report: counted.any(file => file.job == index), tallies, distrust }
 }
 
-// Returns the run's gaps, with one more for each job that reused a report from a job that was set
-// aside. Such a report counts for neither, so its results are missing.
+// Returns the run's gaps, with one more for each job that reused a report from another run, and for
+// each that reused one from a job that was set aside. Such a report counts for neither of the two.
 pub fn RunRecord.all_gaps(self, counted: [ReportFile], readings: [Reading]) -> List<Gap> {
   require every file in counted { file.job < readings.size }
   claim every gap in @gaps { result.has(gap) }
@@ -88,6 +107,15 @@ pub fn RunRecord.all_gaps(self, counted: [ReportFile], readings: [Reading]) -> L
       or (gap.problem == :lost_copy
         and gap.job is some(job)
         and has_lost_copy(self, counted, readings, job))
+      or (gap.problem == :stale_copy
+        and gap.job is some(job)
+        and has_stale_copy(self, readings, job))
+  }
+
+  claim every job in 0..readings.size {
+    if has_stale_copy(self, readings, job) {
+      any gap in result { gap.job == job and gap.problem == :stale_copy }
+    }
   }
 
   claim every job in 0..readings.size {
@@ -104,18 +132,23 @@ pub fn RunRecord.all_gaps(self, counted: [ReportFile], readings: [Reading]) -> L
 
   var gaps = copy @gaps
   for index, reading in readings {
-    if reading.distrust is none
-        and @files.any(file => file.job == index and not believed.has(file.digest)) {
-      gaps.push(Gap {
-        subject: @jobs[index].name,
-        url: @jobs[index].url,
-        problem: :lost_copy,
-        job: index,
-      })
+    if reading.distrust is not none { continue }
+
+    if @stale_jobs.has(index) { gaps.push(@gap_in(index, :stale_copy)) }
+    if @files.any(file => file.job == index and not believed.has(file.digest)) {
+      gaps.push(@gap_in(index, :lost_copy))
     }
   }
 
   gaps
+}
+
+fn RunRecord.gap_in(self, job: Size, problem: Problem) -> Gap {
+  Gap { subject: @jobs[job].name, url: @jobs[job].url, problem, job }
+}
+
+spec fn has_stale_copy(record: RunRecord, readings: [Reading], job: Size) -> Bool {
+  readings.get(job) is some(reading) and reading.distrust is none and record.stale_jobs.has(job)
 }
 
 spec fn has_lost_copy(

@@ -53,7 +53,7 @@ def archive_of(number):
         cases[test] = cases[test].replace("/>", "><failure>trace</failure></testcase>")
     output = io.BytesIO()
     with zipfile.ZipFile(output, "w", zipfile.ZIP_DEFLATED, compresslevel=1 + number % 6) as archive:
-        archive.writestr("junit.xml", f'<testsuite id="{number}">{"".join(cases)}</testsuite>')
+        archive.writestr("junit.xml", f'<testsuite timestamp="{number}">{"".join(cases)}</testsuite>')
     return output.getvalue()
 
 
