@@ -14,8 +14,8 @@ pub data FakeRun { commit: Text, branch: Text = "main", event: Text = "push" }
 // A job that never started is listed with no start time, or with no runner's labels.
 pub type Start = started | no_time | no_labels
 
-// An attempt starts on the hour of its number, and each job takes ten minutes. A copy keeps the
-// times of the attempt that it `ran_in`.
+// An attempt starts on the hour of its number. A copy keeps the times of the attempt that it
+// `ran_in`.
 pub data FakeJob {
   run: Int,
   name: Text,
@@ -23,6 +23,7 @@ pub data FakeJob {
   ending: Text,
   ran_in: Int? = none,
   start: Start = :started,
+  minutes: Int = 10,
 }
 
 pub data FakeArtifact {
@@ -127,7 +128,7 @@ fn job_json(id: Int, job: FakeJob) -> Text {
 
   """
     \{"id": {id}, "name": "{job.name}", "run_attempt": {job.attempt}, "conclusion": "{conclusion}",
-     "started_at": {started_at}, "completed_at": "{time_at(start + 10)}", "labels": [{labels}],
+     "started_at": {started_at}, "completed_at": "{time_at(start + job.minutes)}", "labels": [{labels}],
      "steps": [{step}], "html_url": "job/{id}"}
     """
 }

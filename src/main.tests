@@ -280,6 +280,25 @@ test "a late report from one platform doesn't make a test flaky on another" {
   })
 }
 
+test "a late report that names no platform doesn't go to the one that's still running" {
+  with_github(() => {
+    Peers.jobs = [
+      FakeJob { run: 1, name: "test (linux)", attempt: 1, ending: "success" },
+      FakeJob { run: 1, name: "test (windows)", attempt: 1, ending: "failure", minutes: 20 },
+      FakeJob { run: 1, name: "test (windows)", attempt: 2, ending: "failure" },
+    ]
+    Peers.artifacts = [
+      FakeArtifact { ..upload(1, "junit", 1, "a+"), minute: 11 },
+      upload(1, "junit-windows", 2, "a-"),
+    ]
+    output = run_command("acme/shop").stdout
+    expect section_of(output, "Flaky") == []
+    expect section_of(output, "Failed once").first_items(2)
+      == ["a: failed in 1 job", "main at commit1, ci.yml: test (windows) on x64"]
+    expect missing_in(output).has("junit: can't tell which job made the report at run/1")
+  })
+}
+
 test "when storage is down, the findings are marked as incomplete" {
   with_github(() => {
     set_peer("storage", each(:down, :drop, :status(503)))
