@@ -265,3 +265,47 @@ test "a report with its job's values and runner never goes to another platform" 
     expect (found.name, found.runner) == (real.name, real.runner)
   }
 }
+
+// Which of its job's details a workflow puts in a report's name.
+data Details {
+  has_title: Bool,
+  has_system: Bool,
+  has_version: Bool,
+  has_runner: Bool,
+  has_attempt: Bool,
+}
+
+data Cell { is_linux: Bool, is_new: Bool, is_on_arm: Bool, attempts: Attempts }
+type Cells = List<Cell> where it.size <= 8
+
+fn run_of_cells(cells: [Cell], details: Details) -> DrawnRun {
+  var run = DrawnRun {}
+  for cell in cells {
+    system = if cell.is_linux { "linux" } else { "windows" }
+    version = if cell.is_new { "3.12" } else { "3.8" }
+    runner = if cell.is_on_arm { "arm" } else { "intel" }
+    for index, attempt in cell.attempts {
+      var report = "junit"
+      if details.has_title { report += "-unit" }
+      if details.has_system { report += "-{system}" }
+      if details.has_version { report += "-{version}" }
+      if details.has_runner { report += "-{runner}" }
+      if details.has_attempt { report += "-attempt-{index + 1}" }
+      run.add("unit ({system}, {version})", runner, index + 1, attempt, report)
+    }
+  }
+
+  run
+}
+
+test "in one matrix, a report never goes to another platform, whatever its name leaves out" (
+  cells: Cells,
+  details: Details,
+) {
+  run = run_of_cells(cells, details)
+  for index, source in find_sources(run.jobs, run.artifacts) {
+    found = run.jobs[source else continue]
+    real = run.jobs[run.sources[index]]
+    expect (found.name, found.runner) == (real.name, real.runner)
+  }
+}
