@@ -5,19 +5,15 @@
    attempt that had started by its upload. So a lost machine's late report can count for the rerun
    and make a test flaky, against rule 4, and a very late one can swap two attempts' results. Refusing
    it whenever the attempt before has none would also refuse most good reruns of a lost machine.
-2. **Should an artifact have to name its job in full?** The best fit wins. So a late `junit` goes to
-   whichever job of a matrix is still running, and the `junit-linux` of a job called `test` goes to
-   `build (linux)`. That can hide a flaky test, or mix platforms, against rule 1. Asking for the full
-   name would stop it, but many workflows would get no results until they renamed their artifacts.
-3. **Which other names are shards?** `test (1, 2)` and `test (2, 2)` are two platforms, so a test that
+2. **Which other names are shards?** `test (1, 2)` and `test (2, 2)` are two platforms, so a test that
    moves between them is listed as stopped. Such numbers may be versions, so it would take an option.
-4. **Is waiting for a runner rerun time?** A job's time runs from its listed start to its end, even if
+3. **Is waiting for a runner rerun time?** A job's time runs from its listed start to its end, even if
    it ran no step. One that's canceled after a day in the queue may add that day to a flaky test.
    Such jobs could be left out, once it's known how GitHub lists them.
-5. **Should the output warn of more that may be missing (rule 6)?** It says nothing of a platform that
+4. **Should the output warn of more that may be missing (rule 6)?** It says nothing of a platform that
    never has a report, or that GitHub's limit of 1,000 runs ended a `--branch` list. The first warning
    would also name every job that runs no tests.
-6. **Should a whole run have a size limit?** `--max-report-mb` is for each artifact, and a run's are
+5. **Should a whole run have a size limit?** `--max-report-mb` is for each artifact, and a run's are
    all held at once. A pull request's ten tiny ones took 2.2 GB, and more could use up the memory. A
    limit for the run would also refuse the reports of a very large matrix.
 
@@ -85,6 +81,9 @@
   goes to a job whose values are all in its name. Then it goes to one that was running at the upload,
   and then to one whose whole name matches, apart from a count of shards. After that a tie is listed
   as missing.
+- Running never decides between two platforms whose jobs differ only in their matrix values (the
+  parts of a name in parentheses) or runner. If both had started, and fit the name equally well, the
+  artifact is listed as missing. A job fits better if the name is closer to its runner.
 - An artifact that's named in full for a job that had ended may be that job's late report. So it's
   listed as missing, and not given to a job that only wins by running, unless it's named in full for
   that job too and the two aren't in one matrix. A plain `junit` is named for a job that's just `test`.

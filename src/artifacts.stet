@@ -47,19 +47,21 @@ fn best_fit(jobs: [Job], artifact: Artifact) -> Size? {
   for index, job in jobs {
     invariant every fit in fits { is_in_named_attempt(jobs, artifact, fit.job) }
 
-    is_in_attempt = if attempt is some(stated) {
-      job.attempt == stated
-    } else {
-      not jobs.any(later => later.is_rerun_of(job) and later.started <= artifact.uploaded)
-    }
-
-    if is_in_attempt and job.started <= artifact.uploaded {
+    if (attempt is none or attempt == job.attempt) and job.started <= artifact.uploaded {
       fits.push(fit_of(index, job, words, artifact.uploaded))
     }
   }
 
+  // Unless the name says otherwise, the report is from its job's latest attempt.
+  latest = fits.filter(fit => {
+    attempt is not none
+      or not jobs.any(
+        later => later.is_rerun_of(jobs[fit.job]) and later.started <= artifact.uploaded
+      )
+  })
+
   // The name comes before the time, since a late report arrives while other jobs are running.
-  closest = closest_by_name(fits)
+  closest = closest_by_name(latest)
   best = try closest.max_by(fit => fit.rank())
   if closest.any(fit => fit.job != best.job and fit.casts_doubt_on(best)) { return none }
 
@@ -68,7 +70,18 @@ fn best_fit(jobs: [Job], artifact: Artifact) -> Size? {
     return none
   }
 
-  if jobs.any(other => has_closer_runner(other, chosen, words)) { none } else { best.job }
+  if jobs.any(other => other.name == chosen.name and has_closer_runner(other, chosen, words)) {
+    return none
+  }
+
+  // Every platform of a matrix makes a report, so only the name can say which this is.
+  has_rival = fits.any(fit => {
+    fit.closeness() >= best.closeness()
+      and jobs[fit.job].is_sibling_of(chosen)
+      and not has_closer_runner(chosen, jobs[fit.job], words)
+  })
+
+  if has_rival { none } else { best.job }
 }
 
 // True if `name` only adds matrix values to `base`, or has them in another order, so a report that
@@ -80,12 +93,12 @@ fn is_variant_of(name: Str, base: Str) -> Bool {
     and common_words.all(word => words.has(word) == base_words.has(word))
 }
 
-// True if the two jobs differ only by runner, and the artifact's name is closer to the first's.
-fn has_closer_runner(job: Job, chosen: Job, artifact_words: [Text]) -> Bool {
-  if job.name != chosen.name or job.runner == chosen.runner { return false }
+// True if the artifact's name is closer to the first job's runner than to the other's.
+fn has_closer_runner(job: Job, other: Job, artifact_words: [Text]) -> Bool {
+  if job.runner == other.runner { return false }
 
   hints = Set.of(artifact_words).difference(telling_words(job.name))
-  (own, others) = (telling_words(job.runner), telling_words(chosen.runner))
+  (own, others) = (telling_words(job.runner), telling_words(other.runner))
   (named, others_named) = (own.intersection(hints).size, others.intersection(hints).size)
   named > others_named or (named > 0 and named == others_named and others.has_all(own))
 }
@@ -101,6 +114,7 @@ data Fit {
   was_running: Bool,
 }
 
+fn Fit.closeness(self) -> (Size, Bool, Bool) { (@shared_words, @has_all_values, @has_whole_name) }
 fn Fit.rank(self) -> (Bool, Bool) { (@was_running, @has_whole_name) }
 
 // A report that's named for one job may be late, so it isn't given to another just for running. But

@@ -24,7 +24,7 @@ test source_in_matrix {
   "junit-windows", 25               => "test (windows-latest, 3.12)/1"
   "junit-windows", 39               => "test (windows-latest, 3.12)/2"
   "junit-windows-attempt-1", 39     => "test (windows-latest, 3.12)/1"
-  "junit-ubuntu", 11                => "test (ubuntu-latest, 3.12)/1"
+  "junit-ubuntu", 11                => "unknown"
   "junit-ubuntu", 9                 => "unknown"
   "junit", 9                        => "unknown"
   "junit-windows", -1               => "unknown"
@@ -63,7 +63,7 @@ test "a report that arrives during the next attempt stays on its own runner" {
     runner: "windows",
   })
 
-  late = Artifact { id: 1, name: "junit", uploaded: minute(11), is_expired: false }
+  late = Artifact { id: 1, name: "junit-windows", uploaded: minute(11), is_expired: false }
   on_time = Artifact { ..late, id: 2, uploaded: minute(18) }
   expect find_sources([job_of("test", 1, 0, 5)] + on_windows, [on_time, late]) == [2, 1]
 }
@@ -86,6 +86,12 @@ test source_after_first_ends {
   "Test Report", "build", "test-results"               => "build/1"
   "build (linux)", "test (linux)", "junit-linux"       => "test (linux)/1"
   "build (linux)", "unit (linux)", "junit-linux"       => "unit (linux)/1"
+  "test (linux)", "test (windows)", "junit"            => "unknown"
+  "test", "test (windows)", "junit-all"                => "unknown"
+  "test (linux)", "test", "junit"                      => "test/1"
+  "test (1/2)", "test (2/2)", "junit"                  => "test (2/2)/1"
+  "ci (a) / unit", "ci (b) / unit", "junit"            => "unknown"
+  "ci (a) / build", "ci (a) / unit", "junit"           => "ci (a) / unit/1"
 }
 
 test "a late report doesn't go to a running job that only has more words, or another order" {
@@ -100,8 +106,13 @@ test "a late report doesn't go to a running job that only has more words, or ano
 test "a late report that names its runner doesn't go to a namesake on another" {
   on_windows = Job { ..job_of("test", each(1, 2), 5, 15), runner: "windows" }
   jobs = [job_of("test", 1, 0, 3), on_windows]
-  expect source_among(jobs, "junit-ubuntu", 11) == "unknown"
+  expect source_among(jobs, each("junit-ubuntu", "junit"), 11) == "unknown"
   expect source_among(jobs, "junit-windows", 11) == on_windows.url
+}
+
+test "a report can go to the only platform that had started" {
+  jobs = [job_of("test (linux)", 1, 0, 9), job_of("test (windows)", 1, 10, 19)]
+  expect source_among(jobs, "junit", 8) == "test (linux)/1"
 }
 
 test "a name is whole without the count of shards" {

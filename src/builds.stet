@@ -77,6 +77,21 @@ fn is_shard(value: Str) -> Bool {
 
 const shard_number = ascii_set("0123456789 -_/")
 
+// True if two jobs of a run differ only in their matrix values or runner, and are different
+// platforms. So two shards on one runner aren't.
+pub fn Job.is_sibling_of(self, other: Job) -> Bool {
+  without_values(@name) == without_values(other.name)
+    and (@runner != other.runner or without_shard(@name) != without_shard(other.name))
+}
+
+// A job that calls another workflow has its values in the middle, as in "ci (linux) / test".
+fn without_values(name: Str) -> Text {
+  parts = name.split_text(" (").list()
+  var kept = copy parts[0]
+  for part in parts[1..] { kept.add(part.cut_last(')').1 else "") }
+  kept
+}
+
 // When only some of a run's jobs are rerun, the server lists the others again under the new
 // attempt, with their old times. This returns the jobs that really ran.
 pub fn executions(listed: [Job]) -> List<Job> {

@@ -10,6 +10,14 @@ test without_shard {
   "test (sharded-cluster, 64)" => "test (sharded-cluster, 64)"
 }
 
+test without_values {
+  "test"                       => "test"
+  "test (linux, 2/4)"          => "test"
+  "test (gcc (old), linux)"    => "test"
+  "test (linux, a long val..." => "test"
+  "ci (linux) / unit (3.12)"   => "ci / unit"
+}
+
 test "runs of a pushed commit share a revision, and runs of a pull request don't" {
   pull_request = run_of(3, "abc", event: "pull_request")
   expect run_of(1, "abc").revision() == run_of(2, "abc", event: "schedule").revision()
