@@ -299,6 +299,31 @@ test "a late report that names no platform doesn't go to the one that's still ru
   })
 }
 
+test "a lost machine's late report doesn't count for its rerun" {
+  name = each("junit", "junit-attempt-1")
+  with_github(() => {
+    Peers.jobs = [
+      FakeJob { run: 1, name: "test", attempt: 1, ending: "lost" },
+      FakeJob { run: 1, name: "test", attempt: 2, ending: "failure" },
+      FakeJob { run: 1, name: "test", attempt: 3, ending: "success" },
+    ]
+    Peers.artifacts = [
+      FakeArtifact { ..upload(1, name, 1, "a-"), minute: 65 },
+      upload(1, "junit-attempt-3", 3, "a+"),
+    ]
+    output = run_command("acme/shop").stdout
+    expect output.contains("from 1 job.\nNo test both")
+    expect section_of(output, "Jobs set aside") == ["test: the machine was lost", "job/0"]
+
+    var missing: List<Text> = ["test: no new report was uploaded at job/1"]
+    if name == "junit" {
+      missing.insert(0, "junit: can't tell which job made the report at run/1")
+    }
+
+    expect missing_in(output) == missing
+  })
+}
+
 test "when storage is down, the findings are marked as incomplete" {
   with_github(() => {
     set_peer("storage", each(:down, :drop, :status(503)))
