@@ -10,6 +10,13 @@ pub fn find_sources(jobs: [Job], artifacts: [Artifact]) -> List<Size?> {
   // A report that names its attempt never goes to another.
   claim every index, source in result { is_in_named_attempt(jobs, artifacts[index], source) }
 
+  // One that doesn't is never taken for a rerun's while a lost machine still owes one of its name.
+  claim every index, source in result {
+    if source is some(at) and words_and_attempt(artifacts[index].name).1 is none {
+      is_safe_from_lost_machines(jobs, artifacts, artifacts[index], jobs[at])
+    }
+  }
+
   var sources = artifacts.map(artifact => best_fit(jobs, artifact))
 
   // A job uploads a name only once. If it seems to have two, the older is a late report from the
@@ -36,6 +43,21 @@ spec fn is_in_named_attempt(jobs: [Job], artifact: Artifact, source: Size?) -> B
   at = source else return true
   named = words_and_attempt(artifact.name).1
   at < jobs.size and (named is none or named == jobs[at].attempt)
+}
+
+spec fn is_safe_from_lost_machines(
+  jobs: [Job],
+  artifacts: [Artifact],
+  artifact: Artifact,
+  job: Job,
+) -> Bool {
+  job.started > artifact.uploaded or every lost in jobs {
+    if lost.ending == :machine_lost and job.is_rerun_of(lost) and job.runner == lost.runner {
+      any own in artifacts {
+        own.name == artifact.name and lost.started <= own.uploaded < job.started
+      }
+    }
+  }
 }
 
 // A wrong guess could mix two platforms' results, so a tie is never broken by chance.

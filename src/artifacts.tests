@@ -320,3 +320,30 @@ test "in one matrix, a report never goes to another platform, whatever its name 
     expect (found.name, found.runner) == (real.name, real.runner)
   }
 }
+
+data Try { times: DrawnAttempt, is_lost: Bool }
+type Tries = List<Try> where it.size <= 4
+
+test "a lost machine's report never goes to a rerun, however late it is" (
+  tries: Tries,
+  has_attempt: Bool,
+) {
+  var run = DrawnRun {}
+  for index, each in tries {
+    report = if has_attempt { "junit-attempt-{index + 1}" } else { "junit" }
+    run.add("test", "ubuntu", index + 1, each.times, report)
+    if each.is_lost { run.jobs[index].ending = :machine_lost }
+  }
+
+  for index, source in find_sources(run.jobs, run.artifacts) {
+    real = run.sources[index]
+    if has_attempt { expect source == real }
+    if not tries.any(each => each.is_lost) { expect source is not none }
+
+    if tries[real].is_lost and source is some(found) and found > real {
+      // That's only allowed if an earlier attempt's late report passed for the lost machine's own.
+      window = (run.jobs[real].started, run.jobs[real + 1].started)
+      expect run.artifacts[..index].any(other => window.0 <= other.uploaded < window.1)
+    }
+  }
+}
