@@ -1,19 +1,15 @@
 # Notes
 
 ## Open questions
-1. **Should a report with no attempt in its name be refused when it could be late?** It goes to the
-   attempt that had started by its upload. So a lost machine's late report can count for the rerun
-   and make a test flaky, against rule 4, and a very late one can swap two attempts' results. Refusing
-   it whenever the attempt before has none would also refuse most good reruns of a lost machine.
-2. **Which other names are shards?** `test (1, 2)` and `test (2, 2)` are two platforms, so a test that
+1. **Which other names are shards?** `test (1, 2)` and `test (2, 2)` are two platforms, so a test that
    moves between them is listed as stopped. Such numbers may be versions, so it would take an option.
-3. **Is waiting for a runner rerun time?** A job's time runs from its listed start to its end, even if
+2. **Is waiting for a runner rerun time?** A job's time runs from its listed start to its end, even if
    it ran no step. One that's canceled after a day in the queue may add that day to a flaky test.
    Such jobs could be left out, once it's known how GitHub lists them.
-4. **Should the output warn of more that may be missing (rule 6)?** It says nothing of a platform that
+3. **Should the output warn of more that may be missing (rule 6)?** It says nothing of a platform that
    never has a report, or that GitHub's limit of 1,000 runs ended a `--branch` list. The first warning
    would also name every job that runs no tests.
-5. **Should a whole run have a size limit?** `--max-report-mb` is for each artifact, and a run's are
+4. **Should a whole run have a size limit?** `--max-report-mb` is for each artifact, and a run's are
    all held at once. A pull request's ten tiny ones took 2.2 GB, and more could use up the memory. A
    limit for the run would also refuse the reports of a very large matrix.
 
@@ -31,6 +27,7 @@
 9. A test that ran earlier, and has no pass or failure from the newest whole run's revision onward,
    is listed as stopped.
 10. A report with a timestamp is counted in one run at most.
+11. A lost machine's report never counts for its rerun, however late it comes.
 
 ## Other rules
 - The build server is GitHub Actions, and the reports are JUnit XML in a run's artifacts.
@@ -89,6 +86,10 @@
   that job too and the two aren't in one matrix. A plain `junit` is named for a job that's just `test`.
 - It's also listed as missing if the winner's name only adds to, or reorders, the words of a job that
   shares as many with it, or if it's closer to the runner of another job with the winner's name.
+- Once a lost machine's job has begun its rerun, an artifact with no attempt in its name is listed as
+  missing if it would go to any attempt of that job, unless one of that name was uploaded between the
+  lost job's start and its rerun's. A namesake on another runner is the same job, unless some attempt
+  has both.
 - A report is carried over if the same bytes came from an earlier attempt of the run, from a job
   that had already ended, or from the same job.
 - A file in which a `testsuite` or `testsuites` has a non-empty `timestamp` counts only in the run

@@ -36,7 +36,40 @@ pub fn find_sources(jobs: [Job], artifacts: [Artifact]) -> List<Size?> {
     sources[index] = source
   }
 
-  sources
+  List.filled_by(artifacts.size, index => {
+    source = try sources[index]
+    if may_be_from_lost_machine(jobs, artifacts, artifacts[index], source) { none } else { source }
+  })
+}
+
+// A lost machine may live on, and upload at any time. So until it has delivered a name, there's no
+// telling its report from a rerun's.
+fn may_be_from_lost_machine(
+  jobs: [Job],
+  artifacts: [Artifact],
+  artifact: Artifact,
+  source: Size,
+) -> Bool {
+  claim result
+    or words_and_attempt(artifact.name).1 is not none
+    or is_safe_from_lost_machines(jobs, artifacts, artifact, jobs[source])
+
+  if words_and_attempt(artifact.name).1 is not none { return false }
+
+  attempts = builds.attempts_of(jobs, jobs[source])
+  attempts.any(rerun => {
+    rerun.started <= artifact.uploaded
+      and attempts.any(earlier => still_owes(earlier, rerun, artifact.name, artifacts))
+  })
+}
+
+// True if the job's machine was lost, and this rerun of it began before the name was uploaded.
+fn still_owes(job: Job, rerun: Job, name: Text, artifacts: [Artifact]) -> Bool {
+  job.ending == :machine_lost
+    and rerun.is_rerun_of(job)
+    and not artifacts.any(
+      each => each.name == name and job.started <= each.uploaded < rerun.started
+    )
 }
 
 spec fn is_in_named_attempt(jobs: [Job], artifact: Artifact, source: Size?) -> Bool {

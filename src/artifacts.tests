@@ -115,6 +115,40 @@ test "a report can go to the only platform that had started" {
   expect source_among(jobs, "junit", 8) == "test (linux)/1"
 }
 
+// Returns the attempt that each upload of "junit" goes to, or 0. Attempts start ten minutes apart.
+fn attempts_after(endings: [builds.Ending], uploads: [Int]) -> List<Int> {
+  jobs =
+    List.filled_by(endings.size, at => job_of("test", at + 1, 10 * at, 10 * at + 5, endings[at]))
+  found = find_sources(jobs, uploads.map(at => Artifact {
+    id: 1,
+    name: "junit",
+    uploaded: minute(at),
+    is_expired: false,
+  }))
+
+  found.map(source => source.map(at => jobs[at].attempt) else 0)
+}
+
+test attempts_after {
+  [:machine_lost, :failed], [9]                    => [1]
+  [:machine_lost, :failed], [10]                   => [0]
+  [:machine_lost, :failed], [0, 14]                => [1, 2]
+  [:machine_lost, :failed], [11, 14]               => [0, 0]
+  [:machine_lost, :failed, :failed], [14, 24]      => [0, 0]
+  [:failed, :machine_lost, :failed], [4, 24]       => [1, 0]
+  [:machine_lost, :machine_lost, :failed], [4, 24] => [1, 0]
+  [:setup_failed, :failed], [14]                   => [2]
+}
+
+test "a lost machine casts doubt on its own job's reports, on any runner, and on no other's" {
+  lost = job_of("test", 1, 0, 5, :machine_lost)
+  rerun = job_of("test", 2, 10, 15)
+  on_windows = [job_of("test", 1, 0, 5), rerun].map(job => Job { ..job, runner: "windows" })
+  expect source_among([lost, rerun, job_of("docs", 2, 10, 15)], "junit-docs", 14) == "docs/2"
+  expect source_among([lost, on_windows[1]], "junit-windows", 14) == "unknown"
+  expect source_among([lost] + on_windows, "junit-windows", 14) == "test/2"
+}
+
 test "a name is whole without the count of shards" {
   jobs = [job_of("test (linux, 1/2)", 1, 0, 9), job_of("test (linux-arm, 1/2)", 1, 0, 9)]
   expect source_among(jobs, "junit-linux-1", 8) == "test (linux, 1/2)/1"
@@ -340,10 +374,11 @@ test "a lost machine's report never goes to a rerun, however late it is" (
     if has_attempt { expect source == real }
     if not tries.any(each => each.is_lost) { expect source is not none }
 
-    if tries[real].is_lost and source is some(found) and found > real {
-      // That's only allowed if an earlier attempt's late report passed for the lost machine's own.
-      window = (run.jobs[real].started, run.jobs[real + 1].started)
-      expect run.artifacts[..index].any(other => window.0 <= other.uploaded < window.1)
+    if tries[real].is_lost and source is some(found) {
+      // The one exception is when an earlier attempt's late report passed for the machine's own.
+      expect found <= real or run.artifacts[..index].any(other => {
+        run.jobs[real].started <= other.uploaded < run.jobs[real + 1].started
+      })
     }
   }
 }

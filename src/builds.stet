@@ -140,6 +140,19 @@ pub fn find_previous(jobs: [Job], rerun: Job) -> Size? {
   earlier.max_by(index => (jobs[index].runner == rerun.runner, jobs[index].attempt))
 }
 
+// Returns a job's attempts, including itself. A rerun may be on another runner, so a namesake is
+// only a different job if some attempt has both.
+pub fn attempts_of(jobs: [Job], job: Job) -> List<Job> {
+  claim every other in jobs {
+    if other.name == job.name and other.runner == job.runner { result.has(other) }
+  }
+
+  namesakes = jobs.filter(other => other.name == job.name)
+  own = Set.of(namesakes.filter(other => other.runner == job.runner).map(other => other.attempt))
+  beside = Set.of(namesakes.filter(other => own.has(other.attempt)).map(other => other.runner))
+  namesakes.filter(other => other.runner == job.runner or not beside.has(other.runner))
+}
+
 // A canceled job hasn't failed. Usually another job's failure stopped it.
 pub fn Job.has_failed(self) -> Bool {
   @ending is :failed | :timed_out | :setup_failed | :machine_lost
