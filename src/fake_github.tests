@@ -6,13 +6,14 @@ pub const token = "placeholder-token"
 
 // The simulated clock starts at 09:00 on this day.
 fn time_at(minute: Int) -> Text {
-  "2027-03-01T{(minute / 60).zero_pad(2)}:{(minute % 60).zero_pad(2)}:00Z"
+  (day, hour) = (1 + minute / 1440, minute / 60 % 24)
+  "2027-03-{day.zero_pad(2)}T{hour.zero_pad(2)}:{(minute % 60).zero_pad(2)}:00Z"
 }
 
 pub data FakeRun { commit: Text, branch: Text = "main", event: Text = "push" }
 
-// A job that never started is listed with no start time, or with no runner's labels.
-pub type Start = started | no_time | no_labels
+// A job that never started is listed with no steps, and perhaps no start time or runner's labels.
+pub type Start = started | no_steps | no_time | no_labels
 
 // An attempt starts on the hour of its number. A copy keeps the times of the attempt that it
 // `ran_in`.

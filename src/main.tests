@@ -1,6 +1,6 @@
 // These tests run the real main against a fake GitHub, on a simulated network and clock.
 import server/scenarios { CommandResult, Peers, peer_address, run_command, set_peer, wait }
-import ./fake_github { FakeArtifact, FakeGithub, FakeJob, upload }
+import ./fake_github { FakeArtifact, FakeGithub, FakeJob, Start, upload }
 import ./fixtures { junit_of, zip_of }
 import ./stale_model { Uploads }
 import ./stopped_model { DrawnRuns }
@@ -321,6 +321,22 @@ test "a lost machine's late report doesn't count for its rerun" {
     }
 
     expect missing_in(output) == missing
+  })
+}
+
+test "waiting for a runner isn't rerun time" {
+  start = each(Start.no_steps, Start.started)
+  with_github(() => {
+    Peers.jobs = [
+      FakeJob { run: 1, name: "test (linux)", attempt: 1, ending: "failure" },
+      FakeJob { run: 1, name: "test (mac)", attempt: 1, ending: "cancelled" },
+      FakeJob { run: 1, name: "test (linux)", attempt: 2, ending: "success" },
+      FakeJob { run: 1, name: "test (mac)", attempt: 2, ending: "cancelled", start, minutes: 1440 },
+    ]
+    Peers.artifacts = [upload(1, "junit-linux", 1, "a-"), upload(1, "junit-linux", 2, "a+")]
+    time = if start == :started { "24h 10m" } else { "10m 00s" }
+    expect section_of(run_command("acme/shop").stdout, "Flaky").first()
+      == "a: {time} of reruns, 1 flake in 2 results"
   })
 }
 
