@@ -18,6 +18,7 @@ pub data Job {
   started: Moment,
   finished: Moment?,
   ending: Ending,
+  has_steps: Bool,
   url: Text,
 }
 

@@ -21,6 +21,7 @@ pub fn job_of(name: Str, attempt: Int, from: Int, to: Int, ending: Ending = :suc
     started: minute(from),
     finished: minute(to),
     ending,
+    has_steps: true,
     url: "{name}/{attempt}",
   }
 }

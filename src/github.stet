@@ -127,6 +127,7 @@ fn ListedJob.job(self, run: Run) -> Job? {
     started: try @started_at,
     finished: @completed_at,
     ending: ending_of(@conclusion, @steps),
+    has_steps: not @steps.is_empty(),
     url: @html_url else "{run.url}/attempts/{@run_attempt}",
   }
 }

@@ -41,7 +41,9 @@ pub fn charges(jobs: [Job]) -> List<Int> {
 // The job time in a run's attempts after the first.
 pub spec fn spent_ms(jobs: [Job]) -> Int { jobs.sum(job => spent_on(job)) }
 
+// A canceled job with no steps was only waiting for a runner.
 spec fn spent_on(job: Job) -> Int {
+  if job.ending == :canceled and not job.has_steps { return 0 }
   if job.attempt >= 2 and job.finished is some(end) { max((end - job.started).ms(), 0) } else { 0 }
 }
 
