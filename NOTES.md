@@ -3,13 +3,10 @@
 ## Open questions
 1. **Which other names are shards?** `test (1, 2)` and `test (2, 2)` are two platforms, so a test that
    moves between them is listed as stopped. Such numbers may be versions, so it would take an option.
-2. **Is waiting for a runner rerun time?** A job's time runs from its listed start to its end, even if
-   it ran no step. One that's canceled after a day in the queue may add that day to a flaky test.
-   Such jobs could be left out, once it's known how GitHub lists them.
-3. **Should the output warn of more that may be missing (rule 6)?** It says nothing of a platform that
+2. **Should the output warn of more that may be missing (rule 6)?** It says nothing of a platform that
    never has a report, or that GitHub's limit of 1,000 runs ended a `--branch` list. The first warning
    would also name every job that runs no tests.
-4. **Should a whole run have a size limit?** `--max-report-mb` is for each artifact, and a run's are
+3. **Should a whole run have a size limit?** `--max-report-mb` is for each artifact, and a run's are
    all held at once. A pull request's ten tiny ones took 2.2 GB, and more could use up the memory. A
    limit for the run would also refuse the reports of a very large matrix.
 
@@ -51,6 +48,7 @@
   an equal share of that attempt's jobs that hadn't failed. Its failed tests share the charge
   equally, and a flaky test is ranked by its shares for the failures that a pass contradicts. A
   marked retry contradicts any failure of that name in its job.
+- A canceled job that lists no steps took no rerun time.
 - A job is a rerun of the latest earlier job with its name, on its own runner if there's one.
 - Ties in the ranking go to more flakes, and then by name. The three newest examples are shown.
 - A test is broken on a branch and platform if it has failed in two or more jobs since the last

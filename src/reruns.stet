@@ -52,6 +52,7 @@ fn rerun_ms(job: Job) -> Int {
   claim result >= 0
   claim if job.attempt <= 1 { result == 0 }
 
+  if job.ending == :canceled and not job.has_steps { return 0 }
   finished = job.finished else return 0
 
   // A job that was canceled before it began may be listed as ending before its start.
