@@ -33,6 +33,7 @@ pub data FakeArtifact {
   attempt: Int,
   archive: List<u8>,
   minute: Int = 9,  // when it's uploaded, counting from its attempt's start
+  has_time: Bool = true,
   is_expired: Bool = false,
   listed_from: Moment = Moment.epoch(),
 }
@@ -135,8 +136,9 @@ fn job_json(id: Int, job: FakeJob) -> Text {
 }
 
 fn artifact_json(id: Int, artifact: FakeArtifact) -> Text {
+  time = time_at(60 * artifact.attempt + artifact.minute)
   """
     \{"id": {id}, "name": "{artifact.name}", "expired": {artifact.is_expired},
-     "created_at": "{time_at(60 * artifact.attempt + artifact.minute)}"}
+     "created_at": {if artifact.has_time { "\"{time}\"" } else { "null" }}}
     """
 }

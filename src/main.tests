@@ -340,6 +340,24 @@ test "waiting for a runner isn't rerun time" {
   })
 }
 
+test "an artifact with no time doesn't lose its run" {
+  with_github(() => {
+    Peers.jobs = [
+      FakeJob { run: 1, name: "test", attempt: 1, ending: "failure" },
+      FakeJob { run: 1, name: "test", attempt: 2, ending: "success" },
+    ]
+    Peers.artifacts = [
+      upload(1, "junit", 1, "a-"),
+      FakeArtifact { ..upload(1, "coverage", 1, "a+"), has_time: false },
+      FakeArtifact { ..upload(1, "junit-extra", 1, "b-"), has_time: false },
+      upload(1, "junit", 2, "a+"),
+    ]
+    run = run_command("acme/shop")
+    expect run.exit_code == 0 and run.stdout.contains("a: 10m 00s of reruns")
+    expect missing_in(run.stdout) == ["junit-extra: can't tell which job made the report at run/1"]
+  })
+}
+
 test "when storage is down, the findings are marked as incomplete" {
   with_github(() => {
     set_peer("storage", each(:down, :drop, :status(503)))
