@@ -572,3 +572,21 @@ test "each report that wasn't counted in full is listed, once, with its reason" 
     expect lines.chunks(2).map(entry => entry[0]).sorted() == expected.sorted()
   })
 }
+
+test "an artifact with no time costs only its own results" (has_time: [Bool; 4]) {
+  plays = [play(2, "1/2", "a+ b+"), play(2, "2/2", "c+ d+"), play(2, "2/2", "c+ d+", attempt: 2)]
+  with_github(() => {
+    earlier = [play(1, "1/2", "a+ b+"), play(1, "2/2", "c+ d+")]
+    Peers.jobs = stories.jobs_of(plays[..] + earlier)
+    var uploads = stories.artifacts_of(plays) + [upload(2, "coverage", 1, "e-")]
+    for at, edit artifact in uploads { artifact.has_time = has_time[at] }
+    Peers.artifacts = uploads + stories.artifacts_of(earlier)
+
+    run = run_command("acme/shop")
+    refused = uploads[..plays.size].filter(report => not report.has_time)
+    expect run.exit_code == 0 and run.stdout.contains("from {5 - refused.size} jobs.")
+    expect stopped_in(run.stdout) == []
+    expect missing_in(run.stdout).filter(entry => not entry.contains("no new report"))
+      == refused.map(report => "{report.name}: can't tell which job made the report at run/2")
+  })
+}
