@@ -88,6 +88,7 @@
   missing if it would go to any attempt of that job, unless one of that name was uploaded between the
   lost job's start and its rerun's. A namesake on another runner is the same job, unless some attempt
   has both.
+- A report whose `created_at` is null is listed as matching no job.
 - A report is carried over if the same bytes came from an earlier attempt of the run, from a job
   that had already ended, or from the same job.
 - A file in which a `testsuite` or `testsuites` has a non-empty `timestamp` counts only in the run

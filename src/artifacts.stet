@@ -1,11 +1,16 @@
 // Works out which job an artifact came from. The server only says which run it belongs to.
 import ./builds { Job }
 
-pub data Artifact { id: Int, name: Text, uploaded: Moment, is_expired: Bool }
+pub data Artifact { id: Int, name: Text, uploaded: Moment?, is_expired: Bool }
+
+fn Artifact.came_after(self, moment: Moment) -> Bool { @uploaded is some(time) and moment <= time }
 
 // Returns the position of the job that made each artifact, or none where that's in doubt.
 pub fn find_sources(jobs: [Job], artifacts: [Artifact]) -> List<Size?> {
   claim result.size == artifacts.size
+
+  // A report with no time could be from any job.
+  claim every index, source in result { source is none or artifacts[index].uploaded is not none }
 
   // A report that names its attempt never goes to another.
   claim every index, source in result { is_in_named_attempt(jobs, artifacts[index], source) }
@@ -23,7 +28,7 @@ pub fn find_sources(jobs: [Job], artifacts: [Artifact]) -> List<Size?> {
   // attempt before, unless its name says otherwise.
   var taken = Set<(Size, Text)>()
   positions = List.filled_by(artifacts.size, index => index)
-  for index in reverse positions.sorted_by(each => artifacts[each].uploaded) {
+  for index in reverse positions.sorted_by(each => artifacts[each].uploaded else Moment.epoch()) {
     var source = sources[index] else continue
     name = artifacts[index].name
     if words_and_attempt(name).1 is not none { continue }
@@ -58,7 +63,7 @@ fn may_be_from_lost_machine(
 
   attempts = builds.attempts_of(jobs, jobs[source])
   attempts.any(rerun => {
-    rerun.started <= artifact.uploaded
+    artifact.came_after(rerun.started)
       and attempts.any(earlier => still_owes(earlier, rerun, artifact.name, artifacts))
   })
 }
@@ -68,7 +73,9 @@ fn still_owes(job: Job, rerun: Job, name: Text, artifacts: [Artifact]) -> Bool {
   job.ending == :machine_lost
     and rerun.is_rerun_of(job)
     and not artifacts.any(
-      each => each.name == name and job.started <= each.uploaded < rerun.started
+      each => each.name == name
+        and each.came_after(job.started)
+        and not each.came_after(rerun.started)
     )
 }
 
@@ -84,10 +91,13 @@ spec fn is_safe_from_lost_machines(
   artifact: Artifact,
   job: Job,
 ) -> Bool {
-  job.started > artifact.uploaded or every lost in jobs {
+  uploaded = artifact.uploaded else return true
+  job.started > uploaded or every lost in jobs {
     if lost.ending == :machine_lost and job.is_rerun_of(lost) and job.runner == lost.runner {
       any own in artifacts {
-        own.name == artifact.name and lost.started <= own.uploaded < job.started
+        own.name == artifact.name
+          and own.uploaded is some(time)
+          and lost.started <= time < job.started
       }
     }
   }
@@ -96,23 +106,23 @@ spec fn is_safe_from_lost_machines(
 // A wrong guess could mix two platforms' results, so a tie is never broken by chance.
 fn best_fit(jobs: [Job], artifact: Artifact) -> Size? {
   claim is_in_named_attempt(jobs, artifact, result)
+  claim result is none or artifact.uploaded is not none
 
+  uploaded = try artifact.uploaded
   (words, attempt) = words_and_attempt(artifact.name)
   var fits = List<Fit>()
   for index, job in jobs {
     invariant every fit in fits { is_in_named_attempt(jobs, artifact, fit.job) }
 
-    if (attempt is none or attempt == job.attempt) and job.started <= artifact.uploaded {
-      fits.push(fit_of(index, job, words, artifact.uploaded))
+    if (attempt is none or attempt == job.attempt) and job.started <= uploaded {
+      fits.push(fit_of(index, job, words, uploaded))
     }
   }
 
   // Unless the name says otherwise, the report is from its job's latest attempt.
   latest = fits.filter(fit => {
     attempt is not none
-      or not jobs.any(
-        later => later.is_rerun_of(jobs[fit.job]) and later.started <= artifact.uploaded
-      )
+      or not jobs.any(later => later.is_rerun_of(jobs[fit.job]) and later.started <= uploaded)
   })
 
   // The name comes before the time, since a late report arrives while other jobs are running.

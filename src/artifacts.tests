@@ -377,7 +377,7 @@ test "a lost machine's report never goes to a rerun, however late it is" (
     if tries[real].is_lost and source is some(found) {
       // The one exception is when an earlier attempt's late report passed for the machine's own.
       expect found <= real or run.artifacts[..index].any(other => {
-        run.jobs[real].started <= other.uploaded < run.jobs[real + 1].started
+        other.uploaded is some(time) and run.jobs[real].started <= time < run.jobs[real + 1].started
       })
     }
   }

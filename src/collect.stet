@@ -211,8 +211,9 @@ fn download_bundle(repository: Repository, artifact: Artifact, job: Size, plan: 
     return Bundle { problem: :unavailable }
   }
 
+  uploaded = artifact.uploaded else panic("a report with no time is matched to no job")
   match download {
-    :archive(archive) => bundles.read(archive, job, artifact.uploaded, plan.max_bytes)
+    :archive(archive) => bundles.read(archive, job, uploaded, plan.max_bytes)
     :expired => Bundle { problem: :expired }
     :too_large => Bundle { problem: :too_large }
   }

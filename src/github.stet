@@ -146,7 +146,7 @@ fn ending_of(conclusion: Text?, steps: [Step]) -> Ending {
   }
 }
 
-data ListedArtifact is Json { id: Int, name: Text, created_at: Moment, expired: Bool }
+data ListedArtifact is Json { id: Int, name: Text, created_at: Moment?, expired: Bool }
 
 pub fn Repository.artifacts(self, run: Run) -> List<Artifact> {
   var found = List<Artifact>()
