@@ -10,7 +10,12 @@ fn time_at(minute: Int) -> Text {
   "2027-03-{day.zero_pad(2)}T{hour.zero_pad(2)}:{(minute % 60).zero_pad(2)}:00Z"
 }
 
-pub data FakeRun { commit: Text, branch: Text = "main", event: Text = "push" }
+pub data FakeRun {
+  commit: Text,
+  branch: Text = "main",
+  event: Text = "push",
+  status: Text = "completed",
+}
 
 // A job that never started is listed with no steps, and perhaps no start time or runner's labels.
 pub type Start = started | no_steps | no_time | no_labels
@@ -49,6 +54,7 @@ pub shared type FakeGithub {
   pub runs: Map<Int, FakeRun> = Map(),  // Any other run is a push of a new commit to main.
   pub storage_url: Text = "",
   pub broken_path: Text? = none,  // The API answers 500 to a path that ends with this.
+  pub page_size: Size = 4,
 }
 
 pub FakeGithub is Peers {
@@ -68,7 +74,8 @@ pub FakeGithub is Peers {
       [_, "repos", "acme", "shop", "actions", "runs"] => {
         ids = Set.of(@jobs.map(job => job.run)).keys().sorted().reversed()
         items = ids.map(id => run_json(id, @runs.get(id) else FakeRun { commit: "commit{id}" }))
-        page_of(request, "workflow_runs", items)
+        limit = if request.query.has("branch") { 1000 } else { items.size }
+        @page_of(request, "workflow_runs", items, limit)
       }
       [_, "repos", "acme", "shop", "actions", "runs", run, "jobs"] => {
         expect request.query.get("filter") == "all"
@@ -77,7 +84,7 @@ pub FakeGithub is Peers {
           if job.run == number(run) { items.push(job_json(id, job)) }
         }
 
-        page_of(request, "jobs", items)
+        @page_of(request, "jobs", items, items.size)
       }
       [_, "repos", "acme", "shop", "actions", "runs", run, "artifacts"] => {
         var items = List<Text>()
@@ -87,7 +94,7 @@ pub FakeGithub is Peers {
           }
         }
 
-        page_of(request, "artifacts", items)
+        @page_of(request, "artifacts", items, items.size)
       }
       [_, "repos", "acme", "shop", "actions", "artifacts", id, "zip"] => {
         FakeResponse { status: 302, headers: [("location", "{@storage_url}/{id}?sig=signed")] }
@@ -99,19 +106,24 @@ pub FakeGithub is Peers {
 
 fn number(text: Str) -> Int { text.to_int() else panic("an id or a page is a number") }
 
-const page_size = 4
-
-fn page_of(request: PeerRequest, key: Str, items: [Text]) -> FakeResponse {
-  rest = items[(number(request.query.get("page") else "1") - 1) * page_size..]
+// Only the first `limit` items are listed, but all are counted.
+fn FakeGithub.page_of(
+  self,
+  request: PeerRequest,
+  key: Str,
+  items: [Text],
+  limit: Size,
+) -> FakeResponse {
+  rest = items.first_items(limit)[(number(request.query.get("page") else "1") - 1) * @page_size..]
   FakeResponse {
-    headers: if rest.size > page_size { [("link", `<page>; rel="next"`)] } else { [] },
-    body: "\{\"{key}\": [{rest.first_items(page_size).join(",")}]}",
+    headers: if rest.size > @page_size { [("link", `<page>; rel="next"`)] } else { [] },
+    body: "\{\"total_count\": {items.size}, \"{key}\": [{rest.first_items(@page_size).join(",")}]}",
   }
 }
 
 fn run_json(id: Int, run: FakeRun) -> Text {
   """
-    \{"id": {id}, "path": ".github/workflows/ci.yml", "event": "{run.event}", "status": "completed",
+    \{"id": {id}, "path": ".github/workflows/ci.yml", "event": "{run.event}", "status": "{run.status}",
      "head_branch": "{run.branch}", "head_sha": "{run.commit}", "html_url": "run/{id}",
      "repository": \{"full_name": "acme/shop"}, "head_repository": \{"full_name": "acme/shop"}}
     """

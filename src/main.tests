@@ -590,3 +590,26 @@ test "an artifact with no time costs only its own results" (has_time: [Bool; 4])
       == refused.map(report => "{report.name}: can't tell which job made the report at run/2")
   })
 }
+
+fn have_runs(count: Size) {
+  Peers.page_size = 100
+  Peers.jobs = List.filled_by(count, at => FakeJob {
+    run: at + 1,
+    name: "test",
+    attempt: 1,
+    ending: "success",
+  })
+
+  Peers.artifacts = []
+}
+
+test "a branch's list that the server cuts short says so" {
+  set_time_limit(120s)
+  with_github(() => {
+    have_runs(1200)
+    cut = run_command("acme/shop --branch main --runs 1200")
+    expect cut.exit_code == 0
+    expect cut.stdout.lines()[1] == "The server lists only 1,000 of this branch's 1,200 runs."
+    expect not run_command("acme/shop --branch main --runs 1000").stdout.contains("lists only")
+  })
+}
