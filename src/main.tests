@@ -1,6 +1,6 @@
 // These tests run the real main against a fake GitHub, on a simulated network and clock.
 import server/scenarios { CommandResult, Peers, peer_address, run_command, set_peer, wait }
-import ./fake_github { FakeArtifact, FakeGithub, FakeJob, Start, upload }
+import ./fake_github { FakeArtifact, FakeGithub, FakeJob, FakeRun, Start, upload }
 import ./fixtures { junit_of, zip_of }
 import ./stale_model { Uploads }
 import ./stopped_model { DrawnRuns }
@@ -611,5 +611,24 @@ test "a branch's list that the server cuts short says so" {
     expect cut.exit_code == 0
     expect cut.stdout.lines()[1] == "The server lists only 1,000 of this branch's 1,200 runs."
     expect not run_command("acme/shop --branch main --runs 1000").stdout.contains("lists only")
+  })
+}
+
+test "the second line says so just when fewer runs are read than were asked for and exist" {
+  set_time_limit(120s)
+  (total, wanted, branch) = (each(999, 1000, 1001), each(10, 11), each("", "--branch main"))
+  with_github(() => {
+    have_runs(total)
+
+    // Unfinished runs count toward the server's limit. A failed download has its own notice.
+    for id in 1..=total {
+      if id % 100 != 1 { Peers.runs[id] = FakeRun { commit: "abc", status: "queued" } }
+    }
+
+    Peers.broken_path = "runs/101/jobs"
+    lines = run_command("acme/shop --runs {wanted} {branch}").stdout.lines()
+    is_short = not lines[0].starts_with("Read {min(wanted, (total + 99) / 100)} runs")
+    expect (lines[1] == "The server lists only 1,000 of this branch's 1,001 runs.") == is_short
+    expect lines[1 + Int(is_short)].contains("these findings are incomplete")
   })
 }
