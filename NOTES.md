@@ -3,10 +3,7 @@
 ## Open questions
 1. **Which other names are shards?** `test (1, 2)` and `test (2, 2)` are two platforms, so a test that
    moves between them is listed as stopped. Such numbers may be versions, so it would take an option.
-2. **Should the output warn of more that may be missing (rule 6)?** It says nothing of a platform that
-   never has a report, or that GitHub's limit of 1,000 runs ended a `--branch` list. The first warning
-   would also name every job that runs no tests.
-3. **Should a whole run have a size limit?** `--max-report-mb` is for each artifact, and a run's are
+2. **Should a whole run have a size limit?** `--max-report-mb` is for each artifact, and a run's are
    all held at once. A pull request's ten tiny ones took 2.2 GB, and more could use up the memory. A
    limit for the run would also refuse the reports of a very large matrix.
 
@@ -68,7 +65,9 @@
   posted doesn't keep a run from being whole.
 - A run isn't whole where two jobs of one attempt share a name and a runner, even after a rerun.
 - A fork's branch is separate from this repository's branch of the same name.
-- Runs that haven't finished are left out. With `--branch`, GitHub lists at most 1,000 runs.
+- Runs that haven't finished are left out. With `--branch`, GitHub lists at most 1,000 runs,
+  finished or not. If that ends the list before `--runs` is met, and the branch has more, the output's
+  second line says so. The exit code doesn't change.
 - Canceled jobs are set aside, and so are jobs of one attempt that share a name and a runner. They're
   listed only if they have a report. A job that GitHub marks as timed out still has its results
   counted.

@@ -18,6 +18,7 @@ pub data SetAside { job: Text, reason: Distrust, url: Text }
 
 pub data Findings {
   run_count: Size,
+  cut_from: Int?,  // how many runs the branch has, if the server wouldn't list enough
   jobs_with_reports: Size,
   flaky: List<Flaky>,
   failing: List<Failing>,
@@ -26,7 +27,7 @@ pub data Findings {
   gaps: List<Gap>,
 }
 
-pub fn of(past: History) -> Findings {
+pub fn of(past: History, cut_from: Int? = none) -> Findings {
   // Each list says just what the proved one does, in the same order.
   claim result.flaky.size == flakes.rank(past).size
   claim every at, flaky in flakes.rank(past) {
@@ -55,9 +56,11 @@ pub fn of(past: History) -> Findings {
   }
 
   claim result.gaps == past.gaps() and result.run_count == past.run_count
+  claim result.cut_from == cut_from
 
   Findings {
     run_count: past.run_count,
+    cut_from,
     jobs_with_reports: past.trials.count(trial => trial.has_report),
     flaky: flakes.rank(past).map(each => describe_flaky(past.trials, each)),
     failing: failures.find(past).map(each => describe_failing(past.trials, each)),

@@ -41,8 +41,14 @@ data ListedRun is Json {
 
 data Source is Json { full_name: Text }
 
+// The server lists no more of one branch's runs than this.
+pub const branch_limit = 1000
+
+// `cut_from` is how many runs the branch has, if the server's limit ended the list too soon.
+pub data RunList { runs: List<Run>, cut_from: Int? }
+
 // Returns up to `count` finished runs, with the newest first.
-pub fn Repository.runs(self, count: Size, workflow: Text?, branch: Text?) -> List<Run> {
+pub fn Repository.runs(self, count: Size, workflow: Text?, branch: Text?) -> RunList {
   path: Url = if workflow is some(file) {
     "{@actions()}/workflows/{file}/runs?per_page=100"
   } else {
@@ -52,13 +58,14 @@ pub fn Repository.runs(self, count: Size, workflow: Text?, branch: Text?) -> Lis
   query: Url = if branch is some(name) { "{path}&branch={name}" } else { path }
 
   var runs = List<Run>()
-  @each_item(query, "workflow_runs", item => {
+  extent = @each_item(query, "workflow_runs", item => {
     listed = item.decode<ListedRun>()
     if listed.status == "completed" { runs.push(listed.run()) }
     runs.size < count
   })
 
-  runs
+  is_cut = branch is not none and runs.size < count and extent.was_cut_at(branch_limit)
+  RunList { runs, cut_from: if is_cut { extent.total } else { none } }
 }
 
 fn ListedRun.run(self) -> Run {
@@ -88,7 +95,7 @@ pub data RunJobs { ran: List<Job>, unstarted: List<Slot> }
 // Returns the jobs of all of a run's attempts.
 pub fn Repository.jobs(self, run: Run) -> RunJobs {
   var jobs = List<Job>(), unstarted = List<Slot>()
-  @each_item("{@actions()}/runs/{run.id}/jobs?filter=all&per_page=100", "jobs", item => {
+  _ = @each_item("{@actions()}/runs/{run.id}/jobs?filter=all&per_page=100", "jobs", item => {
     listed = item.decode<ListedJob>()
     if listed.job(run) is some(job) {
       jobs.push(job)
@@ -150,7 +157,7 @@ data ListedArtifact is Json { id: Int, name: Text, created_at: Moment?, expired:
 
 pub fn Repository.artifacts(self, run: Run) -> List<Artifact> {
   var found = List<Artifact>()
-  @each_item("{@actions()}/runs/{run.id}/artifacts?per_page=100", "artifacts", item => {
+  _ = @each_item("{@actions()}/runs/{run.id}/artifacts?per_page=100", "artifacts", item => {
     ListedArtifact { id, name, created_at, expired } = item.decode<ListedArtifact>()
     found.push(Artifact { id, name, uploaded: created_at, is_expired: expired })
     true
@@ -190,24 +197,46 @@ fn Repository.try_download(self, artifact: Artifact, max_bytes: Int) -> Download
 
 fn Repository.actions(self) -> Url { "/repos/{@owner}/{@name}/actions" }
 
+// How much of a list was read. `total` is how many items the server says there are.
+data Extent { items: Size = 0, repeats: Size = 0, total: Int = 0 }
+
+// An item that's listed twice may have counted twice toward the server's limit.
+fn Extent.was_cut_at(self, limit: Size) -> Bool {
+  @items <= limit <= @items + @repeats and @total > limit
+}
+
 // Passes on each item of a paged list until `visit` returns false. An item that's added meanwhile
 // pushes others onto the next page, so they're seen twice, but only passed on once.
-fn Repository.each_item(self, query: Url, key: Str, visit: fn(json.Node) -> Bool fails json.Error) {
-  var seen = Set<Int>(), page = 1
+fn Repository.each_item(
+  self,
+  query: Url,
+  key: Str,
+  visit: fn(json.Node) -> Bool fails json.Error,
+) -> Extent {
+  var seen = Set<Int>(), extent = Extent {}, page = 1
   loop {
     response = @get("{query}&page={page}", web.Request { decompress: true })
     if response.status != 200 { fail refusal(response.status) }
 
     seen_before = seen.size
     {
-      for item in json.parse(response.body).at(key).items() {
-        if seen.add(item.at("id").int()) and not visit(item) { return }
+      body = json.parse(response.body)
+
+      // A page that's past the server's limit may give a count of 0.
+      if body.at("total_count").as_int() is some(total) { extent.total = max(extent.total, total) }
+      for item in body.at(key).items() {
+        if seen.add(item.at("id").int()) {
+          extent.items += 1
+          if not visit(item) { return extent }
+        } else {
+          extent.repeats += 1
+        }
       }
     } catch e {
       fail CallFailed { reason: "the server's list of {key} can't be read: {e}" }
     }
 
-    if not (response.header("link") else "").contains(`rel="next"`) { return }
+    if not (response.header("link") else "").contains(`rel="next"`) { return extent }
     if seen.size == seen_before {
       fail CallFailed { reason: "the server's list of {key} repeats" }
     }

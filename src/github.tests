@@ -25,11 +25,26 @@ test "finished runs are read across pages, each once, until there are enough" {
   }
 
   with Http = edit http {
-    expect shop().runs(2, "ci.yml", "a&b") == [run_of(8, "abc"), run_of(7, "abc", "bo/shop:main")]
+    expect shop().runs(2, "ci.yml", "a&b").runs
+      == [run_of(8, "abc"), run_of(7, "abc", "bo/shop:main")]
   }
 
   expect http.sent[2].url
     == "https://api.example/repos/acme/shop/actions/workflows/ci.yml/runs?per_page=100&branch=a%26b&page=2"
+}
+
+// A run was added while the list was read, so one comes twice.
+test "a branch's list is known to be cut, despite a repeat and a last page that counts nothing" {
+  items = List.filled_by(999, at => run_json(2000 - at)) + [run_json(1002)]
+  first = "\{\"total_count\": 2000, \"workflow_runs\": [{items.join(",")}]}"
+  var http = web.FakeHttp {
+    replies: [
+      web.reply(200, first, [("link", `<page>; rel="next"`)]),
+      web.reply(200, `{"total_count": 0, "workflow_runs": []}`),
+    ],
+  }
+
+  with Http = edit http { expect shop().runs(1000, none, "main").cut_from == 2000 }
 }
 
 test "a list that never moves on, or isn't one, is an error" {

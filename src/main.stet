@@ -58,12 +58,12 @@ fn connect(full_name: RepositoryName) -> github.Repository {
 
 fn run(options: Options) -> u8 {
   // It exits with 0 or 3 only once it has printed the findings, and with 3 if a download failed.
-  claim before findings.of(past) {
+  claim before findings.of(past, _) {
     last collect.read_history returned read and identical(read, past)
   }
 
   claim if result is 0 | 3 {
-    any findings.of(_) returned found {
+    any findings.of(_, _) returned found {
       (result == 0) == found.is_complete() and any summary.text(shown, _) returned output {
         shown == found and io.printed() == output.bytes
       }
@@ -74,7 +74,7 @@ fn run(options: Options) -> u8 {
     return io.report(Exit.bad_setup.code, "flaky: {e}")
   }
 
-  runs = repository.runs(options.runs, options.workflow, options.branch) catch e {
+  listed = repository.runs(options.runs, options.workflow, options.branch) catch e {
     return io.report(Exit.failed.code, "flaky: can't list the runs: {e}")
   }
 
@@ -84,7 +84,7 @@ fn run(options: Options) -> u8 {
     grace: options.wait,
   }
 
-  found = findings.of(collect.read_history(repository, runs, plan))
+  found = findings.of(collect.read_history(repository, listed.runs, plan), listed.cut_from)
   output = summary.text(found, options.top)
   io.with_stdout(print => print(output)) catch e {
     return io.report(Exit.failed.code, "flaky: the output is incomplete: {e}")

@@ -3,6 +3,7 @@ import printf
 import ./absences { Absence }
 import ./failures { Verdict }
 import ./findings { Findings, Flaky, Place }
+import ./github
 
 const max_examples = 3
 const missing_heading = "Missing results, which don't count as passes"
@@ -26,6 +27,11 @@ fn lay_out(found: Findings, top: Size) -> List<Text> {
     "Read {found.run_count.with_noun("run", "runs")}, with test reports from "
       + "{found.jobs_with_reports.with_noun("job", "jobs")}."
   )
+  if found.cut_from is some(total) {
+    limit = github.branch_limit.with_commas()
+    page.add("The server lists only {limit} of this branch's {total.with_commas()} runs.")
+  }
+
   if not found.is_complete() { page.add(incomplete_notice) }
 
   if found.jobs_with_reports == 0 {
