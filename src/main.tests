@@ -632,3 +632,36 @@ test "the second line says so just when fewer runs are read than were asked for 
     expect lines[1 + Int(is_short)].contains("these findings are incomplete")
   })
 }
+
+// A report of 100 tests, whose names take just over `kilobytes` thousand bytes in all.
+fn long_report(letter: Str, kilobytes: Size) -> Text {
+  cases = List.filled_by(100, at => "<testcase name='{at}'/>")
+  "<testsuite name='{letter.repeat(10 * kilobytes)}'>{cases.join("")}</testsuite>"
+}
+
+fn have_numbered_jobs(archives: [List<u8>]) {
+  Peers.jobs = List.filled_by(archives.size, at => FakeJob {
+    run: 1,
+    name: "test ({at + 1})",
+    attempt: 1,
+    ending: "success",
+  })
+
+  Peers.artifacts = List.filled_by(archives.size, at => FakeArtifact {
+    run: 1,
+    name: "junit-{at + 1}",
+    attempt: 1,
+    archive: archives[at],
+  })
+}
+
+test "--max-report-mb holds the names of all of a run's reports together" {
+  with_github(() => {
+    have_numbered_jobs(["a", "b", "c"][..].map(letter => zip_of([
+      ("a.xml", long_report(letter, 400)),
+    ])))
+    run = run_command("acme/shop --max-report-mb 1")
+    expect run.exit_code == 0 and run.stdout.contains("from 2 jobs.")
+    expect missing_in(run.stdout) == ["junit-3: the report is larger than --max-report-mb at job/2"]
+  })
+}
