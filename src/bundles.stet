@@ -12,7 +12,7 @@ pub data Bundle { files: List<ReportFile> = [], problem: Problem? = none }
 // bomb.
 pub fn read(archive: [u8], job: Size, uploaded: Moment, max_bytes: Int) -> Bundle {
   claim every file in result.files { file.job == job }
-  claim result.files.sum(file => junit.name_bytes(file.report.cases)) <= max(max_bytes, 0)
+  claim name_bytes(result.files) <= max(max_bytes, 0)
 
   // A bundle has no problem only if every XML file was unpacked, and every report is there in full.
   claim if result.problem is none {
@@ -41,8 +41,7 @@ pub fn read(archive: [u8], job: Size, uploaded: Moment, max_bytes: Int) -> Bundl
 
   var bundle = Bundle {}, room = max_bytes
   for done, entry in documents {
-    invariant room >= 0
-      and bundle.files.sum(file => junit.name_bytes(file.report.cases)) + room == max_bytes
+    invariant room >= 0 and name_bytes(bundle.files) + room == max_bytes
     invariant bundle.problem is not none
       or every each in documents[..done] { zip.unpack(entry: each) returned _ }
 
@@ -60,6 +59,10 @@ pub fn read(archive: [u8], job: Size, uploaded: Moment, max_bytes: Int) -> Bundl
   }
 
   bundle
+}
+
+pub spec fn name_bytes(files: [ReportFile]) -> Int {
+  files.sum(file => junit.name_bytes(file.report.cases))
 }
 
 fn is_xml(entry: zip.Entry) -> Bool { entry.name.lower_ascii().ends_with(".xml") }

@@ -144,6 +144,9 @@ fn read_reports(repository: Repository, run: Run, listing: Listing, plan: Plan) 
     is_accounted_for(result, report, listing.sources[index])
   }
 
+  // However many reports there are, their names fit within the limit together.
+  claim bundles.name_bytes(result.files) <= max(plan.max_bytes, 0)
+
   var record = RunRecord {
     run,
     jobs: listing.jobs,

@@ -665,3 +665,40 @@ test "--max-report-mb holds the names of all of a run's reports together" {
     expect missing_in(run.stdout) == ["junit-3: the report is larger than --max-report-mb at job/2"]
   })
 }
+
+// An artifact with two files, each of which has 100 or 500 thousand bytes of names.
+data Bulky { is_large: [Bool; 2], is_early: Bool }
+
+test "each artifact takes what room is left, in order of upload and then of id" (
+  drawn: [Bulky; 3],
+) {
+  sizes = drawn[..].map(each => each.is_large[..].map(is_large => if is_large { 500 } else { 100 }))
+  var room = 1048, counted = 0, refused = List<Int>()
+  for at in [0, 1, 2].sorted_by(each => (not drawn[each].is_early, each)) {
+    for file, size in sizes[at] {
+      if size > room {
+        refused.push(at)
+        break
+      }
+
+      room -= size
+      if file == 0 { counted += 1 }
+    }
+  }
+
+  with_github(() => {
+    have_numbered_jobs(sizes.map(both => zip_of([
+      ("a.xml", long_report("a", both[0])),
+      ("b.xml", long_report("b", both[1])),
+    ])))
+    for at, each in drawn {
+      Peers.artifacts[at].minute = if each.is_early { 8 } else { 9 }
+    }
+
+    output = run_command("acme/shop --max-report-mb 1").stdout
+    expect output.contains("from {counted} job")
+    expect missing_in(output) == refused.sorted().map(at => {
+      "junit-{at + 1}: the report is larger than --max-report-mb at job/{at}"
+    })
+  })
+}
