@@ -3,9 +3,6 @@
 ## Open questions
 1. **Which other names are shards?** `test (1, 2)` and `test (2, 2)` are two platforms, so a test that
    moves between them is listed as stopped. Such numbers may be versions, so it would take an option.
-2. **Should a whole run have a size limit?** `--max-report-mb` is for each artifact, and a run's are
-   all held at once. A pull request's ten tiny ones took 2.2 GB, and more could use up the memory. A
-   limit for the run would also refuse the reports of a very large matrix.
 
 ## Rules that must always hold
 1. A test is called flaky only if it both passed and failed on the same revision and platform.
@@ -101,6 +98,7 @@
 - If a job ended less than `--wait` ago, its run is read again after that time.
 - A failed download is tried four times. A rate limit is waited out, for up to an hour at a time and
   three times for one call.
-- `--max-report-mb` limits an artifact, the XML in it, and the full names of all its test cases. If
-  the names go over, the files before that one still count. Reports that are too large, expired,
-  damaged or unmatched are listed, but leave the exit code at 0.
+- `--max-report-mb` limits an artifact, the XML in it, and the full names of all of a run's test cases
+  together. Artifacts are taken in order of upload, and then of id. One whose names would go over is
+  listed as too large, but its earlier files still count, and so do later artifacts that fit.
+- Reports that are too large, expired, damaged or unmatched are listed, but leave the exit code at 0.

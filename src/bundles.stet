@@ -8,11 +8,17 @@ import ./zip
 // With a problem, `files` has what could still be read.
 pub data Bundle { files: List<ReportFile> = [], problem: Problem? = none }
 
-// `max_bytes` limits the unpacked size and the tests' names, since a pull request can upload a zip
-// bomb.
-pub fn read(archive: [u8], job: Size, uploaded: Moment, max_bytes: Int) -> Bundle {
+// A pull request can upload a zip bomb. So `max_bytes` limits the unpacked size, and
+// `max_name_bytes` the tests' names.
+pub fn read(
+  archive: [u8],
+  job: Size,
+  uploaded: Moment,
+  max_bytes: Int,
+  max_name_bytes: Size,
+) -> Bundle {
   claim every file in result.files { file.job == job }
-  claim name_bytes(result.files) <= max(max_bytes, 0)
+  claim name_bytes(result.files) <= max_name_bytes
 
   // A bundle has no problem only if every XML file was unpacked, and every report is there in full.
   claim if result.problem is none {
@@ -39,9 +45,9 @@ pub fn read(archive: [u8], job: Size, uploaded: Moment, max_bytes: Int) -> Bundl
     return Bundle { problem: :damaged }
   }
 
-  var bundle = Bundle {}, room = max_bytes
+  var bundle = Bundle {}, room: Int = max_name_bytes
   for done, entry in documents {
-    invariant room >= 0 and name_bytes(bundle.files) + room == max_bytes
+    invariant room >= 0 and name_bytes(bundle.files) + room == max_name_bytes
     invariant bundle.problem is not none
       or every each in documents[..done] { zip.unpack(entry: each) returned _ }
 
@@ -53,7 +59,7 @@ pub fn read(archive: [u8], job: Size, uploaded: Moment, max_bytes: Int) -> Bundl
     parsed = junit.parse(document, room) catch _ { return Bundle { ..bundle, problem: :too_large } }
 
     report = parsed else continue
-    room -= report.cases.sum(case => case.test.size())
+    room -= names_size(report)
     if report.is_cut_off and bundle.problem is none { bundle.problem = :cut_off }
     bundle.files.push(ReportFile { job, uploaded, digest: sha256.sha256(document), report })
   }
@@ -61,7 +67,17 @@ pub fn read(archive: [u8], job: Size, uploaded: Moment, max_bytes: Int) -> Bundl
   bundle
 }
 
+pub fn Bundle.names_size(self) -> Int {
+  claim result == name_bytes(@files)
+
+  @files.sum(file => names_size(file.report))
+}
+
+fn names_size(report: junit.Report) -> Int { report.cases.sum(case => case.test.size()) }
+
 pub spec fn name_bytes(files: [ReportFile]) -> Int {
+  claim result >= 0
+
   files.sum(file => junit.name_bytes(file.report.cases))
 }
 

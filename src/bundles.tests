@@ -1,6 +1,8 @@
 import ./fixtures { junit_of, zip_of }
 
-fn open(archive: [u8], max_bytes: Int) -> Bundle { read(archive, 0, Moment.epoch(), max_bytes) }
+fn open(archive: [u8], max_bytes: Size) -> Bundle {
+  read(archive, 0, Moment.epoch(), max_bytes, max_bytes)
+}
 
 fn Bundle.names(self) -> Text {
   @files.flat_map(file => file.report.cases.map(case => case.test.name)).join(" ")

@@ -12,9 +12,10 @@ import ./stale
 
 // `patterns` match the names of the artifacts that hold reports. `grace` is how long after its job
 // ends a report may still turn up.
-pub data Plan { patterns: List<Text>, max_bytes: Int, grace: Duration }
+pub data Plan { patterns: List<Text>, max_bytes: Size, grace: Duration }
 
-// This is few enough for GitHub's limit on concurrent calls, and bounds the reports held in memory.
+// This is few enough for GitHub's limit on concurrent calls, and bounds the archives held in
+// memory.
 const runs_at_once = 8
 
 // What can't be read becomes a gap in the history, and the rest is still read.
@@ -145,7 +146,7 @@ fn read_reports(repository: Repository, run: Run, listing: Listing, plan: Plan) 
   }
 
   // However many reports there are, their names fit within the limit together.
-  claim bundles.name_bytes(result.files) <= max(plan.max_bytes, 0)
+  claim bundles.name_bytes(result.files) <= plan.max_bytes
 
   var record = RunRecord {
     run,
@@ -155,27 +156,66 @@ fn read_reports(repository: Repository, run: Run, listing: Listing, plan: Plan) 
     gaps: [],
   }
 
-  for index, source in listing.sources {
+  read = read_bundles(repository, listing, plan)
+  for index, bundle in read {
+    invariant bundles.name_bytes(record.files)
+      <= read[..index].sum(each => bundles.name_bytes(each.files))
+
     report = listing.reports[index]
-    job = source else {
+    job = listing.sources[index] else {
       record.gaps.push(Gap { subject: report.name, url: run.url, problem: :unmatched })
       continue
     }
 
-    bundle = read_bundle(repository, report, job, plan)
     if bundle.problem is some(problem) {
       record.gaps.push(Gap { subject: report.name, url: listing.jobs[job].url, problem, job })
     }
 
-    record.files.append(bundle.files)
+    record.files.extend(bundle.files)
   }
 
   record
 }
 
+// Returns a bundle for each report, which is empty if it has no job. They share one limit on names,
+// so the oldest is read first, and each gets the room that's left.
+fn read_bundles(repository: Repository, listing: Listing, plan: Plan) -> List<Bundle> {
+  claim result.size == listing.reports.size
+  claim result.sum(bundle => bundles.name_bytes(bundle.files)) <= plan.max_bytes
+  claim every index, bundle in result {
+    was_read(listing.reports[index], listing.sources[index], bundle)
+  }
+
+  oldest_first = List.filled_by(listing.reports.size, index => index).sorted_by(index => {
+    (listing.reports[index].uploaded else Moment.epoch(), listing.reports[index].id)
+  })
+
+  prove every index in 0..listing.reports.size { oldest_first.has(index) }
+
+  var read = List.filled(listing.reports.size, Bundle {}), room = plan.max_bytes
+  for done, index in oldest_first {
+    invariant read.sum(bundle => bundles.name_bytes(bundle.files)) + room <= plan.max_bytes
+    invariant every each in oldest_first[..done] {
+      was_read(listing.reports[each], listing.sources[each], read[each])
+    }
+
+    job = listing.sources[index] else continue
+    read[index] = read_bundle(repository, listing.reports[index], job, plan, room)
+    room -= read[index].names_size()
+  }
+
+  read
+}
+
+spec fn was_read(report: Artifact, source: Size?, bundle: Bundle) -> Bool {
+  source is none or any read_bundle(_, artifact, job, _, _) returned returned_bundle {
+    artifact == report and source == job and returned_bundle == bundle
+  }
+}
+
 spec fn is_accounted_for(record: RunRecord, report: Artifact, source: Size?) -> Bool {
   (any gap in record.gaps { gap.subject == report.name and gap.job == source })
-    or any read_bundle(_, artifact, job, _) returned bundle {
+    or any read_bundle(_, artifact, job, _, _) returned bundle {
       artifact == report
         and source == job
         and bundle.problem is none
@@ -188,27 +228,40 @@ fn Plan.wants(self, artifact: Artifact) -> Bool {
   @patterns.any(pattern => glob.matches_wildcard(pattern.lower_ascii(), name))
 }
 
-fn read_bundle(repository: Repository, artifact: Artifact, job: Size, plan: Plan) -> Bundle {
+fn read_bundle(
+  repository: Repository,
+  artifact: Artifact,
+  job: Size,
+  plan: Plan,
+  room: Size,
+) -> Bundle {
   claim every file in result.files { file.job == job }
+  claim bundles.name_bytes(result.files) <= room
   claim if result.problem is none {
     any Repository.download(_, wanted, _) returned :archive(archive) {
-      wanted == artifact and any bundles.read(opened, _, _, _) returned bundle {
+      wanted == artifact and any bundles.read(opened, _, _, _, _) returned bundle {
         opened == archive and bundle == result
       }
     }
   }
 
-  bundle = download_bundle(repository, artifact, job, plan)
+  bundle = download_bundle(repository, artifact, job, plan, room)
 
   // A transfer that's cut off can look complete, until the archive is opened.
   if bundle.problem == :damaged and bundle.files.is_empty() {
-    return download_bundle(repository, artifact, job, plan)
+    return download_bundle(repository, artifact, job, plan, room)
   }
 
   bundle
 }
 
-fn download_bundle(repository: Repository, artifact: Artifact, job: Size, plan: Plan) -> Bundle {
+fn download_bundle(
+  repository: Repository,
+  artifact: Artifact,
+  job: Size,
+  plan: Plan,
+  room: Size,
+) -> Bundle {
   download = repository.download(artifact, plan.max_bytes) catch e {
     Log.line("flaky: can't download artifact {artifact.id}: {e}")
     return Bundle { problem: :unavailable }
@@ -216,7 +269,7 @@ fn download_bundle(repository: Repository, artifact: Artifact, job: Size, plan: 
 
   uploaded = artifact.uploaded else panic("a report with no time is matched to no job")
   match download {
-    :archive(archive) => bundles.read(archive, job, uploaded, plan.max_bytes)
+    :archive(archive) => bundles.read(archive, job, uploaded, plan.max_bytes, room)
     :expired => Bundle { problem: :expired }
     :too_large => Bundle { problem: :too_large }
   }

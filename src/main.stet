@@ -22,7 +22,7 @@ data Options {
   artifacts: List<Name>,
   top: Count = 20,             // how many items to show in each section
   wait: Duration = 1m,         // give a job this long after it ends to deliver its report
-  max_report_mb: Count = 256,  // leave out an artifact that's larger than this
+  max_report_mb: Count = 256,  // the limit on an artifact, and on a run's test names
 }
 
 Options is cli.Cli {
