@@ -119,16 +119,17 @@ fn best_fit(jobs: [Job], artifact: Artifact) -> Size? {
     }
   }
 
+  // The name comes before the time, since a late report arrives while other jobs are running.
+  closest = closest_by_name(fits)
+
   // Unless the name says otherwise, the report is from its job's latest attempt.
-  latest = fits.filter(fit => {
+  latest = closest.filter(fit => {
     attempt is not none
       or not jobs.any(later => later.is_rerun_of(jobs[fit.job]) and later.started <= uploaded)
   })
 
-  // The name comes before the time, since a late report arrives while other jobs are running.
-  closest = closest_by_name(latest)
-  best = try closest.max_by(fit => fit.rank())
-  if closest.any(fit => fit.job != best.job and fit.casts_doubt_on(best)) { return none }
+  best = try latest.max_by(fit => fit.rank())
+  if latest.any(fit => fit.job != best.job and fit.casts_doubt_on(best)) { return none }
 
   chosen = jobs[best.job]
   if best.shared_words > 0 and closest.any(fit => is_variant_of(chosen.name, jobs[fit.job].name)) {
@@ -140,8 +141,8 @@ fn best_fit(jobs: [Job], artifact: Artifact) -> Size? {
   }
 
   // Every platform of a matrix makes a report, so only the name can say which this is.
-  has_rival = fits.any(fit => {
-    fit.closeness() >= best.closeness()
+  has_rival = closest.any(fit => {
+    (fit.has_whole_name or not best.has_whole_name)
       and jobs[fit.job].is_sibling_of(chosen)
       and not has_closer_runner(chosen, jobs[fit.job], words)
   })
@@ -179,7 +180,6 @@ data Fit {
   was_running: Bool,
 }
 
-fn Fit.closeness(self) -> (Size, Bool, Bool) { (@shared_words, @has_all_values, @has_whole_name) }
 fn Fit.rank(self) -> (Bool, Bool) { (@was_running, @has_whole_name) }
 
 // A report that's named for one job may be late, so it isn't given to another just for running. But

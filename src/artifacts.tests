@@ -88,6 +88,7 @@ test source_after_first_ends {
   "build (linux)", "unit (linux)", "junit-linux"       => "unit (linux)/1"
   "test (linux)", "test (windows)", "junit"            => "unknown"
   "test", "test (windows)", "junit-all"                => "unknown"
+  "unit (linux)", "unit", "junit"                      => "unknown"
   "test (linux)", "test", "junit"                      => "test/1"
   "test (1/2)", "test (2/2)", "junit"                  => "test (2/2)/1"
   "ci (a) / unit", "ci (b) / unit", "junit"            => "unknown"
