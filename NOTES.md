@@ -1,8 +1,7 @@
 # Notes
 
 ## Open questions
-1. **Which other names are shards?** `test (1, 2)` and `test (2, 2)` are two platforms, so a test that
-   moves between them is listed as stopped. Such numbers may be versions, so it would take an option.
+None. README.md's Limits lists the inputs on which the rules below can't be kept.
 
 ## Rules that must always hold
 1. A test is called flaky only if it both passed and failed on the same revision and platform.
@@ -19,6 +18,7 @@
    is listed as stopped.
 10. A report with a timestamp is counted in one run at most.
 11. A lost machine's report never counts for its rerun, however late it comes.
+12. Whatever is refused is listed as missing.
 
 ## Other rules
 - The build server is GitHub Actions, and the reports are JUnit XML in a run's artifacts.

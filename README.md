@@ -39,9 +39,33 @@ it, and a late report from counting for the wrong attempt. Artifacts are read if
 `*junit*`, `*test?result*` or `*test?report*`, or else the patterns given by `--artifact`.
 If a rerun removes an earlier attempt's artifacts, those results are listed as missing.
 
+A report whose name fits two platforms of a matrix equally well is listed as missing. So is one that
+could be a lost machine's late report, even if it's really a good rerun's. **Naming the attempt avoids
+that.** Have the test runner write a `timestamp` on its suites, so that a report that's left in a
+workspace or a cache is counted only in the run that uploaded it first.
+
 A test is listed as stopped only by a *whole* run, in which every shard of the platform delivered its
 reports. **A test runner that quits at its first failure leaves a report that looks whole,** so the
 tests that it didn't reach are listed as stopped. Turn off options such as `pytest -x` to avoid that.
+
+## Limits
+- **Stale reports.** Files with no timestamp aren't compared between runs, so a stale one can still make
+  a failing test flaky. So can one whose bytes have changed, or whose first upload wasn't read, because
+  its run is outside `--runs`, `--branch` or `--workflow`, or its artifact is gone or listed as missing.
+- **The best-fitting name wins.** The `junit-linux` of a job called `test` goes to `build (linux)`. A
+  matrix is only known by the values in parentheses, so a late `junit` from `Test on linux` can go to
+  `Test on windows` for still running, as one shard's can go to another.
+- **Late reports that don't name their attempt.** Once any artifact of a name has come between a lost
+  job's start and its rerun's, that name is trusted again. If it was another job's or an earlier
+  attempt's, the lost machine's own can still count for the rerun. A late report from a job that was
+  canceled, or in which most tests failed, can also count for the next attempt.
+- **Shards** are named as in `test (1/2)` or `test (shard 1)`. `test (1, 2)` isn't one, so a test that
+  moves from it to `test (2, 2)` is listed as stopped.
+- **A platform that never has a report** gets no warning, since it looks like a job that runs no tests.
+- **`--branch`** reaches only the latest 1,000 runs. The output's second line says if that cut it short.
+- **Memory.** `--max-report-mb` holds each run's test names, so a very large matrix may need it raised.
+  It doesn't hold the whole history, or the number of results. Eight runs are read at once, and every
+  different name is kept to the end. One run with 200 MB of names took 0.6 GB, and eight took 4.4 GB.
 
 ## What's proved and what's tested
 The proofs start from the jobs and test cases that were read, and from the job that each artifact was
@@ -50,12 +74,17 @@ matched to. They're about calls that return, and don't rule out a crash.
 **Which results count**
 - A test's results in a job are just the passes and failures in that job's counted reports, so a
   test that's skipped or absent has no pass. Reading cases from a cut-off report is only tested.
-- A job that's listed again in a later attempt is kept in only one. Of a run's report files with the
-  same SHA-256, at least one is kept, only in the earliest attempt that has it, and never twice for a
-  job. Which jobs of that attempt keep it is only tested, and so is passing GitHub's list of jobs
-  through that check.
-- An artifact that names its attempt is never matched to a job of another. Reading the attempt from
-  its name is only tested.
+- No two runs are counted with the same report file, by its SHA-256, if it has a timestamp. A run loses
+  such a file just if another uploaded it first, or is older on a tie. Finding the timestamp, and
+  giving each file its artifact's time, are only tested.
+- A job that's listed again in a later attempt is kept in only one. Of the files with the same SHA-256
+  that a run is left with, at least one is kept, only in the earliest attempt that has it, and never
+  twice for a job. Which jobs of that attempt keep it is only tested, and so is passing GitHub's list
+  of jobs through that check.
+- An artifact that names its attempt is never matched to a job of another. One that doesn't is never
+  matched to a lost machine's rerun on the same runner that had begun by its upload, unless that name
+  was uploaded between the two jobs' starts. One with no time is matched to no job. Reading the attempt
+  from a name is only tested, and so is refusing such an artifact for the job's other attempts.
 - A job's results count unless it's marked as canceled, unfinished, or having lost its machine or
   failed its setup, or it shares its name and runner, or at least 10 and more than half of the tests
   that it ran failed. Reading those marks from GitHub's answer is only tested.
@@ -64,9 +93,9 @@ matched to. They're about calls that return, and don't rule out a crash.
 - A test is ranked as flaky only if it has a pass and a failure on the same revision and platform.
   Every test that has a flake, as NOTES.md defines one, is ranked once, with all of its flakes.
 - The ranking is in order of rerun time. A run's jobs are charged no more than its reruns took, and
-  only if they failed, and then at least for their own rerun. A job's failed tests get equal shares
-  that add up to no more than its charge. Sharing out the rest of an attempt's time, and breaking
-  ties, are only tested.
+  only if they failed, and then at least for their own rerun. A canceled job with no steps counts as
+  taking no time. A job's failed tests get equal shares that add up to no more than its charge. Sharing
+  out the rest of an attempt's time, and breaking ties, are only tested.
 - A test is listed as broken, or as having failed once, with just its failures on a branch and
   platform since the last revision on which it passed, and as broken just if they're in two or more
   jobs. Any other failure on its newest revision there is a flake, or is listed as unclear. That only
@@ -83,9 +112,12 @@ matched to. They're about calls that return, and don't rule out a crash.
   it was downloaded, all of its XML files were unpacked, and none was found to be cut off. Choosing
   the artifacts, noticing damage and giving the right reason are only tested, and so is handing each
   run back from the task that read it.
+- The test names that are kept from a run's reports fit within `--max-report-mb` together. Which
+  artifacts get the room is only tested.
 - A job whose results would count, but that has no report, is listed as missing if another such job
   on its platform has one. So is one that reused a report that's counted only for jobs set aside. A
-  job that's set aside is listed if it has a counted report, or was set aside for its machine.
+  job that's set aside is listed if it has a counted report, or was set aside for its machine. Listing
+  each job that lost a file to another run, once, is only tested from end to end.
 - If anything is listed as missing, the summary has that heading and the full count, whatever `--top`
   is. If it's listed as a failed download, the summary says that it's incomplete, and the exit code
   isn't 0. Joining the summary's lines into the text that's printed is only tested.
@@ -97,12 +129,12 @@ matched to. They're about calls that return, and don't rule out a crash.
   the escaping of names are only tested.
 
 The rest is only tested: ZIP, DEFLATE and XML, what counts as a revision or a platform, which listed
-jobs never started, and the HTTP calls, including that storage never gets the token. The runtime also
-checks where the token may go. **Which job an artifact goes to is only tested,** on generated runs
-whose true sources are known, with late uploads, several runners and job names that share words. A
-report whose name lacks its attempt or its job's values can still go to the wrong one, as NOTES.md's
-open questions explain.
+jobs never started, the line on a branch's list being cut short, and the HTTP calls, including that
+storage never gets the token. The runtime also checks where the token may go. **Which job an artifact
+goes to is only tested,** on generated runs whose true sources are known, with late uploads, several
+runners and job names that share words. A report whose name lacks its attempt or its job's values can
+still go to the wrong one, as Limits says.
 
 The tests use fake servers that follow GitHub's API. **It has never been run against GitHub itself.**
 On one such server, 1,000 runs with 33 million results took about half a minute of processor time and
-1.3 GB.
+1.4 GB.
