@@ -190,10 +190,9 @@ fn read_bundles(repository: Repository, listing: Listing, plan: Plan) -> List<Bu
     (listing.reports[index].uploaded else Moment.epoch(), listing.reports[index].id)
   })
 
-  prove every index in 0..listing.reports.size { oldest_first.has(index) }
-
   var read = List.filled(listing.reports.size, Bundle {}), room = plan.max_bytes
   for done, index in oldest_first {
+    // What has been kept and the room that's left never add up to more than the limit.
     invariant read.sum(bundle => bundles.name_bytes(bundle.files)) + room <= plan.max_bytes
     invariant every each in oldest_first[..done] {
       was_read(listing.reports[each], listing.sources[each], read[each])

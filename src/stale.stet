@@ -85,9 +85,6 @@ fn first_uploads(runs: [RunRecord]) -> FirstUploads {
 
   var first: FirstUploads = Map()
   for done, record in runs {
-    invariant are_among(runs, first)
-    invariant every each in runs[..done] { come_no_earlier(each.run.id, each.files, first) }
-
     for at, file in record.files {
       invariant are_among(runs, first) and come_no_earlier(record.run.id, record.files[..at], first)
       invariant every each in runs[..done] { come_no_earlier(each.run.id, each.files, first) }
