@@ -19,6 +19,9 @@ None. README.md's Limits lists the inputs on which the rules below can't be kept
 10. A report with a timestamp is counted in one run at most.
 11. A lost machine's report never counts for its rerun, however late it comes.
 12. Whatever is refused is listed as missing.
+13. A report that a `--source` rule covers counts only for a job that a rule pairs it with, or else is
+    listed as missing.
+14. Shards that a rule declares are judged just as `test (1/2)` and `test (2/2)` are.
 
 ## Other rules
 - The build server is GitHub Actions, and the reports are JUnit XML in a run's artifacts.
@@ -34,6 +37,10 @@ None. README.md's Limits lists the inputs on which the rules below can't be kept
   unless it has a failure.
 - A platform is the workflow, the job's name and its runner's labels. A matrix value such as `2/4`
   or `shard 2` is left out, so shards are one platform.
+- Jobs that fit a right side with `{shard}`, and differ only in that number, are shards of one
+  platform, in every run and with or without reports. A job that's already a shard keeps its platform.
+  A job isn't a shard if the right sides could take the number from more than one place in its name,
+  as one that has `{shard}` twice does. Nor is a job whose name really has a `*` there.
 - A name that has ever run in two shards of one attempt may be two tests, so it's only compared within
   a shard. A failure that only another shard's pass stands against is listed as unclear.
 - A revision is a commit, for pushes, schedules and merge queues. For pull requests and other
@@ -68,14 +75,25 @@ None. README.md's Limits lists the inputs on which the rules below can't be kept
 - Canceled jobs are set aside, and so are jobs of one attempt that share a name and a runner. They're
   listed only if they have a report. A job that GitHub marks as timed out still has its results
   counted.
-- An artifact goes to the job whose name shares most words with its own. Within one matrix, it then
+- A rule pairs an artifact with a job if some choice of texts makes both names. An artifact is covered
+  if it fits any left side, where `{attempt}` may be any whole run of digits and `{runner}` any text.
+  `{attempt}` is compared as a number, so `01` is attempt 1, but `{shard}` is compared as text.
+- A covered artifact's candidates are the jobs of its run that any rule pairs it with, and that had
+  started by its upload. With none, it's listed with "no job fits its --source rule", even if it has no
+  time. If they aren't all attempts of one job, or it has no time, it's listed with "can't tell which
+  job made the report". Both count as matching no job. Two jobs of one attempt are never one job.
+- Otherwise it goes to the candidate whose attempt it names, or else to the latest. Of two with one
+  name, the older goes to the candidate before. If it's paired only through `{attempt}`, and with just
+  one candidate, it names that attempt, even if the name also has `attempt-N`.
+- The guess at an artifact that isn't covered ignores the rules, and the shards that they declare.
+- That guess is the job whose name shares most words with the artifact's. Within one matrix, it then
   goes to a job whose values are all in its name. Then it goes to one that was running at the upload,
   and then to one whose whole name matches, apart from a count of shards. After that a tie is listed
   as missing.
-- Running never decides between two platforms whose jobs differ only in their matrix values (the
-  parts of a name in parentheses) or runner. If both had started, and fit the name equally well, the
-  artifact is listed as missing. A job fits better if the name is closer to its runner.
-- An artifact that's named in full for a job that had ended may be that job's late report. So it's
+- In a guess, running never decides between two platforms whose jobs differ only in their matrix values
+  (the parts of a name in parentheses) or runner. If both had started, and fit the name equally well,
+  the artifact is listed as missing. A job fits better if the name is closer to its runner.
+- An uncovered artifact that's named in full for a job that had ended may be its late report. So it's
   listed as missing, and not given to a job that only wins by running, unless it's named in full for
   that job too and the two aren't in one matrix. A plain `junit` is named for a job that's just `test`.
 - It's also listed as missing if the winner's name only adds to, or reorders, the words of a job that
@@ -94,7 +112,13 @@ None. README.md's Limits lists the inputs on which the rules below can't be kept
   as missing for the later one.
 - A report is UTF-8, or UTF-16 with a byte-order mark. Other wide encodings are listed as cut off.
 - A cut-off XML file counts for its complete test cases. A cut-off archive counts for nothing.
-- A job with no report is listed as missing only if its platform has a report in some other job.
+- A job that ran and has no report is listed as missing only if it fits a rule's right side, or its
+  platform has a report in some other job. One that's set aside isn't.
+- Each rule that covers no artifact of the runs read gets a line after the opening ones, in the order
+  and the spelling given. An artifact that's expired or refused is still covered. The exit code
+  doesn't change.
+- `--show-sources` counts each artifact that was matched to a job, even if it couldn't be read or the
+  job was set aside. Its lines are sorted as text. Like any section, it's left out if it's empty.
 - If a job ended less than `--wait` ago, its run is read again after that time.
 - A failed download is tried four times. A rate limit is waited out, for up to an hour at a time and
   three times for one call.
