@@ -1,0 +1,53 @@
+// The rules that --source gives, each of which says which jobs make which artifacts.
+import ./builds { Job }
+import ./patterns { Choice, Goal, Piece }
+
+// `text` is the rule as it was given.
+pub type Rule { pub readonly text: Text, artifact: List<Piece>, job: List<Piece> }
+
+pub table Mistake | description: Str {
+  no_colon        | "it needs a colon between the artifact and the job"
+  empty_side      | "one of its sides is empty"
+  stray_brace     | "braces can only go around letters, as in \{os}"
+  misplaced_word  | "\{attempt} and \{runner} can only be on the left"
+}
+
+const numbers: List<Text> = ["shard", "attempt"]
+const attempt = Piece.number("attempt")
+const runner = Piece.word("runner")
+
+pub fn parse(text: Str) -> Rule {
+  (left, some(right)) = text.cut(':') else fail Mistake.no_colon
+  rule = Rule { text, artifact: parse_side(left), job: parse_side(right) }
+  if rule.job.has(attempt) or rule.job.has(runner) { fail Mistake.misplaced_word }
+  rule
+}
+
+fn parse_side(side: Str) -> List<Piece> {
+  if side.is_blank() { fail Mistake.empty_side }
+  patterns.parse(side.trim(), numbers) else fail Mistake.stray_brace
+}
+
+// With no job to go by, {attempt} may be any number, and {runner} any text.
+pub fn Rule.covers(self, artifact: Str) -> Bool {
+  patterns.fit([Goal { pieces: @artifact, name: artifact }])
+}
+
+pub fn Rule.has_attempt(self) -> Bool { @artifact.has(attempt) }
+
+pub fn Rule.pairs(self, artifact: Str, job: Job) -> Bool {
+  // The job comes first, since its commas and parentheses leave few choices.
+  goals = [Goal { pieces: @job, name: job.name }, Goal { pieces: @artifact, name: artifact }]
+  its_runner = Choice { word: "runner", text: job.runner }
+  if not @has_attempt() { return patterns.fit(goals, [its_runner]) }
+
+  for start in 0..artifact.size {
+    text = artifact[start..patterns.number_at(artifact, start) else continue]
+    if text.to_int() == job.attempt
+        and patterns.fit(goals, [its_runner, Choice { word: "attempt", text }]) {
+      return true
+    }
+  }
+
+  false
+}
