@@ -1,28 +1,36 @@
 // Works out which job an artifact came from. The server only says which run it belongs to.
 import ./builds { Job }
+import ./rules { Rule }
 
 pub data Artifact { id: Int, name: Text, uploaded: Moment?, is_expired: Bool }
 
 fn Artifact.came_after(self, moment: Moment) -> Bool { @uploaded is some(time) and moment <= time }
 
 // Returns the position of the job that made each artifact, or none where that's in doubt.
-pub fn find_sources(jobs: [Job], artifacts: [Artifact]) -> List<Size?> {
+pub fn find_sources(jobs: [Job], artifacts: [Artifact], given: [Rule] = []) -> List<Size?> {
   claim result.size == artifacts.size
 
   // A report with no time could be from any job.
   claim every index, source in result { source is none or artifacts[index].uploaded is not none }
 
   // A report that names its attempt never goes to another.
-  claim every index, source in result { is_in_named_attempt(jobs, artifacts[index], source) }
+  claim every index, source in result {
+    is_in_attempt(jobs, clues_to(artifacts[index], jobs, given).attempt, source)
+  }
 
   // One that doesn't is never taken for a rerun's while a lost machine still owes one of its name.
   claim every index, source in result {
-    if source is some(at) and words_and_attempt(artifacts[index].name).1 is none {
+    if source is some(at) and clues_to(artifacts[index], jobs, given).attempt is none {
       is_safe_from_lost_machines(jobs, artifacts, artifacts[index], jobs[at])
     }
   }
 
-  var sources = artifacts.map(artifact => best_fit(jobs, artifact))
+  clues = artifacts.map(artifact => clues_to(artifact, jobs, given))
+  var sources = List.filled_by(artifacts.size, index => {
+    paired = clues[index].paired else return best_fit(jobs, artifacts[index])
+    if artifacts[index].uploaded is none { return none }
+    choose_among(jobs, paired, clues[index].attempt)
+  })
 
   // A job uploads a name only once. If it seems to have two, the older is a late report from the
   // attempt before, unless its name says otherwise.
@@ -31,10 +39,12 @@ pub fn find_sources(jobs: [Job], artifacts: [Artifact]) -> List<Size?> {
   for index in reverse positions.sorted_by(each => artifacts[each].uploaded else Moment.epoch()) {
     var source = sources[index] else continue
     name = artifacts[index].name
-    if words_and_attempt(name).1 is not none { continue }
+    if clues[index].attempt is not none { continue }
 
-    while taken.has((source, name)) and builds.find_previous(jobs, jobs[source]) is some(earlier) {
-      source = earlier
+    var last = source
+    while taken.has((source, name)) and builds.find_previous(jobs, jobs[last]) is some(earlier) {
+      if clues[index].allow(earlier) { source = earlier }
+      last = earlier
     }
 
     taken.add((source, name))
@@ -43,7 +53,52 @@ pub fn find_sources(jobs: [Job], artifacts: [Artifact]) -> List<Size?> {
 
   List.filled_by(artifacts.size, index => {
     source = try sources[index]
+    if clues[index].attempt is not none { return source }
     if may_be_from_lost_machine(jobs, artifacts, artifacts[index], source) { none } else { source }
+  })
+}
+
+// What an artifact's name says of its job. `paired` has the positions of the jobs that the rules
+// allow, or is none if no rule covers it.
+data Clues { paired: List<Size>?, attempt: Int? }
+
+fn Clues.allow(self, job: Size) -> Bool { @paired?.has(job) else true }
+
+fn clues_to(artifact: Artifact, jobs: [Job], given: [Rule]) -> Clues {
+  attempt = words_and_attempt(artifact.name).1
+  covering = given.filter(rule => rule.covers(artifact.name))
+  if covering.is_empty() { return Clues { paired: none, attempt } }
+
+  positions: List<Size> = List.filled_by(jobs.size, at => at)
+  paired = positions.filter(at => {
+    (artifact.uploaded is none or artifact.came_after(jobs[at].started))
+      and covering.any(rule => rule.pairs(artifact.name, jobs[at]))
+  })
+
+  // A name in which {attempt} could be either of two attempts doesn't say which it's from.
+  if paired[..] is [only]
+      and covering.all(rule => rule.has_attempt() or not rule.pairs(artifact.name, jobs[only])) {
+    return Clues { paired, attempt: jobs[only].attempt }
+  }
+
+  Clues { paired, attempt }
+}
+
+// True if a rule covers the artifact, but none pairs it with a job that could have made it.
+pub fn fits_no_job(artifact: Artifact, jobs: [Job], given: [Rule]) -> Bool {
+  clues_to(artifact, jobs, given).paired is some(paired) and paired.is_empty()
+}
+
+// Returns the attempt that's named, or else the latest, if all of `paired` are attempts of one job.
+fn choose_among(jobs: [Job], paired: [Size], attempt: Int?) -> Size? {
+  if not are_one_job(jobs, paired) { return none }
+  paired.filter(at => attempt is none or attempt == jobs[at].attempt).max_by(at => jobs[at].attempt)
+}
+
+fn are_one_job(jobs: [Job], positions: [Size]) -> Bool {
+  positions.all(a => {
+    attempts = builds.attempts_of(jobs, jobs[a])
+    positions.all(b => a == b or (jobs[a].attempt != jobs[b].attempt and attempts.has(jobs[b])))
   })
 }
 
@@ -55,11 +110,7 @@ fn may_be_from_lost_machine(
   artifact: Artifact,
   source: Size,
 ) -> Bool {
-  claim result
-    or words_and_attempt(artifact.name).1 is not none
-    or is_safe_from_lost_machines(jobs, artifacts, artifact, jobs[source])
-
-  if words_and_attempt(artifact.name).1 is not none { return false }
+  claim result or is_safe_from_lost_machines(jobs, artifacts, artifact, jobs[source])
 
   attempts = builds.attempts_of(jobs, jobs[source])
   attempts.any(rerun => {
@@ -79,9 +130,8 @@ fn still_owes(job: Job, rerun: Job, name: Text, artifacts: [Artifact]) -> Bool {
     )
 }
 
-spec fn is_in_named_attempt(jobs: [Job], artifact: Artifact, source: Size?) -> Bool {
+spec fn is_in_attempt(jobs: [Job], named: Int?, source: Size?) -> Bool {
   at = source else return true
-  named = words_and_attempt(artifact.name).1
   at < jobs.size and (named is none or named == jobs[at].attempt)
 }
 
@@ -105,14 +155,14 @@ spec fn is_safe_from_lost_machines(
 
 // A wrong guess could mix two platforms' results, so a tie is never broken by chance.
 fn best_fit(jobs: [Job], artifact: Artifact) -> Size? {
-  claim is_in_named_attempt(jobs, artifact, result)
+  claim is_in_attempt(jobs, words_and_attempt(artifact.name).1, result)
   claim result is none or artifact.uploaded is not none
 
   uploaded = try artifact.uploaded
   (words, attempt) = words_and_attempt(artifact.name)
   var fits = List<Fit>()
   for index, job in jobs {
-    invariant every fit in fits { is_in_named_attempt(jobs, artifact, fit.job) }
+    invariant every fit in fits { is_in_attempt(jobs, attempt, fit.job) }
 
     if (attempt is none or attempt == job.attempt) and job.started <= uploaded {
       fits.push(fit_of(index, job, words, uploaded))

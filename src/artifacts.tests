@@ -383,3 +383,73 @@ test "a lost machine's report never goes to a rerun, however late it is" (
     }
   }
 }
+
+// Returns where each name goes if it's uploaded at that minute, with "?" for nowhere.
+fn sources_by(texts: [Str], jobs: [Job], uploads: [(Str, Int)]) -> Text {
+  uploaded =
+    uploads.map(((name, at)) => Artifact { id: 1, name, uploaded: minute(at), is_expired: false })
+
+  found = find_sources(jobs, uploaded, texts.map(text => rules.parse(text)))
+  found.map(source => source.map(at => jobs[at].url) else "?").join(" ")
+}
+
+// Three attempts of one job start ten minutes apart, and `late` starts after them.
+fn attempts_by(rule: Str, uploads: [(Str, Int)]) -> Text {
+  jobs = [1, 2, 3][..].map(attempt => job_of("t", attempt, 10 * attempt, 10 * attempt + 5))
+  sources_by([rule], jobs + [job_of("late", 3, 40, 45)], uploads)
+}
+
+test attempts_by {
+  `j: *`, [("j", 9), ("j", 10), ("j", 39), ("j", 40)]       => "? t/1 t/3 ?"
+  `j: t`, [("j", 21), ("j", 24)]                            => "t/1 t/2"
+  `j-*: t`, [("j-attempt-1", 35), ("j-attempt-3", 25)]      => "t/1 ?"
+  `j-{attempt}: t`, [("j-2", 24), ("j-2", 35), ("j-3", 25)] => "t/2 t/2 ?"
+  `j-*-{attempt}: t`, [("j-login-attempt-3-1", 35)]         => "t/1"
+  `j*{attempt}*: t`, [("j-1-3", 31), ("j-1-3", 34)]         => "t/1 t/3"
+}
+
+test "a report names its attempt only if every rule that pairs it says which" {
+  jobs = [job_of("t", 1, 0, 5, :machine_lost), job_of("t", 2, 10, 15)]
+  expect sources_by([`j-{attempt}: t`, `j-*: other`], jobs, [("j-2", 14)]) == "t/2"
+  expect sources_by([`j-{attempt}: t`, `j-*: t`], jobs, [("j-1", 11), ("j-2", 14)]) == "? ?"
+  expect sources_by([`j*{attempt}*: t`], jobs, [("j-2-1", 11)]) == "?"
+}
+
+test "a rerun on another runner is the same job, but only gets what a rule pairs it with" {
+  jobs = [job_of("t", 1, 0, 5), Job { ..job_of("t", 2, 10, 15), runner: "mac" }]
+  expect sources_by([`j: t`], jobs, [("j", 4), ("j", 14)]) == "t/1 t/2"
+  expect sources_by([`{runner}: t`], jobs, [("ubuntu", 11), ("mac", 12), ("mac", 14)])
+    == "t/1 t/2 t/2"
+}
+
+test "two jobs of one attempt aren't one job, even with the same name and runner" {
+  expect sources_by([`j: t`], [job_of("t", 1, 0, 5), job_of("t", 1, 0, 9)], [("j", 8)]) == "?"
+}
+
+test "a rule that has the whole name, runner and attempt matches every report" (
+  rows: Rows,
+  style: Style,
+) {
+  var run = DrawnRun {}
+  for row in rows {
+    values = ([row.value] + row.other_values).map(value => value.text).join(style.between)
+    name = "{style.before}{values}{style.after}"
+    if run.jobs.any(job => job.name == name and job.runner == row.runner.label) { continue }
+    for index, attempt in row.attempts {
+      run.add(name, row.runner.label, index + 1, attempt, "{values}@{row.runner.label}@{index + 1}")
+    }
+  }
+
+  rule = rules.parse(`{values}@{runner}@{attempt}: ` + "{style.before}\{values}{style.after}")
+  for index, source in find_sources(run.jobs, run.artifacts, [rule]) {
+    expect source == run.sources[index]
+  }
+}
+
+test "rules change nothing for the reports that they don't cover" (rows: Rows, style: Style) {
+  run = run_of_rows(rows, style, has_attempt: false)
+  guessed = find_sources(run.jobs, run.artifacts)
+  for index, source in find_sources(run.jobs, run.artifacts, [rules.parse("*-windows-*: *2*")]) {
+    if not run.artifacts[index].name.contains("-windows-") { expect source == guessed[index] }
+  }
+}

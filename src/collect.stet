@@ -7,12 +7,13 @@ import ./bundles { Bundle }
 import ./github { Repository }
 import ./history { History }
 import ./junit { Case }
-import ./records { Gap, RunRecord }
+import ./records { Gap, Problem, RunRecord }
+import ./rules { Rule }
 import ./stale
 
-// `patterns` match the names of the artifacts that hold reports. `grace` is how long after its job
-// ends a report may still turn up.
-pub data Plan { patterns: List<Text>, max_bytes: Size, grace: Duration }
+// An artifact holds reports if `patterns` match its name, or `rules` cover it. `grace` is how long
+// after its job ends a report may still turn up.
+pub data Plan { patterns: List<Text>, rules: List<Rule>, max_bytes: Size, grace: Duration }
 
 // This is few enough for GitHub's limit on concurrent calls, and bounds the archives held in
 // memory.
@@ -86,7 +87,8 @@ fn list_run(repository: Repository, run: Run, plan: Plan) -> Listing {
   // for an earlier attempt's.
   reports = repository.artifacts(run).filter(artifact => plan.wants(artifact))
   github.RunJobs { ran, unstarted } = repository.jobs(run)
-  Listing { jobs: ran, unstarted, reports, sources: artifacts.find_sources(ran, reports) }
+  sources = artifacts.find_sources(ran, reports, plan.rules)
+  Listing { jobs: ran, unstarted, reports, sources }
 }
 
 // Returns how long to wait for the reports of jobs that have only just ended.
@@ -163,7 +165,9 @@ fn read_reports(repository: Repository, run: Run, listing: Listing, plan: Plan) 
 
     report = listing.reports[index]
     job = listing.sources[index] else {
-      record.gaps.push(Gap { subject: report.name, url: run.url, problem: :unmatched })
+      fits_no_job = artifacts.fits_no_job(report, listing.jobs, plan.rules)
+      refusal: Problem = if fits_no_job { :no_job_fits } else { :unmatched }
+      record.gaps.push(Gap { subject: report.name, url: run.url, problem: refusal })
       continue
     }
 
@@ -225,6 +229,7 @@ spec fn is_accounted_for(record: RunRecord, report: Artifact, source: Size?) -> 
 fn Plan.wants(self, artifact: Artifact) -> Bool {
   name = artifact.name.lower_ascii()
   @patterns.any(pattern => glob.matches_wildcard(pattern.lower_ascii(), name))
+    or @rules.any(rule => rule.covers(artifact.name))
 }
 
 fn read_bundle(

@@ -5,9 +5,9 @@ import ./fixtures { junit_of, zip_of }
 pub const token = "placeholder-token"
 
 // The simulated clock starts at 09:00 on this day.
-fn time_at(minute: Int) -> Text {
+fn time_at(minute: Int, second: Int = 0) -> Text {
   (day, hour) = (1 + minute / 1440, minute / 60 % 24)
-  "2027-03-{day.zero_pad(2)}T{hour.zero_pad(2)}:{(minute % 60).zero_pad(2)}:00Z"
+  "2027-03-{day.zero_pad(2)}T{hour.zero_pad(2)}:{(minute % 60).zero_pad(2)}:{second.zero_pad(2)}Z"
 }
 
 pub data FakeRun {
@@ -30,6 +30,7 @@ pub data FakeJob {
   ran_in: Int? = none,
   start: Start = :started,
   minutes: Int = 10,
+  runner: Text = "x64",
 }
 
 pub data FakeArtifact {
@@ -38,6 +39,7 @@ pub data FakeArtifact {
   attempt: Int,
   archive: List<u8>,
   minute: Int = 9,  // when it's uploaded, counting from its attempt's start
+  second: Int = 0,
   has_time: Bool = true,
   is_expired: Bool = false,
   listed_from: Moment = Moment.epoch(),
@@ -133,7 +135,7 @@ fn job_json(id: Int, job: FakeJob) -> Text {
   start = 60 * (job.ran_in else job.attempt)
   conclusion = if job.ending == "lost" { "failure" } else { job.ending }
   started_at = if job.start == :no_time { "null" } else { "\"{time_at(start)}\"" }
-  labels = if job.start == :no_labels { "" } else { `"x64"` }
+  labels = if job.start == :no_labels { "" } else { "\"{job.runner}\"" }
   step = if job.start == :started {
     "\{\"name\": \"Test\", \"conclusion\": \"{job.ending}\"}"
   } else {
@@ -148,7 +150,7 @@ fn job_json(id: Int, job: FakeJob) -> Text {
 }
 
 fn artifact_json(id: Int, artifact: FakeArtifact) -> Text {
-  time = time_at(60 * artifact.attempt + artifact.minute)
+  time = time_at(60 * artifact.attempt + artifact.minute, artifact.second)
   """
     \{"id": {id}, "name": "{artifact.name}", "expired": {artifact.is_expired},
      "created_at": {if artifact.has_time { "\"{time}\"" } else { "null" }}}

@@ -6,10 +6,12 @@ import cli
 import client
 import io
 import settings
+import system
 import web
 import ./collect
 import ./findings
 import ./github
+import ./rules { Rule }
 import ./summary
 
 // Finds flaky tests in a repository's GitHub Actions history. Set GITHUB_TOKEN first.
@@ -20,6 +22,8 @@ data Options {
   branch: Name?,      // read only this branch's runs
   // names of artifacts with reports, in place of *junit*, *test?result* and *test?report*
   artifacts: List<Name>,
+  // which job makes which report, as in 'junit-{os}: test ({os})'
+  sources: List<cli.AnyText>,
   top: Count = 20,             // how many items to show in each section
   wait: Duration = 1m,         // give a job this long after it ends to deliver its report
   max_report_mb: Count = 256,  // the limit on an artifact, and on a run's test names
@@ -29,7 +33,8 @@ Options is cli.Cli {
   repository as "OWNER/REPO",
   workflow as "--workflow FILE",
   branch as "--branch NAME",
-  artifacts as "--artifact PATTERN"
+  artifacts as "--artifact PATTERN",
+  sources as "--source RULE"
 }
 
 type RepositoryName = Text where is_repository_name(it), "must be a name such as acme/shop"
@@ -56,7 +61,13 @@ fn connect(full_name: RepositoryName) -> github.Repository {
   github.Repository(url, web.bearer_from_env("GITHUB_TOKEN", url), owner, name)
 }
 
-fn run(options: Options) -> u8 {
+fn parse_rule(text: Str) -> Rule {
+  rules.parse(text) catch mistake {
+    fail cli.invalid("flaky", system.unquoted_line("--source '{text}': {mistake.description}"))
+  }
+}
+
+fn run(options: Options, given: [Rule]) -> u8 {
   // It exits with 0 or 3 only once it has printed the findings, and with 3 if a download failed.
   claim before findings.of(past, _) {
     last collect.read_history returned read and identical(read, past)
@@ -80,6 +91,7 @@ fn run(options: Options) -> u8 {
 
   plan = collect.Plan {
     patterns: if options.artifacts.is_empty() { default_patterns } else { options.artifacts },
+    rules: given,
     max_bytes: Int(options.max_report_mb) << 20,
     grace: options.wait,
   }
@@ -95,7 +107,8 @@ fn run(options: Options) -> u8 {
 
 fn main() -> u8 {
   options = cli.read<Options>("flaky") catch e { return cli.report(e) }
+  given = options.sources.map(source => parse_rule(source.text())) catch e { return cli.report(e) }
 
   // The client would log each failed try, even when a retry then succeeds.
-  with Http = client.new_pool(quiet: true) { run(options) }
+  with Http = client.new_pool(quiet: true) { run(options, given) }
 }

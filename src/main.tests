@@ -702,3 +702,134 @@ test "each artifact takes what room is left, in order of upload and then of id" 
     })
   })
 }
+
+fn job_on_ubuntu(name: Str, ending: Str = "success", attempt: Int = 1, run: Int = 1) -> FakeJob {
+  FakeJob { run, name, attempt, ending, runner: "ubuntu-latest" }
+}
+
+fn output_with(sources: [Str], options: Str = "") -> Text {
+  arguments = sources.map(rule => "--source '{rule}'").join(" ")
+  run = run_command("acme/shop {arguments} {options}")
+  expect run.exit_code == 0 and run.stderr == ""
+  run.stdout
+}
+
+fn untold(artifact: Str) -> Text { "{artifact}: can't tell which job made the report at run/1" }
+
+fn have_tests_beside_an_image_build(artifact: Str) {
+  Peers.jobs = [
+    job_on_ubuntu("Unit tests", "failure"),
+    FakeJob { ..job_on_ubuntu("Docker image"), minutes: 20 },
+    job_on_ubuntu("Unit tests", attempt: 2),
+  ]
+  Peers.artifacts = [upload(1, artifact, 1, "a-"), upload(1, artifact, 2, "a+")]
+}
+
+test "a rule finds the job that a report's name doesn't, whatever --artifact says" {
+  (artifact, options) = (each("test-results", "out"), each("", "--artifact other"))
+  with_github(() => {
+    have_tests_beside_an_image_build(artifact)
+    expect section_of(output_with([]), "Flaky") == []
+
+    output = output_with(["{artifact}: Unit tests"], options)
+    expect output.contains("from 2 jobs.") and missing_in(output) == []
+    expect section_of(output, "Flaky").first() == "a: 10m 00s of reruns, 1 flake in 2 results"
+  })
+}
+
+test "a report isn't guessed at if its rule fits no job" {
+  with_github(() => {
+    have_tests_beside_an_image_build("test-results")
+    expect missing_in(output_with(["test-results: Unit test"]))
+      == List.filled(2, "test-results: no job fits its --source rule at run/1")
+  })
+}
+
+test "a report isn't guessed at if its rule fits two jobs" {
+  with_github(() => {
+    have_tests_beside_an_image_build("test-results")
+    expect missing_in(output_with(["test-results: *"])) == List.filled(2, untold("test-results"))
+  })
+}
+
+test "a covered report with no time is refused, and says if no job could have made it" {
+  with_github(() => {
+    Peers.jobs = [job_on_ubuntu("test")]
+    Peers.artifacts = [
+      upload(1, "out", 1, "a+"),
+      FakeArtifact { ..upload(1, "out-slow", 1, "b+"), has_time: false },
+      FakeArtifact { ..upload(1, "e2e", 1, "c+"), has_time: false },
+    ]
+    expect missing_in(output_with(["out*: test", "e2e: e2e"]))
+      == [untold("out-slow"), "e2e: no job fits its --source rule at run/1"]
+  })
+}
+
+test "a run isn't whole if a rule refuses one of its reports" {
+  rule = each("extra: test", "extra: *", "extra: other")
+  with_github(() => {
+    Peers.jobs = [
+      job_on_ubuntu("test"),
+      job_on_ubuntu("test", run: 2),
+      job_on_ubuntu("lint", run: 2),
+    ]
+    Peers.artifacts = [
+      upload(1, "junit", 1, "a+ b+"),
+      upload(2, "junit", 1, "a+"),
+      upload(2, "extra", 1, "c+"),
+    ]
+    expect stopped_in(output_with([rule])).size == Int(rule == "extra: test")
+  })
+}
+
+test "a rule tells namesakes apart by their runners" {
+  with_github(() => {
+    on_windows = FakeJob { ..job_on_ubuntu("test", "failure"), runner: "windows-latest" }
+    Peers.jobs = [job_on_ubuntu("test"), on_windows]
+    Peers.artifacts = [
+      upload(1, "out-ubuntu-latest", 1, "a+"),
+      upload(1, "out-windows-latest", 1, "a-"),
+    ]
+    output = output_with([`out-{runner}: test`])
+    expect section_of(output, "Flaky") == [] and missing_in(output) == []
+    expect section_of(output, "Failed once")
+      == ["a: failed in 1 job", "main at commit1, ci.yml: test on windows-latest", "failed job/1"]
+
+    expect missing_in(output_with(["out-*: test"]))
+      == [untold("out-ubuntu-latest"), untold("out-windows-latest")]
+  })
+}
+
+test "a rule tells a lost machine's late report from its rerun's, if it has the attempt" {
+  with_github(() => {
+    Peers.jobs = [job_on_ubuntu("test", "lost"), job_on_ubuntu("test", attempt: 2)]
+    Peers.artifacts = [
+      FakeArtifact { ..upload(1, "junit-1", 1, "a-"), minute: 65 },
+      upload(1, "junit-2", 2, "a+"),
+    ]
+    output = output_with([`junit-{attempt}: test`])
+    expect output.contains("from 1 job.\nNo test both") and missing_in(output) == []
+    expect section_of(output, "Jobs set aside") == ["test: the machine was lost", "job/0"]
+
+    expect missing_in(output_with(["junit-*: test"])) == [untold("junit-1"), untold("junit-2")]
+  })
+}
+
+test "a wrong rule is named, and no server is called" {
+  rule = each("junit", ": test", `junit-{os: test`, `junit: test {attempt}`, "", "-x")
+  with_github(() => {
+    run = run_command("acme/shop --source 'junit: test' --source '{rule}'")
+    expect run.exit_code == 2 and run.stdout == ""
+    expect run.stderr.starts_with("flaky: --source '{rule}': ")
+    expect Peers.respond never called
+  })
+}
+
+test "a job's name can have a colon" {
+  with_github(() => {
+    Peers.jobs = [job_on_ubuntu("test"), job_on_ubuntu("ci: test", "failure")]
+    Peers.artifacts = [upload(1, "junit", 1, "a-")]
+    expect section_of(output_with(["junit: ci: test"]), "Failed once").get(1)
+      == "main at commit1, ci.yml: ci: test on ubuntu-latest"
+  })
+}

@@ -12,6 +12,7 @@ pub table Problem | description: Str {
   damaged         | "the archive is damaged"
   too_large       | "the report is larger than --max-report-mb"
   unmatched       | "can't tell which job made the report"
+  no_job_fits     | "no job fits its --source rule"
   lost_copy       | "a report was carried over from a job that was set aside"
   stale_copy      | "a report was carried over from another run"
   unavailable     | "it couldn't be downloaded"
