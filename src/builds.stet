@@ -20,6 +20,7 @@ pub data Job {
   ending: Ending,
   has_steps: Bool,
   url: Text,
+  owes_report: Bool = false,  // A rule says that it makes one.
 }
 
 // A job that an attempt was meant to run, whether or not it started. One that didn't may not say

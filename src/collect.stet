@@ -86,7 +86,7 @@ fn list_run(repository: Repository, run: Run, plan: Plan) -> Listing {
   // The artifacts are listed first. If a rerun starts in between, its reports then can't be taken
   // for an earlier attempt's.
   reports = repository.artifacts(run).filter(artifact => plan.wants(artifact))
-  github.RunJobs { ran, unstarted } = repository.jobs(run)
+  github.RunJobs { ran, unstarted } = repository.jobs(run, plan.rules)
   sources = artifacts.find_sources(ran, reports, plan.rules)
   Listing { jobs: ran, unstarted, reports, sources }
 }

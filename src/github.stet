@@ -5,6 +5,7 @@ import tasks
 import web
 import ./artifacts { Artifact }
 import ./builds { Ending, Job, Run, Slot }
+import ./rules { Rule }
 
 pub type Repository { api: web.Client, url: Url, owner: Text, name: Text }
 
@@ -92,12 +93,12 @@ data Step is Json { name: Text, conclusion: Text? }
 
 pub data RunJobs { ran: List<Job>, unstarted: List<Slot> }
 
-// Returns the jobs of all of a run's attempts.
-pub fn Repository.jobs(self, run: Run) -> RunJobs {
+// Returns the jobs of all of a run's attempts, with what the rules say of each.
+pub fn Repository.jobs(self, run: Run, given: [Rule] = []) -> RunJobs {
   var jobs = List<Job>(), unstarted = List<Slot>()
   _ = @each_item("{@actions()}/runs/{run.id}/jobs?filter=all&per_page=100", "jobs", item => {
     listed = item.decode<ListedJob>()
-    if listed.job(run) is some(job) {
+    if listed.job(run, given) is some(job) {
       jobs.push(job)
     } else if listed.is_meant_to_run() or builds.names_a_shard(listed.name) {
       // A shard's tests are missed, however it's listed.
@@ -124,7 +125,7 @@ fn ListedJob.runner(self) -> Text? {
   if @labels.is_empty() { none } else { @labels.sorted().join("+") }
 }
 
-fn ListedJob.job(self, run: Run) -> Job? {
+fn ListedJob.job(self, run: Run, given: [Rule]) -> Job? {
   if not @is_meant_to_run() { return none }
 
   Job {
@@ -136,6 +137,7 @@ fn ListedJob.job(self, run: Run) -> Job? {
     ending: ending_of(@conclusion, @steps),
     has_steps: not @steps.is_empty(),
     url: @html_url else "{run.url}/attempts/{@run_attempt}",
+    owes_report: given.any(rule => rule.names_job(@name)),
   }
 }
 

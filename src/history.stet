@@ -337,7 +337,8 @@ proof fn filled_slots_delivered(
   claim every slot in slots { has_delivered(record, slot.name, platform) }
 }
 
-// Returns all that's known to be missing. A job should have a report if its platform ever has one.
+// Returns all that's known to be missing. A job should have a report if a rule says so, or if its
+// platform ever has one.
 pub fn History.gaps(self) -> List<Gap> {
   claim @read_gaps.is_prefix_of(result)
   claim every trial in @trials {
@@ -348,7 +349,9 @@ pub fn History.gaps(self) -> List<Gap> {
 
   reporting = Set.of(@trials.filter(trial => trial.has_report).map(trial => trial.platform))
   silent = @trials.filter(trial => {
-    not trial.has_report and not trial.has_gap and reporting.has(trial.platform)
+    not trial.has_report
+      and not trial.has_gap
+      and (trial.job.owes_report or reporting.has(trial.platform))
   })
 
   @read_gaps
@@ -358,5 +361,6 @@ pub fn History.gaps(self) -> List<Gap> {
 spec fn is_silent(trials: [Trial], trial: Trial) -> Bool {
   not trial.has_report
     and not trial.has_gap
-    and any other in trials { other.has_report and other.platform == trial.platform }
+    and (trial.job.owes_report
+      or any other in trials { other.has_report and other.platform == trial.platform })
 }

@@ -716,6 +716,8 @@ fn output_with(sources: [Str], options: Str = "") -> Text {
 
 fn untold(artifact: Str) -> Text { "{artifact}: can't tell which job made the report at run/1" }
 
+fn unreported(job: Str, id: Int) -> Text { "{job}: no new report was uploaded at job/{id}" }
+
 fn have_tests_beside_an_image_build(artifact: Str) {
   Peers.jobs = [
     job_on_ubuntu("Unit tests", "failure"),
@@ -748,7 +750,13 @@ test "a report isn't guessed at if its rule fits no job" {
 test "a report isn't guessed at if its rule fits two jobs" {
   with_github(() => {
     have_tests_beside_an_image_build("test-results")
-    expect missing_in(output_with(["test-results: *"])) == List.filled(2, untold("test-results"))
+    expect missing_in(output_with(["test-results: *"])) == [
+      untold("test-results"),
+      untold("test-results"),
+      unreported("Unit tests", 0),
+      unreported("Docker image", 1),
+      unreported("Unit tests", 2),
+    ]
   })
 }
 
@@ -795,8 +803,12 @@ test "a rule tells namesakes apart by their runners" {
     expect section_of(output, "Failed once")
       == ["a: failed in 1 job", "main at commit1, ci.yml: test on windows-latest", "failed job/1"]
 
-    expect missing_in(output_with(["out-*: test"]))
-      == [untold("out-ubuntu-latest"), untold("out-windows-latest")]
+    expect missing_in(output_with(["out-*: test"])) == [
+      untold("out-ubuntu-latest"),
+      untold("out-windows-latest"),
+      unreported("test", 0),
+      unreported("test", 1),
+    ]
   })
 }
 
@@ -811,7 +823,8 @@ test "a rule tells a lost machine's late report from its rerun's, if it has the 
     expect output.contains("from 1 job.\nNo test both") and missing_in(output) == []
     expect section_of(output, "Jobs set aside") == ["test: the machine was lost", "job/0"]
 
-    expect missing_in(output_with(["junit-*: test"])) == [untold("junit-1"), untold("junit-2")]
+    expect missing_in(output_with(["junit-*: test"]))
+      == [untold("junit-1"), untold("junit-2"), unreported("test", 1)]
   })
 }
 
@@ -831,5 +844,38 @@ test "a job's name can have a colon" {
     Peers.artifacts = [upload(1, "junit", 1, "a-")]
     expect section_of(output_with(["junit: ci: test"]), "Failed once").get(1)
       == "main at commit1, ci.yml: ci: test on ubuntu-latest"
+  })
+}
+
+test "a rule matches a matrix's late report, and lists the platform that never has one" {
+  with_github(() => {
+    Peers.jobs = [
+      job_on_ubuntu("test (ubuntu-latest, 3.12)"),
+      FakeJob { ..job_on_ubuntu("test (ubuntu-latest, 3.12-dev)", "failure"), minutes: 20 },
+      job_on_ubuntu("test (ubuntu-latest, 3.13)"),
+    ]
+    Peers.artifacts = [
+      FakeArtifact { ..upload(1, "junit-ubuntu-latest-3.12", 1, "a+"), minute: 10, second: 40 },
+      FakeArtifact { ..upload(1, "junit-ubuntu-latest-3.12-dev", 1, "a-"), minute: 19 },
+    ]
+    expect not output_with([]).contains("3.13")
+
+    output = output_with([`junit-{os}-{py}: test ({os}, {py})`])
+    expect output.contains("from 2 jobs.")
+    expect section_of(output, "Failed once").first_items(2) == [
+      "a: failed in 1 job",
+      "main at commit1, ci.yml: test (ubuntu-latest, 3.12-dev) on ubuntu-latest",
+    ]
+    expect missing_in(output) == [unreported("test (ubuntu-latest, 3.13)", 2)]
+  })
+}
+
+test "a job that a rule names owes a report only if it ran, and isn't set aside or already listed" {
+  fate = each(Fate.all)
+  with_github(() => {
+    plays = [play(1, "linux", if fate == :timed_out { "" } else { "a+" }, fate)]
+    (Peers.jobs, Peers.artifacts) = (stories.jobs_of(plays), stories.artifacts_of(plays))
+    expect missing_in(output_with(["other: test (*)"])).has(unreported("test (linux)", 0))
+      == (fate is :no_report | :timed_out)
   })
 }

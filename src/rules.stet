@@ -33,6 +33,8 @@ pub fn Rule.covers(self, artifact: Str) -> Bool {
   patterns.fit([Goal { pieces: @artifact, name: artifact }])
 }
 
+pub fn Rule.names_job(self, job: Str) -> Bool { patterns.fit([Goal { pieces: @job, name: job }]) }
+
 pub fn Rule.has_attempt(self) -> Bool { @artifact.has(attempt) }
 
 pub fn Rule.pairs(self, artifact: Str, job: Job) -> Bool {
