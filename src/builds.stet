@@ -20,20 +20,24 @@ pub data Job {
   ending: Ending,
   has_steps: Bool,
   url: Text,
+  shard_at: Size? = none,     // where a rule finds a shard's number in its name
   owes_report: Bool = false,  // A rule says that it makes one.
 }
 
 // A job that an attempt was meant to run, whether or not it started. One that didn't may not say
 // which runner it was for.
-pub data Slot { name: Text, runner: Text?, attempt: Int }
+pub data Slot { name: Text, runner: Text?, attempt: Int, shard_at: Size? = none }
 
-pub fn Job.slot(self) -> Slot { Slot { name: @name, runner: @runner, attempt: @attempt } }
+pub fn Job.slot(self) -> Slot {
+  Slot { name: @name, runner: @runner, attempt: @attempt, shard_at: @shard_at }
+}
 
 // The source that was tested. `run` is set if the commit alone doesn't determine that.
 pub data Revision { commit: Text, run: Int? }
 
 // A job's name has its matrix values, such as a language's version, so it's part of the platform.
-pub data Platform { workflow: Text, job: Text, runner: Text }
+// `shard_at` tells the * that stands for a shard's number from one that's really in a job's name.
+pub data Platform { workflow: Text, job: Text, runner: Text, shard_at: Size? }
 
 pub fn Platform.label(self) -> Text { "{@workflow}: {@job} on {@runner}" }
 
@@ -50,12 +54,23 @@ pub fn Run.revision(self) -> Revision {
 pub fn Run.platform_of(self, job: Job) -> Platform {
   claim result.workflow == @workflow and result.runner == job.runner
 
-  Platform { workflow: @workflow, job: without_shard(job.name), runner: job.runner }
+  name = name_of_platform(job.name, job.shard_at)
+  Platform { workflow: @workflow, job: name, runner: job.runner, shard_at: job.shard_at }
 }
 
 pub fn Slot.may_be_on(self, platform: Platform) -> Bool {
-  (@runner is none or @runner == platform.runner) and without_shard(@name) == platform.job
+  (@runner is none or @runner == platform.runner)
+    and @shard_at == platform.shard_at
+    and name_of_platform(@name, @shard_at) == platform.job
 }
+
+// With a shard's number at 7, this turns "rspec (12)" into "rspec (*)".
+fn name_of_platform(job: Str, shard_at: Size?) -> Text {
+  before = job.first_bytes(shard_at else return without_shard(job))
+  "{before}*{job.trim_prefix(before).trim_start_chars(digits)}"
+}
+
+const digits = ascii_set("0123456789")
 
 pub fn names_a_shard(name: Str) -> Bool { without_shard(name) != name }
 

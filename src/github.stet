@@ -100,12 +100,17 @@ pub fn Repository.jobs(self, run: Run, given: [Rule] = []) -> RunJobs {
     listed = item.decode<ListedJob>()
     if listed.job(run, given) is some(job) {
       jobs.push(job)
-    } else if listed.is_meant_to_run() or builds.names_a_shard(listed.name) {
-      // A shard's tests are missed, however it's listed.
+      return true
+    }
+
+    // A shard's tests are missed, however it's listed.
+    shard_at = rules.find_shard(given, listed.name)
+    if listed.is_meant_to_run() or builds.names_a_shard(listed.name) or shard_at is not none {
       unstarted.push(Slot {
         name: listed.name,
         runner: listed.runner(),
         attempt: listed.run_attempt,
+        shard_at,
       })
     }
 
@@ -137,6 +142,7 @@ fn ListedJob.job(self, run: Run, given: [Rule]) -> Job? {
     ending: ending_of(@conclusion, @steps),
     has_steps: not @steps.is_empty(),
     url: @html_url else "{run.url}/attempts/{@run_attempt}",
+    shard_at: rules.find_shard(given, @name),
     owes_report: given.any(rule => rule.names_job(@name)),
   }
 }

@@ -52,7 +52,12 @@ fn share(case: Case, edit known: Set<Case>) -> Case {
 
 pub fn RunRecord.slots(self) -> List<Slot> {
   claim every job in @jobs {
-    result.has(Slot { name: job.name, runner: job.runner, attempt: job.attempt })
+    result.has(Slot {
+      name: job.name,
+      runner: job.runner,
+      attempt: job.attempt,
+      shard_at: job.shard_at,
+    })
   }
 
   claim every slot in @unstarted { result.has(slot) }

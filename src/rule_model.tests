@@ -84,3 +84,11 @@ pub fn DrawnRule.pairs(self, artifact: Str, job: Str, attempt: Int, runner: Str)
       and job_cuts.any(right => agree(left + right))
   })
 }
+
+pub fn DrawnRule.names_job(self, job: Str) -> Bool { not cuts(@right, job).is_empty() }
+
+pub fn shard_in(job: Str, drawn: [DrawnRule]) -> Size? {
+  parts = drawn.flat_map(rule => cuts(rule.right, job)).flat_map(cut => cut)
+  starts = parts.filter(part => part.token == :shard).map(part => part.start)
+  if starts.min() == starts.max() { starts.min() } else { none }
+}

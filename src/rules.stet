@@ -13,6 +13,7 @@ pub table Mistake | description: Str {
 }
 
 const numbers: List<Text> = ["shard", "attempt"]
+const shard = Piece.number("shard")
 const attempt = Piece.number("attempt")
 const runner = Piece.word("runner")
 
@@ -52,4 +53,29 @@ pub fn Rule.pairs(self, artifact: Str, job: Job) -> Bool {
   }
 
   false
+}
+
+// Returns where a shard's number begins in a job's name, if the rules agree on one place. A job
+// that's named as in "test (1/2)" is a shard already.
+pub fn find_shard(given: [Rule], job: Str) -> Size? {
+  places = Set.of(given.flat_map(rule => rule.shard_places(job))).keys()
+  if places.size == 1 and not builds.names_a_shard(job) { places[0] } else { none }
+}
+
+fn Rule.shard_places(self, job: Str) -> List<Size> {
+  var places = List<Size>()
+  for at, piece in @job {
+    if piece != shard { continue }
+
+    for start in 0..job.size {
+      end = patterns.number_at(job, start) else continue
+      before = Goal { pieces: @job[..at], name: job[..start] }
+      after = Goal { pieces: @job[at + 1..], name: job[end..] }
+      if patterns.fit([before, after], [Choice { word: "shard", text: job[start..end] }]) {
+        places.push(start)
+      }
+    }
+  }
+
+  places
 }

@@ -1,4 +1,4 @@
-import ./fixtures { job_of }
+import ./fixtures { job_of, run_of }
 import ./rule_model { DrawnRule, Filling }
 
 fn mistake_in(text: Str) -> Mistake? {
@@ -77,4 +77,33 @@ test "a rule covers and pairs just what the model does" (
   rule = parse(drawn.text())
   expect rule.covers(artifact) == drawn.covers(artifact)
   expect rule.pairs(artifact, job) == drawn.pairs(artifact, name, job.attempt, job.runner)
+}
+
+fn platform_by(texts: [Str], name: Str) -> Text {
+  job = Job { ..job_of(name, 1, 0, 5), shard_at: find_shard(texts.map(text => parse(text)), name) }
+  run_of(1, "a").platform_of(job).job
+}
+
+test platform_by {
+  [`j: t ({shard})`], "t (12)"                        => "t (*)"
+  [`j: t ({shard})`], "t (x)"                         => "t (x)"
+  [`j-{shard}: t (*)`], "t (1)"                       => "t (1)"
+  [`j: t ({py}, {shard})`], "t (3.12, 3)"             => "t (3.12, *)"
+  [`j: é*{shard}`], "é-7"                             => "é-*"
+  [`j: t ({shard}/2)`], "t (1/2)"                     => "t"
+  [`j: t ({shard}, *)`], "t (18, 1/2)"                => "t (18)"
+  [`j: t (*{shard}*)`], "t (1, 1)"                    => "t (1, 1)"
+  [`j: t {shard} ({shard})`], "t 1 (1)"               => "t 1 (1)"
+  [`j: t ({shard}, *)`, `k: *{shard})`], "t (1, 2)"   => "t (1, 2)"
+  [`j: t ({shard})`, `k: *{shard})`, `l: *`], "t (1)" => "t (*)"
+}
+
+test "a right side names the jobs and finds the shards that the model does" (
+  drawn: [DrawnRule; 2],
+  filling: Filling,
+) {
+  name = filling.name(drawn[0].right)
+  given = drawn[..].map(rule => parse(rule.text()))
+  expect given.map(rule => rule.names_job(name)) == drawn[..].map(rule => rule.names_job(name))
+  expect find_shard(given, name) == rule_model.shard_in(name, drawn)
 }
