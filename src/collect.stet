@@ -150,12 +150,14 @@ fn read_reports(repository: Repository, run: Run, listing: Listing, plan: Plan) 
   // However many reports there are, their names fit within the limit together.
   claim bundles.name_bytes(result.files) <= plan.max_bytes
 
+  used = plan.rules.filter(rule => listing.reports.any(report => rule.covers(report.name)))
   var record = RunRecord {
     run,
     jobs: listing.jobs,
     unstarted: listing.unstarted,
     files: [],
     gaps: [],
+    used_rules: used.map(rule => rule.text),
   }
 
   read = read_bundles(repository, listing, plan)

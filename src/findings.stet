@@ -6,6 +6,7 @@ import ./flakes { Flake, FlakyTest }
 import ./history { History, Trial }
 import ./records { Gap }
 import ./results { Distrust }
+import ./rules { Rule }
 
 pub data Place { branch: Text, commit: Text, platform: Platform }
 pub data Example { place: Place, failed_url: Text, passed_url: Text }
@@ -20,6 +21,7 @@ pub data Findings {
   run_count: Size,
   cut_from: Int?,  // how many runs the branch has, if the server wouldn't list enough
   jobs_with_reports: Size,
+  unused_rules: List<Text>,
   flaky: List<Flaky>,
   failing: List<Failing>,
   absent: List<Absent>,
@@ -27,7 +29,7 @@ pub data Findings {
   gaps: List<Gap>,
 }
 
-pub fn of(past: History, cut_from: Int? = none) -> Findings {
+pub fn of(past: History, cut_from: Int? = none, given: [Rule] = []) -> Findings {
   // Each list says just what the proved one does, in the same order.
   claim result.flaky.size == flakes.rank(past).size
   claim every at, flaky in flakes.rank(past) {
@@ -62,6 +64,7 @@ pub fn of(past: History, cut_from: Int? = none) -> Findings {
     run_count: past.run_count,
     cut_from,
     jobs_with_reports: past.trials.count(trial => trial.has_report),
+    unused_rules: given.map(rule => rule.text).filter(text => not past.used_rules.has(text)),
     flaky: flakes.rank(past).map(each => describe_flaky(past.trials, each)),
     failing: failures.find(past).map(each => describe_failing(past.trials, each)),
     absent: absences.find(past).map(each => Absent {

@@ -41,6 +41,7 @@ pub type History {
   pub readonly whole: List<Size> = [],
   pub readonly set_aside: List<SetAside> = [],
   pub readonly read_gaps: List<Gap> = [],
+  pub readonly used_rules: Set<Text> = Set(),
   // The test cases that were counted for each trial.
   pub readonly cases: ProofOnly<List<List<Case>>> = proof_only([]),
 }
@@ -168,6 +169,7 @@ pub fn History.add(edit self, record: RunRecord) {
 
   @run_count += 1
   @read_gaps.extend(gaps)
+  @used_rules.extend(record.used_rules)
   spec first = @trials.size
   for index, job in record.jobs {
     invariant (old @trials).is_prefix_of(@trials) and (old @cases).is_prefix_of(@cases)

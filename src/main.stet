@@ -69,12 +69,12 @@ fn parse_rule(text: Str) -> Rule {
 
 fn run(options: Options, given: [Rule]) -> u8 {
   // It exits with 0 or 3 only once it has printed the findings, and with 3 if a download failed.
-  claim before findings.of(past, _) {
+  claim before findings.of(past, _, _) {
     last collect.read_history returned read and identical(read, past)
   }
 
   claim if result is 0 | 3 {
-    any findings.of(_, _) returned found {
+    any findings.of(_, _, _) returned found {
       (result == 0) == found.is_complete() and any summary.text(shown, _) returned output {
         shown == found and io.printed() == output.bytes
       }
@@ -96,7 +96,7 @@ fn run(options: Options, given: [Rule]) -> u8 {
     grace: options.wait,
   }
 
-  found = findings.of(collect.read_history(repository, listed.runs, plan), listed.cut_from)
+  found = findings.of(collect.read_history(repository, listed.runs, plan), listed.cut_from, given)
   output = summary.text(found, options.top)
   io.with_stdout(print => print(output)) catch e {
     return io.report(Exit.failed.code, "flaky: the output is incomplete: {e}")

@@ -946,14 +946,33 @@ test "a job that's really named with a star isn't one of the shards" {
 test "declared shards are judged just as those that are named 1/2 and 2/2" (drawn: DrawnRuns) {
   set_time_limit(120s)
   model = stopped_model.of(drawn)
+  sources = [
+    `junit-{os}, {n}-attempt-*: test ({os}, {n}/2)`,
+    `junit-{os}, {shard}-attempt-*: test ({os}, {shard})`,
+  ]
   with_github(() => {
     Peers.runs = model.runs
     Peers.jobs = stories.jobs_of(model.plays)
     Peers.artifacts = stories.artifacts_of(model.plays)
-    named = output_with([`junit-{os}, {n}-attempt-*: test ({os}, {n}/2)`])
+    named = output_with(sources)
 
     for edit job in Peers.jobs { job.name = job.name.replace("/2)", ")") }
-    declared = output_with([`junit-{os}, {shard}-attempt-*: test ({os}, {shard})`])
-    expect declared.replace(", *)", ")") == named.replace("/2)", ")")
+    declared = output_with(sources)
+    expect declared.replace(", *)", ")").replace("/2)", ")") == named.replace("/2)", ")")
+  })
+}
+
+test "each rule that covers no artifact of the runs read gets a line, in the order given" {
+  with_github(() => {
+    // A rule is used even if its artifacts are refused. Only run 1 has examples-linux.
+    sources = ["z :  lint", "junit-linux: none", "examples-*: none", "a: *"]
+    expect output_with(sources, "--runs 1 --top 1").cut_text("\n\n").0 == """
+      Read 1 run, with test reports from 2 jobs.
+      No test both passed and failed on the same revision and platform.
+      No artifact fits --source 'z :  lint'.
+      No artifact fits --source 'examples-*: none'.
+      No artifact fits --source 'a: *'.
+      """
+    expect not output_with(sources).contains("'examples-*: none'")
   })
 }

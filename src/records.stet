@@ -31,6 +31,7 @@ pub data RunRecord {
   files: List<ReportFile>,
   gaps: List<Gap>,
   stale_jobs: List<Size> = [],  // those that uploaded another run's file, which isn't in `files`
+  used_rules: List<Text> = [],  // those that cover one of its artifacts, as they were given
 }
 
 // Frees each case that's equal to one in `known`, and refers to that one instead.

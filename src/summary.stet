@@ -40,6 +40,8 @@ fn lay_out(found: Findings, top: Size) -> List<Text> {
     page.add("No test both passed and failed on the same revision and platform.")
   }
 
+  for rule in found.unused_rules { page.add("No artifact fits --source '{rule}'.") }
+
   page.section("Flaky, by the rerun time that they caused", found.flaky, each => flaky_lines(each))
   for verdict in Verdict.all {
     page.section(verdict.heading, found.failing.filter(each => each.verdict == verdict), each => {
