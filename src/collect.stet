@@ -7,13 +7,19 @@ import ./bundles { Bundle }
 import ./github { Repository }
 import ./history { History }
 import ./junit { Case }
-import ./records { Gap, Problem, RunRecord }
+import ./records { Gap, Problem, Route, RunRecord }
 import ./rules { Rule }
 import ./stale
 
 // An artifact holds reports if `patterns` match its name, or `rules` cover it. `grace` is how long
 // after its job ends a report may still turn up.
-pub data Plan { patterns: List<Text>, rules: List<Rule>, max_bytes: Size, grace: Duration }
+pub data Plan {
+  patterns: List<Text>,
+  rules: List<Rule>,
+  max_bytes: Size,
+  grace: Duration,
+  keeps_routes: Bool,
+}
 
 // This is few enough for GitHub's limit on concurrent calls, and bounds the archives held in
 // memory.
@@ -91,6 +97,22 @@ fn list_run(repository: Repository, run: Run, plan: Plan) -> Listing {
   Listing { jobs: ran, unstarted, reports, sources }
 }
 
+fn Listing.routes(self, run: Run, plan: Plan) -> List<Route> {
+  var routes = List<Route>()
+  for index, report in @reports {
+    job = @jobs[@sources[index] else continue]
+    routes.push(Route {
+      workflow: run.workflow,
+      artifact: report.name,
+      job: job.name,
+      runner: job.runner,
+      is_by_rule: rules.cover(plan.rules, report.name),
+    })
+  }
+
+  routes
+}
+
 // Returns how long to wait for the reports of jobs that have only just ended.
 fn Listing.time_to_wait(self, grace: Duration, now: Moment) -> Duration {
   // Every job has all of its time, since there's no telling how many reports it will deliver.
@@ -158,6 +180,7 @@ fn read_reports(repository: Repository, run: Run, listing: Listing, plan: Plan) 
     files: [],
     gaps: [],
     used_rules: used.map(rule => rule.text),
+    routes: if plan.keeps_routes { listing.routes(run, plan) } else { [] },
   }
 
   read = read_bundles(repository, listing, plan)
@@ -231,7 +254,7 @@ spec fn is_accounted_for(record: RunRecord, report: Artifact, source: Size?) -> 
 fn Plan.wants(self, artifact: Artifact) -> Bool {
   name = artifact.name.lower_ascii()
   @patterns.any(pattern => glob.matches_wildcard(pattern.lower_ascii(), name))
-    or @rules.any(rule => rule.covers(artifact.name))
+    or rules.cover(@rules, artifact.name)
 }
 
 fn read_bundle(

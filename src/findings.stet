@@ -4,7 +4,7 @@ import ./builds { Platform }
 import ./failures { FailingTest, Verdict }
 import ./flakes { Flake, FlakyTest }
 import ./history { History, Trial }
-import ./records { Gap }
+import ./records { Gap, Route }
 import ./results { Distrust }
 import ./rules { Rule }
 
@@ -27,6 +27,7 @@ pub data Findings {
   absent: List<Absent>,
   set_aside: List<SetAside>,
   gaps: List<Gap>,
+  routes: List<(Route, Int)>,  // with how many artifacts took each
 }
 
 pub fn of(past: History, cut_from: Int? = none, given: [Rule] = []) -> Findings {
@@ -79,6 +80,7 @@ pub fn of(past: History, cut_from: Int? = none, given: [Rule] = []) -> Findings 
       url: each.job.url,
     }),
     gaps: past.gaps(),
+    routes: past.routes.map((route, count) => (route, count)),
   }
 }
 

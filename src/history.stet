@@ -2,7 +2,7 @@
 import ./builds { Job, Platform, Revision, Run }
 import ./carry_over
 import ./junit { Case, TestId }
-import ./records { Gap, Reading, RunRecord }
+import ./records { Gap, Reading, Route, RunRecord }
 import ./reruns
 import ./results { Distrust, Tally }
 import ./sightings { Sighting }
@@ -42,6 +42,7 @@ pub type History {
   pub readonly set_aside: List<SetAside> = [],
   pub readonly read_gaps: List<Gap> = [],
   pub readonly used_rules: Set<Text> = Set(),
+  pub readonly routes: Map<Route, Int> = Map(),  // how many artifacts took each
   // The test cases that were counted for each trial.
   pub readonly cases: ProofOnly<List<List<Case>>> = proof_only([]),
 }
@@ -170,6 +171,7 @@ pub fn History.add(edit self, record: RunRecord) {
   @run_count += 1
   @read_gaps.extend(gaps)
   @used_rules.extend(record.used_rules)
+  for route in record.routes { @routes.increment(route) }
   spec first = @trials.size
   for index, job in record.jobs {
     invariant (old @trials).is_prefix_of(@trials) and (old @cases).is_prefix_of(@cases)

@@ -24,6 +24,7 @@ data Options {
   artifacts: List<Name>,
   // which job makes which report, as in 'junit-{os}: test ({os})'
   sources: List<cli.AnyText>,
+  show_sources: Bool,          // say which job each report went to
   top: Count = 20,             // how many items to show in each section
   wait: Duration = 1m,         // give a job this long after it ends to deliver its report
   max_report_mb: Count = 256,  // the limit on an artifact, and on a run's test names
@@ -94,6 +95,7 @@ fn run(options: Options, given: [Rule]) -> u8 {
     rules: given,
     max_bytes: Int(options.max_report_mb) << 20,
     grace: options.wait,
+    keeps_routes: options.show_sources,
   }
 
   found = findings.of(collect.read_history(repository, listed.runs, plan), listed.cut_from, given)

@@ -976,3 +976,47 @@ test "each rule that covers no artifact of the runs read gets a line, in the ord
     expect not output_with(sources).contains("'examples-*: none'")
   })
 }
+
+test "--show-sources shows a wrong guess, and the rule that mends it" {
+  with_github(() => {
+    Peers.jobs = [job_on_ubuntu("test"), FakeJob { ..job_on_ubuntu("build (linux)"), minutes: 20 }]
+    Peers.artifacts = [upload(1, "junit-linux", 1, "a+")]
+    expect section_of(output_with([], "--show-sources"), "Where the reports went")
+      == ["ci.yml: junit-linux -> build (linux) on ubuntu-latest: 1 by guess"]
+    expect output_with(["junit-*: test", "e2e-*: e2e"], "--show-sources") == """
+      Read 1 run, with test reports from 1 job.
+      No test both passed and failed on the same revision and platform.
+      No artifact fits --source 'e2e-*: e2e'.
+
+      Where the reports went (1)
+        ci.yml: junit-linux -> test on ubuntu-latest: 1 by rule
+
+      """
+  })
+}
+
+test "--show-sources only adds a last section, which counts expired and set-aside reports too" {
+  with_github(() => {
+    expect output_with(["junit-win*: test (win*)"], "--show-sources") == shop_summary + """
+
+      Where the reports went (2)
+        ci.yml: junit-linux -> test (linux) on x64: 4 by guess
+        ci.yml: junit-windows -> test (windows) on x64: 3 by rule
+
+      """
+  })
+}
+
+test "--show-sources names each shard, leaves out what was refused, and keeps to --top" {
+  with_github(() => {
+    Peers.jobs = [2, 10, 1].map(shard => job_on_ubuntu("rspec ({shard})"))
+    Peers.artifacts = [2, 10, 1, 0].map(shard => upload(1, "junit-{shard}", 1, "a+"))
+    expect output_with([rspec_rule], "--show-sources --top 2").ends_with("""
+      Where the reports went (3)
+        ci.yml: junit-1 -> rspec (1) on ubuntu-latest: 1 by rule
+        ci.yml: junit-10 -> rspec (10) on ubuntu-latest: 1 by rule
+        and 1 more
+
+      """)
+  })
+}

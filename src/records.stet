@@ -22,6 +22,9 @@ pub table Problem | description: Str {
 // the run's jobs, of the one that uploaded the report.
 pub data Gap { subject: Text, url: Text, problem: Problem, job: Size? = none }
 
+// Where an artifact went, and whether a rule or a guess sent it there.
+pub data Route { workflow: Text, artifact: Text, job: Text, runner: Text, is_by_rule: Bool }
+
 // All that was read of one run. Each of `jobs` really ran, and isn't a copy from an earlier
 // attempt.
 pub data RunRecord {
@@ -32,6 +35,7 @@ pub data RunRecord {
   gaps: List<Gap>,
   stale_jobs: List<Size> = [],  // those that uploaded another run's file, which isn't in `files`
   used_rules: List<Text> = [],  // those that cover one of its artifacts, as they were given
+  routes: List<Route> = [],     // one for each artifact that has a job, if they're to be shown
 }
 
 // Frees each case that's equal to one in `known`, and refers to that one instead.

@@ -34,6 +34,8 @@ pub fn Rule.covers(self, artifact: Str) -> Bool {
   patterns.fit([Goal { pieces: @artifact, name: artifact }])
 }
 
+pub fn cover(given: [Rule], artifact: Str) -> Bool { given.any(rule => rule.covers(artifact)) }
+
 pub fn Rule.names_job(self, job: Str) -> Bool { patterns.fit([Goal { pieces: @job, name: job }]) }
 
 pub fn Rule.has_attempt(self) -> Bool { @artifact.has(attempt) }

@@ -4,6 +4,7 @@ import ./absences { Absence }
 import ./failures { Verdict }
 import ./findings { Findings, Flaky, Place }
 import ./github
+import ./records { Route }
 
 const max_examples = 3
 const missing_heading = "Missing results, which don't count as passes"
@@ -67,7 +68,15 @@ fn lay_out(found: Findings, top: Size) -> List<Text> {
     ["{gap.subject}: {gap.problem.description}", "    {gap.url}"]
   })
 
+  routes = found.routes.map(((route, count)) => route_line(route, count)).sorted()
+  page.section("Where the reports went", routes, line => [line])
+
   page.lines
+}
+
+fn route_line(route: Route, count: Int) -> Text {
+  means = if route.is_by_rule { "rule" } else { "guess" }
+  "{route.workflow}: {route.artifact} -> {route.job} on {route.runner}: {count} by {means}"
 }
 
 fn flaky_lines(flaky: Flaky) -> List<Text> {
