@@ -1,6 +1,6 @@
 #!/usr/bin/env python3
 """Runs the built program, $PROGRAM, on a large history that's served over real sockets, in archives
-that Python compressed. RUNS and TESTS set the size."""
+that Python compressed, and then again with a --source rule. RUNS and TESTS set the size."""
 import io
 import json
 import os
@@ -116,18 +116,29 @@ def reruns_line(test, count):
     return f"  shop.Suite0::test_{test}: {hours}h {minutes:02}m of reruns, {count} flakes in {results} results"
 
 
-api, storage = serve(Api), serve(Storage)
-result = subprocess.run(
-    [os.environ["PROGRAM"], "acme/shop", "--runs", str(RUNS), "--top", "2"],
-    env=dict(GITHUB_API_URL=f"http://127.0.0.1:{api.server_port}", GITHUB_TOKEN=TOKEN,
-             STET_TREAT_AS_PUBLIC="127.0.0.1/32"),
-    capture_output=True, text=True, timeout=600)
-print(result.stdout, result.stderr)
+def output_with(*options):
+    result = subprocess.run(
+        [os.environ["PROGRAM"], "acme/shop", "--runs", str(RUNS), "--top", "2", *options],
+        env=dict(GITHUB_API_URL=f"http://127.0.0.1:{api.server_port}", GITHUB_TOKEN=TOKEN,
+                 STET_TREAT_AS_PUBLIC="127.0.0.1/32"),
+        capture_output=True, text=True, timeout=600)
+    print(result.stdout, result.stderr)
+    assert result.returncode == 0 and result.stderr == ""
+    return result.stdout
 
-lines = result.stdout.replace(",", "").splitlines()
-assert result.returncode == 0 and result.stderr == ""
+
+api, storage = serve(Api), serve(Storage)
+guessed = output_with()
+lines = guessed.replace(",", "").splitlines()
 assert [line for line in lines if "of reruns" in line] == [
     reruns_line(1, RUNS // 5).replace(",", ""), reruns_line(2, RUNS // 10).replace(",", "")]
 assert [line for line in lines[1:] if line[:1].isalpha()] == [
     "Flaky by the rerun time that they caused (2)",
     f"Broken: failed at least twice and not passed since ({len(BROKEN_ON_WINDOWS)})"]
+
+assert output_with("--source", "junit-{os}: test ({os})", "--show-sources") == guessed + f"""
+Where the reports went (3)
+  ci.yml: junit-linux -> test (linux) on linux: {RUNS + RUNS // 5} by rule
+  ci.yml: junit-macos -> test (macos) on macos: {RUNS + RUNS // 10} by rule
+  and 1 more
+"""
