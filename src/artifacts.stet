@@ -13,6 +13,24 @@ pub fn find_sources(jobs: [Job], artifacts: [Artifact], given: [Rule] = []) -> L
   // A report with no time could be from any job.
   claim every index, source in result { source is none or artifacts[index].uploaded is not none }
 
+  // One that a rule covers goes only to a job that a rule pairs it with, and that had started.
+  claim every index, source in result {
+    if source is some(at) and rules.cover(given, artifacts[index].name) {
+      at < jobs.size and is_candidate(jobs[at], artifacts[index], given)
+    }
+  }
+
+  // It goes nowhere if a different job could have made it.
+  claim every index, source in result {
+    if source is some(at) and rules.cover(given, artifacts[index].name) {
+      every other, job in jobs {
+        if other != at and is_candidate(job, artifacts[index], given) {
+          job.name == jobs[at].name and job.attempt != jobs[at].attempt
+        }
+      }
+    }
+  }
+
   // A report that names its attempt never goes to another.
   claim every index, source in result {
     is_in_attempt(jobs, clues_to(artifacts[index], jobs, given).attempt, source)
@@ -26,23 +44,23 @@ pub fn find_sources(jobs: [Job], artifacts: [Artifact], given: [Rule] = []) -> L
   }
 
   clues = artifacts.map(artifact => clues_to(artifact, jobs, given))
-  var sources = List.filled_by(artifacts.size, index => {
-    paired = clues[index].paired else return best_fit(jobs, artifacts[index])
-    if artifacts[index].uploaded is none { return none }
-    choose_among(jobs, paired, clues[index].attempt)
-  })
+  var sources = List.filled_by(artifacts.size, index => clues[index].choose(jobs, artifacts[index]))
 
   // A job uploads a name only once. If it seems to have two, the older is a late report from the
   // attempt before, unless its name says otherwise.
   var taken = Set<(Size, Text)>()
   positions = List.filled_by(artifacts.size, index => index)
   for index in reverse positions.sorted_by(each => artifacts[each].uploaded else Moment.epoch()) {
+    invariant every at, source in sources { follows(clues[at], jobs, artifacts[at], source) }
+
     var source = sources[index] else continue
     name = artifacts[index].name
     if clues[index].attempt is not none { continue }
 
     var last = source
     while taken.has((source, name)) and builds.find_previous(jobs, jobs[last]) is some(earlier) {
+      invariant follows(clues[index], jobs, artifacts[index], source)
+
       if clues[index].allow(earlier) { source = earlier }
       last = earlier
     }
@@ -65,10 +83,22 @@ data Clues { paired: List<Size>?, attempt: Int? }
 fn Clues.allow(self, job: Size) -> Bool { @paired?.has(job) else true }
 
 fn clues_to(artifact: Artifact, jobs: [Job], given: [Rule]) -> Clues {
-  attempt = words_and_attempt(artifact.name).1
-  covering = given.filter(rule => rule.covers(artifact.name))
-  if covering.is_empty() { return Clues { paired: none, attempt } }
+  claim (result.paired is not none) == rules.cover(given, artifact.name)
+  claim if result.paired is some(positions) { are_candidates(positions, jobs, artifact, given) }
 
+  claim result.paired is not none or result.attempt == words_and_attempt(artifact.name).1
+
+  // Only a rule's {attempt} can overrule the attempt that's in the name's own words.
+  claim result.attempt == words_and_attempt(artifact.name).1 or any rule in given {
+    rule.has_attempt() and any job in jobs {
+      rule.pairs(artifact.name, job) and result.attempt == job.attempt
+    }
+  }
+
+  attempt = words_and_attempt(artifact.name).1
+  if not rules.cover(given, artifact.name) { return Clues { paired: none, attempt } }
+
+  covering = given.filter(rule => rule.covers(artifact.name))
   positions: List<Size> = List.filled_by(jobs.size, at => at)
   paired = positions.filter(at => {
     (artifact.uploaded is none or artifact.came_after(jobs[at].started))
@@ -84,18 +114,60 @@ fn clues_to(artifact: Artifact, jobs: [Job], given: [Rule]) -> Clues {
   Clues { paired, attempt }
 }
 
+spec fn is_candidate(job: Job, artifact: Artifact, given: [Rule]) -> Bool {
+  job.started <= (artifact.uploaded else job.started) and any rule in given {
+    rule.covers(artifact.name) and rule.pairs(artifact.name, job)
+  }
+}
+
+spec fn are_candidates(positions: [Size], jobs: [Job], artifact: Artifact, given: [Rule]) -> Bool {
+  (every at in positions { at < jobs.size })
+    and every at, job in jobs { positions.has(at) == is_candidate(job, artifact, given) }
+}
+
 // True if a rule covers the artifact, but none pairs it with a job that could have made it.
 pub fn fits_no_job(artifact: Artifact, jobs: [Job], given: [Rule]) -> Bool {
+  claim result
+    == (rules.cover(given, artifact.name)
+      and every job in jobs { not is_candidate(job, artifact, given) })
+
   clues_to(artifact, jobs, given).paired is some(paired) and paired.is_empty()
 }
 
-// Returns the attempt that's named, or else the latest, if all of `paired` are attempts of one job.
-fn choose_among(jobs: [Job], paired: [Size], attempt: Int?) -> Size? {
-  if not are_one_job(jobs, paired) { return none }
-  paired.filter(at => attempt is none or attempt == jobs[at].attempt).max_by(at => jobs[at].attempt)
+// If the rules allow just one job, this returns the attempt of it that's named, or else the latest.
+// With no rule, it guesses.
+fn Clues.choose(self, jobs: [Job], artifact: Artifact) -> Size? {
+  claim if @paired is not none or @attempt == words_and_attempt(artifact.name).1 {
+    follows(self, jobs, artifact, result)
+  }
+
+  paired = @paired else return best_fit(jobs, artifact)
+  if artifact.uploaded is none or not are_one_job(jobs, paired) { return none }
+  paired
+    .filter(at => @attempt is none or @attempt == jobs[at].attempt)
+    .max_by(at => jobs[at].attempt)
+}
+
+spec fn follows(clues: Clues, jobs: [Job], artifact: Artifact, source: Size?) -> Bool {
+  at = source else return true
+  artifact.uploaded is not none
+    and is_in_attempt(jobs, clues.attempt, source)
+    and if clues.paired is some(paired) { paired.has(at) and are_namesakes(jobs, paired) }
+}
+
+spec fn are_namesakes(jobs: [Job], positions: [Size]) -> Bool {
+  every a in positions {
+    every b in positions {
+      a < jobs.size
+        and b < jobs.size
+        and (a == b or (jobs[a].name == jobs[b].name and jobs[a].attempt != jobs[b].attempt))
+    }
+  }
 }
 
 fn are_one_job(jobs: [Job], positions: [Size]) -> Bool {
+  claim if result { are_namesakes(jobs, positions) }
+
   positions.all(a => {
     attempts = builds.attempts_of(jobs, jobs[a])
     positions.all(b => a == b or (jobs[a].attempt != jobs[b].attempt and attempts.has(jobs[b])))

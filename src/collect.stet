@@ -89,6 +89,10 @@ data Listing {
 } where sources.size == reports.size
 
 fn list_run(repository: Repository, run: Run, plan: Plan) -> Listing {
+  claim if succeeds {
+    result.sources == artifacts.find_sources(result.jobs, result.reports, plan.rules)
+  }
+
   // The artifacts are listed first. If a rerun starts in between, its reports then can't be taken
   // for an earlier attempt's.
   reports = repository.artifacts(run).filter(artifact => plan.wants(artifact))
