@@ -33,11 +33,12 @@ storage has a private address, allow that range with `STET_TREAT_AS_PUBLIC=10.1.
 
 ## What the workflow has to do
 Each test job uploads its reports, even when it fails. GitHub doesn't say which job an artifact came
-from, so put the job's matrix values in its name, as in `junit-ubuntu-latest-3.12`, and no words that
-belong only to other jobs. Adding `-attempt-${{ github.run_attempt }}` keeps a rerun from overwriting
-it, and a late report from counting for the wrong attempt. Artifacts are read if their names match
-`*junit*`, `*test?result*` or `*test?report*`, or else the patterns given by `--artifact`.
-If a rerun removes an earlier attempt's artifacts, those results are listed as missing.
+from, so it's guessed unless you give a rule, as the next section shows. For the guess, put the job's
+matrix values in the artifact's name, as in `junit-ubuntu-latest-3.12`, and no words that belong only
+to other jobs. Adding `-attempt-${{ github.run_attempt }}` keeps a rerun from overwriting it, and a
+late report from counting for the wrong attempt. Artifacts are read if their names match `*junit*`,
+`*test?result*` or `*test?report*`, or else the patterns given by `--artifact`. If a rerun removes an
+earlier attempt's artifacts, those results are listed as missing.
 
 A report whose name fits two platforms of a matrix equally well is listed as missing. So is one that
 could be a lost machine's late report, even if it's really a good rerun's. **Naming the attempt avoids
@@ -48,28 +49,66 @@ A test is listed as stopped only by a *whole* run, in which every shard of the p
 reports. **A test runner that quits at its first failure leaves a report that looks whole,** so the
 tests that it didn't reach are listed as stopped. Turn off options such as `pytest -x` to avoid that.
 
+## Saying which job makes which report
+`--show-sources` adds a last section that says where each report went, and whether by rule or by guess.
+If a guess is wrong, or reports are refused, give rules of the form `--source 'ARTIFACT: JOB'`, as many
+as you need and in any order. Jobs are named as on a run's page.
+
+    # A single job
+    out/flaky acme/shop --source 'test-results: Unit tests'
+
+    # A matrix
+    out/flaky acme/shop --source 'junit-{os}-{py}: test ({os}, {py})'
+
+    # Numbered shards, which are then one platform, printed as "rspec (*)"
+    out/flaky acme/shop --source 'junit-{shard}: rspec ({shard})'
+
+A rule is split at its first colon, and each side has to fit a whole name, in the same case.
+
+| In a rule | Stands for |
+|-|-|
+| `*` | any text, or none |
+| `{os}`, or any other letters in braces | text that isn't empty, and is the same throughout the rule |
+| `{shard}` | a whole run of digits. Jobs that differ only in it are shards of one platform |
+| `{attempt}`, only on the left | a whole run of digits that's the job's attempt |
+| `{runner}`, only on the left | the job's runner, as the output prints it |
+
+An artifact that fits a left side is read whatever `--artifact` says, and is never guessed at. Unless
+the rules pair it with just one job that had started by its upload, it's listed as missing. So is a job
+that fits a right side and ran, but has no report and wasn't set aside. If no artifact fits a rule, a
+line at the top of the output says so.
+
 ## Limits
 - **Stale reports.** Files with no timestamp aren't compared between runs, so a stale one can still make
   a failing test flaky. So can one whose bytes have changed, or whose first upload wasn't read, because
   its run is outside `--runs`, `--branch` or `--workflow`, or its artifact is gone or listed as missing.
-- **The best-fitting name wins.** The `junit-linux` of a job called `test` goes to `build (linux)`. A
-  matrix is only known by the values in parentheses, so a late `junit` from `Test on linux` can go to
-  `Test on windows` for still running, as one shard's can go to another.
+- **With no rule, the best-fitting name wins.** The `junit-linux` of a job called `test` goes to
+  `build (linux)`. A matrix is only known by the values in parentheses, so a late `junit` from
+  `Test on linux` can go to `Test on windows` for still running, as one shard's can go to another.
+- **Rules are trusted, and apply to every workflow and run that's read.** A `{shard}` on a number that
+  is really a version makes two platforms one, and can make a test look flaky. If workflows use one
+  name differently, read each by itself with `--workflow`. A rule can't tell jobs apart if they all
+  upload the same name, or if they share a name and a runner.
+- **Words with nothing between them,** as in `{a}{b}{c}{d}`, are slow on long names if the rule uses
+  each twice, since every way to divide the name may be tried.
 - **Late reports that don't name their attempt.** Once any artifact of a name has come between a lost
   job's start and its rerun's, that name is trusted again. If it was another job's or an earlier
   attempt's, the lost machine's own can still count for the rerun. A late report from a job that was
-  canceled, or in which most tests failed, can also count for the next attempt.
-- **Shards** are named as in `test (1/2)` or `test (shard 1)`. `test (1, 2)` isn't one, so a test that
-  moves from it to `test (2, 2)` is listed as stopped.
-- **A platform that never has a report** gets no warning, since it looks like a job that runs no tests.
+  canceled, or in which most tests failed, can also count for the next attempt. A rule only prevents
+  that if it has `{attempt}`, or if it has `{runner}` and the rerun is on another runner.
+- **Shards** are named as in `test (1/2)` or `test (shard 1)`, or by a rule's `{shard}`. Without a rule,
+  `test (1, 2)` isn't one, so a test that moves from it to `test (2, 2)` is listed as stopped. Nor is it
+  with `test (*{shard}*)`, where either number could be the shard.
+- **A platform that never has a report** gets no warning unless its job fits a rule's right side, since
+  it looks like a job that runs no tests.
 - **`--branch`** reaches only the latest 1,000 runs. The output's second line says if that cut it short.
 - **Memory.** `--max-report-mb` holds each run's test names, so a very large matrix may need it raised.
   It doesn't hold the whole history, or the number of results. Eight runs are read at once, and every
   different name is kept to the end. One run with 200 MB of names took 0.6 GB, and eight took 4.4 GB.
 
 ## What's proved and what's tested
-The proofs start from the jobs and test cases that were read, and from the job that each artifact was
-matched to. They're about calls that return, and don't rule out a crash.
+The proofs start from the jobs and test cases that were read, and most from the job that each artifact
+was matched to. They're about calls that return, and don't rule out a crash.
 
 **Which results count**
 - A test's results in a job are just the passes and failures in that job's counted reports, so a
@@ -81,10 +120,15 @@ matched to. They're about calls that return, and don't rule out a crash.
   that a run is left with, at least one is kept, only in the earliest attempt that has it, and never
   twice for a job. Which jobs of that attempt keep it is only tested, and so is passing GitHub's list
   of jobs through that check.
+- An artifact that a rule covers is matched only to a job that a rule pairs it with, and that had started
+  by its upload. It's matched to none if another such job has a different name or the same attempt.
+  Whether a name fits a rule is only tested, against a model that tries every choice of texts. So is
+  telling namesakes on two runners apart, and that a report with just one job does go to it.
 - An artifact that names its attempt is never matched to a job of another. One that doesn't is never
   matched to a lost machine's rerun on the same runner that had begun by its upload, unless that name
   was uploaded between the two jobs' starts. One with no time is matched to no job. Reading the attempt
-  from a name is only tested, and so is refusing such an artifact for the job's other attempts.
+  from a name, by its words or a rule's `{attempt}`, is only tested, and so is refusing such an
+  artifact for the job's other attempts.
 - A job's results count unless it's marked as canceled, unfinished, or having lost its machine or
   failed its setup, or it shares its name and runner, or at least 10 and more than half of the tests
   that it ran failed. Reading those marks from GitHub's answer is only tested.
@@ -114,10 +158,11 @@ matched to. They're about calls that return, and don't rule out a crash.
   run back from the task that read it.
 - The test names that are kept from a run's reports fit within `--max-report-mb` together. Which
   artifacts get the room is only tested.
-- A job whose results would count, but that has no report, is listed as missing if another such job
-  on its platform has one. So is one that reused a report that's counted only for jobs set aside. A
-  job that's set aside is listed if it has a counted report, or was set aside for its machine. Listing
-  each job that lost a file to another run, once, is only tested from end to end.
+- A job whose results would count, but that has no report, is listed as missing if another such job on
+  its platform has one, or if it's marked as fitting a rule's right side. Marking it is only tested. A
+  job is also listed if it reused a report that's counted only for jobs set aside. A job that's set
+  aside is listed if it has a counted report, or was set aside for its machine. Listing each job that
+  lost a file to another run, once, is only tested from end to end.
 - If anything is listed as missing, the summary has that heading and the full count, whatever `--top`
   is. If it's listed as a failed download, the summary says that it's incomplete, and the exit code
   isn't 0. Joining the summary's lines into the text that's printed is only tested.
@@ -130,11 +175,13 @@ matched to. They're about calls that return, and don't rule out a crash.
 
 The rest is only tested: ZIP, DEFLATE and XML, what counts as a revision or a platform, which listed
 jobs never started, the line on a branch's list being cut short, and the HTTP calls, including that
-storage never gets the token. The runtime also checks where the token may go. **Which job an artifact
-goes to is only tested,** on generated runs whose true sources are known, with late uploads, several
+storage never gets the token. The runtime also checks where the token may go. Reading rules, the lines
+on unused ones, `--show-sources` and finding declared shards are only tested too. Such shards' findings
+are compared with those for `test (1/2)` and `test (2/2)` on generated histories. **Which job a guess
+picks is only tested,** on generated runs whose true sources are known, with late uploads, several
 runners and job names that share words. A report whose name lacks its attempt or its job's values can
 still go to the wrong one, as Limits says.
 
 The tests use fake servers that follow GitHub's API. **It has never been run against GitHub itself.**
 On one such server, 1,000 runs with 33 million results took about half a minute of processor time and
-1.4 GB.
+1.4 GB, with or without a rule.
