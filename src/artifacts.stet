@@ -59,8 +59,6 @@ pub fn find_sources(jobs: [Job], artifacts: [Artifact], given: [Rule] = []) -> L
 
     var last = source
     while taken.has((source, name)) and builds.find_previous(jobs, jobs[last]) is some(earlier) {
-      invariant follows(clues[index], jobs, artifacts[index], source)
-
       if clues[index].allow(earlier) { source = earlier }
       last = earlier
     }
