@@ -22,6 +22,9 @@ None. README.md's Limits lists the inputs on which the rules below can't be kept
 13. A report that a `--source` rule covers counts only for a job that a rule pairs it with, or else is
     listed as missing.
 14. Shards that a rule declares are judged just as `test (1/2)` and `test (2/2)` are.
+15. With `--test`, only chosen tests are listed, each just as it is without the option, however many
+    patterns fit it. Without `--test`, every test is chosen.
+16. A `--test` pattern that fits no test in a report that counts is named in the output.
 
 ## Other rules
 - The build server is GitHub Actions, and the reports are JUnit XML in a run's artifacts.
@@ -117,6 +120,12 @@ None. README.md's Limits lists the inputs on which the rules below can't be kept
 - Each rule that covers no artifact of the runs read gets a line after the opening ones, in the order
   and the spelling given. An artifact that's expired or refused is still covered. The exit code
   doesn't change.
+- `--test` only chooses what's listed. The other tests still take their shares of rerun time, and count
+  toward setting a job aside. Jobs set aside, missing results and `--show-sources` are listed in full.
+- A pattern is fitted to a name as its report has it, before any control character is replaced for
+  printing. It isn't trimmed, it may begin with a dash, and a backslash in it stands for itself.
+- Each `--test` that fits no test gets a line after those on rules, in the order given, even if it's a
+  repeat or there are no results to judge. A test that's only in a job set aside fits no pattern.
 - `--show-sources` counts each artifact that was matched to a job, even if it couldn't be read or the
   job was set aside. Its lines are sorted as text. Like any section, it's left out if it's empty.
 - If a job ended less than `--wait` ago, its run is read again after that time.
