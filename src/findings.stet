@@ -7,6 +7,7 @@ import ./history { History, Trial }
 import ./records { Gap, Route }
 import ./results { Distrust }
 import ./rules { Rule }
+import ./selection { Pattern, chooses }
 
 pub data Place { branch: Text, commit: Text, platform: Platform }
 pub data Example { place: Place, failed_url: Text, passed_url: Text }
@@ -22,6 +23,7 @@ pub data Findings {
   cut_from: Int?,  // how many runs the branch has, if the server wouldn't list enough
   jobs_with_reports: Size,
   unused_rules: List<Text>,
+  has_patterns: Bool,  // The lists of tests have only those that --test chose.
   flaky: List<Flaky>,
   failing: List<Failing>,
   absent: List<Absent>,
@@ -30,22 +32,33 @@ pub data Findings {
   routes: List<(Route, Int)>,  // with how many artifacts took each
 }
 
-pub fn of(past: History, cut_from: Int? = none, given: [Rule] = []) -> Findings {
-  // Each list says just what the proved one does, in the same order.
-  claim result.flaky.size == flakes.rank(past).size
-  claim every at, flaky in flakes.rank(past) {
+// Every test is judged before any is left out, since the others share in a job's rerun time, and in
+// whether it's set aside.
+pub fn of(
+  past: History,
+  cut_from: Int? = none,
+  given: [Rule] = [],
+  patterns: [Pattern] = [],
+) -> Findings {
+  spec chosen_flaky = flakes.rank(past).filter(each => chooses(patterns, each.test.label()))
+  spec chosen_failing = failures.find(past).filter(each => chooses(patterns, each.test.label()))
+  spec chosen_absent = absences.find(past).filter(each => chooses(patterns, each.test.label()))
+
+  // Each list says just what the proved one does of the chosen tests, in the same order.
+  claim result.flaky.size == chosen_flaky.size
+  claim every at, flaky in chosen_flaky {
     result.flaky[at].test == flaky.test.label()
       and shows_flaky(past.trials, result.flaky[at], flaky)
   }
 
-  claim result.failing.size == failures.find(past).size
-  claim every at, failing in failures.find(past) {
+  claim result.failing.size == chosen_failing.size
+  claim every at, failing in chosen_failing {
     shown = result.failing[at]
     shown.test == failing.test.label() and shows_failing(past.trials, shown, failing)
   }
 
-  claim result.absent.size == absences.find(past).size
-  claim every at, absent in absences.find(past) {
+  claim result.absent.size == chosen_absent.size
+  claim every at, absent in chosen_absent {
     shown = result.absent[at]
     shown.test == absent.test.label()
       and shown.absence == absent.absence
@@ -61,14 +74,18 @@ pub fn of(past: History, cut_from: Int? = none, given: [Rule] = []) -> Findings 
   claim result.gaps == past.gaps() and result.run_count == past.run_count
   claim result.cut_from == cut_from
 
+  flaky = flakes.rank(past).filter(each => chooses(patterns, each.test.label()))
+  failing = failures.find(past).filter(each => chooses(patterns, each.test.label()))
+  absent = absences.find(past).filter(each => chooses(patterns, each.test.label()))
   Findings {
     run_count: past.run_count,
     cut_from,
     jobs_with_reports: past.trials.count(trial => trial.has_report),
     unused_rules: given.map(rule => rule.text).filter(text => not past.used_rules.has(text)),
-    flaky: flakes.rank(past).map(each => describe_flaky(past.trials, each)),
-    failing: failures.find(past).map(each => describe_failing(past.trials, each)),
-    absent: absences.find(past).map(each => Absent {
+    has_patterns: not patterns.is_empty(),
+    flaky: flaky.map(each => describe_flaky(past.trials, each)),
+    failing: failing.map(each => describe_failing(past.trials, each)),
+    absent: absent.map(each => Absent {
       test: each.test.label(),
       absence: each.absence,
       place: place_of(past.trials[each.trial]),

@@ -26,7 +26,10 @@ pub fn job_of(name: Str, attempt: Int, from: Int, to: Int, ending: Ending = :suc
   }
 }
 
-pub fn test_named(name: Str) -> TestId { TestId { group: "", name } }
+pub fn test_named(label: Str) -> TestId {
+  (group, some(name)) = label.cut_text("::") else return TestId { group: "", name: label }
+  TestId { group, name }
+}
 
 // In "a+ b- c~ d?", a passed, b failed, c passed on a retry and d was skipped.
 pub fn cases_of(words: Str) -> List<Case> {
@@ -101,7 +104,7 @@ pub fn junit_of(words: Str, stamp: Str = "") -> Text {
       :skipped => "<skipped/>"
     }
 
-    "<testcase name='{case.test.name}'>{child}</testcase>"
+    "<testcase classname='{case.test.group}' name='{case.test.name}'>{child}</testcase>"
   })
 
   "<testsuite timestamp='{stamp}'>{cases.join("")}</testsuite>"

@@ -12,6 +12,7 @@ import ./collect
 import ./findings
 import ./github
 import ./rules { Rule }
+import ./selection { Pattern }
 import ./summary
 
 // Finds flaky tests in a repository's GitHub Actions history. Set GITHUB_TOKEN first.
@@ -20,6 +21,8 @@ data Options {
   runs: Count = 100,  // how many of the latest finished runs to read
   workflow: Name?,    // read only this workflow's runs, such as ci.yml
   branch: Name?,      // read only this branch's runs
+  // list only the tests whose whole name fits, as in 'Cart::*', where * is any text
+  tests: List<PatternText>,
   // names of artifacts with reports, in place of *junit*, *test?result* and *test?report*
   artifacts: List<Name>,
   // which job makes which report, as in 'junit-{os}: test ({os})'
@@ -34,12 +37,14 @@ Options is cli.Cli {
   repository as "OWNER/REPO",
   workflow as "--workflow FILE",
   branch as "--branch NAME",
+  tests as "--test PATTERN",
   artifacts as "--artifact PATTERN",
   sources as "--source RULE"
 }
 
 type RepositoryName = Text where is_repository_name(it), "must be a name such as acme/shop"
 type Name = Text where not it.is_empty(), "can't be empty"
+type PatternText = cli.AnyText where not it.text().is_empty(), "can't be empty"
 type Count = u32 where it >= 1
 
 fn is_repository_name(text: Str) -> Bool {
@@ -70,12 +75,12 @@ fn parse_rule(text: Str) -> Rule {
 
 fn run(options: Options, given: [Rule]) -> u8 {
   // It exits with 0 or 3 only once it has printed the findings, and with 3 if a download failed.
-  claim before findings.of(past, _, _) {
+  claim before findings.of(past, _, _, _) {
     last collect.read_history returned read and identical(read, past)
   }
 
   claim if result is 0 | 3 {
-    any findings.of(_, _, _) returned found {
+    any findings.of(_, _, _, _) returned found {
       (result == 0) == found.is_complete() and any summary.text(shown, _) returned output {
         shown == found and io.printed() == output.bytes
       }
@@ -98,7 +103,9 @@ fn run(options: Options, given: [Rule]) -> u8 {
     keeps_routes: options.show_sources,
   }
 
-  found = findings.of(collect.read_history(repository, listed.runs, plan), listed.cut_from, given)
+  patterns = options.tests.map(test => Pattern(test.text()))
+  history = collect.read_history(repository, listed.runs, plan)
+  found = findings.of(history, listed.cut_from, given, patterns)
   output = summary.text(found, options.top)
   io.with_stdout(print => print(output)) catch e {
     return io.report(Exit.failed.code, "flaky: the output is incomplete: {e}")

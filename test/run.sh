@@ -3,6 +3,7 @@
 set -eu
 
 "$PROGRAM" --help | grep -q OWNER/REPO
+"$PROGRAM" --help | grep -q -e '--test PATTERN'
 
 code=0
 env -u GITHUB_TOKEN "$PROGRAM" acme/shop 2> err || code=$?
