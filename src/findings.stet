@@ -23,6 +23,7 @@ pub data Findings {
   cut_from: Int?,  // how many runs the branch has, if the server wouldn't list enough
   jobs_with_reports: Size,
   unused_rules: List<Text>,
+  unused_patterns: List<Text>,
   has_patterns: Bool,  // The lists of tests have only those that --test chose.
   flaky: List<Flaky>,
   failing: List<Failing>,
@@ -82,6 +83,7 @@ pub fn of(
     cut_from,
     jobs_with_reports: past.trials.count(trial => trial.has_report),
     unused_rules: given.map(rule => rule.text).filter(text => not past.used_rules.has(text)),
+    unused_patterns: patterns.filter(each => not fits_any_test(past, each)).map(each => each.text),
     has_patterns: not patterns.is_empty(),
     flaky: flaky.map(each => describe_flaky(past.trials, each)),
     failing: failing.map(each => describe_failing(past.trials, each)),
@@ -99,6 +101,10 @@ pub fn of(
     gaps: past.gaps(),
     routes: past.routes.map((route, count) => (route, count)),
   }
+}
+
+fn fits_any_test(past: History, pattern: Pattern) -> Bool {
+  past.sightings.any((test, _) => pattern.fits(test.label()))
 }
 
 spec fn shows_flaky(trials: [Trial], shown: Flaky, flaky: FlakyTest) -> Bool {

@@ -22,7 +22,7 @@ data Options {
   workflow: Name?,    // read only this workflow's runs, such as ci.yml
   branch: Name?,      // read only this branch's runs
   // list only the tests whose whole name fits, as in 'Cart::*', where * is any text
-  tests: List<PatternText>,
+  tests: List<cli.AnyText>,
   // names of artifacts with reports, in place of *junit*, *test?result* and *test?report*
   artifacts: List<Name>,
   // which job makes which report, as in 'junit-{os}: test ({os})'
@@ -31,7 +31,7 @@ data Options {
   top: Count = 20,             // how many items to show in each section
   wait: Duration = 1m,         // give a job this long after it ends to deliver its report
   max_report_mb: Count = 256,  // the limit on an artifact, and on a run's test names
-}
+} where tests.all(test => not test.text().is_empty()), "--test can't be empty"
 
 Options is cli.Cli {
   repository as "OWNER/REPO",
@@ -44,7 +44,6 @@ Options is cli.Cli {
 
 type RepositoryName = Text where is_repository_name(it), "must be a name such as acme/shop"
 type Name = Text where not it.is_empty(), "can't be empty"
-type PatternText = cli.AnyText where not it.text().is_empty(), "can't be empty"
 type Count = u32 where it >= 1
 
 fn is_repository_name(text: Str) -> Bool {

@@ -1179,3 +1179,56 @@ test "--test hides nothing that went wrong with a job or a report, and keeps the
     }
   })
 }
+
+test "each pattern that fits no test gets a line, in the order given" {
+  with_github(() => {
+    have_three_flaky_tests()
+    expect outline_of(output_for(["pays", "Cart::adds[1]", "cart::*", "Cart::pay?"])) == """
+      Read 3 runs, with test reports from 6 jobs.
+      No test fits --test 'pays'.
+      No test fits --test 'cart::*'.
+      No test fits --test 'Cart::pay?'.
+
+      Flaky, by the rerun time that they caused (1)
+        Cart::adds[1]: 5m 00s of reruns, 1 flake in 6 results
+      """
+  })
+}
+
+test "the lines on patterns follow all other opening lines, whatever --top is" {
+  with_github(() => {
+    Peers.broken_path = "artifacts/5/zip"
+    run = run_command("acme/shop --test z --test -a --test z --source 'e2e: e2e' --top 1")
+    expect run.exit_code == 3 and run.stdout.cut_text("\n\n").0 == """
+      Read 2 runs, with test reports from 4 jobs.
+      Some downloads failed, so these findings are incomplete.
+      No chosen test both passed and failed on the same revision and platform.
+      No artifact fits --source 'e2e: e2e'.
+      No test fits --test 'z'.
+      No test fits --test '-a'.
+      No test fits --test 'z'.
+      """
+  })
+}
+
+test "a pattern is used by a test that only passes, but not by one in a job that's set aside" {
+  with_github(() => {
+    Peers.jobs = [job_on_ubuntu("test"), job_on_ubuntu("test", "lost", run: 2)]
+    Peers.artifacts = [upload(1, "junit", 1, "fine+"), upload(2, "junit", 1, "lost+")]
+    expect output_for(["fine", "lost"]).cut_text("\n\n").0 == """
+      Read 2 runs, with test reports from 1 job.
+      No chosen test both passed and failed on the same revision and platform.
+      No test fits --test 'lost'.
+      """
+  })
+}
+
+test "with no results to judge, even a star fits no test" {
+  with_github(() => {
+    expect output_for(["*"], "--artifact other").cut_text("\n\n").0 == """
+      Read 2 runs, with test reports from 0 jobs.
+      There are no results to judge. Does --artifact match the reports' names?
+      No test fits --test '*'.
+      """
+  })
+}

@@ -43,6 +43,7 @@ fn lay_out(found: Findings, top: Size) -> List<Text> {
   }
 
   for rule in found.unused_rules { page.add("No artifact fits --source '{rule}'.") }
+  for pattern in found.unused_patterns { page.add(unused_line(pattern)) }
 
   page.section("Flaky, by the rerun time that they caused", found.flaky, each => flaky_lines(each))
   for verdict in Verdict.all {
@@ -74,6 +75,8 @@ fn lay_out(found: Findings, top: Size) -> List<Text> {
 
   page.lines
 }
+
+fn unused_line(pattern: Str) -> Text { "No test fits --test '{pattern}'." }
 
 fn route_line(route: Route, count: Int) -> Text {
   means = if route.is_by_rule { "rule" } else { "guess" }
