@@ -1,4 +1,5 @@
 import ./fixtures { revisions_of }
+import ./selection { Pattern }
 import ./stories { section_of }
 
 test "each kind of finding has a section" {
@@ -56,6 +57,77 @@ test "a long section is shortened, and says so" {
 
 test "a test's name can't control the terminal" {
   expect not text(findings.of(revisions_of("a\u{1b}[2J?")), 1).has(0x1b)
+}
+
+test "a pattern can't forge a line" {
+  output = text(findings.of(revisions_of("a+"), patterns: [Pattern("b\nc")]), 20)
+  expect output.lines().last() == "No test fits --test 'b\u{fffd}c'."
+}
+
+// What a report may say of a test, as `cases_of` reads it. Twice is a pass and a failure.
+table Mark | endings: List<Text> {
+  passed   | ["+"]
+  failed   | ["-"]
+  retried  | ["~"]
+  skipped  | ["?"]
+  twice    | ["+", "-"]
+  missing  | []
+}
+
+const names: List<Text> = ["A::x", "A::y", "B::x"]
+
+table Choice | text: Str | fitting: List<Text> {
+  one        | "A::x"    | ["A::x"]
+  class      | "A::*"    | ["A::x", "A::y"]
+  method     | "*::x"    | ["A::x", "B::x"]
+  other      | "B*"      | ["B::x"]
+  mistyped   | "x"       | []
+}
+
+type Attempts = List<[Mark; 3]> where 1 <= it.size <= 2
+type Revisions = List<Attempts> where 1 <= it.size <= 4
+type Choices = List<Choice> where 1 <= it.size <= 3
+
+fn report_of(marks: [Mark; 3]) -> Text {
+  var cases = ""
+  for at, mark in marks {
+    for ending in mark.endings { cases += "{names[at]}{ending} " }
+  }
+
+  cases
+}
+
+// Returns a section's items, each with the lines below it.
+fn items_in(output: Str, heading: Str) -> List<Text> {
+  var items = List<Text>()
+  for line in section_of(output, heading) {
+    if names.any(name => line.starts_with(name)) { items.push("") }
+    items[items.size - 1] += "{line}\n"
+  }
+
+  items
+}
+
+test "each section has just what it has of the chosen tests with no pattern" (
+  drawn: Revisions,
+  choices: Choices,
+) {
+  story = drawn.map(attempts => attempts.map(marks => report_of(marks)).join(", ")).join("; ")
+  past = revisions_of(story)
+  all = text(findings.of(past), 20)
+  output = text(findings.of(past, patterns: choices.map(choice => Pattern(choice.text))), 20)
+  chosen = choices.flat_map(choice => choice.fitting)
+  for heading in ["Flaky", "Broken", "Failed once", "Unclear", "Never ran", "Stopped"] {
+    items = items_in(all, heading).filter(item => chosen.any(name => item.starts_with(name)))
+    expect items_in(output, heading) == items
+    expect output.lines()
+        .any(line => line.starts_with(heading) and line.ends_with("({items.size})"))
+      == not items.is_empty()
+  }
+
+  unused = choices.filter(choice => not choice.fitting.any(name => story.contains(name)))
+  expect output.lines().filter_map(line => line.strip_prefix("No test fits --test ")).join(" ")
+    == unused.map(choice => "'{choice.text}'.").join(" ")
 }
 
 test duration {

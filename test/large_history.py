@@ -1,6 +1,7 @@
 #!/usr/bin/env python3
 """Runs the built program, $PROGRAM, on a large history that's served over real sockets, in archives
-that Python compressed, and then again with a --source rule. RUNS and TESTS set the size."""
+that Python compressed, and then again with a --source rule and with --test patterns. RUNS and TESTS
+set the size."""
 import io
 import json
 import os
@@ -142,3 +143,13 @@ Where the reports went (3)
   ci.yml: junit-macos -> test (macos) on macos: {RUNS + RUNS // 10} by rule
   and 1 more
 """
+
+chosen = output_with("--test", "*::test_2", "--test", "*.Suite2::test_10*", "--test", "test_1")
+assert [line for line in chosen.replace(",", "").splitlines()[1:] if line and line[:4] != "    "] == [
+    "No test fits --test 'test_1'.",
+    "Flaky by the rerun time that they caused (1)",
+    reruns_line(2, RUNS // 10).replace(",", ""),
+    "Broken: failed at least twice and not passed since (10)",
+    f"  shop.Suite2::test_100: failed in {RUNS} jobs",
+    f"  shop.Suite2::test_101: failed in {RUNS} jobs",
+    "  and 8 more"]
