@@ -67,6 +67,23 @@ pub fn of(
       and is_url_of(past.trials, absent.trial, shown.url)
   }
 
+  // Nobody is shown a test that they didn't ask for, or told that a flaky one of theirs isn't.
+  claim every shown in result.flaky { chooses(patterns, shown.test) }
+  claim every shown in result.failing { chooses(patterns, shown.test) }
+  claim every shown in result.absent { chooses(patterns, shown.test) }
+  claim every flaky in flakes.rank(past) {
+    if chooses(patterns, flaky.test.label()) { not result.flaky.is_empty() }
+  }
+
+  // A pattern is called unused just if it fits no test that a counted report has.
+  claim every pattern in patterns {
+    if not fits_any_test(past, pattern) { result.unused_patterns.has(pattern.text) }
+  }
+
+  claim every text in result.unused_patterns {
+    any pattern in patterns { pattern.text == text and not fits_any_test(past, pattern) }
+  }
+
   claim result.set_aside.size == past.set_aside.size
   claim every at, each in past.set_aside {
     result.set_aside[at] == SetAside { job: each.job.name, reason: each.reason, url: each.job.url }
@@ -104,6 +121,10 @@ pub fn of(
 }
 
 fn fits_any_test(past: History, pattern: Pattern) -> Bool {
+  claim result == any cases in past.cases {
+    any case in cases { pattern.fits(case.test.label()) }
+  }
+
   past.sightings.any((test, _) => pattern.fits(test.label()))
 }
 

@@ -53,6 +53,9 @@ pub type History {
     every sighting in seen { sighting.trial < @trials.size }
   }
 
+  // A test is known only if it was seen.
+  claim every _, seen in @sightings { seen.size > 0 }
+
   // A test has one sighting in each trial that has a case for it, with just those cases' results.
   claim @cases.size == @trials.size
   claim sightings.are_just(@sightings, @cases)

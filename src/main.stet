@@ -78,6 +78,12 @@ fn run(options: Options, given: [Rule]) -> u8 {
     last collect.read_history returned read and identical(read, past)
   }
 
+  // The tests are chosen by just the patterns that were given.
+  claim before findings.of(_, _, _, patterns) {
+    patterns.size == options.tests.size
+      and every at, pattern in patterns { pattern.text == options.tests[at].text() }
+  }
+
   claim if result is 0 | 3 {
     any findings.of(_, _, _, _) returned found {
       (result == 0) == found.is_complete() and any summary.text(shown, _) returned output {

@@ -15,5 +15,7 @@ pub fn Pattern.fits(self, name: Str) -> Bool { glob.matches_wildcard(@escaped, n
 
 // With no patterns, every test is chosen.
 pub fn chooses(patterns: [Pattern], name: Str) -> Bool {
+  claim result == (patterns.size == 0 or any pattern in patterns { pattern.fits(name) })
+
   patterns.is_empty() or patterns.any(pattern => pattern.fits(name))
 }

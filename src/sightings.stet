@@ -9,6 +9,10 @@ pub type ByTest = Map<TestId, List<Sighting>>
 
 pub fn add(edit by_test: ByTest, trial: Size, tallies: Map<TestId, Tally>) {
   claim is_added(old by_test, by_test, trial, tallies)
+  claim every test: TestId {
+    by_test.has(test) == ((old by_test).has(test) or tallies.has(test))
+  }
+
   claim every at: Int {
     failed_in(by_test, at)
       == failed_in(old by_test, at) + if at == trial { results.failed_count(tallies) } else { 0 }

@@ -23,6 +23,9 @@ fn lay_out(found: Findings, top: Size) -> List<Text> {
     if gap.problem == :unavailable { result.has(incomplete_notice) }
   }
 
+  // A mistyped pattern never looks like good news.
+  claim every pattern in found.unused_patterns { result.has(unused_line(pattern)) }
+
   var page = Page { top }
   page.add(
     "Read {found.run_count.with_noun("run", "runs")}, with test reports from "
