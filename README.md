@@ -31,6 +31,20 @@ storage has a private address, allow that range with `STET_TREAT_AS_PUBLIC=10.1.
 | 2 | The command line or a setting is wrong |
 | 3 | The findings were printed, but a download failed, so another try may find more |
 
+## Asking about just your own tests
+`--test PATTERN` lists only the tests whose whole name fits, in the same case. Give it as often as you
+need. `*` stands for any text, or none, and every other character stands for itself.
+
+    # One team's tests
+    out/flaky acme/shop --test 'Cart::*' --test 'Checkout::*'
+
+    # One test, in whichever class has it
+    out/flaky acme/shop --test '*::adds[1]'
+
+Each section's count, and `--top`, then go by the chosen tests. Their rerun times don't change, and jobs
+set aside and missing reports are still listed. If a pattern fits no test in any report that counts, a
+line at the top of the output says so.
+
 ## What the workflow has to do
 Each test job uploads its reports, even when it fails. GitHub doesn't say which job an artifact came
 from, so it's guessed unless you give a rule, as the next section shows. For the guess, put the job's
@@ -172,6 +186,11 @@ was matched to. They're about calls that return, and don't rule out a crash.
   above, with the tests in the same order. Once the command line is read, the program exits with 0 or
   3 only if it has printed their summary. The rest of the layout, the order of a test's examples and
   the escaping of names are only tested.
+- With `--test`, those findings keep just the tests that any of its patterns fits, however many do, and
+  all of the jobs set aside and the missing results. A pattern is taken as unused just if it fits no
+  test case that's counted, even a skipped one, and the summary then has a line for it. Whether a name
+  fits a pattern is only tested, against a model that tries every text for each `*`. So are the order
+  of those lines, and the wording when no chosen test is flaky.
 
 The rest is only tested: ZIP, DEFLATE and XML, what counts as a revision or a platform, which listed
 jobs never started, the line on a branch's list being cut short, and the HTTP calls, including that
@@ -184,4 +203,4 @@ still go to the wrong one, as Limits says.
 
 The tests use fake servers that follow GitHub's API. **It has never been run against GitHub itself.**
 On one such server, 1,000 runs with 33 million results took about half a minute of processor time and
-1.4 GB, with or without a rule.
+1.4 GB, with or without a rule or `--test`.
