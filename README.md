@@ -121,85 +121,92 @@ line at the top of the output says so.
   different name is kept to the end. One run with 200 MB of names took 0.6 GB, and eight took 4.4 GB.
 
 ## What's proved and what's tested
-The proofs start from the jobs and test cases that were read, and most from the job that each artifact
-was matched to. They're about calls that return, and don't rule out a crash.
+The rules below are proved, except where they say otherwise. None rules out a crash. These jobs, which
+they all rely on, are only tested:
+- Reading runs, jobs and artifacts from GitHub, including how each job ended and which never started.
+- Unpacking archives, and reading a report's test cases, their results and its timestamp, whether or not
+  it's cut off. A test case with no name is left out, even if it failed.
+- Deciding what's one revision or one platform, and which jobs are shards.
+- Guessing which job made a report, and fitting a name to a `--source` rule or a `--test` pattern.
+- Passing each run's results along, from the download to the judging.
 
 **Which results count**
-- A test's results in a job are just the passes and failures in that job's counted reports, so a
-  test that's skipped or absent has no pass. Reading cases from a cut-off report is only tested.
-- No two runs are counted with the same report file, by its SHA-256, if it has a timestamp. A run loses
-  such a file just if another uploaded it first, or is older on a tie. Finding the timestamp, and
-  giving each file its artifact's time, are only tested.
-- A job that's listed again in a later attempt is kept in only one. Of the files with the same SHA-256
-  that a run is left with, at least one is kept, only in the earliest attempt that has it, and never
-  twice for a job. Which jobs of that attempt keep it is only tested, and so is passing GitHub's list
-  of jobs through that check.
-- An artifact that a rule covers is matched only to a job that a rule pairs it with, and that had started
-  by its upload. It's matched to none if another such job has a different name or the same attempt.
-  Whether a name fits a rule is only tested, against a model that tries every choice of texts. So is
-  telling namesakes on two runners apart, and that a report with just one job does go to it.
-- An artifact that names its attempt is never matched to a job of another. One that doesn't is never
-  matched to a lost machine's rerun on the same runner that had begun by its upload, unless that name
-  was uploaded between the two jobs' starts. One with no time is matched to no job. Reading the attempt
-  from a name, by its words or a rule's `{attempt}`, is only tested, and so is refusing such an
-  artifact for the job's other attempts.
-- A job's results count unless it's marked as canceled, unfinished, or having lost its machine or
-  failed its setup, or it shares its name and runner, or at least 10 and more than half of the tests
-  that it ran failed. Reading those marks from GitHub's answer is only tested.
+- A test's results in a job are just the passes and failures that were read from that job's counted
+  reports, so a test that's skipped or absent has no pass.
+- A report file with a timestamp counts in only one run: the first to upload those bytes, or the older
+  on a tie. No other file is dropped as another run's. Giving each file its upload time is only tested.
+- Within a run, files with the same bytes count only in the earliest attempt that has them, at least
+  once, and never twice for a job. That's so even for different platforms' files with no timestamp.
+  Which jobs of that attempt keep them is only tested.
+- A job that GitHub lists again in a later attempt, with its old start time, is kept in only one. That
+  the list goes through this check is only tested.
+- An artifact that a rule covers goes only to a job that a rule pairs it with, and that had started by
+  its upload. If two such jobs have different names, or are in one attempt, it goes to none. That it
+  does go to its only job, and telling apart jobs of one name on two runners, are only tested.
+- An artifact that names its attempt never goes to a job of another, and one with no upload time goes
+  to no job. Reading the attempt from a name is only tested.
+- Once a lost machine's rerun has begun on the same runner, it gets no artifact that lacks an attempt in
+  its name, unless that name was uploaded between the two jobs' starts. Keeping such an artifact from
+  the job's other attempts is only tested.
+- A job's results count unless it was canceled or unfinished, lost its machine, failed its setup, failed
+  at least 10 and more than half of the tests that it ran, or shares its name and runner with another
+  job that ran in the same attempt. So if just one of two such jobs is rerun, its results do count.
 
 **What's said of a test**
+
+Only the results that count are judged here.
 - A test is ranked as flaky only if it has a pass and a failure on the same revision and platform.
   Every test that has a flake, as NOTES.md defines one, is ranked once, with all of its flakes.
 - The ranking is in order of rerun time. A run's jobs are charged no more than its reruns took, and
   only if they failed, and then at least for their own rerun. A canceled job with no steps counts as
   taking no time. A job's failed tests get equal shares that add up to no more than its charge. Sharing
   out the rest of an attempt's time, and breaking ties, are only tested.
-- A test is listed as broken, or as having failed once, with just its failures on a branch and
-  platform since the last revision on which it passed, and as broken just if they're in two or more
-  jobs. Any other failure on its newest revision there is a flake, or is listed as unclear. That only
-  the newest revision's failures are called unclear is only tested.
+- On each branch and platform, a test is listed with just its failures since the last revision on which
+  it passed. It's broken if they're in two or more jobs, and has failed once if they're in one. Any
+  other failure on its newest revision there is a flake, or is listed as unclear. That older failures
+  are never called unclear is only tested.
 - A test is listed as never having run just if it's in a counted report, and is skipped in each.
 - A test is listed as stopped just when it ran on a branch and platform, but has no pass or failure
   there on the revision of the newest whole run, or in a later run.
-- A run is taken as whole for a platform just if it has jobs there, no two of one attempt share a
-  name and a runner, and each, started or not, has an attempt whose results count, that didn't time
-  out, with a counted report and none that's missing or unmatched.
+- A run is whole for a platform just if it has jobs there, and each, started or not, has a complete
+  attempt. That's one whose results count, that didn't time out, and that has a counted report and no
+  missing one. It isn't whole if two of those jobs share an attempt, a name and a runner, or if any of
+  the run's reports matches no job.
 
 **What couldn't be read**
 - Each artifact that was chosen as a report is listed as missing, by itself or with its run, unless
   it was downloaded, all of its XML files were unpacked, and none was found to be cut off. Choosing
-  the artifacts, noticing damage and giving the right reason are only tested, and so is handing each
-  run back from the task that read it.
+  the artifacts, noticing damage and giving the right reason are only tested.
 - The test names that are kept from a run's reports fit within `--max-report-mb` together. Which
   artifacts get the room is only tested.
-- A job whose results would count, but that has no report, is listed as missing if another such job on
-  its platform has one, or if it's marked as fitting a rule's right side. Marking it is only tested. A
-  job is also listed if it reused a report that's counted only for jobs set aside. A job that's set
-  aside is listed if it has a counted report, or was set aside for its machine. Listing each job that
-  lost a file to another run, once, is only tested from end to end.
+- A job with no report is listed as missing if its results would count, and either another such job on
+  its platform has a report, or it fits a rule's right side.
+- A job whose results count is listed as missing if it reused a report that belongs only to jobs set
+  aside. Listing a job that reused another run's report is only tested.
+- A job that's set aside is listed if it has a counted report, or if its machine failed.
 - If anything is listed as missing, the summary has that heading and the full count, whatever `--top`
   is. If it's listed as a failed download, the summary says that it's incomplete, and the exit code
-  isn't 0. Joining the summary's lines into the text that's printed is only tested.
+  isn't 0.
 
 **What's printed**
-- The findings that are laid out have just the tests, verdicts, times, places and links of the lists
-  above, with the tests in the same order. Once the command line is read, the program exits with 0 or
-  3 only if it has printed their summary. The rest of the layout, the order of a test's examples and
-  the escaping of names are only tested.
-- With `--test`, those findings keep just the tests that any of its patterns fits, however many do, and
-  all of the jobs set aside and the missing results. A pattern is taken as unused just if it fits no
-  test case that's counted, even a skipped one, and the summary then has a line for it. Whether a name
-  fits a pattern is only tested, against a model that tries every text for each `*`. So are the order
-  of those lines, and the wording when no chosen test is flaky.
+- The summary is made from just the tests, verdicts, times, places and links found above, with the
+  tests in the same order. Once the command line is read, the program exits with 0 or 3 only if it has
+  printed that summary.
+- With `--test`, it's made from just the tests that any pattern fits, and all of the jobs set aside and
+  the missing results. A pattern is taken as unused just if it fits no counted test case, even a
+  skipped one, and the summary then has a line for it.
+- **That each test is then printed, in the right section and with the right figures, is only tested.**
+  So are the line that says no test is flaky, the order of a test's examples, the escaping of names,
+  and joining the summary's lines into the output.
 
-The rest is only tested: ZIP, DEFLATE and XML, what counts as a revision or a platform, which listed
-jobs never started, the line on a branch's list being cut short, and the HTTP calls, including that
-storage never gets the token. The runtime also checks where the token may go. Reading rules, the lines
-on unused ones, `--show-sources` and finding declared shards are only tested too. Such shards' findings
-are compared with those for `test (1/2)` and `test (2/2)` on generated histories. **Which job a guess
-picks is only tested,** on generated runs whose true sources are known, with late uploads, several
-runners and job names that share words. A report whose name lacks its attempt or its job's values can
-still go to the wrong one, as Limits says.
+Also only tested are the HTTP calls, reading rules, `--show-sources`, and the lines on unused rules and
+on a branch's list being cut short. That storage never gets the token is tested, and the runtime also
+checks where it may go.
+
+Rules and patterns are tested against models that try every choice of texts. Declared shards are
+compared with `test (1/2)` and `test (2/2)` on generated histories. Guesses are tested on generated runs
+whose true sources are known, with late uploads, several runners and job names that share words. A
+report whose name lacks its attempt or its job's values can still go to the wrong job, as Limits says.
 
 The tests use fake servers that follow GitHub's API. **It has never been run against GitHub itself.**
 On one such server, 1,000 runs with 33 million results took about half a minute of processor time and
