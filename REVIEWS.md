@@ -78,3 +78,92 @@ The limits that README.md already gives still bite as it says:
 - A test is wrongly stopped by a runner that quits at its first failure, or by shards named
   `test (1, 2)`. `test (Shard 1)`, with a capital, isn't a shard either.
 - A platform that fails and never has a report isn't mentioned at all.
+
+## 2027-01-07, at 5fff530
+This looked where the review above didn't, again with a fake GitHub and the same defaults for its cases.
+The code hasn't changed since, and that review's findings aren't repeated. What's said here of GitHub's
+own behavior is from memory.
+
+These gave the right answers: rate limits with `retry-after`, a reset time or a bare 429; a 502, a 503,
+and a list that stalls or is cut off; six edges of the 1,000-run limit on `--branch`; signed and
+redirected storage links, which got no token; a report quoted inside a report; control characters in
+names; Python 3.1, 3.10, 3.13 and 3.13t in one matrix; a job that uploads copies of the others' files;
+100 runs of 64 shards; and 1,000 runs on 334 branches. README.md's memory figures are about right.
+
+### Bugs, worst first
+**1. Workflows whose names differ only after an `@` are one platform, so a broken test is called flaky.**
+- Input: `python@3.8.yml` and `python@3.12.yml` each have a job `test`, and both run on each of two
+  commits. `A::x` always fails in the first, and always passes in the second.
+- Right: it's broken on 3.8, and not flaky. NOTES.md makes the workflow part of the platform. With `-`
+  in place of `@`, that's the answer.
+- Seen: `A::x: 0s of reruns, 2 flakes in 4 results`, on `python: test on ubuntu-latest`, with 3.8's
+  failures and 3.12's passes as the examples. Nothing is broken or missing, and the exit code is 0.
+
+**2. A merged report brings back the failures of a job that was set aside, as flakes.**
+- Input: `test (1/3)` to `test (3/3)` have 12 tests each, and upload `junit-1` to `junit-3`. A later job,
+  `merge`, writes all 36 cases into one new file, and uploads it as `junit-merged`. All 12 of shard 1's
+  tests fail in attempt 1. Attempt 2 reruns that shard, which passes, and `merge`.
+- Right: shard 1's first job is set aside, and nothing is flaky, as happens without `merge`. By rule 4 in
+  NOTES.md, no test is blamed by a job whose whole machine failed. README.md's Limits has no such case.
+- Seen: the job is set aside, but all 12 tests are listed as flaky, on `merge`. The exit code is 0. In
+  another history, one real flake is counted twice, as `2 flakes`. `--artifact 'junit-?'` gets around it.
+
+**3. A test that passes and fails in one job vanishes, and the output says that none did.**
+- Input: 10 runs of one job. In runs 1, 3, 5, 7 and 9, the report has `A::x` failing and then passing,
+  as from a runner that retries without writing `flakyFailure`. In the others it just passes.
+- Right: it's listed as unclear. NOTES.md says so of a pass and a failure in one job, and makes no
+  exception for older revisions. (README.md's section on proofs does, so the two disagree.) Either way,
+  the output shouldn't deny that it happened.
+- Seen: after the first line, there's only "No test both passed and failed on the same revision and
+  platform." `--test 'A::x'` says the same of it. If all 10 runs have the retry, that line is still
+  printed, just above "Unclear: passed and failed in one job", which says `failed in 1 job`.
+
+**4. A secondary rate limit isn't waited out if it's a 403 with no `retry-after`.**
+- Input: 100 runs. Partway through, the API answers 403 for a minute, with "You have exceeded a secondary
+  rate limit" and `x-ratelimit-remaining: 4000`. GitHub documents this answer, and says to wait a minute.
+- Right: it waits, and reads every run. NOTES.md says that a rate limit is waited out, and a 429 is.
+- Seen: it kept calling, never waited, and lost 84 runs in 0.1 s, with exit code 3. For each, it said to
+  "check the name, and that GITHUB_TOKEN may read its actions". On the first call, it exits with 1.
+
+**5. New runs that arrive during a rate limit's wait can end the program.**
+- Input: `--runs 300`, of 400. The list's third page gets a 403 with `retry-after`, and 120 runs are
+  created during the wait, as a busy repository can do in an hour.
+- Right: it reads 300 runs, since the limit lifted and every page was valid.
+- Seen: after the wait, "can't list the runs: the server's list of workflow_runs repeats", and exit code 1.
+
+**6. A small archive with Zip64 sizes is called too large.**
+- Input: the 348-byte archive that `zip -fz` makes of one report. Python's `zipfile` reads it. I don't
+  know that GitHub ever serves this form.
+- Right: it's read, or else listed with a true reason.
+- Seen: "the report is larger than --max-report-mb". With `--max-report-mb 5000`, "the archive is damaged".
+
+### For the owner to decide
+1. **Should a branch's pushes and pull requests follow one another?** With `on: [push, pull_request]`,
+   each commit has two runs, and only the pull request's has main merged in. `A::x` fails in that one on
+   three commits in a row, and passes in each push. If the pushes have the higher run numbers, it isn't
+   mentioned, and a test that only main has is "Stopped running". Otherwise it has "Failed once".
+2. **Should a runner's label count if it's new for each job or run,** as on-demand runners' labels are?
+   A failure and its passing rerun are then never a flake. A test that failed in three runs and was
+   mended in the fourth is listed three times as "Failed once, and not run since". Nothing says why.
+3. **Should a job that first runs in a later attempt be rerun time?** A flake's rerun takes a minute, and
+   lets a 60-minute `deploy` start, which would have run anyway. It's ranked first with `1h 01m`, above a
+   flake that really cost 20 minutes.
+4. **Should "most of its tests" go by only the files that count?** A job is set aside with 12 failures in
+   512 cases, if the 500 passes are in a file that's dropped. That happens with a build cache's file from
+   another run, and with a file with no timestamp that a rerun writes again. So does a rerun of just 11
+   failed tests, of which 10 are broken. The broken tests or the flake are then missed.
+5. **Should a job be whole with only one of its two reports?** If `junit-it` never arrives, its tests are
+   "Stopped running" and nothing is missing, even with a rule for it and another for `junit-unit`.
+6. **Should a rerun shard be compared with the others?** Two tests share a name, and one always fails in
+   shard 1. If the only run loses shard 2's machine and reruns just that shard, the name is flaky.
+7. **Should a runner in an artifact's name break a tie?** Two jobs named `test` run at once, on
+   ubuntu-latest and windows-latest. `junit-ubuntu-latest` and `junit-windows-latest` are both refused,
+   though NOTES.md says that a job fits better if the name is closer to its runner.
+8. **Should these get more tries?** A transfer with no length that's cut off twice is "damaged", with exit
+   code 0, though a third try would work. Storage's 429 with `retry-after: 30` is given up after 14 s. So
+   is the API's limit, after three waits, if its clock is a minute behind or it says `retry-after: 0`.
+9. **Should one report's memory be limited?** A 248 KB archive of 85 million nested `<a>` tags, which any
+   pull request can upload, took 3.4 GB with the default options. Eight runs are read at once.
+
+Also, an `<error>` directly inside a `<testsuite>` vanishes, just as the nameless case does in bug 2 of
+the review above.
