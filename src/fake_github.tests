@@ -20,8 +20,8 @@ pub data FakeRun {
 // A job that never started is listed with no steps, and perhaps no start time or runner's labels.
 pub type Start = started | no_steps | no_time | no_labels
 
-// An attempt starts on the hour of its number. A copy keeps the times of the attempt that it
-// `ran_in`.
+// An attempt starts on the hour of its number, and a job `delay` minutes later. A copy keeps the
+// times of the attempt that it `ran_in`.
 pub data FakeJob {
   run: Int,
   name: Text,
@@ -29,6 +29,7 @@ pub data FakeJob {
   ending: Text,
   ran_in: Int? = none,
   start: Start = :started,
+  delay: Int = 0,
   minutes: Int = 10,
   runner: Text = "x64",
 }
@@ -132,7 +133,7 @@ fn run_json(id: Int, run: FakeRun) -> Text {
 }
 
 fn job_json(id: Int, job: FakeJob) -> Text {
-  start = 60 * (job.ran_in else job.attempt)
+  start = 60 * (job.ran_in else job.attempt) + job.delay
   conclusion = if job.ending == "lost" { "failure" } else { job.ending }
   started_at = if job.start == :no_time { "null" } else { "\"{time_at(start)}\"" }
   labels = if job.start == :no_labels { "" } else { "\"{job.runner}\"" }

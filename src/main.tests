@@ -1232,3 +1232,61 @@ test "with no results to judge, even a star fits no test" {
       """
   })
 }
+
+// The 12 tests of one shard, each with this mark.
+fn shard_cases(shard: Int, mark: Str) -> Text {
+  List.filled_by(12, at => "S{shard}::t{at}{mark}").join(" ")
+}
+
+// All of shard 1's tests fail in attempt 1. `merge` starts `delay` minutes after the shards, which
+// take 10, and has `merged` for shard 1. Attempt 2 reruns that shard, which passes, and `merge`.
+fn have_merged_shards(delay: Int, merged: Str) {
+  others = "{shard_cases(2, "+")} {shard_cases(3, "+")}"
+  Peers.jobs = [
+    job_on_ubuntu("test (1/3)", "failure"),
+    job_on_ubuntu("test (2/3)"),
+    job_on_ubuntu("test (3/3)"),
+    FakeJob { ..job_on_ubuntu("merge"), delay },
+    job_on_ubuntu("test (1/3)", attempt: 2),
+    FakeJob { ..job_on_ubuntu("test (2/3)", attempt: 2), ran_in: 1 },
+    FakeJob { ..job_on_ubuntu("test (3/3)", attempt: 2), ran_in: 1 },
+    FakeJob { ..job_on_ubuntu("merge", attempt: 2), delay: 11 },
+  ]
+  Peers.artifacts = [
+    upload(1, "junit-1", 1, shard_cases(1, "-")),
+    upload(1, "junit-2", 1, shard_cases(2, "+")),
+    upload(1, "junit-3", 1, shard_cases(3, "+")),
+    FakeArtifact { ..upload(1, "junit-merged", 1, "{merged} {others}"), minute: delay + 9 },
+    upload(1, "junit-1", 2, shard_cases(1, "+")),
+    FakeArtifact { ..upload(1, "junit-merged", 2, "{shard_cases(1, "+")} {others}"), minute: 20 },
+  ]
+}
+
+test "a merged report doesn't blame tests for a shard's bad machine" {
+  delay = each(10, 11)
+  with_github(() => {
+    have_merged_shards(delay, shard_cases(1, "-"))
+    expect output_with([]) == """
+      Read 1 run, with test reports from 4 jobs.
+      No test both passed and failed on the same revision and platform.
+
+      Jobs set aside (2)
+        test (1/3): most of its tests failed at once
+            job/0
+        merge: it repeats the failures of a job that was set aside
+            job/3
+
+      """
+  })
+}
+
+test "a job counts if it began before the bad machine's job ended, or passed one of its failures" {
+  (delay, first, flaky) = each((9, "S1::t0-", 12), (11, "S1::t0+", 11))
+  with_github(() => {
+    have_merged_shards(delay, shard_cases(1, "-").replace("S1::t0-", first))
+    output = output_with([])
+    expect output.contains("from 5 jobs.\n\nFlaky, by the rerun time that they caused ({flaky})\n")
+    expect section_of(output, "Jobs set aside")
+      == ["test (1/3): most of its tests failed at once", "job/0"]
+  })
+}
