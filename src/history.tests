@@ -1,4 +1,6 @@
-import ./fixtures { history_of, played, record_of, run_of, test_named }
+import ./failures
+import ./fixtures { Played, history_of, minute, played, record_of, run_of, test_named }
+import ./flakes
 
 fn History.urls_with(self, name: Str) -> List<Text> {
   seen = @sightings.get(test_named(name)) else return []
@@ -60,4 +62,41 @@ test "one job's gap doesn't hide another's, where the server gives them one page
   for edit job in record.jobs { job.url = "run/1/attempts/1" }
   record.gaps.push(Gap { subject: "junit-1", url: "run/1/attempts/1", problem: :expired, job: 0 })
   expect history_of([record]).gaps().map(gap => gap.subject) == ["junit-1", "test (2/3)"]
+}
+
+// For each attempt, whether each of three shards has a bad machine, or none if it isn't rerun.
+type Machines = List<[Bool?; 3]> where 1 <= it.size <= 4
+
+test "healthy tests aren't blamed for bad machines, though later jobs merge the reports" (
+  drawn: Machines,
+) {
+  var plays = List<Played>(), tainted = List<Text>(), latest: List<Text> = ["", "", ""]
+  for index, shards in drawn {
+    attempt = index + 1
+    for shard, machine in shards {
+      is_bad = machine else continue
+      mark = if is_bad { "-" } else { "+" }
+      latest[shard] = List.filled_by(10, at => "s{shard}t{at}{mark}").join(" ")
+      plays.push(played("test ({shard + 1}/3)", attempt, latest[shard]))
+      if is_bad { tainted.push("1/test ({shard + 1}/3)/{attempt}") }
+    }
+
+    merged = latest.join(" ")
+    for name in ["merge", "publish"] {
+      plays.push(played(name, attempt, merged, :succeeded))
+      if merged.has('-') { tainted.push("1/{name}/{attempt}") }
+    }
+  }
+
+  var record = record_of(run_of(1, "a"), plays)
+  for edit job in record.jobs {
+    if not job.name.starts_with("test") {
+      job.started = minute(100 * job.attempt + 5)
+      job.finished = job.started + 1m
+    }
+  }
+
+  past = history_of([record])
+  expect flakes.rank(past).is_empty() and failures.find(past).is_empty()
+  expect past.set_aside.map(each => each.job.url) == tainted
 }

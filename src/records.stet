@@ -86,6 +86,11 @@ pub fn RunRecord.readings(self, counted: [ReportFile]) -> List<Reading> {
   claim result.size == @jobs.size
   claim every index, reading in result { is_reading_of(self, counted, index, reading) }
 
+  // A bad machine's failures don't come back in a later job's report.
+  claim every index, reading in result {
+    if repeats_a_mass_failure(@jobs, result, index) { reading.distrust is not none }
+  }
+
   List.filled_by(@jobs.size, index => @read_job(counted, index))
 }
 
@@ -156,6 +161,20 @@ pub fn RunRecord.all_gaps(self, counted: [ReportFile], readings: [Reading]) -> L
 
 fn RunRecord.gap_in(self, job: Size, problem: Problem) -> Gap {
   Gap { subject: @jobs[job].name, url: @jobs[job].url, problem, job }
+}
+
+spec fn repeats_a_mass_failure(jobs: [Job], readings: [Reading], index: Int) -> Bool {
+  jobs.get(index) is some(job) and readings.get(index) is some(own) and any at, source in readings {
+    jobs.get(at) is some(earlier)
+      and earlier.ending is :succeeded | :failed | :timed_out
+      and results.has_mass_failure(source.tallies)
+      and earlier.name != job.name
+      and earlier.finished is some(end)
+      and end <= job.started
+      and every test, tally in source.tallies {
+        if tally.failures > 0 { own.tallies.get(test) is some(again) and again.failures > 0 }
+      }
+  }
 }
 
 spec fn has_stale_copy(record: RunRecord, readings: [Reading], job: Size) -> Bool {
