@@ -31,6 +31,9 @@ None. README.md's Limits lists the inputs on which the rules below can't be kept
 - The whole machine failed if a job failed with no failed step, failed in its setup, or failed at
   least 10 tests and more than half of those that ran. A commit that really breaks most of the suite
   is therefore listed as a job set aside, and not as broken tests.
+- If a job is set aside because most of its tests failed, so is each job of that run, in any attempt,
+  that has another name, started at or after its end, and failed every test that it failed. The reason
+  is "it repeats the failures of a job that was set aside", unless another applies.
 - A pass and a failure within one job is a flake only if the runner marks it as a retry, with
   `flakyFailure` or `flakyError`. Otherwise it may be two tests with one name, or two platforms'
   reports merged, so it's listed as unclear, unless another job passes that name more often and

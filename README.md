@@ -96,6 +96,11 @@ line at the top of the output says so.
 - **Stale reports.** Files with no timestamp aren't compared between runs, so a stale one can still make
   a failing test flaky. So can one whose bytes have changed, or whose first upload wasn't read, because
   its run is outside `--runs`, `--branch` or `--workflow`, or its artifact is gone or listed as missing.
+- **A merged report can count a flake twice,** once for the job that ran the test and once for the job
+  that merged it. Leave it out with an `--artifact` that fits only the others, such as `'junit-?'`, and
+  give no `--source` rule that covers it. A merging job is set aside only if it started after a job in
+  which most tests failed, and has all of that job's failures. So it still counts the failures of a job
+  that was canceled or lost its machine.
 - **With no rule, the best-fitting name wins.** The `junit-linux` of a job called `test` goes to
   `build (linux)`. A matrix is only known by the values in parentheses, so a late `junit` from
   `Test on linux` can go to `Test on windows` for still running, as one shard's can go to another.
@@ -151,6 +156,8 @@ they all rely on, are only tested:
 - A job's results count unless it was canceled or unfinished, lost its machine, failed its setup, failed
   at least 10 and more than half of the tests that it ran, or shares its name and runner with another
   job that ran in the same attempt. So if just one of two such jobs is rerun, its results do count.
+  Nor do they count if a job of the run with another name was set aside for failing most of its tests,
+  and this one started at or after its end, and failed all of those tests too.
 
 **What's said of a test**
 

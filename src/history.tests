@@ -64,6 +64,28 @@ test "one job's gap doesn't hide another's, where the server gives them one page
   expect history_of([record]).gaps().map(gap => gap.subject) == ["junit-1", "test (2/3)"]
 }
 
+// Returns why a later job is set aside, if it is. Job `first` failed tests a to j, and passed k.
+fn reason_after(first: builds.Ending, name: Str, cases: Str, ending: builds.Ending) -> Distrust? {
+  plays = [
+    played("first", 1, "a- b- c- d- e- f- g- h- i- j- k+", first),
+    played(name, 2, "{cases} m+ n+ o+ p+ q+ r+ s+ t+ u+ v+ w+", ending),
+  ]
+  past = history_of([record_of(run_of(1, "a"), plays)])
+  past.set_aside.first_where(each => each.job.attempt == 2)?.reason
+}
+
+test reason_after {
+  :failed, "merge", "a- b- c- d- e- f- g- h- i- j-", :succeeded       => :repeats_failures
+  :timed_out, "merge", "a- a+ b- c- d- e- f- g- h- i- j- x-", :failed => :repeats_failures
+  :failed, "merge", "a- b- c- d- e- f- g- h- i- j- x- y-", :failed    => :most_tests_failed
+  :failed, "merge", "a- b- c- d- e- f- g- h- i- j-", :canceled        => :canceled
+  :failed, "merge", "a~ b- c- d- e- f- g- h- i- j-", :failed          => none
+  :failed, "merge", "b- c- d- e- f- g- h- i- j- k-", :failed          => none
+  :failed, "first", "a- b- c- d- e- f- g- h- i- j-", :failed          => none
+  :canceled, "merge", "a- b- c- d- e- f- g- h- i- j-", :failed        => none
+  :machine_lost, "merge", "a- b- c- d- e- f- g- h- i- j-", :failed    => none
+}
+
 // For each attempt, whether each of three shards has a bad machine, or none if it isn't rerun.
 type Machines = List<[Bool?; 3]> where 1 <= it.size <= 4
 

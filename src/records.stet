@@ -86,17 +86,51 @@ pub fn RunRecord.readings(self, counted: [ReportFile]) -> List<Reading> {
   claim result.size == @jobs.size
   claim every index, reading in result { is_reading_of(self, counted, index, reading) }
 
-  // A bad machine's failures don't come back in a later job's report.
+  // A bad machine's failures don't come back in a later job's report. Any other job counts if it
+  // can be believed by itself.
   claim every index, reading in result {
-    if repeats_a_mass_failure(@jobs, result, index) { reading.distrust is not none }
+    (reading.distrust is none)
+      == (results.is_believable(@jobs[index], @jobs, reading.tallies)
+        and not repeats_a_mass_failure(@jobs, result, index))
   }
 
-  List.filled_by(@jobs.size, index => @read_job(counted, index))
+  var readings = List.filled_by(@jobs.size, index => @read_job(counted, index))
+  repeats = List.filled_by(@jobs.size, index => is_repeat(@jobs, readings, index))
+  for index, edit reading in readings {
+    if reading.distrust is none and repeats[index] { reading.distrust = :repeats_failures }
+  }
+
+  readings
+}
+
+// Nothing says which jobs only merge others' reports. So a job is taken to have merged a bad
+// machine's if it came afterwards and has all of its failures, unless it's that job's own rerun.
+fn is_repeat(jobs: [Job], readings: [Reading], index: Size) -> Bool {
+  require readings.size == jobs.size, index < jobs.size
+
+  for at, earlier in jobs {
+    if readings[at].distrust == :most_tests_failed
+        and earlier.name != jobs[index].name
+        and earlier.finished is some(end)
+        and end <= jobs[index].started
+        and readings[index].has_failures_of(readings[at]) {
+      return true
+    }
+  }
+
+  false
+}
+
+fn Reading.has_failures_of(self, other: Reading) -> Bool {
+  other.tallies.all((test, tally) => {
+    not tally.has_failure() or (@tallies.get(test) is some(own) and own.has_failure())
+  })
 }
 
 fn RunRecord.read_job(self, counted: [ReportFile], index: Size) -> Reading {
   require index < @jobs.size
   claim is_reading_of(self, counted, index, result)
+  claim (result.distrust is none) == results.is_believable(@jobs[index], @jobs, result.tallies)
 
   var tallies = Map<TestId, Tally>()
   for done, file in counted {
@@ -166,8 +200,7 @@ fn RunRecord.gap_in(self, job: Size, problem: Problem) -> Gap {
 spec fn repeats_a_mass_failure(jobs: [Job], readings: [Reading], index: Int) -> Bool {
   jobs.get(index) is some(job) and readings.get(index) is some(own) and any at, source in readings {
     jobs.get(at) is some(earlier)
-      and earlier.ending is :succeeded | :failed | :timed_out
-      and results.has_mass_failure(source.tallies)
+      and results.ended_in_mass_failure(earlier, source.tallies)
       and earlier.name != job.name
       and earlier.finished is some(end)
       and end <= job.started
@@ -207,7 +240,9 @@ pub spec fn is_reading_of(
   job = record.jobs.get(index) else return false
   reading.has_report == (any file in counted { file.job == index })
     and results.are_tallies_of(reading.tallies, cases_from(counted, index))
-    and (reading.distrust is none) == results.is_believable(job, record.jobs, reading.tallies)
+    and (reading.distrust is not none or results.is_believable(job, record.jobs, reading.tallies))
+    and (reading.distrust == :most_tests_failed)
+      == results.ended_in_mass_failure(job, reading.tallies)
 }
 
 pub spec fn cases_from(files: [ReportFile], job: Int) -> [Case] {

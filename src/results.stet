@@ -67,6 +67,7 @@ pub table Distrust  | is_machine_failure: Bool | description: Str {
   canceled          | false                    | "it was canceled"
   unfinished        | false                    | "it hasn't finished"
   shares_its_name   | false                    | "another job has the same name, so its platform is unknown"
+  repeats_failures  | false                    | "it repeats the failures of a job that was set aside"
 }
 
 // With fewer failures than this, a small suite's tests may well be at fault themselves.
@@ -75,6 +76,7 @@ const min_mass_failures = 10
 pub fn distrust(job: Job, run_jobs: [Job], tallies: Map<TestId, Tally>) -> Distrust? {
   claim if job.ending is :machine_lost | :setup_failed { result is not none }
   claim (result is none) == is_believable(job, run_jobs, tallies)
+  claim (result == :most_tests_failed) == ended_in_mass_failure(job, tallies)
 
   failed = tallies.count((_, tally) => tally.has_failure())
   ran = tallies.count((_, tally) => tally.did_run())
@@ -105,6 +107,10 @@ pub spec fn is_believable(job: Job, run_jobs: [Job], tallies: Map<TestId, Tally>
         and other.name == job.name
         and other.runner == job.runner
     ) <= 1
+}
+
+pub spec fn ended_in_mass_failure(job: Job, tallies: Map<TestId, Tally>) -> Bool {
+  job.ending is :succeeded | :failed | :timed_out and has_mass_failure(tallies)
 }
 
 pub spec fn has_mass_failure(tallies: Map<TestId, Tally>) -> Bool {
