@@ -1290,3 +1290,47 @@ test "a job counts if it began before the bad machine's job ended, or passed one
       == ["test (1/3): most of its tests failed at once", "job/0"]
   })
 }
+
+// Each run has one job, `test`, with one of these reports.
+fn have_reports(reports: [Text], ending: Str = "success") {
+  Peers.jobs = List.filled_by(reports.size, at => job_on_ubuntu("test", ending, run: at + 1))
+  Peers.artifacts = List.filled_by(reports.size, at => upload(at + 1, "junit", 1, reports[at]))
+}
+
+test "a test that keeps being retried is unclear, however often it passes later" {
+  options = each("", "--test 'A::x'")
+  with_github(() => {
+    have_reports(List.filled_by(10, at => if at % 2 == 0 { "A::x- A::x+" } else { "A::x+" }))
+    expect output_with([], options) == """
+      Read 10 runs, with test reports from 10 jobs.
+
+      Unclear: passed and failed in one job, so it was retried or shares its name (1)
+        A::x: failed in 5 jobs
+          main at commit9, ci.yml: test on ubuntu-latest
+            failed job/8
+            failed job/6
+            failed job/4
+
+      """
+  })
+}
+
+test "a test that was retried, and has broken since, is listed as both" {
+  with_github(() => {
+    have_reports(["A::x- A::x+ A::y+", "A::x- A::y+", "A::x- A::y+"])
+    expect outline_of(output_for([])) == """
+      Read 3 runs, with test reports from 3 jobs.
+
+      Broken: failed at least twice, and not passed since (1)
+        A::x: failed in 2 jobs
+
+      Unclear: passed and failed in one job, so it was retried or shares its name (1)
+        A::x: failed in 1 job
+      """
+    expect output_for(["A::y"]) == """
+      Read 3 runs, with test reports from 3 jobs.
+      No chosen test both passed and failed on the same revision and platform.
+
+      """
+  })
+}
