@@ -20,7 +20,8 @@ pub data FailingTest { test: TestId, verdict: Verdict, trials: List<Size> }
 pub fn find(past: History) -> List<FailingTest> {
   claim every failing in result { has_evidence(past, failing) }
 
-  // No failure goes unmentioned, unless it's a flake or a later revision has replaced it.
+  // No failure goes unmentioned, unless it's a flake or a later revision has replaced it. One with
+  // a pass in its own job is never replaced.
   claim every test, seen in past.sightings { lists_all(result, past.trials, test, seen) }
 
   claim every i in 1..result.size { result[i - 1].trials.size >= result[i].trials.size }
@@ -76,7 +77,7 @@ spec fn lists(listed: [FailingTest], test: TestId, trial: Size) -> Bool {
 spec fn needs_listing(trials: [Trial], seen: [Sighting], failed: Sighting) -> Bool {
   failed.tally.has_failure()
     and (is_unmended(trials, seen, failed)
-      or (is_on_newest_revision(trials, seen, failed.trial)
+      or ((failed.tally.has_pass() or is_on_newest_revision(trials, seen, failed.trial))
         and not has_flake_in(trials, seen, failed.trial)))
 }
 
