@@ -4,7 +4,8 @@
 None. README.md's Limits lists the inputs on which the rules below can't be kept.
 
 ## Rules that must always hold
-1. A test is called flaky only if it both passed and failed on the same revision and platform.
+1. A test is called flaky only if it both passed and failed on the same revision and platform, in jobs
+   that aren't set aside.
 2. A missing result never counts as a pass, whether the test was skipped or its report was late,
    expired or cut off.
 3. A report that's carried over into a later attempt is counted once.
@@ -25,6 +26,7 @@ None. README.md's Limits lists the inputs on which the rules below can't be kept
 15. With `--test`, only chosen tests are listed, each just as it is without the option, however many
     patterns fit it. Without `--test`, every test is chosen.
 16. A `--test` pattern that fits no test in a report that counts is named in the output.
+17. A chosen test that passes and fails in one job that counts is always listed.
 
 ## Other rules
 - The build server is GitHub Actions, and the reports are JUnit XML in a run's artifacts.
@@ -38,6 +40,12 @@ None. README.md's Limits lists the inputs on which the rules below can't be kept
   `flakyFailure` or `flakyError`. Otherwise it may be two tests with one name, or two platforms'
   reports merged, so it's listed as unclear, unless another job passes that name more often and
   never fails it.
+- A test has one unclear entry for each branch and platform. It counts each job there, on any revision,
+  that both passed and failed the test and isn't a flake. It also counts any other failure on the test's
+  newest revision there that isn't a flake, if that revision has a pass on the platform. The test can
+  also be broken, or have failed once, since then.
+- The line that no test, or no chosen test, both passed and failed is left out if a chosen test is flaky
+  or unclear.
 - A test is its class (or its suite, if it has none) and its name. An `<error>` is a failure.
 - A case whose `status` or `result` is an unknown word, such as `interrupted`, counts as skipped,
   unless it has a failure.

@@ -19,10 +19,11 @@ It reads the latest 100 finished runs unless told otherwise, and prints somethin
           failed https://github.com/acme/shop/actions/runs/1/job/10
           passed https://github.com/acme/shop/actions/runs/1/job/13
 
-Further sections list broken tests, tests that failed once, tests that never ran or have stopped
-running, jobs that were set aside, and reports that are missing. `--help` has all the options, and
-NOTES.md has the rules for each section. For GitHub Enterprise, set `GITHUB_API_URL`, and if its
-storage has a private address, allow that range with `STET_TREAT_AS_PUBLIC=10.1.0.0/16`.
+Further sections list broken tests, tests that failed once, unclear tests (such as those that passed and
+failed in one job with no mark of a retry), tests that never ran or have stopped running, jobs that were
+set aside, and reports that are missing. `--help` has all the options, and NOTES.md has the rules for
+each section. For GitHub Enterprise, set `GITHUB_API_URL`, and if its storage has a private address,
+allow that range with `STET_TREAT_AS_PUBLIC=10.1.0.0/16`.
 
 | Exit code | Meaning |
 |-|-|
@@ -170,8 +171,9 @@ Only the results that count are judged here.
   out the rest of an attempt's time, and breaking ties, are only tested.
 - On each branch and platform, a test is listed with just its failures since the last revision on which
   it passed. It's broken if they're in two or more jobs, and has failed once if they're in one. Any
-  other failure on its newest revision there is a flake, or is listed as unclear. That older failures
-  are never called unclear is only tested.
+  other failure on its newest revision there is a flake, or is listed as unclear. So is a failure on any
+  revision if the test also passed in that job. That other old failures are never called unclear, and
+  that each branch and platform has just one unclear entry, are only tested.
 - A test is listed as never having run just if it's in a counted report, and is skipped in each.
 - A test is listed as stopped just when it ran on a branch and platform, but has no pass or failure
   there on the revision of the newest whole run, or in a later run.
@@ -203,7 +205,7 @@ Only the results that count are judged here.
   the missing results. A pattern is taken as unused just if it fits no counted test case, even a
   skipped one, and the summary then has a line for it.
 - **That each test is then printed, in the right section and with the right figures, is only tested.**
-  So are the line that says no test is flaky, the order of a test's examples, the escaping of names,
+  So are the line that no test passed and failed, the order of a test's examples, the escaping of names,
   and joining the summary's lines into the output.
 
 Also only tested are the HTTP calls, reading rules, `--show-sources`, and the lines on unused rules and

@@ -1,4 +1,5 @@
-// Finds the tests that are failing now, with no sign that it's at random.
+// Finds the tests that are failing now with no sign that it's at random, and those that passed and
+// failed but can't be called flaky.
 import ./builds { Platform, Revision }
 import ./flakes
 import ./history { History, Trial }
@@ -139,7 +140,7 @@ spec fn is_newer(trials: [Trial], a: Size, b: Size) -> Bool {
       or (trials[a].run.id == trials[b].run.id and trials[a].job.attempt > trials[b].job.attempt))
 }
 
-// Returns a verdict for each line in which one test is failing.
+// Returns one test's verdicts, for each line in which it has any.
 fn judge_test(trials: [Trial], test: TestId, seen: [Sighting]) -> List<FailingTest> {
   proved require every each in seen { each.trial < trials.size }
   proved require seen.all_distinct(each => each.trial)
@@ -172,9 +173,7 @@ fn judge_test(trials: [Trial], test: TestId, seen: [Sighting]) -> List<FailingTe
 
     prove line == results.filter(sighting => trials[sighting.trial].line() == key)
     newest_first = sort_newest_first(trials, line)
-    if judge_line(trials, test, proof_only(seen), newest_first, cleared, flaky) is some(failing) {
-      found.push(failing)
-    }
+    found.append(judge_line(trials, test, proof_only(seen), newest_first, cleared, flaky))
   }
 
   found
@@ -234,6 +233,7 @@ spec fn is_line(trials: [Trial], seen: [Sighting], line: [Sighting]) -> Bool {
     }
 }
 
+// Returns the line's streak and its unclear failures. It may have both.
 fn judge_line(
   trials: [Trial],
   test: TestId,
@@ -241,7 +241,7 @@ fn judge_line(
   line: [Sighting],
   cleared: Set<Size>,
   flaky: Set<Size>,
-) -> FailingTest? {
+) -> List<FailingTest> {
   proved require is_line(trials, seen, line)
   proved require every each in line {
     cleared.has(each.trial) == has_passed_on(trials, seen, each.trial)
@@ -251,28 +251,32 @@ fn judge_line(
     flaky.has(each.trial) == has_flake_in(trials, seen, each.trial)
   }
 
-  claim if result is some(failing) { failing.test == test and is_fair(trials, seen, failing) }
+  claim every failing in result { failing.test == test and is_fair(trials, seen, failing) }
   claim every failed in line {
-    if needs_listing(trials, seen, failed) {
-      result is some(failing) and failing.trials.has(failed.trial)
-    }
+    if needs_listing(trials, seen, failed) { lists(result, test, failed.trial) }
   }
 
+  var found = List<FailingTest>()
   streak = streak_of(trials, seen, line, cleared)
   if not streak.is_empty() {
     verdict: Verdict = if streak.size > 1 { :broken } else { :failed_once }
-    return FailingTest { test, verdict, trials: streak }
+    found.push(FailingTest { test, verdict, trials: streak })
   }
 
+  // A later revision can mend a failure, but not one that had a pass in its own job.
   latest = trials[line[0].trial]
   unexplained = line.filter(sighting => {
     sighting.tally.has_failure()
-      and trials[sighting.trial].is_comparable_to(latest)
+      and cleared.has(sighting.trial)
       and not flaky.has(sighting.trial)
+      and (sighting.tally.has_pass() or trials[sighting.trial].is_comparable_to(latest))
   })
 
-  if unexplained.is_empty() { return none }
-  FailingTest { test, verdict: :unclear, trials: unexplained.map(each => each.trial) }
+  if not unexplained.is_empty() {
+    found.push(FailingTest { test, verdict: :unclear, trials: unexplained.map(each => each.trial) })
+  }
+
+  found
 }
 
 // Returns the trials that came after the last revision on which the test passed.

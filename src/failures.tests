@@ -21,7 +21,9 @@ test verdicts_after {
   "x-; x-; x?; y+" => "broken 2/test/1 1/test/1"
   "x- x+"          => "unclear 1/test/1"
   "x- x+, x+"      => "unclear 1/test/1"
-  "x- x+; x+ x+"   => ""
+  "x- x+; x+ x+"   => "unclear 1/test/1"
+  "x- x+; x-"      => "failed_once 2/test/1, unclear 1/test/1"
+  "x-, x- x+; x+"  => "unclear 1/test/2"
 }
 
 test "a pass on another branch or platform doesn't clear a broken test" {

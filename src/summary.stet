@@ -40,7 +40,7 @@ fn lay_out(found: Findings, top: Size) -> List<Text> {
 
   if found.jobs_with_reports == 0 {
     page.add("There are no results to judge. Does --artifact match the reports' names?")
-  } else if found.flaky.is_empty() {
+  } else if found.flaky.is_empty() and not found.failing.any(each => each.verdict == :unclear) {
     subject = if found.has_patterns { "chosen test" } else { "test" }
     page.add("No {subject} both passed and failed on the same revision and platform.")
   }
