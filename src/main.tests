@@ -1334,3 +1334,53 @@ test "a test that was retried, and has broken since, is listed as both" {
       """
   })
 }
+
+// Run 1 passes CartTest::pays and B::o. Each later run fails, and its `junit` has these files.
+fn have_failed_runs(count: Size, files: [Text]) {
+  Peers.jobs = [job_on_ubuntu("test")]
+  Peers.artifacts = [upload(1, "junit", 1, "CartTest::pays+ B::o+")]
+  for run in 2..2 + count {
+    stamped = files.map(file => file.replace("STAMP", "{run}"))
+    archive = zip_of(stamped.map(file => ("junit.xml", file[..])))
+    Peers.jobs.push(job_on_ubuntu("test", "failure", run: run))
+    Peers.artifacts.push(FakeArtifact { run, name: "junit", attempt: 1, archive })
+  }
+}
+
+// A report with a pass of B::o, and then `rest`.
+fn report_with(rest: Str) -> Text {
+  "<testsuite timestamp='STAMP'><testcase classname='B' name='o'/>{rest}</testsuite>"
+}
+
+const failed_setup =
+  `<testcase name="" classname="CartTest"><error message="BeforeAll"/></testcase>`
+
+test "a failed class setup is listed as missing, and its tests haven't stopped" {
+  (rest, group) = each(
+    (failed_setup, "CartTest"),
+    (`<testsuite name="Checkout"><error message="BeforeAll"/></testsuite>`, "Checkout"),
+  )
+  with_github(() => {
+    have_failed_runs(2, [report_with(rest)])
+    expect output_with([]) == """
+      Read 3 runs, with test reports from 3 jobs.
+      No test both passed and failed on the same revision and platform.
+
+      Missing results, which don't count as passes (2)
+        junit: a failure in {group} names no test
+            job/2
+        junit: a failure in {group} names no test
+            job/1
+
+      """
+  })
+}
+
+test "a nameless case that passes is ignored" {
+  with_github(() => {
+    have_failed_runs(2, [report_with(`<testcase name="" classname="CartTest"></testcase>`)])
+    output = output_with([])
+    expect missing_in(output) == []
+      and stopped_in(output).map(each => each.test) == ["CartTest::pays"]
+  })
+}
