@@ -27,6 +27,8 @@ None. README.md's Limits lists the inputs on which the rules below can't be kept
     patterns fit it. Without `--test`, every test is chosen.
 16. A `--test` pattern that fits no test in a report that counts is named in the output.
 17. A chosen test that passes and fails in one job that counts is always listed.
+18. A failure that names no test is never dropped silently from a report that counts, and never makes a
+    test look stopped.
 
 ## Other rules
 - The build server is GitHub Actions, and the reports are JUnit XML in a run's artifacts.
@@ -126,6 +128,11 @@ None. README.md's Limits lists the inputs on which the rules below can't be kept
   as missing for the later one.
 - A report is UTF-8, or UTF-16 with a byte-order mark. Other wide encodings are listed as cut off.
 - A cut-off XML file counts for its complete test cases. A cut-off archive counts for nothing.
+- A report is treated as one that's cut off is, if it has a failure or an error in a case with no name,
+  or directly in a suite. Its artifact is listed once, with "a failure in X names no test", even if it's
+  cut off too. X is the first such failure's class, or else its innermost suite, and with neither it's
+  "a failure names no test". If the artifact is also damaged or too large, that has its own entry. Any
+  other case with no name is ignored.
 - A job that ran and has no report is listed as missing only if it fits a rule's right side, or its
   platform has a report in some other job. One that's set aside isn't.
 - Each rule that covers no artifact of the runs read gets a line after the opening ones, in the order
@@ -144,5 +151,6 @@ None. README.md's Limits lists the inputs on which the rules below can't be kept
   three times for one call.
 - `--max-report-mb` limits an artifact, the XML in it, and the full names of all of a run's test cases
   together. Artifacts are taken in order of upload, and then of id. One whose names would go over is
-  listed as too large, but its earlier files still count, and so do later artifacts that fit.
+  listed as too large, but its earlier files still count, and so do later artifacts that fit. The class
+  or suite of each file's first failure that names no test counts as a name.
 - Reports that are too large, expired, damaged or unmatched are listed, but leave the exit code at 0.

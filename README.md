@@ -63,6 +63,8 @@ workspace or a cache is counted only in the run that uploaded it first.
 A test is listed as stopped only by a *whole* run, in which every shard of the platform delivered its
 reports. **A test runner that quits at its first failure leaves a report that looks whole,** so the
 tests that it didn't reach are listed as stopped. Turn off options such as `pytest -x` to avoid that.
+A report with a failure that names no test, as from a class's setup, is treated as one that's cut off:
+its named cases count, and it's listed as missing.
 
 ## Saying which job makes which report
 `--show-sources` adds a last section that says where each report went, and whether by rule or by guess.
@@ -131,7 +133,7 @@ The rules below are proved, except where they say otherwise. None rules out a cr
 they all rely on, are only tested:
 - Reading runs, jobs and artifacts from GitHub, including how each job ended and which never started.
 - Unpacking archives, and reading a report's test cases, their results and its timestamp, whether or not
-  it's cut off. A test case with no name is left out, even if it failed.
+  it's cut off, and noticing a failure that names no test.
 - Deciding what's one revision or one platform, and which jobs are shards.
 - Guessing which job made a report, and fitting a name to a `--source` rule or a `--test` pattern.
 - Passing each run's results along, from the download to the judging.
@@ -186,6 +188,8 @@ Only the results that count are judged here.
 - Each artifact that was chosen as a report is listed as missing, by itself or with its run, unless
   it was downloaded, all of its XML files were unpacked, and none was found to be cut off. Choosing
   the artifacts, noticing damage and giving the right reason are only tested.
+- If a file that was read has a failure that names no test, its job has a missing result that says so.
+  That attempt is then not complete, so it can't make a run whole. Which failure is named is only tested.
 - The test names that are kept from a run's reports fit within `--max-report-mb` together. Which
   artifacts get the room is only tested.
 - A job with no report is listed as missing if its results would count, and either another such job on

@@ -67,18 +67,40 @@ pub fn read(
   bundle
 }
 
+// Returns what the artifact is listed as missing for. A failure that names no test has the same
+// effect as a cut, so the two are listed once.
+pub fn Bundle.problems(self) -> List<Problem> {
+  claim if @problem is not none { result.size > 0 }
+  claim every file in @files {
+    if file.report.nameless_failure is not none {
+      any problem in result { problem is :nameless_failure(_) }
+    }
+  }
+
+  var problems = List<Problem>()
+  if @problem is some(problem) { problems.push(problem) }
+  if @files.filter_map(file => file.report.nameless_failure).first() is some(group) {
+    problems.retain(problem => problem != :cut_off)
+    problems.push(:nameless_failure(group))
+  }
+
+  problems
+}
+
 pub fn Bundle.names_size(self) -> Int {
   claim result == name_bytes(@files)
 
   @files.sum(file => names_size(file.report))
 }
 
-fn names_size(report: junit.Report) -> Int { report.cases.sum(case => case.test.size()) }
+fn names_size(report: junit.Report) -> Int {
+  report.cases.sum(case => case.test.size()) + (report.nameless_failure?.size else 0)
+}
 
 pub spec fn name_bytes(files: [ReportFile]) -> Int {
   claim result >= 0
 
-  files.sum(file => junit.name_bytes(file.report.cases))
+  files.sum(file => junit.name_bytes(file.report))
 }
 
 fn is_xml(entry: zip.Entry) -> Bool { entry.name.lower_ascii().ends_with(".xml") }

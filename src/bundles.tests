@@ -43,6 +43,21 @@ test "a suite's long name can't get around the limit by going to each of its tes
   expect open(archive, 200 * 1001 - 1).problem == :too_large
 }
 
+const nameless = `<testsuite><testcase classname="Cart"><error/></testcase></testsuite>`
+
+test "a failure that names no test neither hides, nor is hidden by, a file that can't be read" {
+  archive = zip_of([("a.xml", nameless), ("b.xml", junit_of("b-"))])
+  expect open(archive.replace("<failure/>", "<xxxxxxx/>"), 1000).problems()
+    == [:damaged, :nameless_failure("Cart")]
+  expect read(archive, 0, Moment.epoch(), 1000, "Cart".size).problems()
+    == [:too_large, :nameless_failure("Cart")]
+}
+
+test "the class of a failure that names no test can't get around the limit on names" {
+  expect read(zip_of([("a.xml", nameless)]), 0, Moment.epoch(), 1000, "Cart".size - 1)
+    == Bundle { problem: :too_large }
+}
+
 // An archive whose directory lists its one file `count` times.
 fn zip_repeating(contents: Str, count: Size) -> List<u8> {
   plain = zip_of([("a.xml", contents)])

@@ -173,6 +173,9 @@ fn read_reports(repository: Repository, run: Run, listing: Listing, plan: Plan) 
     is_accounted_for(result, report, listing.sources[index])
   }
 
+  // A failure that names no test is listed for its job, which then can't show that a test stopped.
+  claim lists_nameless_failures(result)
+
   // However many reports there are, their names fit within the limit together.
   claim bundles.name_bytes(result.files) <= plan.max_bytes
 
@@ -191,6 +194,7 @@ fn read_reports(repository: Repository, run: Run, listing: Listing, plan: Plan) 
   for index, bundle in read {
     invariant bundles.name_bytes(record.files)
       <= read[..index].sum(each => bundles.name_bytes(each.files))
+    invariant lists_nameless_failures(record)
 
     report = listing.reports[index]
     job = listing.sources[index] else {
@@ -200,10 +204,9 @@ fn read_reports(repository: Repository, run: Run, listing: Listing, plan: Plan) 
       continue
     }
 
-    if bundle.problem is some(problem) {
-      record.gaps.push(Gap { subject: report.name, url: listing.jobs[job].url, problem, job })
-    }
-
+    url = listing.jobs[job].url
+    gaps = bundle.problems().map(problem => Gap { subject: report.name, url, problem, job })
+    record.gaps.append(gaps)
     record.files.extend(bundle.files)
   }
 
@@ -217,6 +220,10 @@ fn read_bundles(repository: Repository, listing: Listing, plan: Plan) -> List<Bu
   claim result.sum(bundle => bundles.name_bytes(bundle.files)) <= plan.max_bytes
   claim every index, bundle in result {
     was_read(listing.reports[index], listing.sources[index], bundle)
+  }
+
+  claim every index, bundle in result {
+    every file in bundle.files { listing.sources[index] == file.job }
   }
 
   oldest_first = List.filled_by(listing.reports.size, index => index).sorted_by(index => {
@@ -253,6 +260,14 @@ spec fn is_accounted_for(record: RunRecord, report: Artifact, source: Size?) -> 
         and bundle.problem is none
         and every file in bundle.files { record.files.has(file) }
     }
+}
+
+spec fn lists_nameless_failures(record: RunRecord) -> Bool {
+  every file in record.files {
+    if file.report.nameless_failure is not none {
+      any gap in record.gaps { gap.job == file.job and gap.problem is :nameless_failure(_) }
+    }
+  }
 }
 
 fn Plan.wants(self, artifact: Artifact) -> Bool {

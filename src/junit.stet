@@ -18,11 +18,18 @@ pub data Outcome { test: TestId, status: Status }
 // Most runs have the same cases, so they can share them.
 pub type Case = Frozen<Outcome>
 
-// `has_timestamp` is true if any of its suites says when it ran.
-pub data Report { cases: List<Case>, is_cut_off: Bool, has_timestamp: Bool = false }
+// `has_timestamp` is true if any of its suites says when it ran. If it has a failure that names no
+// test, `nameless_failure` is the first one's class, or else its suite, and may be empty.
+pub data Report {
+  cases: List<Case>,
+  is_cut_off: Bool,
+  has_timestamp: Bool = false,
+  nameless_failure: Text? = none,
+}
 
-pub spec fn name_bytes(cases: [Case]) -> Int {
-  cases.sum(case => case.test.group.size + case.test.name.size)
+pub spec fn name_bytes(report: Report) -> Int {
+  report.cases.sum(case => case.test.group.size + case.test.name.size)
+    + (report.nameless_failure?.size else 0)
 }
 
 // The cases' names are over the limit. Each may have its suite's, so they can far outgrow the XML.
@@ -32,9 +39,7 @@ pub data TooLarge {}
 // the cases that were complete by then. An unfinished one is left out, since its failure may be the
 // part that's missing.
 pub fn parse(document: [u8], max_name_bytes: Int = Int.max_value()) -> Report? {
-  claim if succeeds and result is some(report) {
-    name_bytes(report.cases) <= max(max_name_bytes, 0)
-  }
+  claim if succeeds and result is some(report) { name_bytes(report) <= max(max_name_bytes, 0) }
 
   decoded = xml.from_utf16(document)
   var reader = xml.Reader(decoded?.bytes else document)
@@ -58,32 +63,43 @@ fn is_dated_suite(element: xml.Element) -> Bool {
   is_suite(element) and not element.attribute("timestamp").is_empty()
 }
 
+fn is_failure(element: xml.Element) -> Bool {
+  element.is_named("failure") or element.is_named("error")
+}
+
+// An element that's still open.
+data Enclosing { name: Text, is_suite: Bool }
+
 fn read_suites(
   edit reader: xml.Reader,
   root: xml.Element,
   edit report: Report,
   max_name_bytes: Int,
 ) {
-  claim name_bytes(report.cases) <= name_bytes(old report.cases) + max(max_name_bytes, 0)
+  claim name_bytes(report) <= name_bytes(old report) + max(max_name_bytes, 0)
 
   report.has_timestamp = is_dated_suite(root)
-  var enclosing_names: List<Text> = [root.attribute("name")]
+  var enclosing: List<Enclosing> = [Enclosing { name: root.attribute("name"), is_suite: true }]
   var room = max(max_name_bytes, 0)
   while reader.next_tag() is some(tag) {
     invariant room >= 0
-      and name_bytes(report.cases) + room == name_bytes(old report.cases) + max(max_name_bytes, 0)
+      and name_bytes(report) + room == name_bytes(old report) + max(max_name_bytes, 0)
 
     match tag {
-      :close => enclosing_names.pop()
+      :close => enclosing.pop()
       :open(element) if element.is_named("testcase") => {
         status = read_status(edit reader, element)
         name = element.attribute("name")
-
-        // An interrupted pytest writes a case with no name, which is no test.
-        if name.is_empty() { continue }
-
         class = element.attribute("classname")
-        group = if class.is_empty() { enclosing_names.last() else "" } else { class }
+
+        // A case with no name is no test. An interrupted pytest writes one, and so may a failed
+        // setup.
+        if name.is_empty() {
+          if status == :failed { report.note_nameless_failure(class, enclosing, edit room) }
+          continue
+        }
+
+        group = if class.is_empty() { enclosing.last()?.name else "" } else { class }
         test = TestId { group, name }
         if test.size() > room { fail TooLarge {} }
         room -= test.size()
@@ -91,10 +107,25 @@ fn read_suites(
       }
       :open(element) => {
         if is_dated_suite(element) { report.has_timestamp = true }
-        enclosing_names.push(element.attribute("name"))
+        if is_failure(element) and enclosing.last()?.is_suite == true {
+          report.note_nameless_failure("", enclosing, edit room)
+        }
+
+        enclosing.push(Enclosing { name: element.attribute("name"), is_suite: is_suite(element) })
       }
     }
   }
+}
+
+// The name is kept to the end, as a test's is, so it takes up room too.
+fn Report.note_nameless_failure(edit self, class: Str, enclosing: [Enclosing], edit room: Int) {
+  if @nameless_failure is not none { return }
+
+  suite = enclosing.last_where(each => each.is_suite)?.name else ""
+  group: Text = if class.is_empty() { suite } else { class }
+  if group.size > room { fail TooLarge {} }
+  room -= group.size
+  @nameless_failure = group
 }
 
 // Reads to the end of a <testcase>.
@@ -112,7 +143,7 @@ fn read_status(edit reader: xml.Reader, case: xml.Element) -> Status {
     }
 
     depth += 1
-    if child.is_named("failure") or child.is_named("error") { has_failed = true }
+    if is_failure(child) { has_failed = true }
     if child.is_named("flakyFailure") or child.is_named("flakyError") { has_retried = true }
     if child.is_named("skipped") { is_skipped = true }
   }

@@ -5,17 +5,34 @@ import ./junit { Case, TestId }
 import ./results { Distrust, Tally }
 
 // Why some results are missing.
-pub table Problem | description: Str {
-  no_report       | "no new report was uploaded"
-  expired         | "the report has expired"
-  cut_off         | "the report is cut off, so only its complete results count"
-  damaged         | "the archive is damaged"
-  too_large       | "the report is larger than --max-report-mb"
-  unmatched       | "can't tell which job made the report"
-  no_job_fits     | "no job fits its --source rule"
-  lost_copy       | "a report was carried over from a job that was set aside"
-  stale_copy      | "a report was carried over from another run"
-  unavailable     | "it couldn't be downloaded"
+pub type Problem =
+  | no_report
+  | expired
+  | cut_off
+  | damaged
+  | too_large
+  | unmatched
+  | no_job_fits
+  | lost_copy
+  | stale_copy
+  | unavailable
+  | nameless_failure(Text)  // in this class or suite, if the text isn't empty
+
+pub fn Problem.description(self) -> Text {
+  match self {
+    :no_report => "no new report was uploaded"
+    :expired => "the report has expired"
+    :cut_off => "the report is cut off, so only its complete results count"
+    :damaged => "the archive is damaged"
+    :too_large => "the report is larger than --max-report-mb"
+    :unmatched => "can't tell which job made the report"
+    :no_job_fits => "no job fits its --source rule"
+    :lost_copy => "a report was carried over from a job that was set aside"
+    :stale_copy => "a report was carried over from another run"
+    :unavailable => "it couldn't be downloaded"
+    :nameless_failure("") => "a failure names no test"
+    :nameless_failure(group) => "a failure in {group} names no test"
+  }
 }
 
 // `url` is the page of the job, or of the run if the job isn't known. `job` is the position, among

@@ -70,7 +70,7 @@ fn lay_out(found: Findings, top: Size) -> List<Text> {
   })
 
   page.section(missing_heading, found.gaps, gap => {
-    ["{gap.subject}: {gap.problem.description}", "    {gap.url}"]
+    ["{gap.subject}: {gap.problem.description()}", "    {gap.url}"]
   })
 
   routes = found.routes.map(((route, count)) => route_line(route, count)).sorted()
