@@ -1444,3 +1444,27 @@ test "a report's first failure that names no test is listed, once, and stops no 
       == parts.any(each => each.part == :named_failure)
   })
 }
+
+test "two jobs of one name aren't compared, though they're rerun singly" {
+  with_github(() => {
+    // Each attempt lists Python 3.8's job, and then 3.12's.
+    Peers.jobs = [
+      job_on_ubuntu("test", "failure"),
+      job_on_ubuntu("test", "failure"),
+      FakeJob { ..job_on_ubuntu("test", "failure", attempt: 2), ran_in: 1 },
+      job_on_ubuntu("test", attempt: 2),
+      job_on_ubuntu("test", "failure", attempt: 3),
+      FakeJob { ..job_on_ubuntu("test", attempt: 3), ran_in: 2 },
+    ]
+    Peers.artifacts = [
+      upload(1, "junit-3.8-attempt-1", 1, "A::x- A::y+"),
+      upload(1, "junit-3.12-attempt-1", 1, "A::x+ A::y-"),
+      upload(1, "junit-3.12-attempt-2", 2, "A::x+ A::y+"),
+      upload(1, "junit-3.8-attempt-3", 3, "A::x- A::y+"),
+    ]
+    output = output_with([])
+    reason = "test: another job has the same name, so its platform is unknown"
+    expect not output.contains("A::")
+    expect section_of(output, "Jobs set aside") == [reason, "job/3", reason, "job/4"]
+  })
+}
