@@ -122,3 +122,31 @@ test "healthy tests aren't blamed for bad machines, though later jobs merge the 
   expect flakes.rank(past).is_empty() and failures.find(past).is_empty()
   expect past.set_aside.map(each => each.job.url) == tainted
 }
+
+// A job of a matrix whose values may not be in its name. Its test always has the same result.
+data Version { has_other_name: Bool, has_other_runner: Bool, is_broken: Bool }
+type PartialAttempts = List<[Bool; 3]> where it.size <= 3
+
+test "a test whose result depends only on the version isn't flaky, whichever jobs are rerun" (
+  versions: [Version; 3],
+  before: PartialAttempts,
+  after: PartialAttempts,
+) {
+  looks =
+    versions[..].map(each => ("test{Int(each.has_other_name)}", "os{Int(each.has_other_runner)}"))
+  var plays = List<Played>(), runners = List<Text>(), told_apart = List<Size>()
+  for index, has_run in before[..] + [[true; 3]] + after {
+    for at, version in versions {
+      if not has_run[at] { continue }
+      if looks.count(look => look == looks[at]) == 1 { told_apart.push(plays.size) }
+      plays.push(played(looks[at].0, index + 1, if version.is_broken { "x-" } else { "x+" }))
+      runners.push(looks[at].1)
+    }
+  }
+
+  var record = record_of(run_of(1, "a"), plays)
+  for at, edit job in record.jobs { job.runner = runners[at] }
+  past = history_of([record])
+  expect flakes.rank(past).is_empty()
+  expect past.trials.map(trial => trial.position) == told_apart
+}

@@ -102,11 +102,18 @@ pub fn distrust(job: Job, run_jobs: [Job], tallies: Map<TestId, Tally>) -> Distr
 pub spec fn is_believable(job: Job, run_jobs: [Job], tallies: Map<TestId, Tally>) -> Bool {
   job.ending is :succeeded | :failed | :timed_out
     and not has_mass_failure(tallies)
-    and run_jobs.count(
-      other => other.attempt == job.attempt
+    and has_known_platform(job, run_jobs)
+}
+
+// Throughout its run, this job's name and runner stand for only one job.
+spec fn has_known_platform(job: Job, run_jobs: [Job]) -> Bool {
+  every each in run_jobs {
+    run_jobs.count(
+      other => other.attempt == each.attempt
         and other.name == job.name
         and other.runner == job.runner
     ) <= 1
+  }
 }
 
 pub spec fn ended_in_mass_failure(job: Job, tallies: Map<TestId, Tally>) -> Bool {
