@@ -88,9 +88,9 @@ None. README.md's Limits lists the inputs on which the rules below can't be kept
 - Runs that haven't finished are left out. With `--branch`, GitHub lists at most 1,000 runs,
   finished or not. If that ends the list before `--runs` is met, and the branch has more, the output's
   second line says so. The exit code doesn't change.
-- Canceled jobs are set aside, and so are jobs of one attempt that share a name and a runner. They're
-  listed only if they have a report. A job that GitHub marks as timed out still has its results
-  counted.
+- Canceled jobs are set aside. Once two jobs that ran in one attempt share a name and a runner, so is
+  every job of that name and runner in the run, in earlier attempts too. They're listed only if they
+  have a report. A job that GitHub marks as timed out still has its results counted.
 - A rule pairs an artifact with a job if some choice of texts makes both names. An artifact is covered
   if it fits any left side, where `{attempt}` may be any whole run of digits and `{runner}` any text.
   `{attempt}` is compared as a number, so `01` is attempt 1, but `{shard}` is compared as text.

@@ -157,10 +157,10 @@ they all rely on, are only tested:
   its name, unless that name was uploaded between the two jobs' starts. Keeping such an artifact from
   the job's other attempts is only tested.
 - A job's results count unless it was canceled or unfinished, lost its machine, failed its setup, failed
-  at least 10 and more than half of the tests that it ran, or shares its name and runner with another
-  job that ran in the same attempt. So if just one of two such jobs is rerun, its results do count.
-  Nor do they count if a job of the run with another name was set aside for failing most of its tests,
-  and this one started at or after its end, and failed all of those tests too.
+  at least 10 and more than half of the tests that it ran, or has a name and runner that two jobs
+  shared in any one attempt of its run. Nor do they count if a job of the run with another name was set
+  aside for failing most of its tests, and this one started at or after its end, and failed all of those
+  tests too.
 
 **What's said of a test**
 

@@ -80,10 +80,6 @@ pub fn distrust(job: Job, run_jobs: [Job], tallies: Map<TestId, Tally>) -> Distr
 
   failed = tallies.count((_, tally) => tally.has_failure())
   ran = tallies.count((_, tally) => tally.did_run())
-  namesakes = run_jobs.count(other => {
-    other.attempt == job.attempt and other.name == job.name and other.runner == job.runner
-  })
-
   match job.ending {
     :machine_lost => :machine_lost
     :setup_failed => :setup_failed
@@ -91,13 +87,23 @@ pub fn distrust(job: Job, run_jobs: [Job], tallies: Map<TestId, Tally>) -> Distr
     :unfinished => :unfinished
     :succeeded | :failed | :timed_out => if failed >= min_mass_failures and failed > ran - failed {
       :most_tests_failed
-    } else if namesakes > 1 {
+    } else if shares_its_name(job, run_jobs) {
       :shares_its_name
     } else {
       none
     }
   }
 }
+
+// Once one attempt has run two jobs of a name and runner, any other attempt's could be either.
+fn shares_its_name(job: Job, run_jobs: [Job]) -> Bool {
+  run_jobs.any(each => {
+    is_namesake(each, job)
+      and run_jobs.count(other => other.attempt == each.attempt and is_namesake(other, job)) > 1
+  })
+}
+
+fn is_namesake(a: Job, b: Job) -> Bool { a.name == b.name and a.runner == b.runner }
 
 pub spec fn is_believable(job: Job, run_jobs: [Job], tallies: Map<TestId, Tally>) -> Bool {
   job.ending is :succeeded | :failed | :timed_out
