@@ -15,6 +15,7 @@ pub data FakeRun {
   branch: Text = "main",
   event: Text = "push",
   status: Text = "completed",
+  workflow: Text = "ci.yml",  // the end of its path
 }
 
 // A job that never started is listed with no steps, and perhaps no start time or runner's labels.
@@ -126,9 +127,10 @@ fn FakeGithub.page_of(
 
 fn run_json(id: Int, run: FakeRun) -> Text {
   """
-    \{"id": {id}, "path": ".github/workflows/ci.yml", "event": "{run.event}", "status": "{run.status}",
-     "head_branch": "{run.branch}", "head_sha": "{run.commit}", "html_url": "run/{id}",
-     "repository": \{"full_name": "acme/shop"}, "head_repository": \{"full_name": "acme/shop"}}
+    \{"id": {id}, "path": ".github/workflows/{run.workflow}", "event": "{run.event}",
+     "status": "{run.status}", "head_branch": "{run.branch}", "head_sha": "{run.commit}",
+     "html_url": "run/{id}", "repository": \{"full_name": "acme/shop"},
+     "head_repository": \{"full_name": "acme/shop"}}
     """
 }
 

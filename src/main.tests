@@ -1468,3 +1468,37 @@ test "two jobs of one name aren't compared, though they're rerun singly" {
     expect section_of(output, "Jobs set aside") == [reason, "job/3", reason, "job/4"]
   })
 }
+
+test "workflows whose names differ only after an @ are two platforms" {
+  with_github(() => {
+    have_reports(["A::x-", "A::x+", "A::x-", "A::x+"])
+    for run in 1..=4 {
+      workflow = if run % 2 == 1 { "python@3.8.yml" } else { "python@3.12.yml" }
+      Peers.runs[run] = FakeRun { commit: "commit{(run + 1) / 2}", workflow }
+    }
+
+    expect output_with([]) == """
+      Read 4 runs, with test reports from 4 jobs.
+      No test both passed and failed on the same revision and platform.
+
+      Broken: failed at least twice, and not passed since (1)
+        A::x: failed in 2 jobs
+          main at commit2, python@3.8.yml: test on ubuntu-latest
+            failed job/2
+            failed job/0
+
+      """
+  })
+}
+
+test "a ref after a workflow's file name is left out" {
+  with_github(() => {
+    have_reports(["A::x-", "A::x+"])
+    Peers.runs[1] = FakeRun { commit: "commit1", workflow: "ci.yml@main" }
+    Peers.runs[2] = FakeRun { commit: "commit1", workflow: "ci.yml@refs/heads/main" }
+    expect section_of(output_with([]), "Flaky").first_items(2) == [
+      "A::x: 0s of reruns, 1 flake in 2 results",
+      "main at commit1, ci.yml: test on ubuntu-latest",
+    ]
+  })
+}
