@@ -33,6 +33,32 @@ test "finished runs are read across pages, each once, until there are enough" {
     == "https://api.example/repos/acme/shop/actions/workflows/ci.yml/runs?per_page=100&branch=a%26b&page=2"
 }
 
+table Piece | text: Str {
+  word      | "ci"
+  at        | "@"
+  version   | "3.8"
+  yml       | ".yml"
+  yaml      | ".yaml"
+}
+
+type Pieces = List<Piece> where it.size <= 4
+
+fn spelled(pieces: [Piece]) -> Text { pieces.map(piece => piece.text).join("") }
+
+test "a run's workflow is its whole file name, whatever ref follows it" (
+  stem: Pieces,
+  ref: Pieces?,
+) {
+  // An extension and then an @ would start a ref, so this name has something between them.
+  file = spelled(stem).replace("l@", "l-@") + each(".yml", ".yaml")
+  path = if ref is some(pieces) { "{file}@{spelled(pieces)}" } else { file }
+  var http = web.FakeHttp {
+    replies: [page_of("workflow_runs", [run_json(1).replace("ci.yml", path)])],
+  }
+
+  with Http = edit http { expect shop().runs(1, none, none).runs[0].workflow == file }
+}
+
 // A run was added while the list was read, so one comes twice.
 test "a branch's list is known to be cut, despite a repeat and a last page that counts nothing" {
   items = List.filled_by(999, at => run_json(2000 - at)) + [run_json(1002)]
