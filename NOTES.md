@@ -53,6 +53,8 @@ None. README.md's Limits lists the inputs on which the rules below can't be kept
   unless it has a failure.
 - A platform is the workflow, the job's name and its runner's labels. A matrix value such as `2/4`
   or `shard 2` is left out, so shards are one platform.
+- A workflow is its whole file name. The first `@` that follows `.yml` or `.yaml` starts a ref, which is
+  left out.
 - Jobs that fit a right side with `{shard}`, and differ only in that number, are shards of one
   platform, in every run and with or without reports. A job that's already a shard keeps its platform.
   A job isn't a shard if the right sides could take the number from more than one place in its name,

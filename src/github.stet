@@ -74,8 +74,17 @@ fn ListedRun.run(self) -> Run {
   source = @head_repository?.full_name else "a deleted fork"
   name = @head_branch else "no branch"
   branch = if source == @repository.full_name { name } else { "{source}:{name}" }
-  workflow = @path.cut('@').0.trim_prefix(".github/workflows/")
+  workflow = without_ref(@path).trim_prefix(".github/workflows/")
   Run { id: @id, workflow, event: @event, branch, commit: @head_sha, url: @html_url }
+}
+
+// A ref may follow the file's extension, as in "python@3.8.yml@main".
+fn without_ref(path: Str) -> Str {
+  ends = [".yml", ".yaml"].filter_map(extension => {
+    path.bytes.find_bytes("{extension}@").map(at => at + extension.size)
+  })
+
+  path.first_bytes(ends.min() else path.size)
 }
 
 data ListedJob is Json {
