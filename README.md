@@ -32,6 +32,8 @@ allow that range with `STET_TREAT_AS_PUBLIC=10.1.0.0/16`.
 | 2 | The command line or a setting is wrong |
 | 3 | The findings were printed, but a download failed, so another try may find more |
 
+A download that's cut off twice can be taken for a damaged archive, and exit with 0. See Limits.
+
 ## Asking about just your own tests
 `--test PATTERN` lists only the tests whose whole name fits, in the same case. Give it as often as you
 need. `*` stands for any text, or none, and every other character stands for itself.
@@ -62,7 +64,9 @@ workspace or a cache is counted only in the run that uploaded it first.
 
 A test is listed as stopped only by a *whole* run, in which every shard of the platform delivered its
 reports. **A test runner that quits at its first failure leaves a report that looks whole,** so the
-tests that it didn't reach are listed as stopped. Turn off options such as `pytest -x` to avoid that.
+tests that it didn't reach are listed as stopped. Turn off options such as `pytest -x` to avoid that. A
+job that delivers only one of its reports, or reruns only its failed tests, looks whole too (see Limits).
+
 A report with a failure that names no test, as from a class's setup, is treated as one that's cut off:
 its named cases count, and it's listed as missing.
 
@@ -96,9 +100,13 @@ that fits a right side and ran, but has no report and wasn't set aside. If no ar
 line at the top of the output says so.
 
 ## Limits
+**Which reports count, and for which job**
 - **Stale reports.** Files with no timestamp aren't compared between runs, so a stale one can still make
   a failing test flaky. So can one whose bytes have changed, or whose first upload wasn't read, because
   its run is outside `--runs`, `--branch` or `--workflow`, or its artifact is gone or listed as missing.
+- **Equal files with no timestamp** count only once in a run, unless their jobs ran side by side. The
+  later job's is dropped and isn't listed, even on another platform, so its tests can look stopped, or a
+  flake can be missed. Have the runner write a `timestamp`.
 - **A merged report can count a flake twice,** once for the job that ran the test and once for the job
   that merged it. Leave it out with an `--artifact` that fits only the others, such as `'junit-?'`, and
   give no `--source` rule that covers it. A merging job is set aside only if it started after a job in
@@ -107,6 +115,8 @@ line at the top of the output says so.
 - **With no rule, the best-fitting name wins.** The `junit-linux` of a job called `test` goes to
   `build (linux)`. A matrix is only known by the values in parentheses, so a late `junit` from
   `Test on linux` can go to `Test on windows` for still running, as one shard's can go to another.
+- **A runner in a report's name doesn't break a tie.** If two jobs named `test` run at once on two
+  runners, both reports are refused. Use `--source 'junit-{runner}: test'`.
 - **Rules are trusted, and apply to every workflow and run that's read.** A `{shard}` on a number that
   is really a version makes two platforms one, and can make a test look flaky. If workflows use one
   name differently, read each by itself with `--workflow`. A rule can't tell jobs apart if they all
@@ -118,15 +128,65 @@ line at the top of the output says so.
   attempt's, the lost machine's own can still count for the rerun. A late report from a job that was
   canceled, or in which most tests failed, can also count for the next attempt. A rule only prevents
   that if it has `{attempt}`, or if it has `{runner}` and the rerun is on another runner.
-- **Shards** are named as in `test (1/2)` or `test (shard 1)`, or by a rule's `{shard}`. Without a rule,
-  `test (1, 2)` isn't one, so a test that moves from it to `test (2, 2)` is listed as stopped. Nor is it
-  with `test (*{shard}*)`, where either number could be the shard.
 - **A platform that never has a report** gets no warning unless its job fits a rule's right side, since
   it looks like a job that runs no tests.
+- **A job that delivers only one of its reports** looks whole, even with a rule for each. The other's
+  tests are listed as stopped, and nothing as missing. Upload all of a job's files in one artifact.
+- **ISO-8859-1** is read as UTF-8, with no warning. `accepts[é]` and `accepts[ü]` become one name, which
+  can be unclear when one is broken, and which `--test` only fits with a `*`. Write reports in UTF-8.
+- **An archive with Zip64 sizes** is called too large, or else damaged, however small it is. Raising
+  `--max-report-mb` doesn't help.
+
+**Platforms and revisions**
+- **Shards** are named as in `test (1/2)` or `test (shard 1)`, or by a rule's `{shard}`. Without a rule,
+  `test (1, 2)` isn't one, so a test that moves from it to `test (2, 2)` is listed as stopped. Nor is it
+  with `test (*{shard}*)`, where either number could be the shard. The same goes for `test (Shard 1)`,
+  with a capital, and for a matrix that calls another workflow, as in `ci (linux, 1/2) / test` or
+  `ci (linux) / test (1/2)`. A flake across such jobs is missed too. Give a rule with `{shard}`.
+- **Two tests with one name, in different shards,** can be called flaky if no attempt that's read has
+  results from both shards, as when one was lost and rerun alone. Read more runs, or rename one test.
+- **Two jobs with one name and runner** are taken for one if they never ran in the same attempt. Put the
+  matrix values in the job's name.
+- **A runner's label that's new for each job or run** makes each a platform of its own. A passing rerun
+  is then never a flake, and each failure stays under "Failed once". Use labels that don't change.
+- **With `on: [push, pull_request]`,** a branch's two kinds of run follow one another. A test that fails
+  in every pull request run can go unmentioned, or have only "Failed once", and one that only main has
+  can look stopped. Run the workflow on just one of the two events for each branch.
+
+**What's said of a test**
+- **A rerun of only the failed tests** makes its run whole. If the first attempt's report is gone or
+  incomplete, the tests that neither has are listed as stopped. Put the attempt in the artifact's name,
+  so that it's kept, or rerun every test.
+- **"Most of its tests" goes by only the files that count.** A job can be set aside when its passes are
+  in a file that was carried over, or when it reruns only the failed tests. Its broken tests and flakes
+  are then missed, so look at the jobs that are set aside.
+- **`--test` doesn't say that a chosen test failed in a job that was set aside.** Follow that job's link.
+- **"No test both passed and failed"** leaves out jobs that were set aside. On older revisions, it also
+  leaves out a pass in another shard of a name that has run in two shards at once.
+- **A deleted test stays broken,** and is listed as stopped too, until its failures are outside `--runs`.
+- **Rerun time can be too low or too high.** Nobody is charged for the attempt after a canceled one. A
+  flake is charged for jobs that first ran in its rerun, such as a deploy that would have run anyway. A
+  failure that names no test takes no share, so the job's failed tests get it all.
+
+**Servers, time and memory**
 - **`--branch`** reaches only the latest 1,000 runs. The output's second line says if that cut it short.
+- **Some rate limits aren't waited out.** A secondary limit that's a 403 with no `retry-after` loses the
+  runs that meet it, and the message blames the token. The three waits can also run out too soon, if the
+  API's clock is behind or it says `retry-after: 0`. Storage's 429 gets only 14 s. The exit code is then
+  3, or 1 if the runs weren't listed. Try again later, or with fewer `--runs`.
+- **"The server's list of workflow_runs repeats"** ends the program if 100 new runs arrive while it's
+  listing them, as they can during a rate limit's wait. Try again.
+- **A transfer with no length that's cut off twice** is listed as damaged. The exit code is 0, though
+  another try may read it.
+- **Each failed download takes 14 s,** and a run's reports wait in turn. With storage unreachable, 100
+  runs took three minutes, and the output wrongly asks about `--artifact`. Try `--runs 1` first.
+- **Many runs of one commit are slow** if tests keep failing in them. 1,000 took two minutes, and 500
+  took 24 s. Lower `--runs`.
 - **Memory.** `--max-report-mb` holds each run's test names, so a very large matrix may need it raised.
   It doesn't hold the whole history, or the number of results. Eight runs are read at once, and every
   different name is kept to the end. One run with 200 MB of names took 0.6 GB, and eight took 4.4 GB.
+  Parsing takes more: a 248 KB archive of deeply nested tags, which any pull request can upload,
+  took 4.2 GB. Lowering `--max-report-mb` lowers that in proportion.
 
 ## What's proved and what's tested
 The rules below are proved, except where they say otherwise. None rules out a crash. These jobs, which
@@ -189,7 +249,8 @@ Only the results that count are judged here.
   it was downloaded, all of its XML files were unpacked, and none was found to be cut off. Choosing
   the artifacts, noticing damage and giving the right reason are only tested.
 - If a file that was read has a failure that names no test, its job has a missing result that says so.
-  That attempt is then not complete, so it can't make a run whole. Which failure is named is only tested.
+  That attempt is then not complete, so it can't make a run whole. Which failure is named is only
+  tested.
 - The test names that are kept from a run's reports fit within `--max-report-mb` together. Which
   artifacts get the room is only tested.
 - A job with no report is listed as missing if its results would count, and either another such job on

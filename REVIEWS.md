@@ -1,4 +1,6 @@
 # Reviews
+Bugs 1 and 2 of the first review, and 1 to 3 of the second, have been fixed since. For the other bugs and
+the questions, the owner chose to keep the behavior, which README.md's Limits describes.
 
 ## 2027-01-07, at 3bf3217
 The built program was run against a fake GitHub on the loopback address, and never GitHub itself.
