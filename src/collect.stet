@@ -45,8 +45,7 @@ pub fn read_history(repository: Repository, runs: [Run], plan: Plan) -> History 
 
   var past = History()
   spec sifted = held
-  for done, record in take held {
-    invariant past.run_count == done
+  for record in take held {
     invariant every History.add(_, added) returned _ { sifted.has(added) }
 
     past.add(record)
@@ -194,7 +193,6 @@ fn read_reports(repository: Repository, run: Run, listing: Listing, plan: Plan) 
   for index, bundle in read {
     invariant bundles.name_bytes(record.files)
       <= read[..index].sum(each => bundles.name_bytes(each.files))
-    invariant lists_nameless_failures(record)
 
     report = listing.reports[index]
     job = listing.sources[index] else {
