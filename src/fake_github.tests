@@ -12,7 +12,8 @@ fn time_at(minute: Int, second: Int = 0) -> Text {
 
 pub data FakeRun {
   commit: Text,
-  branch: Text = "main",
+  branch: Text? = "main",
+  repository: Text? = "acme/shop",  // the one that has the branch
   event: Text = "push",
   status: Text = "completed",
   workflow: Text = "ci.yml",  // the end of its path
@@ -27,12 +28,14 @@ pub data FakeJob {
   run: Int,
   name: Text,
   attempt: Int,
-  ending: Text,
+  ending: Text?,  // its conclusion and its one step's, or "lost" for a failure in no step
   ran_in: Int? = none,
   start: Start = :started,
   delay: Int = 0,
   minutes: Int = 10,
-  runner: Text = "x64",
+  labels: List<Text> = ["x64"],
+  step: Text = "Test",
+  has_url: Bool = true,
 }
 
 pub data FakeArtifact {
@@ -45,6 +48,7 @@ pub data FakeArtifact {
   has_time: Bool = true,
   is_expired: Bool = false,
   listed_from: Moment = Moment.epoch(),
+  cut_downloads: Size = 0,  // Storage gives only the first 40 bytes, this many times.
 }
 
 pub fn upload(run: Int, name: Str, attempt: Int, cases: Str) -> FakeArtifact {
@@ -59,14 +63,15 @@ pub shared type FakeGithub {
   pub storage_url: Text = "",
   pub broken_path: Text? = none,  // The API answers 500 to a path that ends with this.
   pub page_size: Size = 4,
+  pub downloads: List<Int> = [],  // the position of each artifact that storage was asked for
 }
 
 pub FakeGithub is Peers {
-  fn respond(self, request: PeerRequest) -> FakeResponse {
+  fn respond(edit self, request: PeerRequest) -> FakeResponse {
     expect request.route[0] == "GET"
     if request.peer == "storage" {
       expect not request.header_text.contains(token)
-      return FakeResponse { binary_body: @artifacts[number(request.route[1])].archive }
+      return @download(number(request.route[1]))
     }
 
     if request.header("authorization") != "Bearer {token}" { return FakeResponse { status: 401 } }
@@ -75,12 +80,9 @@ pub FakeGithub is Peers {
     }
 
     match request.route {
-      [_, "repos", "acme", "shop", "actions", "runs"] => {
-        ids = Set.of(@jobs.map(job => job.run)).keys().sorted().reversed()
-        items = ids.map(id => run_json(id, @runs.get(id) else FakeRun { commit: "commit{id}" }))
-        limit = if request.query.has("branch") { 1000 } else { items.size }
-        @page_of(request, "workflow_runs", items, limit)
-      }
+      [_, "repos", "acme", "shop", "actions", "runs"] => @list_runs(request, none)
+      [_, "repos", "acme", "shop", "actions", "workflows", file, "runs"] =>
+        @list_runs(request, file)
       [_, "repos", "acme", "shop", "actions", "runs", run, "jobs"] => {
         expect request.query.get("filter") == "all"
         var items = List<Text>()
@@ -108,6 +110,24 @@ pub FakeGithub is Peers {
   }
 }
 
+fn FakeGithub.download(edit self, id: Int) -> FakeResponse {
+  @downloads.push(id)
+  artifact = @artifacts[id]
+  is_cut = @downloads.count(each => each == id) <= artifact.cut_downloads
+  FakeResponse { binary_body: if is_cut { copy artifact.archive[..40] } else { artifact.archive } }
+}
+
+fn FakeGithub.list_runs(self, request: PeerRequest, workflow: Text?) -> FakeResponse {
+  var items = List<Text>()
+  for id in reverse Set.of(@jobs.map(job => job.run)).keys().sorted() {
+    run = @runs.get(id) else FakeRun { commit: "commit{id}" }
+    if workflow is none or workflow == run.workflow { items.push(run_json(id, run)) }
+  }
+
+  limit = if request.query.has("branch") { 1000 } else { items.size }
+  @page_of(request, "workflow_runs", items, limit)
+}
+
 fn number(text: Str) -> Int { text.to_int() else panic("an id or a page is a number") }
 
 // Only the first `limit` items are listed, but all are counted.
@@ -126,29 +146,30 @@ fn FakeGithub.page_of(
 }
 
 fn run_json(id: Int, run: FakeRun) -> Text {
+  head = run.repository.map(name => "\{\"full_name\": \"{name}\"}") else "null"
   """
     \{"id": {id}, "path": ".github/workflows/{run.workflow}", "event": "{run.event}",
-     "status": "{run.status}", "head_branch": "{run.branch}", "head_sha": "{run.commit}",
-     "html_url": "run/{id}", "repository": \{"full_name": "acme/shop"},
-     "head_repository": \{"full_name": "acme/shop"}}
+     "status": "{run.status}", "head_branch": {quoted(run.branch)}, "head_sha": "{run.commit}",
+     "html_url": "run/{id}", "repository": \{"full_name": "acme/shop"}, "head_repository": {head}}
     """
 }
 
 fn job_json(id: Int, job: FakeJob) -> Text {
   start = 60 * (job.ran_in else job.attempt) + job.delay
-  conclusion = if job.ending == "lost" { "failure" } else { job.ending }
-  started_at = if job.start == :no_time { "null" } else { "\"{time_at(start)}\"" }
-  labels = if job.start == :no_labels { "" } else { "\"{job.runner}\"" }
+  conclusion: Text? = if job.ending == "lost" { "failure" } else { job.ending }
+  started_at: Text? = if job.start == :no_time { none } else { time_at(start) }
+  labels = if job.start == :no_labels { "" } else { job.labels.map(each => quoted(each)).join(",") }
+  url: Text? = if job.has_url { "job/{id}" } else { none }
   step = if job.start == :started {
-    "\{\"name\": \"Test\", \"conclusion\": \"{job.ending}\"}"
+    "\{\"name\": \"{job.step}\", \"conclusion\": {quoted(job.ending)}}"
   } else {
     ""
   }
 
   """
-    \{"id": {id}, "name": "{job.name}", "run_attempt": {job.attempt}, "conclusion": "{conclusion}",
-     "started_at": {started_at}, "completed_at": "{time_at(start + job.minutes)}", "labels": [{labels}],
-     "steps": [{step}], "html_url": "job/{id}"}
+    \{"id": {id}, "name": "{job.name}", "run_attempt": {job.attempt}, "labels": [{labels}],
+     "started_at": {quoted(started_at)}, "completed_at": "{time_at(start + job.minutes)}",
+     "conclusion": {quoted(conclusion)}, "steps": [{step}], "html_url": {quoted(url)}}
     """
 }
 
@@ -156,6 +177,8 @@ fn artifact_json(id: Int, artifact: FakeArtifact) -> Text {
   time = time_at(60 * artifact.attempt + artifact.minute, artifact.second)
   """
     \{"id": {id}, "name": "{artifact.name}", "expired": {artifact.is_expired},
-     "created_at": {if artifact.has_time { "\"{time}\"" } else { "null" }}}
+     "created_at": {quoted(if artifact.has_time { time } else { none })}}
     """
 }
+
+fn quoted(text: Text?) -> Text { text.map(each => "\"{each}\"") else "null" }

@@ -704,7 +704,7 @@ test "each artifact takes what room is left, in order of upload and then of id" 
 }
 
 fn job_on_ubuntu(name: Str, ending: Str = "success", attempt: Int = 1, run: Int = 1) -> FakeJob {
-  FakeJob { run, name, attempt, ending, runner: "ubuntu-latest" }
+  FakeJob { run, name, attempt, ending, labels: ["ubuntu-latest"] }
 }
 
 fn output_with(sources: [Str], options: Str = "") -> Text {
@@ -792,7 +792,7 @@ test "a run isn't whole if a rule refuses one of its reports" {
 
 test "a rule tells namesakes apart by their runners" {
   with_github(() => {
-    on_windows = FakeJob { ..job_on_ubuntu("test", "failure"), runner: "windows-latest" }
+    on_windows = FakeJob { ..job_on_ubuntu("test", "failure"), labels: ["windows-latest"] }
     Peers.jobs = [job_on_ubuntu("test"), on_windows]
     Peers.artifacts = [
       upload(1, "out-ubuntu-latest", 1, "a+"),
@@ -1500,5 +1500,148 @@ test "a ref after a workflow's file name is left out" {
       "A::x: 0s of reruns, 1 flake in 2 results",
       "main at commit1, ci.yml: test on ubuntu-latest",
     ]
+  })
+}
+
+test "--workflow reads only that workflow's runs" {
+  with_github(() => {
+    have_reports(["T::a-", "T::b-"], "failure")
+    Peers.runs[2] = FakeRun { commit: "commit2", workflow: "night.yml" }
+    expect outline_of(output_with([], "--workflow ci.yml")) == """
+      Read 1 run, with test reports from 1 job.
+      No test both passed and failed on the same revision and platform.
+
+      Failed once, and not run since (1)
+        T::a: failed in 1 job
+      """
+  })
+}
+
+test "with no --artifact, only the artifacts that are named as test reports are downloaded" {
+  with_github(() => {
+    Peers.jobs = [job_on_ubuntu("test", "failure")]
+    Peers.artifacts = [
+      upload(1, "JUnit", 1, "T::a-"),
+      upload(1, "Test_Results", 1, "T::b-"),
+      upload(1, "my-test-report", 1, "T::c-"),
+      upload(1, "testresults", 1, "T::d-"),
+      upload(1, "coverage", 1, "T::e-"),
+    ]
+    expect outline_of(output_with([])) == """
+      Read 1 run, with test reports from 1 job.
+      No test both passed and failed on the same revision and platform.
+
+      Failed once, and not run since (3)
+        T::a: failed in 1 job
+        T::b: failed in 1 job
+        T::c: failed in 1 job
+      """
+    expect Peers.downloads == [0, 1, 2]
+  })
+}
+
+test "a merge queue's run is the same revision as a push of its commit, and a manual run isn't" {
+  with_github(() => {
+    have_reports(["T::a-", "T::a+"])
+    Peers.jobs[0].ending = "failure"
+    Peers.runs[2] = FakeRun { commit: "commit1", event: "merge_group" }
+    expect outline_of(output_with([])) == """
+      Read 2 runs, with test reports from 2 jobs.
+
+      Flaky, by the rerun time that they caused (1)
+        T::a: 0s of reruns, 1 flake in 2 results
+      """
+
+    Peers.runs[2].event = "workflow_dispatch"
+    expect output_with([]) == """
+      Read 2 runs, with test reports from 2 jobs.
+      No test both passed and failed on the same revision and platform.
+
+      """
+  })
+}
+
+test "a job is set aside if it failed its setup or hasn't finished, and not if it's neutral" {
+  with_github(() => {
+    have_reports(["T::a-", "T::b-", "T::c-", "T::d-"], "failure")
+    Peers.jobs[0].step = "Initialize containers"
+    Peers.jobs[1].ending = "startup_failure"
+    Peers.jobs[2].ending = none
+    Peers.jobs[3].ending = "neutral"
+    expect output_with([]) == """
+      Read 4 runs, with test reports from 1 job.
+      No test both passed and failed on the same revision and platform.
+
+      Failed once, and not run since (1)
+        T::d: failed in 1 job
+          main at commit4, ci.yml: test on ubuntu-latest
+            failed job/3
+
+      Jobs set aside (3)
+        test: it hasn't finished
+            job/2
+        test: the machine couldn't be set up
+            job/1
+        test: the machine couldn't be set up
+            job/0
+
+      """
+  })
+}
+
+test "a job counts though its fork, branch, runner and page aren't known" {
+  with_github(() => {
+    have_reports(["T::a-"], "failure")
+    Peers.runs[1] = FakeRun { commit: "commit1", branch: none, repository: none }
+    Peers.jobs[0].labels = []
+    Peers.jobs[0].has_url = false
+    expect section_of(output_with([]), "Failed once") == [
+      "T::a: failed in 1 job",
+      "a deleted fork:no branch at commit1, ci.yml: test on a runner group",
+      "failed run/1/attempts/1",
+    ]
+  })
+}
+
+test "a shared name gives way to a job's own mass failure as its reason, but not to a repeated one" {
+  with_github(() => {
+    Peers.jobs = ["test", "test", "merge", "merge"].map(name => job_on_ubuntu(name))
+    Peers.jobs.push(job_on_ubuntu("test", "failure", attempt: 2))
+    Peers.jobs.push(FakeJob { ..job_on_ubuntu("merge", attempt: 2), delay: 11 })
+    merged = "{shard_cases(1, "-")} {shard_cases(2, "+")} {shard_cases(3, "+")}"
+    Peers.artifacts = [
+      upload(1, "junit-attempt-2", 2, shard_cases(1, "-")),
+      FakeArtifact { ..upload(1, "junit-merge-attempt-2", 2, merged), minute: 20 },
+    ]
+    expect outline_of(output_with([])) == """
+      Read 1 run, with test reports from 0 jobs.
+      There are no results to judge. Does --artifact match the reports' names?
+
+      Jobs set aside (2)
+        test: most of its tests failed at once
+        merge: another job has the same name, so its platform is unknown
+      """
+  })
+}
+
+test "an archive that arrives damaged is asked for just once more" {
+  (cut_downloads, heading, entry) = each(
+    (1, "Failed once, and not run since", "T::a: failed in 1 job"),
+    (99, "Missing results, which don't count as passes", "junit: the archive is damaged"),
+  )
+  with_github(() => {
+    have_reports(["T::a-"], "failure")
+    Peers.artifacts[0].cut_downloads = cut_downloads
+    expect outline_of(output_with([])).cut_text("\n\n").1 == "{heading} (1)\n  {entry}"
+    expect Peers.downloads == [0, 0]
+  })
+}
+
+test "output that's lost to a full disk is an error" {
+  with_github(() => {
+    have_reports(["T::a-"], "failure")
+    Stdout.flush.answer_next(:failed(:full))
+    run = run_command("acme/shop")
+    expect run.exit_code == 1 and run.stderr.starts_with("flaky: the output is incomplete: ")
   })
 }
