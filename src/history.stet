@@ -1,8 +1,8 @@
 // Gathers the results of many runs, test by test.
 import ./builds { Job, Platform, Revision, Run }
-import ./carry_over
 import ./junit { Case, TestId }
-import ./records { Gap, Reading, Route, RunRecord }
+import ./readings { Reading, RunReading }
+import ./records { Gap, Route, RunRecord }
 import ./reruns
 import ./results { Distrust, Tally }
 import ./sightings { Sighting }
@@ -88,152 +88,62 @@ spec fn ran_to_its_end(trials: [Trial], at: Size) -> Bool {
 pub fn History.new() -> History { History {} }
 
 pub fn History.add(edit self, record: RunRecord) {
-  // What was there is left as it was.
-  claim (old @trials).is_prefix_of(@trials) and (old @cases).is_prefix_of(@cases)
-  claim every at in 0..old @trials.size { @whole.has(at) == (old @whole).has(at) }
+  spec this_run = RunReading(record)
+  claim keeps_the_past(old self, self) and @run_count == old @run_count + 1
+  claim are_trials_of(this_run, @trials, @cases, old @trials.size)
+  claim are_whole_just_where(this_run, @trials, @whole, old @trials.size)
+  claim accounts_for_jobs(this_run, @set_aside)
 
-  // Each new trial is a different job of this run. It has the cases of that job's own files,
-  // without those that were carried over.
-  claim are_from(
-    record,
-    carry_over.originals(record.jobs, record.files),
-    @trials,
-    @cases,
-    old @trials.size,
-  )
-
-  // A job becomes a trial just when it can be believed.
-  claim every index, reading in record.readings(carry_over.originals(record.jobs, record.files)) {
-    (reading.distrust is none) == has_trial(@trials, old @trials.size, index)
-  }
-
-  // No gap is lost, and a trial is marked as having a gap just if it has one.
-  claim (old @read_gaps).is_prefix_of(@read_gaps)
+  // No gap is lost.
   claim every gap in record.gaps { @read_gaps.has(gap) }
-  claim every gap in all_gaps_of(record) { @read_gaps.has(gap) }
-  claim have_own_gaps(all_gaps_of(record), @trials, old @trials.size)
-  claim @run_count == old @run_count + 1
+  claim every gap in this_run.gaps { @read_gaps.has(gap) }
 
-  // A job is listed as set aside if that leaves out a report, or if its machine failed.
-  claim (old @set_aside).is_prefix_of(@set_aside)
-  claim every index, reading in record.readings(carry_over.originals(record.jobs, record.files)) {
-    is_accounted_for(@set_aside, record.jobs[index], reading)
-  }
-
-  // Each new trial has its own job's charge, and all have no more than the later attempts took.
-  claim have_charges(@trials, old @trials.size, reruns.charges(record.jobs))
+  // The new trials are charged no more than the later attempts took.
   claim charged_ms(@trials) <= charged_ms(old @trials) + reruns.spent_ms(record.jobs)
 
-  // A run is never taken as whole where a job, started or not, has no attempt that delivered.
-  claim every at in @whole {
-    (old @whole).has(at) or every slot in record.slots_on(@trials[at].platform) {
-      has_delivered(record, slot.name, @trials[at].platform)
-    }
-  }
-
-  // It's taken as whole just where each of them has a complete attempt, and only once.
-  claim every at in @whole {
-    kept = carry_over.originals(record.jobs, record.files)
-    read = record.readings(kept)
-    missing = record.all_gaps(kept, read)
-    platform = @trials[at].platform
-    (old @whole).has(at)
-      or whole_runs.are_filled(record.jobs, read, missing, record.slots_on(platform), platform)
-  }
-
-  claim every index, job in record.jobs {
-    kept = carry_over.originals(record.jobs, record.files)
-    read = record.readings(kept)
-    missing = record.all_gaps(kept, read)
-    platform = record.run.platform_of(job)
-    if whole_runs.is_complete(record.jobs, read, missing, index)
-        and whole_runs.are_filled(record.jobs, read, missing, record.slots_on(platform), platform) {
-      any at in @whole { at >= old @trials.size and @trials[at].platform == platform }
-    }
-  }
-
-  claim every a in @whole {
-    every b in @whole {
-      if old @trials.size <= a < b { @trials[a].platform != @trials[b].platform }
-    }
-  }
-
-  counted = carry_over.originals(record.jobs, record.files)
-  readings = record.readings(counted)
-  gaps = record.all_gaps(counted, readings)
-  whole = whole_runs.find(record, readings, gaps)
-  charges = reruns.charges(record.jobs)
-  prove every at in whole {
-    platform = record.run.platform_of(record.jobs[at])
-    every slot in record.slots_on(platform) { has_delivered(record, slot.name, platform) }
-  } by {
-    platform = record.run.platform_of(record.jobs[at])
-    filled_slots_delivered(record, counted, readings, gaps, record.slots_on(platform), platform)
-  }
-
-  @run_count += 1
-  @read_gaps.extend(gaps)
+  run = RunReading(record)
+  first = @trials.size
+  @add_trials(run)
+  @mark_whole(run, first)
+  @set_aside.append(jobs_to_list(run))
+  @read_gaps.extend(run.gaps)
   @used_rules.extend(record.used_rules)
   for route in record.routes { @routes.increment(route) }
+  @run_count += 1
+}
+
+// Adds a trial for each job that can be believed.
+fn History.add_trials(edit self, run: RunReading) {
+  claim (old @trials).is_prefix_of(@trials) and (old @cases).is_prefix_of(@cases)
+  claim are_trials_of(run, @trials, @cases, old @trials.size)
+  claim charged_ms(@trials) <= charged_ms(old @trials) + reruns.spent_ms(run.record.jobs)
+
+  charges = reruns.charges(run.record.jobs)
   spec first = @trials.size
-  for index, job in record.jobs {
+  for index, reading in run.readings {
     invariant (old @trials).is_prefix_of(@trials) and (old @cases).is_prefix_of(@cases)
     invariant every at in first..@trials.size { @trials[at].position < index }
     invariant charged_ms(@trials) <= charged_ms(old @trials) + charges[..index].sum()
-    invariant have_charges(@trials, first, charges)
-    invariant are_from(record, counted, @trials, @cases, first)
+    invariant are_from(run, charges, @trials, @cases, first)
     invariant every done in 0..index {
-      (readings[done].distrust is none) == has_trial(@trials, first, done)
+      (run.readings[done].distrust is none) == has_trial(@trials, first, done)
     }
 
-    invariant every at in @whole {
-      (old @whole).has(at) or (at >= first and whole.has(@trials[at].position))
-    }
-
-    invariant @read_gaps == old @read_gaps + gaps and @run_count == old @run_count + 1
-    invariant have_own_gaps(gaps, @trials, first)
-    invariant (old @set_aside).is_prefix_of(@set_aside)
-    invariant every done in 0..index {
-      is_accounted_for(@set_aside, record.jobs[done], readings[done])
-    }
-
-    invariant every at in 0..first { @whole.has(at) == (old @whole).has(at) }
-    invariant every at in first..@trials.size { @whole.has(at) == whole.has(@trials[at].position) }
-
-    reading = readings[index]
-    if reading.distrust is some(reason) {
-      if reading.has_report or reason.is_machine_failure {
-        @set_aside.push(SetAside { job, reason })
-      }
-
-      continue
-    }
+    if reading.distrust is not none { continue }
 
     trial = Trial {
-      run: record.run,
-      job,
+      run: run.record.run,
+      job: run.record.jobs[index],
       position: index,
-      revision: record.run.revision(),
-      platform: record.run.platform_of(job),
+      revision: run.record.run.revision(),
+      platform: run.platform_of(index),
       has_report: reading.has_report,
-      has_gap: gaps.any(gap => gap.job == index),
+      has_gap: run.gaps.any(gap => gap.job == index),
       failed_tests: reading.tallies.count((_, tally) => tally.has_failure()),
       rerun_ms: charges[index],
     }
 
-    @add_trial(
-      trial,
-      reading.tallies,
-      proof_only(records.cases_from(counted, index)),
-      whole.has(index),
-    )
-  }
-
-  prove every position in whole { has_trial(@trials, first, position) }
-  prove every position in whole {
-    any at in @whole {
-      at >= first and @trials[at].platform == record.run.platform_of(record.jobs[position])
-    }
+    @add_trial(trial, reading.tallies, proof_only(readings.cases_from(run.counted, index)))
   }
 }
 
@@ -242,7 +152,6 @@ fn History.add_trial(
   trial: Trial,
   tallies: Map<TestId, Tally>,
   cases: ProofOnly<List<Case>>,
-  is_whole: Bool,
 ) {
   proved require results.are_tallies_of(tallies, cases)
   proved require not results.has_mass_failure(tallies)
@@ -250,99 +159,130 @@ fn History.add_trial(
   proved require trial.job.ending is not :machine_lost | :setup_failed
   proved require trial.revision == trial.run.revision()
     and trial.platform == trial.run.platform_of(trial.job)
-  proved require if is_whole {
-    trial.has_report and trial.job.ending is :succeeded | :failed
-  }
 
   claim @trials == old @trials + [trial] and @cases == old @cases + [cases]
-  claim @whole == if is_whole { old @whole + [old @trials.size] } else { old @whole }
-  claim @read_gaps == old @read_gaps
-    and @set_aside == old @set_aside
-    and @run_count == old @run_count
 
   sightings.add(edit @sightings, @trials.size, tallies)
   proof sightings.stay_just(old @sightings, @sightings, @cases, tallies, cases)
   proof sightings.none_in_new_trial(old @sightings, @trials.size)
-  if is_whole { @whole.push(@trials.size) }
   @trials.push(trial)
   @cases = proof_only(@cases + [cases])
 }
 
+// Marks a trial on each platform that the run is whole for. Its trials begin at `first`.
+fn History.mark_whole(edit self, run: RunReading, first: Size) {
+  proved require are_trials_of(run, @trials, @cases, first)
+  proved require every at in @whole { at < first }
+  claim every at in 0..first { @whole.has(at) == (old @whole).has(at) }
+  claim are_whole_just_where(run, @trials, @whole, first)
+
+  whole = whole_runs.find(run)
+  for next in first..@trials.size {
+    invariant every at: Size {
+      @whole.has(at)
+        == ((old @whole).has(at) or (first <= at < next and whole.has(@trials[at].position)))
+    }
+
+    if whole.has(@trials[next].position) { @whole.push(next) }
+  }
+
+  prove every position in whole { has_trial(@trials, first, position) }
+  prove every position in whole {
+    any at in @whole {
+      at >= first and @trials[at].platform == run.platform_of(position)
+    }
+  }
+}
+
+// A job is listed as set aside if that leaves out a report, or if its machine failed.
+fn jobs_to_list(run: RunReading) -> List<SetAside> {
+  claim accounts_for_jobs(run, result)
+
+  var listed = List<SetAside>()
+  for index, reading in run.readings {
+    reason = reading.distrust else continue
+    if reading.has_report or reason.is_machine_failure {
+      listed.push(SetAside { job: run.record.jobs[index], reason })
+    }
+  }
+
+  listed
+}
+
+// What was there is left as it was.
+spec fn keeps_the_past(before: History, after: History) -> Bool {
+  before.trials.is_prefix_of(after.trials)
+    and before.cases.is_prefix_of(after.cases)
+    and before.read_gaps.is_prefix_of(after.read_gaps)
+    and before.set_aside.is_prefix_of(after.set_aside)
+    and every at in 0..before.trials.size { after.whole.has(at) == before.whole.has(at) }
+}
+
+// The trials from `first` on are just the run's jobs that can be believed.
+spec fn are_trials_of(run: RunReading, trials: [Trial], cases: [List<Case>], first: Size) -> Bool {
+  are_from(run, reruns.charges(run.record.jobs), trials, cases, first)
+    and every index, reading in run.readings {
+      (reading.distrust is none) == has_trial(trials, first, index)
+    }
+}
+
+// Each trial from `first` on is a different job of the run, with that job's own charge and gaps. It
+// has the cases of that job's own files, without those that were carried over.
 spec fn are_from(
-  record: RunRecord,
-  counted: [carry_over.ReportFile],
+  run: RunReading,
+  charges: [Int],
   trials: [Trial],
   cases: [List<Case>],
   first: Size,
 ) -> Bool {
   every at in first..trials.size {
     trial = trials[at]
-    trial.run == record.run
-      and record.jobs.get(trial.position) == trial.job
-      and trial.has_report == (any file in counted { file.job == trial.position })
+    trial.run == run.record.run
+      and run.record.jobs.get(trial.position) == trial.job
+      and charges.get(trial.position) == trial.rerun_ms
+      and trial.has_gap == (any gap in run.gaps { gap.job == trial.position })
+      and trial.has_report == (any file in run.counted { file.job == trial.position })
       and at < cases.size
-      and cases[at] == records.cases_from(counted, trial.position)
+      and cases[at] == readings.cases_from(run.counted, trial.position)
       and every earlier in first..at { trials[earlier].position != trial.position }
   }
 }
-
-spec fn all_gaps_of(record: RunRecord) -> [Gap] {
-  kept = carry_over.originals(record.jobs, record.files)
-  record.all_gaps(kept, record.readings(kept))
-}
-
-spec fn have_own_gaps(gaps: [Gap], trials: [Trial], first: Size) -> Bool {
-  every at in first..trials.size {
-    trials[at].has_gap == any gap in gaps { gap.job == trials[at].position }
-  }
-}
-
-spec fn is_accounted_for(set_aside: [SetAside], job: Job, reading: Reading) -> Bool {
-  reason = reading.distrust else return true
-  if reading.has_report or reason is :machine_lost | :setup_failed | :most_tests_failed {
-    set_aside.has(SetAside { job, reason })
-  } else {
-    true
-  }
-}
-
-spec fn have_charges(trials: [Trial], first: Size, charges: [Int]) -> Bool {
-  every at in first..trials.size { charges.get(trials[at].position) == trials[at].rerun_ms }
-}
-
-pub spec fn charged_ms(trials: [Trial]) -> Int { trials.sum(trial => trial.rerun_ms) }
 
 spec fn has_trial(trials: [Trial], first: Size, position: Int) -> Bool {
   any at in first..trials.size { trials[at].position == position }
 }
 
-spec fn has_delivered(record: RunRecord, name: Text, platform: Platform) -> Bool {
-  any index, job in record.jobs {
-    job.name == name
-      and job.runner == platform.runner
-      and job.ending is :succeeded | :failed
-      and (any file in record.files { file.job == index })
-      and every gap in record.gaps { gap.job is some(other) and other != index }
+// Of the trials from `first` on, `whole` has one on each platform that the run is whole for, and no
+// others.
+spec fn are_whole_just_where(run: RunReading, trials: [Trial], whole: [Size], first: Size) -> Bool {
+  (every at in whole {
+    at < first or (at < trials.size and whole_runs.is_whole_for(run, trials[at].platform))
+  })
+    and (every index in 0..run.readings.size {
+      platform = run.platform_of(index)
+      if whole_runs.is_complete(run, index) and whole_runs.is_whole_for(run, platform) {
+        any at in whole {
+          first <= at < trials.size and trials[at].platform == platform
+        }
+      }
+    })
+    and every a in whole {
+      every b in whole {
+        if first <= a < b < trials.size { trials[a].platform != trials[b].platform }
+      }
+    }
+}
+
+spec fn accounts_for_jobs(run: RunReading, set_aside: [SetAside]) -> Bool {
+  every index, reading in run.readings {
+    if reading.distrust is some(reason)
+        and (reading.has_report or reason is :machine_lost | :setup_failed | :most_tests_failed) {
+      set_aside.has(SetAside { job: run.record.jobs[index], reason })
+    }
   }
 }
 
-proof fn filled_slots_delivered(
-  record: RunRecord,
-  counted: [carry_over.ReportFile],
-  readings: [Reading],
-  gaps: [Gap],
-  slots: [builds.Slot],
-  platform: Platform,
-) {
-  require every file in counted { record.files.has(file) }
-  require every gap in record.gaps { gaps.has(gap) }
-  require every index, reading in readings {
-    records.is_reading_of(record, counted, index, reading)
-  }
-
-  require whole_runs.are_filled(record.jobs, readings, gaps, slots, platform)
-  claim every slot in slots { has_delivered(record, slot.name, platform) }
-}
+pub spec fn charged_ms(trials: [Trial]) -> Int { trials.sum(trial => trial.rerun_ms) }
 
 // Returns all that's known to be missing. A job should have a report if a rule says so, or if its
 // platform ever has one.

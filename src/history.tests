@@ -1,3 +1,4 @@
+import ./carry_over
 import ./failures
 import ./fixtures { Played, history_of, minute, played, record_of, run_of, test_named }
 import ./flakes

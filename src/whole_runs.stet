@@ -1,33 +1,26 @@
 // Decides where a run is whole, so that a test with no result there really didn't run.
-import ./builds { Job, Platform, Slot }
-import ./records { Gap, Reading, RunRecord }
+import ./builds { Platform, Slot }
+import ./readings { RunReading }
 
 // For each platform that the run is whole for, returns the position of its last complete job there.
-pub fn find(record: RunRecord, readings: [Reading], gaps: [Gap]) -> List<Size> {
-  require readings.size == record.jobs.size
-  claim every at in result { is_complete(record.jobs, readings, gaps, at) }
+pub fn find(run: RunReading) -> List<Size> {
   claim every at in result {
-    platform = record.run.platform_of(record.jobs[at])
-    are_filled(record.jobs, readings, gaps, record.slots_on(platform), platform)
+    is_complete(run, at) and is_whole_for(run, run.platform_of(at))
   }
 
   // No platform is missed, and none is given twice.
-  claim every index, job in record.jobs {
-    platform = record.run.platform_of(job)
-    if is_complete(record.jobs, readings, gaps, index)
-        and are_filled(record.jobs, readings, gaps, record.slots_on(platform), platform) {
-      any at in result { record.run.platform_of(record.jobs[at]) == platform }
+  claim every index in 0..run.readings.size {
+    if is_complete(run, index) and is_whole_for(run, run.platform_of(index)) {
+      any at in result { run.platform_of(at) == run.platform_of(index) }
     }
   }
 
   claim every a in result {
-    every b in result {
-      a == b or record.run.platform_of(record.jobs[a]) != record.run.platform_of(record.jobs[b])
-    }
+    every b in result { a == b or run.platform_of(a) != run.platform_of(b) }
   }
 
-  platforms = record.jobs.map(job => record.run.platform_of(job))
-  complete = complete_jobs(record.jobs, readings, gaps)
+  platforms = List.filled_by(run.readings.size, at => run.platform_of(at))
+  complete = complete_jobs(run)
   by_platform = complete.group_by(at => platforms[at])
   var found = List<Size>()
   for platform, there in by_platform {
@@ -38,15 +31,14 @@ pub fn find(record: RunRecord, readings: [Reading], gaps: [Gap]) -> List<Size> {
 
     invariant every at in complete {
       if not _rest.has(platforms[at]) {
-        are_filled(record.jobs, readings, gaps, record.slots_on(platforms[at]), platforms[at])
-          == any other in found { platforms[other] == platforms[at] }
+        is_whole_for(run, platforms[at]) == any other in found { platforms[other] == platforms[at] }
       }
     }
 
     prove every at in there { complete.has(at) and platforms[at] == platform }
-    expected = record.slots_on(platform)
-    if is_whole(record.jobs, readings, gaps, expected, platform) {
-      found.push(there.max_by(at => record.jobs[at].attempt) else panic("a group is never empty"))
+    if fills_every_slot(run, platform) {
+      last = there.max_by(at => run.record.jobs[at].attempt)
+      found.push(last else panic("a group is never empty"))
     }
   }
 
@@ -54,105 +46,74 @@ pub fn find(record: RunRecord, readings: [Reading], gaps: [Gap]) -> List<Size> {
 }
 
 // Returns the positions of the jobs that lack no results.
-fn complete_jobs(jobs: [Job], readings: [Reading], gaps: [Gap]) -> List<Size> {
-  require readings.size == jobs.size
-  claim every at in result { is_complete(jobs, readings, gaps, at) }
-  claim every at in 0..jobs.size {
-    if is_complete(jobs, readings, gaps, at) { result.has(at) }
+fn complete_jobs(run: RunReading) -> List<Size> {
+  claim every at in result { is_complete(run, at) }
+  claim every at in 0..run.readings.size {
+    if is_complete(run, at) { result.has(at) }
   }
 
   var complete = List<Size>()
-  for index in 0..jobs.size {
-    if lacks_nothing(jobs, readings, gaps, index) { complete.push(index) }
+  for index in 0..run.readings.size {
+    if lacks_nothing(run, index) { complete.push(index) }
   }
 
   complete
 }
 
-fn lacks_nothing(jobs: [Job], readings: [Reading], gaps: [Gap], at: Size) -> Bool {
-  require at < jobs.size, at < readings.size
-  claim result == is_complete(jobs, readings, gaps, at)
+fn lacks_nothing(run: RunReading, at: Size) -> Bool {
+  require at < run.readings.size
+  claim result == is_complete(run, at)
 
   // A report that matches no job could be this one's.
-  has_gap = gaps.any(gap => gap.job is none or gap.job == at)
-  is_counted = readings[at].has_report and readings[at].distrust is none
-  is_counted and not has_gap and jobs[at].ending != :timed_out
+  has_gap = run.gaps.any(gap => gap.job is none or gap.job == at)
+  is_counted = run.readings[at].has_report and run.readings[at].distrust is none
+  is_counted and not has_gap and run.record.jobs[at].ending != :timed_out
 }
 
-// `expected` has all that the run was meant to do on the platform.
-fn is_whole(
-  jobs: [Job],
-  readings: [Reading],
-  gaps: [Gap],
-  expected: [Slot],
-  platform: Platform,
-) -> Bool {
-  require readings.size == jobs.size
-  claim result == are_filled(jobs, readings, gaps, expected, platform)
+fn fills_every_slot(run: RunReading, platform: Platform) -> Bool {
+  claim result == is_whole_for(run, platform)
 
+  expected = run.record.slots_on(platform)
   expected.all(slot => {
-    has_complete_attempt(jobs, readings, gaps, slot.name, platform)
-      and not has_namesake(slot, expected)
+    has_complete_attempt(run, slot.name, platform) and not has_namesake(slot, expected)
   })
 }
 
-fn has_complete_attempt(
-  jobs: [Job],
-  readings: [Reading],
-  gaps: [Gap],
-  name: Text,
-  platform: Platform,
-) -> Bool {
-  require readings.size == jobs.size
-  claim result == is_filled(jobs, readings, gaps, name, platform)
+fn has_complete_attempt(run: RunReading, name: Text, platform: Platform) -> Bool {
+  claim result == is_filled(run, name, platform)
 
-  for at, job in jobs {
-    if job.name == name
-        and job.runner == platform.runner
-        and lacks_nothing(jobs, readings, gaps, at) {
-      return true
-    }
+  for at, job in run.record.jobs {
+    if job.name == name and job.runner == platform.runner and lacks_nothing(run, at) { return true }
   }
 
   false
 }
 
-pub spec fn is_complete(jobs: [Job], readings: [Reading], gaps: [Gap], at: Int) -> Bool {
-  0 <= at < jobs.size
-    and at < readings.size
-    and readings[at].has_report
-    and readings[at].distrust is none
-    and jobs[at].ending != :timed_out
-    and every gap in gaps { gap.job is some(other) and other != at }
-}
-
-pub spec fn is_filled(
-  jobs: [Job],
-  readings: [Reading],
-  gaps: [Gap],
-  name: Text,
-  platform: Platform,
-) -> Bool {
-  any index, job in jobs {
-    job.name == name and job.runner == platform.runner and is_complete(jobs, readings, gaps, index)
-  }
-}
-
-// Each job that was expected has a complete attempt, and no two of one attempt are alike.
-pub spec fn are_filled(
-  jobs: [Job],
-  readings: [Reading],
-  gaps: [Gap],
-  expected: [Slot],
-  platform: Platform,
-) -> Bool {
-  every slot in expected {
-    is_filled(jobs, readings, gaps, slot.name, platform)
-      and (slot.runner is none or expected.count(other => other == slot) <= 1)
-  }
-}
-
 // If two jobs share a name and a runner, there's no telling which of them a later attempt reran.
 fn has_namesake(slot: Slot, slots: [Slot]) -> Bool {
   slot.runner is not none and slots.count(other => other == slot) > 1
+}
+
+pub spec fn is_complete(run: RunReading, at: Int) -> Bool {
+  0 <= at < run.readings.size
+    and run.readings[at].has_report
+    and run.readings[at].distrust is none
+    and run.record.jobs[at].ending != :timed_out
+    and every gap in run.gaps { gap.job is some(other) and other != at }
+}
+
+spec fn is_filled(run: RunReading, name: Text, platform: Platform) -> Bool {
+  any index, job in run.record.jobs {
+    job.name == name and job.runner == platform.runner and is_complete(run, index)
+  }
+}
+
+// Each job that was expected, started or not, has a complete attempt, and no two of one attempt are
+// alike.
+pub spec fn is_whole_for(run: RunReading, platform: Platform) -> Bool {
+  expected = run.record.slots_on(platform)
+  every slot in expected {
+    is_filled(run, slot.name, platform)
+      and (slot.runner is none or expected.count(other => other == slot) <= 1)
+  }
 }
