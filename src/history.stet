@@ -1,7 +1,7 @@
 // Gathers the results of many runs, test by test.
 import ./builds { Job, Platform, Revision, Run }
 import ./junit { Case, TestId }
-import ./readings { Reading, RunReading }
+import ./readings { RunReading }
 import ./records { Gap, Route, RunRecord }
 import ./reruns
 import ./results { Distrust, Tally }
@@ -126,14 +126,14 @@ fn History.add_trials(edit self, run: RunReading) {
     invariant charged_ms(@trials) <= charged_ms(old @trials) + charges[..index].sum()
     invariant are_from(run, charges, @trials, @cases, first)
     invariant every done in 0..index {
-      (run.readings[done].distrust is none) == has_trial(@trials, first, done)
+      (run.distrust[done] is none) == has_trial(@trials, first, done)
     }
 
-    if reading.distrust is not none { continue }
+    if run.distrust[index] is not none { continue }
 
     trial = Trial {
       run: run.record.run,
-      job: run.record.jobs[index],
+      job: reading.job,
       position: index,
       revision: run.record.run.revision(),
       platform: run.platform_of(index),
@@ -189,7 +189,7 @@ fn History.mark_whole(edit self, run: RunReading, first: Size) {
   prove every position in whole { has_trial(@trials, first, position) }
   prove every position in whole {
     any at in @whole {
-      at >= first and @trials[at].platform == run.platform_of(position)
+      first <= at < @trials.size and @trials[at].position == position
     }
   }
 }
@@ -200,9 +200,9 @@ fn jobs_to_list(run: RunReading) -> List<SetAside> {
 
   var listed = List<SetAside>()
   for index, reading in run.readings {
-    reason = reading.distrust else continue
+    reason = run.distrust[index] else continue
     if reading.has_report or reason.is_machine_failure {
-      listed.push(SetAside { job: run.record.jobs[index], reason })
+      listed.push(SetAside { job: reading.job, reason })
     }
   }
 
@@ -221,9 +221,7 @@ spec fn keeps_the_past(before: History, after: History) -> Bool {
 // The trials from `first` on are just the run's jobs that can be believed.
 spec fn are_trials_of(run: RunReading, trials: [Trial], cases: [List<Case>], first: Size) -> Bool {
   are_from(run, reruns.charges(run.record.jobs), trials, cases, first)
-    and every index, reading in run.readings {
-      (reading.distrust is none) == has_trial(trials, first, index)
-    }
+    and every index, reason in run.distrust { (reason is none) == has_trial(trials, first, index) }
 }
 
 // Each trial from `first` on is a different job of the run, with that job's own charge and gaps. It
@@ -275,7 +273,7 @@ spec fn are_whole_just_where(run: RunReading, trials: [Trial], whole: [Size], fi
 
 spec fn accounts_for_jobs(run: RunReading, set_aside: [SetAside]) -> Bool {
   every index, reading in run.readings {
-    if reading.distrust is some(reason)
+    if run.distrust[index] is some(reason)
         and (reading.has_report or reason is :machine_lost | :setup_failed | :most_tests_failed) {
       set_aside.has(SetAside { job: run.record.jobs[index], reason })
     }

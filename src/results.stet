@@ -1,4 +1,4 @@
-// Adds up what one job's reports say, and decides whether the job can be believed.
+// Adds up what one job's reports say, and decides which of a run's jobs can be believed.
 import ./builds { Job }
 import ./junit { Case, Status, TestId }
 
@@ -59,6 +59,9 @@ spec fn count_of(cases: [Case], test: TestId, status: Status) -> Int {
   cases.count(case => case.test == test and case.status == status)
 }
 
+// What one job's own reports say.
+pub data Reading { job: Job, has_report: Bool, tallies: Map<TestId, Tally> }
+
 // Why a job's results say nothing about any one test.
 pub table Distrust  | is_machine_failure: Bool | description: Str {
   machine_lost      | true                     | "the machine was lost"
@@ -73,57 +76,115 @@ pub table Distrust  | is_machine_failure: Bool | description: Str {
 // With fewer failures than this, a small suite's tests may well be at fault themselves.
 const min_mass_failures = 10
 
-pub fn distrust(job: Job, run_jobs: [Job], tallies: Map<TestId, Tally>) -> Distrust? {
-  claim if job.ending is :machine_lost | :setup_failed { result is not none }
-  claim (result is none) == is_believable(job, run_jobs, tallies)
-  claim (result == :most_tests_failed) == ended_in_mass_failure(job, tallies)
-
-  failed = tallies.count((_, tally) => tally.has_failure())
-  ran = tallies.count((_, tally) => tally.did_run())
-  match job.ending {
-    :machine_lost => :machine_lost
-    :setup_failed => :setup_failed
-    :canceled => :canceled  // Runners report the test that was interrupted as a failure.
-    :unfinished => :unfinished
-    :succeeded | :failed | :timed_out => if failed >= min_mass_failures and failed > ran - failed {
-      :most_tests_failed
-    } else if shares_its_name(job, run_jobs) {
-      :shares_its_name
-    } else {
-      none
-    }
+// Returns why each of a run's jobs is set aside, or none for one that counts.
+pub fn distrust(readings: [Reading]) -> List<Distrust?> {
+  claim result.size == readings.size
+  claim every at, reason in result { (reason is none) == is_believable(readings[at], readings) }
+  claim every at, reason in result {
+    (reason == :most_tests_failed) == ended_in_mass_failure(readings[at])
   }
+
+  failed_most = readings.map(reading => reading.has_failed_most())
+  List.filled_by(readings.size, at => reason_for(at, readings, failed_most))
+}
+
+// Where several reasons apply, the first one here is given.
+fn reason_for(at: Size, readings: [Reading], failed_most: [Bool]) -> Distrust? {
+  require at < readings.size, failed_most.size == readings.size
+  proved require every index, each in readings { failed_most[index] == ended_in_mass_failure(each) }
+  claim (result is none) == is_believable(readings[at], readings)
+  claim (result == :most_tests_failed) == failed_most[at]
+
+  reading = readings[at]
+  match reading.job.ending {
+    :machine_lost => return :machine_lost
+    :setup_failed => return :setup_failed
+    :canceled => return :canceled  // Runners report the test that was interrupted as a failure.
+    :unfinished => return :unfinished
+    :succeeded | :failed | :timed_out => {}
+  }
+
+  if failed_most[at] { return :most_tests_failed }
+  if shares_its_name(reading.job, readings) { return :shares_its_name }
+  for index, earlier in readings {
+    if failed_most[index] and reading.repeats(earlier) { return :repeats_failures }
+  }
+
+  none
+}
+
+// True if the job ran its tests, and most of them failed.
+fn Reading.has_failed_most(self) -> Bool {
+  claim result == ended_in_mass_failure(self)
+
+  failed = @tallies.count((_, tally) => tally.has_failure())
+  ran = @tallies.count((_, tally) => tally.did_run())
+  @job.ending is :succeeded | :failed | :timed_out
+    and failed >= min_mass_failures
+    and failed > ran - failed
 }
 
 // Once one attempt has run two jobs of a name and runner, any other attempt's could be either.
-fn shares_its_name(job: Job, run_jobs: [Job]) -> Bool {
-  run_jobs.any(each => {
-    is_namesake(each, job)
-      and run_jobs.count(other => other.attempt == each.attempt and is_namesake(other, job)) > 1
+fn shares_its_name(job: Job, readings: [Reading]) -> Bool {
+  claim result == not has_known_platform(job, readings)
+
+  readings.any(each => {
+    is_namesake(each.job, job)
+      and readings.count(other => {
+        other.job.attempt == each.job.attempt and is_namesake(other.job, job)
+      }) > 1
   })
 }
 
 fn is_namesake(a: Job, b: Job) -> Bool { a.name == b.name and a.runner == b.runner }
 
-pub spec fn is_believable(job: Job, run_jobs: [Job], tallies: Map<TestId, Tally>) -> Bool {
-  job.ending is :succeeded | :failed | :timed_out
-    and not has_mass_failure(tallies)
-    and has_known_platform(job, run_jobs)
+// Nothing says which jobs only merge others' reports. So a job is taken to have merged another's if
+// it came afterwards and has all of its failures, unless it's that job's own rerun.
+fn Reading.repeats(self, earlier: Reading) -> Bool {
+  claim result == has_failures_after(self, earlier)
+
+  earlier.job.name != @job.name
+    and earlier.job.finished is some(end)
+    and end <= @job.started
+    and earlier.tallies.all((test, tally) => {
+      not tally.has_failure() or (@tallies.get(test) is some(own) and own.has_failure())
+    })
+}
+
+// True just if the job's results count. A bad machine's failures don't come back in a later job.
+pub spec fn is_believable(reading: Reading, readings: [Reading]) -> Bool {
+  reading.job.ending is :succeeded | :failed | :timed_out
+    and not has_mass_failure(reading.tallies)
+    and has_known_platform(reading.job, readings)
+    and not any earlier in readings {
+      ended_in_mass_failure(earlier) and has_failures_after(reading, earlier)
+    }
 }
 
 // Throughout its run, this job's name and runner stand for only one job.
-spec fn has_known_platform(job: Job, run_jobs: [Job]) -> Bool {
-  every each in run_jobs {
-    run_jobs.count(
-      other => other.attempt == each.attempt
-        and other.name == job.name
-        and other.runner == job.runner
+spec fn has_known_platform(job: Job, readings: [Reading]) -> Bool {
+  every each in readings {
+    readings.count(
+      other => other.job.attempt == each.job.attempt
+        and other.job.name == job.name
+        and other.job.runner == job.runner
     ) <= 1
   }
 }
 
-pub spec fn ended_in_mass_failure(job: Job, tallies: Map<TestId, Tally>) -> Bool {
-  job.ending is :succeeded | :failed | :timed_out and has_mass_failure(tallies)
+spec fn has_failures_after(later: Reading, earlier: Reading) -> Bool {
+  earlier.job.name != later.job.name
+    and earlier.job.finished is some(end)
+    and end <= later.job.started
+    and every test, tally in earlier.tallies {
+      if tally.failures > 0 {
+        later.tallies.get(test) is some(again) and again.failures > 0
+      }
+    }
+}
+
+pub spec fn ended_in_mass_failure(reading: Reading) -> Bool {
+  reading.job.ending is :succeeded | :failed | :timed_out and has_mass_failure(reading.tallies)
 }
 
 pub spec fn has_mass_failure(tallies: Map<TestId, Tally>) -> Bool {

@@ -17,7 +17,7 @@ fn distrust_of(ending: builds.Ending, failed: Size, passed: Size, skipped: Size)
   job = job_of("test", 1, 0, 5, ending)
   marks = "-".repeat(failed) + "+".repeat(passed) + "?".repeat(skipped)
   words = List.filled_by(marks.size, index => "t{index}{Char(marks[index])}").join(" ")
-  distrust(job, [job], tally_cases(cases_of(words)))
+  distrust([Reading { job, has_report: true, tallies: tally_cases(cases_of(words)) }])[0]
 }
 
 test distrust_of {
@@ -31,9 +31,12 @@ test distrust_of {
   :setup_failed, 0, 0, 0  => :setup_failed
 }
 
+fn distrust_of_first(jobs: [Job]) -> Distrust? {
+  distrust(jobs.map(job => Reading { job, has_report: false, tallies: Map() }))[0]
+}
+
 test "jobs that can't be told apart aren't compared" {
   job = job_of("test", 1, 0, 5)
-  expect distrust(job, [job, job_of("test", 1, 1, 6)], Map()) == :shares_its_name
-  expect distrust(job, [job, Job { ..job, runner: "windows" }, job_of("test", 2, 7, 9)], Map())
-    is none
+  expect distrust_of_first([job, job_of("test", 1, 1, 6)]) == :shares_its_name
+  expect distrust_of_first([job, Job { ..job, runner: "windows" }, job_of("test", 2, 7, 9)]) is none
 }

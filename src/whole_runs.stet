@@ -66,7 +66,7 @@ fn lacks_nothing(run: RunReading, at: Size) -> Bool {
 
   // A report that matches no job could be this one's.
   has_gap = run.gaps.any(gap => gap.job is none or gap.job == at)
-  is_counted = run.readings[at].has_report and run.readings[at].distrust is none
+  is_counted = run.readings[at].has_report and run.distrust[at] is none
   is_counted and not has_gap and run.record.jobs[at].ending != :timed_out
 }
 
@@ -97,7 +97,7 @@ fn has_namesake(slot: Slot, slots: [Slot]) -> Bool {
 pub spec fn is_complete(run: RunReading, at: Int) -> Bool {
   0 <= at < run.readings.size
     and run.readings[at].has_report
-    and run.readings[at].distrust is none
+    and run.distrust[at] is none
     and run.record.jobs[at].ending != :timed_out
     and every gap in run.gaps { gap.job is some(other) and other != at }
 }
