@@ -1,7 +1,7 @@
 // Reads a JUnit XML report, as pytest, Maven, Gradle, Jest, GoogleTest and most others write it.
 import ./xml
 
-// `group` is the test's class, or its suite if it has no class.
+// `group` is the test's class, or else the name of the element around it, which is usually a suite.
 pub data TestId { group: Text, name: Text }
 
 pub fn TestId.label(self) -> Text {
@@ -99,10 +99,9 @@ fn read_suites(
           continue
         }
 
-        group = if class.is_empty() { enclosing.last()?.name else "" } else { class }
-        test = TestId { group, name }
-        if test.size() > room { fail TooLarge {} }
-        room -= test.size()
+        // Any element around a test may be all that tells it from another of its name.
+        test = TestId { group: group_of(class, enclosing.last()), name }
+        take_room(edit room, test.size())
         report.cases.push(Frozen.of(Outcome { test, status }))
       }
       :open(element) => {
@@ -121,11 +120,19 @@ fn read_suites(
 fn Report.note_nameless_failure(edit self, class: Str, enclosing: [Enclosing], edit room: Int) {
   if @nameless_failure is not none { return }
 
-  suite = enclosing.last_where(each => each.is_suite)?.name else ""
-  group: Text = if class.is_empty() { suite } else { class }
-  if group.size > room { fail TooLarge {} }
-  room -= group.size
+  // This name only tells the reader where to look, so it passes over elements that aren't suites.
+  group = group_of(class, enclosing.last_where(each => each.is_suite))
+  take_room(edit room, group.size)
   @nameless_failure = group
+}
+
+fn group_of(class: Str, fallback: read Enclosing?) -> Text {
+  if class.is_empty() { fallback?.name else "" } else { class }
+}
+
+fn take_room(edit room: Int, size: Int) {
+  if size > room { fail TooLarge {} }
+  room -= size
 }
 
 // Reads to the end of a <testcase>.

@@ -114,3 +114,9 @@ test "in any wide encoding, a report is read in full or says that it wasn't" {
 
   expect parse(encode(text, unit_size, each(false, true))) == expected
 }
+
+test "with no class, a test goes by the element around it, and a nameless failure by its suite" {
+  cases = `<testcase name="a"/><testcase><error/></testcase>`
+  document = "<testsuite name='Suite'><group name='Inner'>{cases}</group></testsuite>"
+  expect summary(document) == "Inner::a passed" and parse(document)?.nameless_failure == "Suite"
+}
