@@ -203,7 +203,7 @@ fn read_reports(repository: Repository, run: Run, listing: Listing, plan: Plan) 
     }
 
     url = listing.jobs[job].url
-    gaps = bundle.problems().map(problem => Gap { subject: report.name, url, problem, job })
+    gaps = bundle.problems.map(problem => Gap { subject: report.name, url, problem, job })
     record.gaps.append(gaps)
     record.files.extend(bundle.files)
   }
@@ -228,7 +228,7 @@ fn read_bundles(repository: Repository, listing: Listing, plan: Plan) -> List<Bu
     (listing.reports[index].uploaded else Moment.epoch(), listing.reports[index].id)
   })
 
-  var read = List.filled(listing.reports.size, Bundle {}), room = plan.max_bytes
+  var read = List.filled(listing.reports.size, Bundle()), room = plan.max_bytes
   for done, index in oldest_first {
     // What has been kept and the room that's left never add up to more than the limit.
     invariant read.sum(bundle => bundles.name_bytes(bundle.files)) + room <= plan.max_bytes
@@ -255,7 +255,7 @@ spec fn is_accounted_for(record: RunRecord, report: Artifact, source: Size?) -> 
     or any read_bundle(_, artifact, job, _, _) returned bundle {
       artifact == report
         and source == job
-        and bundle.problem is none
+        and bundle.problems.is_empty()
         and every file in bundle.files { record.files.has(file) }
     }
 }
@@ -283,7 +283,7 @@ fn read_bundle(
 ) -> Bundle {
   claim every file in result.files { file.job == job }
   claim bundles.name_bytes(result.files) <= room
-  claim if result.problem is none {
+  claim if bundles.lacks_no_file(result) {
     any Repository.download(_, wanted, _) returned :archive(archive) {
       wanted == artifact and any bundles.read(opened, _, _, _, _) returned bundle {
         opened == archive and bundle == result
@@ -294,7 +294,7 @@ fn read_bundle(
   bundle = download_bundle(repository, artifact, job, plan, room)
 
   // A transfer that's cut off can look complete, until the archive is opened.
-  if bundle.problem == :damaged and bundle.files.is_empty() {
+  if bundle.problems.has(:damaged) and bundle.files.is_empty() {
     return download_bundle(repository, artifact, job, plan, room)
   }
 
@@ -310,13 +310,13 @@ fn download_bundle(
 ) -> Bundle {
   download = repository.download(artifact, plan.max_bytes) catch e {
     Log.line("flaky: can't download artifact {artifact.id}: {e}")
-    return Bundle { problem: :unavailable }
+    return Bundle(unread: :unavailable)
   }
 
   uploaded = artifact.uploaded else panic("a report with no time is matched to no job")
   match download {
     :archive(archive) => bundles.read(archive, job, uploaded, plan.max_bytes, room)
-    :expired => Bundle { problem: :expired }
-    :too_large => Bundle { problem: :too_large }
+    :expired => Bundle(unread: :expired)
+    :too_large => Bundle(unread: :too_large)
   }
 }
