@@ -7,6 +7,7 @@ import ./bundles { Bundle }
 import ./github { Repository }
 import ./history { History }
 import ./junit { Case }
+import ./pairing
 import ./records { Gap, Problem, Route, RunRecord }
 import ./rules { Rule }
 import ./stale
@@ -196,7 +197,7 @@ fn read_reports(repository: Repository, run: Run, listing: Listing, plan: Plan) 
 
     report = listing.reports[index]
     job = listing.sources[index] else {
-      fits_no_job = artifacts.fits_no_job(report, listing.jobs, plan.rules)
+      fits_no_job = pairing.fits_no_job(report, listing.jobs, plan.rules)
       refusal: Problem = if fits_no_job { :no_job_fits } else { :unmatched }
       record.gaps.push(Gap { subject: report.name, url: run.url, problem: refusal })
       continue
