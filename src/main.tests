@@ -2,9 +2,12 @@
 import server/scenarios { CommandResult, Peers, peer_address, run_command, set_peer, wait }
 import ./fake_github { FakeArtifact, FakeGithub, FakeJob, FakeRun, Start, upload }
 import ./fixtures { junit_of, zip_of }
+import ./printed {
+  Stopped, missing_in, opening_of, outline_of, section_of, stopped_in, unreported, untold,
+}
 import ./stale_model { Uploads }
 import ./stopped_model { DrawnRuns }
-import ./stories { Fate, Play, Stopped, play, section_of, stopped_in }
+import ./stories { Fate, Play, play }
 
 with scenarios
 
@@ -69,6 +72,18 @@ fn with_github(token: Str = fake_github.token, scene: fn()) {
   scenarios.run(main, autostart: false, settings: variables, scene)
 }
 
+// Runs the command on acme/shop, and expects it to succeed with no complaint.
+fn output_of(options: Str = "") -> Text {
+  run = run_command("acme/shop {options}")
+  expect run.exit_code == 0 and run.stderr == ""
+  run.stdout
+}
+
+// Gives the option once for each value.
+fn repeated(option: Str, values: [Str]) -> Text {
+  values.map(value => "{option} '{value}'").join(" ")
+}
+
 test "a history is sorted into flaky tests, broken tests and failed machines" {
   with_github(() => {
     expect run_command("acme/shop") == CommandResult { stdout: shop_summary }
@@ -77,11 +92,10 @@ test "a history is sorted into flaky tests, broken tests and failed machines" {
 
 test "options choose the runs and the artifacts" {
   with_github(() => {
-    expect run_command("acme/shop --runs 1").stdout
+    expect output_of("--runs 1")
       .starts_with("Read 1 run, with test reports from 2 jobs.\nNo test both")
-    expect run_command("acme/shop --artifact *-Windows --artifact examples*").stdout
-      .contains("from 4 jobs")
-    expect run_command("acme/shop --artifact other").stdout.contains("no results to judge")
+    expect output_of("--artifact *-Windows --artifact examples*").contains("from 4 jobs")
+    expect output_of("--artifact other").contains("no results to judge")
   })
 }
 
@@ -111,7 +125,7 @@ fn finish_late_job(delay: Duration) {
 test "a late report is waited for" {
   with_github(() => {
     finish_late_job(40s)
-    expect run_command("acme/shop").stdout.contains("pays: 10m 00s of reruns")
+    expect output_of().contains("pays: 10m 00s of reruns")
   })
 }
 
@@ -119,14 +133,14 @@ test "a late report is waited for, though its job has delivered another" {
   with_github(() => {
     finish_late_job(40s)
     Peers.artifacts.push(upload(1, "junit-docs", 9, "links+"))
-    expect run_command("acme/shop").stdout.contains("pays: 10m 00s of reruns")
+    expect output_of().contains("pays: 10m 00s of reruns")
   })
 }
 
 test "a report that's later than --wait is missing, though its job succeeded" {
   with_github(() => {
     finish_late_job(40s)
-    output = run_command("acme/shop --wait 20s").stdout
+    output = output_of("--wait 20s")
     expect output.contains("Failed once") and not output.contains("Flaky")
     expect output.contains("test: no new report was uploaded")
   })
@@ -144,14 +158,9 @@ test "a report that a rerun uploads again is counted once" {
     failure = upload(1, "junit", 1, "pays-")
     Peers.jobs = [1, 2].map(attempt => FakeJob { run: 1, name: "test", attempt, ending: "failure" })
     Peers.artifacts = [failure, FakeArtifact { ..failure, attempt: 2 }]
-    output = run_command("acme/shop").stdout
+    output = output_of()
     expect output.contains("pays: failed in 1 job\n") and not output.contains("Broken")
   })
-}
-
-// Each entry of the section on missing results, with its link.
-fn missing_in(output: Str) -> List<Text> {
-  section_of(output, "Missing results").chunks(2).map(entry => entry.join(" at "))
 }
 
 test "a pass that's left over from another run doesn't make a test flaky, if it has a timestamp" {
@@ -165,7 +174,7 @@ test "a pass that's left over from another run doesn't make a test flaky, if it 
     archive = zip_of([("junit.xml", junit_of("a+ b+", stamp))])
     pass = FakeArtifact { run: 1, name: "junit", attempt: 1, archive }
     Peers.artifacts = [pass, FakeArtifact { ..pass, run: 2 }, upload(2, "junit", 2, "a- b+")]
-    output = run_command("acme/shop").stdout
+    output = output_of()
     if stamp == "" {
       expect output.contains("from 3 jobs.\n\nFlaky") and missing_in(output) == []
     } else {
@@ -189,7 +198,7 @@ test "an old run's rerun doesn't count a newer run's report" {
       pass,
       FakeArtifact { ..pass, run: 1, attempt: 2 },
     ]
-    expect run_command("acme/shop").stdout == """
+    expect output_of() == """
       Read 2 runs, with test reports from 2 jobs.
       No test both passed and failed on the same revision and platform.
 
@@ -210,7 +219,7 @@ test "a job's other files still count, and the tests of its stale one haven't st
       FakeArtifact { run, name: "junit", attempt: 1, archive }
     })
 
-    output = run_command("acme/shop").stdout
+    output = output_of()
     expect stopped_in(output) == [] and output.contains("b: failed in 1 job\n")
     expect missing_in(output) == ["test: a report was carried over from another run at job/1"]
   })
@@ -221,7 +230,7 @@ test "a report with a timestamp counts once, in the run that uploaded it first" 
   with_github(() => {
     Peers.jobs = model.jobs()
     Peers.artifacts = model.artifacts()
-    output = run_command("acme/shop --top 100").stdout
+    output = output_of("--top 100")
     flaky = section_of(output, "Flaky")
     for file, test in stale_model.tests {
       counted = flaky.find_where(line => line.starts_with(test))
@@ -259,7 +268,7 @@ test "a pass that can't be read doesn't make a test flaky" {
 test "a report that could be from either of two jobs is listed, and not counted" {
   with_github(() => {
     Peers.artifacts = [upload(2, "junit", 1, "pays-"), upload(2, "junit", 2, "pays+")]
-    output = run_command("acme/shop").stdout
+    output = output_of()
     expect output.contains("from 0 jobs") and output.contains("junit: can't tell which job")
   })
 }
@@ -275,7 +284,7 @@ test "a late report from one platform doesn't make a test flaky on another" {
       upload(1, "junit-linux-debug", 1, "pays-"),
       upload(1, "junit-linux", 2, "pays+"),
     ]
-    output = run_command("acme/shop").stdout
+    output = output_of()
     expect output.contains("from 2 jobs.\nNo test both") and output.contains("Failed once")
   })
 }
@@ -291,7 +300,7 @@ test "a late report that names no platform doesn't go to the one that's still ru
       FakeArtifact { ..upload(1, "junit", 1, "a+"), minute: 11 },
       upload(1, "junit-windows", 2, "a-"),
     ]
-    output = run_command("acme/shop").stdout
+    output = output_of()
     expect section_of(output, "Flaky") == []
     expect section_of(output, "Failed once").first_items(2)
       == ["a: failed in 1 job", "main at commit1, ci.yml: test (windows) on x64"]
@@ -311,7 +320,7 @@ test "a lost machine's late report doesn't count for its rerun" {
       FakeArtifact { ..upload(1, name, 1, "a-"), minute: 65 },
       upload(1, "junit-attempt-3", 3, "a+"),
     ]
-    output = run_command("acme/shop").stdout
+    output = output_of()
     expect output.contains("from 1 job.\nNo test both")
     expect section_of(output, "Jobs set aside") == ["test: the machine was lost", "job/0"]
 
@@ -335,8 +344,7 @@ test "waiting for a runner isn't rerun time" {
     ]
     Peers.artifacts = [upload(1, "junit-linux", 1, "a-"), upload(1, "junit-linux", 2, "a+")]
     time = if start == :started { "24h 10m" } else { "10m 00s" }
-    expect section_of(run_command("acme/shop").stdout, "Flaky").first()
-      == "a: {time} of reruns, 1 flake in 2 results"
+    expect section_of(output_of(), "Flaky").first() == "a: {time} of reruns, 1 flake in 2 results"
   })
 }
 
@@ -406,17 +414,14 @@ test "with no GITHUB_API_URL, the token is for github.com" {
   })
 }
 
-fn output_after(plays: [Play]) -> Text {
+fn have_plays(plays: [Play]) {
   Peers.jobs = stories.jobs_of(plays)
   Peers.artifacts = stories.artifacts_of(plays)
-  run = run_command("acme/shop")
-  expect run.exit_code == 0 and run.stderr == ""
-  run.stdout
 }
 
 // In run 1, each of two shards passes its two tests.
-fn output_after_good_run(later: [Play]) -> Text {
-  output_after([play(1, "1/2", "a+ b+"), play(1, "2/2", "c+ d+")] + later)
+fn have_good_run_before(later: [Play]) {
+  have_plays([play(1, "1/2", "a+ b+"), play(1, "2/2", "c+ d+")] + later)
 }
 
 fn stopped_at_run_2(test: Str, job: Str = "test") -> List<Stopped> {
@@ -425,8 +430,8 @@ fn stopped_at_run_2(test: Str, job: Str = "test") -> List<Stopped> {
 
 test "a test that always fails isn't flaky because another shard has a test of its name" {
   with_github(() => {
-    output =
-      output_after([play(1, "1/2", "x+"), play(1, "2/2", "x-"), play(1, "2/2", "x-", attempt: 2)])
+    have_plays([play(1, "1/2", "x+"), play(1, "2/2", "x-"), play(1, "2/2", "x-", attempt: 2)])
+    output = output_of()
     expect section_of(output, "Flaky") == []
     expect section_of(output, "Unclear").first() == "x: failed in 2 jobs"
   })
@@ -434,7 +439,8 @@ test "a test that always fails isn't flaky because another shard has a test of i
 
 test "the tests of a shard that was canceled haven't stopped" {
   with_github(() => {
-    output = output_after_good_run([play(2, "1/2", "a- b+"), play(2, "2/2", "", :canceled)])
+    have_good_run_before([play(2, "1/2", "a- b+"), play(2, "2/2", "", :canceled)])
+    output = output_of()
     expect stopped_in(output) == []
     expect output.contains("Failed once, and not run since (1)\n  a: failed in 1 job\n")
   })
@@ -442,7 +448,8 @@ test "the tests of a shard that was canceled haven't stopped" {
 
 test "the tests of a report that expired haven't stopped" {
   with_github(() => {
-    output = output_after_good_run([play(2, "1/2", "a+ b+"), play(2, "2/2", "c+ d+", :expired)])
+    have_good_run_before([play(2, "1/2", "a+ b+"), play(2, "2/2", "c+ d+", :expired)])
+    output = output_of()
     expect stopped_in(output) == []
     expect output.contains("junit-2-attempt-1: the report has expired")
   })
@@ -450,31 +457,32 @@ test "the tests of a report that expired haven't stopped" {
 
 test "the tests that a report lost when it was cut off haven't stopped" {
   with_github(() => {
-    expect stopped_in(output_after([play(1, "", "a+ b+ c+"), play(2, "", "a+ b+", :cut_off)])) == []
+    have_plays([play(1, "", "a+ b+ c+"), play(2, "", "a+ b+", :cut_off)])
+    expect stopped_in(output_of()) == []
   })
 }
 
 test "a test that the newest whole run lacks has stopped, unless it has run since" {
   is_back = each(false, true)
   with_github(() => {
-    output = output_after_good_run([
+    have_good_run_before([
       play(2, "1/2", "a+"),
       play(2, "2/2", "c+ d+"),
       play(3, "1/2", if is_back { "a- b+" } else { "a-" }),
       play(3, "2/2", "", :canceled),
     ])
-    expect stopped_in(output) == if is_back { [] } else { stopped_at_run_2("b") }
+    expect stopped_in(output_of()) == if is_back { [] } else { stopped_at_run_2("b") }
   })
 }
 
 test "a rerun of the canceled shard makes a run whole" {
   with_github(() => {
-    output = output_after_good_run([
+    have_good_run_before([
       play(2, "1/2", "a+ b+"),
       play(2, "2/2", "", :canceled),
       play(2, "2/2", "c+ d?", attempt: 2),
     ])
-    expect stopped_in(output) == stopped_at_run_2("d")
+    expect stopped_in(output_of()) == stopped_at_run_2("d")
   })
 }
 
@@ -499,7 +507,7 @@ test "tests haven't stopped because their report was carried over from a job tha
         archive: zip_of([("a.xml", cached), ("b.xml", fresh)]),
       },
     ]
-    output = run_command("acme/shop").stdout
+    output = output_of()
     expect stopped_in(output) == []
     expect output.contains("test: a report was carried over from a job") == (ending != "failure")
   })
@@ -507,20 +515,20 @@ test "tests haven't stopped because their report was carried over from a job tha
 
 test "the tests that a shard didn't reach before it timed out haven't stopped" {
   with_github(() => {
-    output = output_after_good_run([play(2, "1/2", "a+ b+"), play(2, "2/2", "c+", :timed_out)])
-    expect stopped_in(output) == []
+    have_good_run_before([play(2, "1/2", "a+ b+"), play(2, "2/2", "c+", :timed_out)])
+    expect stopped_in(output_of()) == []
   })
 }
 
 test "a run can be whole for one platform and not for another" {
   with_github(() => {
-    output = output_after([
+    have_plays([
       play(1, "linux", "a+ b+"),
       play(1, "windows", "a+ b+"),
       play(2, "linux", "a-"),
       play(2, "windows", "", :canceled),
     ])
-    expect stopped_in(output) == stopped_at_run_2("b", "test (linux)")
+    expect stopped_in(output_of()) == stopped_at_run_2("b", "test (linux)")
   })
 }
 
@@ -528,11 +536,11 @@ test "while no test is dropped, none has stopped, whatever becomes of the jobs a
   (first, second) = (each(Fate.all), each(Fate.all))
   with_github(() => {
     // Only a job that's fine gets as far as its second test.
-    output = output_after_good_run([
+    have_good_run_before([
       play(2, "1/2", if first == :fine { "a+ b+" } else { "a+" }, first),
       play(2, "2/2", if second == :fine { "c+ d+" } else { "c+" }, second),
     ])
-    expect stopped_in(output) == []
+    expect stopped_in(output_of()) == []
   })
 }
 
@@ -540,7 +548,8 @@ test "the stopped tests are just those that the rule describes" (drawn: DrawnRun
   model = stopped_model.of(drawn)
   with_github(() => {
     Peers.runs = model.runs
-    listed = stopped_in(output_after(model.plays))
+    have_plays(model.plays)
+    listed = stopped_in(output_of())
     expect listed.sorted_by(each => (each.test, each.place)) == model.stopped()
   })
 }
@@ -565,8 +574,8 @@ fn notice_of(fate: Fate, shard: Int) -> Text? {
 test "each report that wasn't counted in full is listed, once, with its reason" {
   (first, second) = (each(Fate.all), each(Fate.all))
   with_github(() => {
-    output =
-      output_after_good_run([play(2, "1/2", "a+ b+", first), play(2, "2/2", "c+ d+", second)])
+    have_good_run_before([play(2, "1/2", "a+ b+", first), play(2, "2/2", "c+ d+", second)])
+    output = output_of()
     lines = section_of(output, "Jobs set aside") + section_of(output, "Missing results")
     expected = [notice_of(first, 1), notice_of(second, 2)].filter_map(notice => notice)
     expect lines.chunks(2).map(entry => entry[0]).sorted() == expected.sorted()
@@ -610,7 +619,7 @@ test "a branch's list that the server cuts short says so" {
     cut = run_command("acme/shop --branch main --runs 1200")
     expect cut.exit_code == 0
     expect cut.stdout.lines()[1] == "The server lists only 1,000 of this branch's 1,200 runs."
-    expect not run_command("acme/shop --branch main --runs 1000").stdout.contains("lists only")
+    expect not output_of("--branch main --runs 1000").contains("lists only")
   })
 }
 
@@ -695,7 +704,7 @@ test "each artifact takes what room is left, in order of upload and then of id" 
       Peers.artifacts[at].minute = if each.is_early { 8 } else { 9 }
     }
 
-    output = run_command("acme/shop --max-report-mb 1").stdout
+    output = output_of("--max-report-mb 1")
     expect output.contains("from {counted} job")
     expect missing_in(output) == refused.sorted().map(at => {
       "junit-{at + 1}: the report is larger than --max-report-mb at job/{at}"
@@ -706,17 +715,6 @@ test "each artifact takes what room is left, in order of upload and then of id" 
 fn job_on_ubuntu(name: Str, ending: Str = "success", attempt: Int = 1, run: Int = 1) -> FakeJob {
   FakeJob { run, name, attempt, ending, labels: ["ubuntu-latest"] }
 }
-
-fn output_with(sources: [Str], options: Str = "") -> Text {
-  arguments = sources.map(rule => "--source '{rule}'").join(" ")
-  run = run_command("acme/shop {arguments} {options}")
-  expect run.exit_code == 0 and run.stderr == ""
-  run.stdout
-}
-
-fn untold(artifact: Str) -> Text { "{artifact}: can't tell which job made the report at run/1" }
-
-fn unreported(job: Str, id: Int) -> Text { "{job}: no new report was uploaded at job/{id}" }
 
 fn have_tests_beside_an_image_build(artifact: Str) {
   Peers.jobs = [
@@ -731,9 +729,9 @@ test "a rule finds the job that a report's name doesn't, whatever --artifact say
   (artifact, options) = (each("test-results", "out"), each("", "--artifact other"))
   with_github(() => {
     have_tests_beside_an_image_build(artifact)
-    expect section_of(output_with([]), "Flaky") == []
+    expect section_of(output_of(), "Flaky") == []
 
-    output = output_with(["{artifact}: Unit tests"], options)
+    output = output_of("--source '{artifact}: Unit tests' {options}")
     expect output.contains("from 2 jobs.") and missing_in(output) == []
     expect section_of(output, "Flaky").first() == "a: 10m 00s of reruns, 1 flake in 2 results"
   })
@@ -742,7 +740,7 @@ test "a rule finds the job that a report's name doesn't, whatever --artifact say
 test "a report isn't guessed at if its rule fits no job" {
   with_github(() => {
     have_tests_beside_an_image_build("test-results")
-    expect missing_in(output_with(["test-results: Unit test"]))
+    expect missing_in(output_of("--source 'test-results: Unit test'"))
       == List.filled(2, "test-results: no job fits its --source rule at run/1")
   })
 }
@@ -750,7 +748,7 @@ test "a report isn't guessed at if its rule fits no job" {
 test "a report isn't guessed at if its rule fits two jobs" {
   with_github(() => {
     have_tests_beside_an_image_build("test-results")
-    expect missing_in(output_with(["test-results: *"])) == [
+    expect missing_in(output_of("--source 'test-results: *'")) == [
       untold("test-results"),
       untold("test-results"),
       unreported("Unit tests", 0),
@@ -768,7 +766,7 @@ test "a covered report with no time is refused, and says if no job could have ma
       FakeArtifact { ..upload(1, "out-slow", 1, "b+"), has_time: false },
       FakeArtifact { ..upload(1, "e2e", 1, "c+"), has_time: false },
     ]
-    expect missing_in(output_with(["out*: test", "e2e: e2e"]))
+    expect missing_in(output_of("--source 'out*: test' --source 'e2e: e2e'"))
       == [untold("out-slow"), "e2e: no job fits its --source rule at run/1"]
   })
 }
@@ -786,7 +784,7 @@ test "a run isn't whole if a rule refuses one of its reports" {
       upload(2, "junit", 1, "a+"),
       upload(2, "extra", 1, "c+"),
     ]
-    expect stopped_in(output_with([rule])).size == Int(rule == "extra: test")
+    expect stopped_in(output_of("--source '{rule}'")).size == Int(rule == "extra: test")
   })
 }
 
@@ -798,12 +796,12 @@ test "a rule tells namesakes apart by their runners" {
       upload(1, "out-ubuntu-latest", 1, "a+"),
       upload(1, "out-windows-latest", 1, "a-"),
     ]
-    output = output_with([`out-{runner}: test`])
+    output = output_of(`--source 'out-{runner}: test'`)
     expect section_of(output, "Flaky") == [] and missing_in(output) == []
     expect section_of(output, "Failed once")
       == ["a: failed in 1 job", "main at commit1, ci.yml: test on windows-latest", "failed job/1"]
 
-    expect missing_in(output_with(["out-*: test"])) == [
+    expect missing_in(output_of("--source 'out-*: test'")) == [
       untold("out-ubuntu-latest"),
       untold("out-windows-latest"),
       unreported("test", 0),
@@ -819,11 +817,11 @@ test "a rule tells a lost machine's late report from its rerun's, if it has the 
       FakeArtifact { ..upload(1, "junit-1", 1, "a-"), minute: 65 },
       upload(1, "junit-2", 2, "a+"),
     ]
-    output = output_with([`junit-{attempt}: test`])
+    output = output_of(`--source 'junit-{attempt}: test'`)
     expect output.contains("from 1 job.\nNo test both") and missing_in(output) == []
     expect section_of(output, "Jobs set aside") == ["test: the machine was lost", "job/0"]
 
-    expect missing_in(output_with(["junit-*: test"]))
+    expect missing_in(output_of("--source 'junit-*: test'"))
       == [untold("junit-1"), untold("junit-2"), unreported("test", 1)]
   })
 }
@@ -842,7 +840,7 @@ test "a job's name can have a colon" {
   with_github(() => {
     Peers.jobs = [job_on_ubuntu("test"), job_on_ubuntu("ci: test", "failure")]
     Peers.artifacts = [upload(1, "junit", 1, "a-")]
-    expect section_of(output_with(["junit: ci: test"]), "Failed once").get(1)
+    expect section_of(output_of("--source 'junit: ci: test'"), "Failed once").get(1)
       == "main at commit1, ci.yml: ci: test on ubuntu-latest"
   })
 }
@@ -858,9 +856,9 @@ test "a rule matches a matrix's late report, and lists the platform that never h
       FakeArtifact { ..upload(1, "junit-ubuntu-latest-3.12", 1, "a+"), minute: 10, second: 40 },
       FakeArtifact { ..upload(1, "junit-ubuntu-latest-3.12-dev", 1, "a-"), minute: 19 },
     ]
-    expect not output_with([]).contains("3.13")
+    expect not output_of().contains("3.13")
 
-    output = output_with([`junit-{os}-{py}: test ({os}, {py})`])
+    output = output_of(`--source 'junit-{os}-{py}: test ({os}, {py})'`)
     expect output.contains("from 2 jobs.")
     expect section_of(output, "Failed once").first_items(2) == [
       "a: failed in 1 job",
@@ -873,9 +871,8 @@ test "a rule matches a matrix's late report, and lists the platform that never h
 test "a job that a rule names owes a report only if it ran, and isn't set aside or already listed" {
   fate = each(Fate.all)
   with_github(() => {
-    plays = [play(1, "linux", if fate == :timed_out { "" } else { "a+" }, fate)]
-    (Peers.jobs, Peers.artifacts) = (stories.jobs_of(plays), stories.artifacts_of(plays))
-    expect missing_in(output_with(["other: test (*)"])).has(unreported("test (linux)", 0))
+    have_plays([play(1, "linux", if fate == :timed_out { "" } else { "a+" }, fate)])
+    expect missing_in(output_of("--source 'other: test (*)'")).has(unreported("test (linux)", 0))
       == (fate is :no_report | :timed_out)
   })
 }
@@ -902,7 +899,7 @@ test "a test can move between the shards that a rule declares" {
   with_github(() => {
     have_rspec_runs_with(job_on_ubuntu("rspec (1)", run: 2))
     Peers.artifacts.push(upload(2, "junit-1", 1, "b+ c+"))
-    output = output_with([rspec_rule])
+    output = output_of("--source '{rspec_rule}'")
     expect stopped_in(output)
       == [Stopped { test: "d", place: "main at commit2, ci.yml: rspec (*) on ubuntu-latest" }]
     expect section_of(output, "Failed once") == []
@@ -913,7 +910,7 @@ test "the tests of a declared shard that never started haven't stopped" {
   (ending, start) = (each("cancelled", "skipped"), each(Start.no_steps, :no_time, :no_labels))
   with_github(() => {
     have_rspec_runs_with(FakeJob { ..job_on_ubuntu("rspec (1)", ending, run: 2), start })
-    output = output_with([rspec_rule])
+    output = output_of("--source '{rspec_rule}'")
     expect stopped_in(output) == [] and missing_in(output) == []
     expect section_of(output, "Failed once").first() == "b: failed in 1 job"
   })
@@ -927,7 +924,7 @@ test "a job isn't a shard if either of two numbers could be its shard's" {
   with_github(() => {
     Peers.jobs = [job_on_ubuntu("e2e (1, 20)"), job_on_ubuntu("e2e (12, 20)", "failure")]
     Peers.artifacts = [upload(1, "junit-1", 1, "b+"), upload(1, "junit-12", 1, "a-")]
-    output = output_with([rule])
+    output = output_of("--source '{rule}'")
     expect missing_in(output) == []
     expect section_of(output, "Failed once").first_items(2)
       == ["a: failed in 1 job", "main at commit1, ci.yml: {platform} on ubuntu-latest"]
@@ -938,7 +935,7 @@ test "a job that's really named with a star isn't one of the shards" {
   with_github(() => {
     Peers.jobs = [job_on_ubuntu("rspec (0)", "failure"), job_on_ubuntu("rspec (*)", attempt: 2)]
     Peers.artifacts = [upload(1, "junit-0", 1, "a-"), upload(1, "all-*", 2, "a+")]
-    output = output_with([rspec_rule, `all-{files}: rspec ({files})`])
+    output = output_of(repeated("--source", [rspec_rule, `all-{files}: rspec ({files})`]))
     expect output.contains("from 2 jobs.\nNo test both")
   })
 }
@@ -946,18 +943,17 @@ test "a job that's really named with a star isn't one of the shards" {
 test "declared shards are judged just as those that are named 1/2 and 2/2" (drawn: DrawnRuns) {
   set_time_limit(120s)
   model = stopped_model.of(drawn)
-  sources = [
+  options = repeated("--source", [
     `junit-{os}, {n}-attempt-*: test ({os}, {n}/2)`,
     `junit-{os}, {shard}-attempt-*: test ({os}, {shard})`,
-  ]
+  ])
   with_github(() => {
     Peers.runs = model.runs
-    Peers.jobs = stories.jobs_of(model.plays)
-    Peers.artifacts = stories.artifacts_of(model.plays)
-    named = output_with(sources)
+    have_plays(model.plays)
+    named = output_of(options)
 
     for edit job in Peers.jobs { job.name = job.name.replace("/2)", ")") }
-    declared = output_with(sources)
+    declared = output_of(options)
     expect declared.replace(", *)", ")").replace("/2)", ")") == named.replace("/2)", ")")
   })
 }
@@ -965,15 +961,15 @@ test "declared shards are judged just as those that are named 1/2 and 2/2" (draw
 test "each rule that covers no artifact of the runs read gets a line, in the order given" {
   with_github(() => {
     // A rule is used even if its artifacts are refused. Only run 1 has examples-linux.
-    sources = ["z :  lint", "junit-linux: none", "examples-*: none", "a: *"]
-    expect output_with(sources, "--runs 1 --top 1").cut_text("\n\n").0 == """
+    options = repeated("--source", ["z :  lint", "junit-linux: none", "examples-*: none", "a: *"])
+    expect opening_of(output_of("{options} --runs 1 --top 1")) == """
       Read 1 run, with test reports from 2 jobs.
       No test both passed and failed on the same revision and platform.
       No artifact fits --source 'z :  lint'.
       No artifact fits --source 'examples-*: none'.
       No artifact fits --source 'a: *'.
       """
-    expect not output_with(sources).contains("'examples-*: none'")
+    expect not output_of(options).contains("'examples-*: none'")
   })
 }
 
@@ -981,9 +977,9 @@ test "--show-sources shows a wrong guess, and the rule that mends it" {
   with_github(() => {
     Peers.jobs = [job_on_ubuntu("test"), FakeJob { ..job_on_ubuntu("build (linux)"), minutes: 20 }]
     Peers.artifacts = [upload(1, "junit-linux", 1, "a+")]
-    expect section_of(output_with([], "--show-sources"), "Where the reports went")
+    expect section_of(output_of("--show-sources"), "Where the reports went")
       == ["ci.yml: junit-linux -> build (linux) on ubuntu-latest: 1 by guess"]
-    expect output_with(["junit-*: test", "e2e-*: e2e"], "--show-sources") == """
+    expect output_of("--source 'junit-*: test' --source 'e2e-*: e2e' --show-sources") == """
       Read 1 run, with test reports from 1 job.
       No test both passed and failed on the same revision and platform.
       No artifact fits --source 'e2e-*: e2e'.
@@ -997,7 +993,7 @@ test "--show-sources shows a wrong guess, and the rule that mends it" {
 
 test "--show-sources only adds a last section, which counts expired and set-aside reports too" {
   with_github(() => {
-    expect output_with(["junit-win*: test (win*)"], "--show-sources") == shop_summary + """
+    expect output_of("--source 'junit-win*: test (win*)' --show-sources") == shop_summary + """
 
       Where the reports went (2)
         ci.yml: junit-linux -> test (linux) on x64: 4 by guess
@@ -1011,7 +1007,7 @@ test "--show-sources names each shard, leaves out what was refused, and keeps to
   with_github(() => {
     Peers.jobs = [2, 10, 1].map(shard => job_on_ubuntu("rspec ({shard})"))
     Peers.artifacts = [2, 10, 1, 0].map(shard => upload(1, "junit-{shard}", 1, "a+"))
-    expect output_with([rspec_rule], "--show-sources --top 2").ends_with("""
+    expect output_of("--source '{rspec_rule}' --show-sources --top 2").ends_with("""
       Where the reports went (3)
         ci.yml: junit-1 -> rspec (1) on ubuntu-latest: 1 by rule
         ci.yml: junit-10 -> rspec (10) on ubuntu-latest: 1 by rule
@@ -1037,19 +1033,10 @@ fn have_three_flaky_tests() {
   }
 }
 
-fn output_for(patterns: [Str], options: Str = "") -> Text {
-  output_with([], "{patterns.map(pattern => "--test '{pattern}'").join(" ")} {options}")
-}
-
-// Leaves out the places and links below each item.
-fn outline_of(output: Str) -> Text {
-  output.lines().filter(line => not line.starts_with("    ")).join("\n")
-}
-
 test "--test lists only the chosen tests" {
   with_github(() => {
     have_three_flaky_tests()
-    expect output_for(["Cart::*"]) == """
+    expect output_of("--test 'Cart::*'") == """
       Read 3 runs, with test reports from 6 jobs.
 
       Flaky, by the rerun time that they caused (2)
@@ -1069,7 +1056,7 @@ test "--test lists only the chosen tests" {
 test "--top counts only the chosen tests" {
   with_github(() => {
     have_three_flaky_tests()
-    expect outline_of(output_for(["Cart::*"], "--top 1")) == """
+    expect outline_of(output_of("--test 'Cart::*' --top 1")) == """
       Read 3 runs, with test reports from 6 jobs.
 
       Flaky, by the rerun time that they caused (2)
@@ -1082,7 +1069,7 @@ test "--top counts only the chosen tests" {
 test "a test that several patterns fit is listed once, in its usual place" {
   with_github(() => {
     have_three_flaky_tests()
-    expect outline_of(output_for(["*::pays", "Search::*", "Cart::pays"])) == """
+    expect outline_of(output_of("--test '*::pays' --test 'Search::*' --test 'Cart::pays'")) == """
       Read 3 runs, with test reports from 6 jobs.
 
       Flaky, by the rerun time that they caused (2)
@@ -1095,7 +1082,7 @@ test "a test that several patterns fit is listed once, in its usual place" {
 test "a test that's always skipped can be chosen" {
   with_github(() => {
     have_three_flaky_tests()
-    expect outline_of(output_for(["MiniCart::*"])) == """
+    expect outline_of(output_of("--test 'MiniCart::*'")) == """
       Read 3 runs, with test reports from 6 jobs.
       No chosen test both passed and failed on the same revision and platform.
 
@@ -1112,7 +1099,7 @@ test "only the chosen tests are listed as failing or stopped" {
       upload(1, "junit", 1, "A::x+ A::y+ B::x+ B::y+"),
       upload(2, "junit", 1, "A::x- B::x+"),
     ]
-    expect outline_of(output_for(["A::*"])) == """
+    expect outline_of(output_of("--test 'A::*'")) == """
       Read 2 runs, with test reports from 2 jobs.
       No chosen test both passed and failed on the same revision and platform.
 
@@ -1122,7 +1109,7 @@ test "only the chosen tests are listed as failing or stopped" {
       Stopped running: no pass or failure in the branch's latest whole run, or since (1)
         A::y
       """
-    expect outline_of(output_for(["B::*"])) == """
+    expect outline_of(output_of("--test 'B::*'")) == """
       Read 2 runs, with test reports from 2 jobs.
       No chosen test both passed and failed on the same revision and platform.
 
@@ -1145,7 +1132,7 @@ test "a chosen test still shares its rerun time with the tests that aren't chose
   with_github(() => {
     Peers.jobs = [job_on_ubuntu("test", "failure"), job_on_ubuntu("test", attempt: 2)]
     Peers.artifacts = [upload(1, "junit", 1, "a- b-"), upload(1, "junit", 2, "a+ b+")]
-    expect section_of(output_for(["a"]), "Flaky").first()
+    expect section_of(output_of("--test 'a'"), "Flaky").first()
       == "a: 5m 00s of reruns, 1 flake in 2 results"
   })
 }
@@ -1156,13 +1143,13 @@ test "whether most of a job's tests failed goes by all of them, chosen or not" {
     failures = "a0- a1- a2- a3- a4- a5- a6- a7- a8- a9-"
     passes = failures.replace("-", "+")
     Peers.artifacts = [upload(1, "junit", 1, failures), upload(1, "junit", 2, passes)]
-    output = output_for(["a0"])
+    output = output_of("--test 'a0'")
     expect section_of(output, "Flaky") == []
     expect section_of(output, "Jobs set aside")
       == ["test: most of its tests failed at once", "job/0"]
 
     Peers.artifacts[0] = upload(1, "junit", 1, "{failures} {passes.replace("a", "b")}")
-    expect output_for(["a*"]).contains("Flaky, by the rerun time that they caused (10)")
+    expect output_of("--test 'a*'").contains("Flaky, by the rerun time that they caused (10)")
   })
 }
 
@@ -1183,7 +1170,8 @@ test "--test hides nothing that went wrong with a job or a report, and keeps the
 test "each pattern that fits no test gets a line, in the order given" {
   with_github(() => {
     have_three_flaky_tests()
-    expect outline_of(output_for(["pays", "Cart::adds[1]", "cart::*", "Cart::pay?"])) == """
+    options = repeated("--test", ["pays", "Cart::adds[1]", "cart::*", "Cart::pay?"])
+    expect outline_of(output_of(options)) == """
       Read 3 runs, with test reports from 6 jobs.
       No test fits --test 'pays'.
       No test fits --test 'cart::*'.
@@ -1199,7 +1187,7 @@ test "the lines on patterns follow all other opening lines, whatever --top is" {
   with_github(() => {
     Peers.broken_path = "artifacts/5/zip"
     run = run_command("acme/shop --test z --test -a --test z --source 'e2e: e2e' --top 1")
-    expect run.exit_code == 3 and run.stdout.cut_text("\n\n").0 == """
+    expect run.exit_code == 3 and opening_of(run.stdout) == """
       Read 2 runs, with test reports from 4 jobs.
       Some downloads failed, so these findings are incomplete.
       No chosen test both passed and failed on the same revision and platform.
@@ -1215,7 +1203,7 @@ test "a pattern is used by a test that only passes, but not by one in a job that
   with_github(() => {
     Peers.jobs = [job_on_ubuntu("test"), job_on_ubuntu("test", "lost", run: 2)]
     Peers.artifacts = [upload(1, "junit", 1, "fine+"), upload(2, "junit", 1, "lost+")]
-    expect output_for(["fine", "lost"]).cut_text("\n\n").0 == """
+    expect opening_of(output_of("--test 'fine' --test 'lost'")) == """
       Read 2 runs, with test reports from 1 job.
       No chosen test both passed and failed on the same revision and platform.
       No test fits --test 'lost'.
@@ -1225,7 +1213,7 @@ test "a pattern is used by a test that only passes, but not by one in a job that
 
 test "with no results to judge, even a star fits no test" {
   with_github(() => {
-    expect output_for(["*"], "--artifact other").cut_text("\n\n").0 == """
+    expect opening_of(output_of("--test '*' --artifact other")) == """
       Read 2 runs, with test reports from 0 jobs.
       There are no results to judge. Does --artifact match the reports' names?
       No test fits --test '*'.
@@ -1266,7 +1254,7 @@ test "a merged report doesn't blame tests for a shard's bad machine" {
   delay = each(10, 11)
   with_github(() => {
     have_merged_shards(delay, shard_cases(1, "-"))
-    expect output_with([]) == """
+    expect output_of() == """
       Read 1 run, with test reports from 4 jobs.
       No test both passed and failed on the same revision and platform.
 
@@ -1284,7 +1272,7 @@ test "a job counts if it began before the bad machine's job ended, or passed one
   (delay, first, flaky) = each((9, "S1::t0-", 12), (11, "S1::t0+", 11))
   with_github(() => {
     have_merged_shards(delay, shard_cases(1, "-").replace("S1::t0-", first))
-    output = output_with([])
+    output = output_of()
     expect output.contains("from 5 jobs.\n\nFlaky, by the rerun time that they caused ({flaky})\n")
     expect section_of(output, "Jobs set aside")
       == ["test (1/3): most of its tests failed at once", "job/0"]
@@ -1301,7 +1289,7 @@ test "a test that keeps being retried is unclear, however often it passes later"
   options = each("", "--test 'A::x'")
   with_github(() => {
     have_reports(List.filled_by(10, at => if at % 2 == 0 { "A::x- A::x+" } else { "A::x+" }))
-    expect output_with([], options) == """
+    expect output_of(options) == """
       Read 10 runs, with test reports from 10 jobs.
 
       Unclear: passed and failed in one job, so it was retried or shares its name (1)
@@ -1318,7 +1306,7 @@ test "a test that keeps being retried is unclear, however often it passes later"
 test "a test that was retried, and has broken since, is listed as both" {
   with_github(() => {
     have_reports(["A::x- A::x+ A::y+", "A::x- A::y+", "A::x- A::y+"])
-    expect outline_of(output_for([])) == """
+    expect outline_of(output_of()) == """
       Read 3 runs, with test reports from 3 jobs.
 
       Broken: failed at least twice, and not passed since (1)
@@ -1327,7 +1315,7 @@ test "a test that was retried, and has broken since, is listed as both" {
       Unclear: passed and failed in one job, so it was retried or shares its name (1)
         A::x: failed in 1 job
       """
-    expect output_for(["A::y"]) == """
+    expect output_of("--test 'A::y'") == """
       Read 3 runs, with test reports from 3 jobs.
       No chosen test both passed and failed on the same revision and platform.
 
@@ -1362,7 +1350,7 @@ test "a failed class setup is listed as missing, and its tests haven't stopped" 
   )
   with_github(() => {
     have_failed_runs(2, [report_with(rest)])
-    expect output_with([]) == """
+    expect output_of() == """
       Read 3 runs, with test reports from 3 jobs.
       No test both passed and failed on the same revision and platform.
 
@@ -1379,7 +1367,7 @@ test "a failed class setup is listed as missing, and its tests haven't stopped" 
 test "a nameless case that passes is ignored" {
   with_github(() => {
     have_failed_runs(2, [report_with(`<testcase name="" classname="CartTest"></testcase>`)])
-    output = output_with([])
+    output = output_of()
     expect missing_in(output) == []
       and stopped_in(output).map(each => each.test) == ["CartTest::pays"]
   })
@@ -1437,7 +1425,7 @@ test "a report's first failure that names no test is listed, once, and stops no 
 
   with_github(() => {
     have_failed_runs(1, files.map(file => file.xml()))
-    output = output_with([])
+    output = output_of()
     expect missing_in(output) == notices.first_items(1).map(notice => "junit: {notice} at job/1")
     expect stopped_in(output).is_empty() == not notices.is_empty()
     expect output.contains("B::f: failed in 1 job")
@@ -1462,7 +1450,7 @@ test "two jobs of one name aren't compared, though they're rerun singly" {
       upload(1, "junit-3.12-attempt-2", 2, "A::x+ A::y+"),
       upload(1, "junit-3.8-attempt-3", 3, "A::x- A::y+"),
     ]
-    output = output_with([])
+    output = output_of()
     reason = "test: another job has the same name, so its platform is unknown"
     expect not output.contains("A::")
     expect section_of(output, "Jobs set aside") == [reason, "job/3", reason, "job/4"]
@@ -1477,7 +1465,7 @@ test "workflows whose names differ only after an @ are two platforms" {
       Peers.runs[run] = FakeRun { commit: "commit{(run + 1) / 2}", workflow }
     }
 
-    expect output_with([]) == """
+    expect output_of() == """
       Read 4 runs, with test reports from 4 jobs.
       No test both passed and failed on the same revision and platform.
 
@@ -1496,7 +1484,7 @@ test "a ref after a workflow's file name is left out" {
     have_reports(["A::x-", "A::x+"])
     Peers.runs[1] = FakeRun { commit: "commit1", workflow: "ci.yml@main" }
     Peers.runs[2] = FakeRun { commit: "commit1", workflow: "ci.yml@refs/heads/main" }
-    expect section_of(output_with([]), "Flaky").first_items(2) == [
+    expect section_of(output_of(), "Flaky").first_items(2) == [
       "A::x: 0s of reruns, 1 flake in 2 results",
       "main at commit1, ci.yml: test on ubuntu-latest",
     ]
@@ -1507,7 +1495,7 @@ test "--workflow reads only that workflow's runs" {
   with_github(() => {
     have_reports(["T::a-", "T::b-"], "failure")
     Peers.runs[2] = FakeRun { commit: "commit2", workflow: "night.yml" }
-    expect outline_of(output_with([], "--workflow ci.yml")) == """
+    expect outline_of(output_of("--workflow ci.yml")) == """
       Read 1 run, with test reports from 1 job.
       No test both passed and failed on the same revision and platform.
 
@@ -1527,7 +1515,7 @@ test "with no --artifact, only the artifacts that are named as test reports are 
       upload(1, "testresults", 1, "T::d-"),
       upload(1, "coverage", 1, "T::e-"),
     ]
-    expect outline_of(output_with([])) == """
+    expect outline_of(output_of()) == """
       Read 1 run, with test reports from 1 job.
       No test both passed and failed on the same revision and platform.
 
@@ -1545,7 +1533,7 @@ test "a merge queue's run is the same revision as a push of its commit, and a ma
     have_reports(["T::a-", "T::a+"])
     Peers.jobs[0].ending = "failure"
     Peers.runs[2] = FakeRun { commit: "commit1", event: "merge_group" }
-    expect outline_of(output_with([])) == """
+    expect outline_of(output_of()) == """
       Read 2 runs, with test reports from 2 jobs.
 
       Flaky, by the rerun time that they caused (1)
@@ -1553,7 +1541,7 @@ test "a merge queue's run is the same revision as a push of its commit, and a ma
       """
 
     Peers.runs[2].event = "workflow_dispatch"
-    expect output_with([]) == """
+    expect output_of() == """
       Read 2 runs, with test reports from 2 jobs.
       No test both passed and failed on the same revision and platform.
 
@@ -1568,7 +1556,7 @@ test "a job is set aside if it failed its setup or hasn't finished, and not if i
     Peers.jobs[1].ending = "startup_failure"
     Peers.jobs[2].ending = none
     Peers.jobs[3].ending = "neutral"
-    expect output_with([]) == """
+    expect output_of() == """
       Read 4 runs, with test reports from 1 job.
       No test both passed and failed on the same revision and platform.
 
@@ -1595,7 +1583,7 @@ test "a job counts though its fork, branch, runner and page aren't known" {
     Peers.runs[1] = FakeRun { commit: "commit1", branch: none, repository: none }
     Peers.jobs[0].labels = []
     Peers.jobs[0].has_url = false
-    expect section_of(output_with([]), "Failed once") == [
+    expect section_of(output_of(), "Failed once") == [
       "T::a: failed in 1 job",
       "a deleted fork:no branch at commit1, ci.yml: test on a runner group",
       "failed run/1/attempts/1",
@@ -1613,7 +1601,7 @@ test "a shared name gives way to a job's own mass failure as its reason, but not
       upload(1, "junit-attempt-2", 2, shard_cases(1, "-")),
       FakeArtifact { ..upload(1, "junit-merge-attempt-2", 2, merged), minute: 20 },
     ]
-    expect outline_of(output_with([])) == """
+    expect outline_of(output_of()) == """
       Read 1 run, with test reports from 0 jobs.
       There are no results to judge. Does --artifact match the reports' names?
 
@@ -1632,7 +1620,7 @@ test "an archive that arrives damaged is asked for just once more" {
   with_github(() => {
     have_reports(["T::a-"], "failure")
     Peers.artifacts[0].cut_downloads = cut_downloads
-    expect outline_of(output_with([])).cut_text("\n\n").1 == "{heading} (1)\n  {entry}"
+    expect outline_of(output_of()).cut_text("\n\n").1 == "{heading} (1)\n  {entry}"
     expect Peers.downloads == [0, 0]
   })
 }

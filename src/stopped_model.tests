@@ -1,7 +1,8 @@
 // A slow, plain statement of which tests have stopped running. It goes by what became of each job,
 // and shares no code with the program.
 import ./fake_github { FakeRun }
-import ./stories { Fate, Play, Stopped, play }
+import ./printed { Stopped }
+import ./stories { Fate, Play, play }
 
 table Mark | text: Str {
   passed   | "+"

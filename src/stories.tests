@@ -1,5 +1,4 @@
-// Turns what became of each job into what the fake GitHub lists, and reads what the command then
-// prints.
+// Turns what became of each job into what the fake GitHub lists.
 import ./fake_github { FakeArtifact, FakeJob, Start, upload }
 import ./fixtures { junit_of, zip_of }
 
@@ -58,17 +57,4 @@ fn Play.uploads(self) -> List<FakeArtifact> {
       [FakeArtifact { ..intact, archive: zip_of([("junit.xml", report)]) }]
     }
   }
-}
-
-pub data Stopped { test: Text, place: Text }
-
-pub fn stopped_in(output: Str) -> List<Stopped> {
-  lines = section_of(output, "Stopped running")
-  lines.chunks(3).map(entry => Stopped { test: entry[0], place: entry[1] })
-}
-
-// Returns the lines below a heading, without their indentation.
-pub fn section_of(output: Str, heading: Str) -> List<Text> {
-  (_, some(rest)) = output.cut_text("\n{heading}") else return []
-  rest.cut_text("\n\n").0.lines()[1..].map(line => "{line.trim()}")
 }

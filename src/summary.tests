@@ -1,6 +1,6 @@
 import ./fixtures { revisions_of }
+import ./printed { section_of }
 import ./selection { Pattern }
-import ./stories { section_of }
 
 test "each kind of finding has a section" {
   past = revisions_of("pays- gone+ off?, pays+ gone+; pays+ ships~ tax-, pays+ ships+ tax-, ")
