@@ -1,6 +1,6 @@
 import ./builds
 import ./carry_over { ReportFile }
-import ./fixtures { history_of, played, record_of, revisions_of, run_of }
+import ./fixtures { history_of, record_of, reported, revisions_of, run_of }
 import ./records { RunRecord }
 
 fn absences_in(past: History) -> Text {
@@ -23,45 +23,46 @@ test absences_after {
 
 test "a test isn't missed on a platform or a branch that never had it" {
   past = history_of([
-    record_of(run_of(1, "a", branch: "topic"), [played("linux", 1, "new+ x+")]),
-    record_of(run_of(2, "b"), [played("linux", 1, "x+"), played("windows", 1, "x?")]),
+    record_of(run_of(1, "a", branch: "topic"), [reported("linux", 1, "new+ x+")]),
+    record_of(run_of(2, "b"), [reported("linux", 1, "x+"), reported("windows", 1, "x?")]),
   ])
   expect absences_in(past) == ""
 }
 
 fn absences_after_shards(later: RunRecord) -> Text {
-  first = record_of(run_of(1, "a"), [played("test (1/2)", 1, "x+"), played("test (2/2)", 1, "y+")])
+  first =
+    record_of(run_of(1, "a"), [reported("test (1/2)", 1, "x+"), reported("test (2/2)", 1, "y+")])
   absences_in(history_of([first, later]))
 }
 
 test "a stopped test is shown with a job of the whole run that lacks no results" {
   later = record_of(run_of(2, "b"), [
-    played("test (1/2)", 1, "", :canceled),
-    played("test (2/2)", 1, "z+"),
-    played("test (1/2)", 2, "x+"),
-    played("test (2/2)", 3, ""),
-    played("docs", 4, "z+"),
+    reported("test (1/2)", 1, "", :canceled),
+    reported("test (2/2)", 1, "z+"),
+    reported("test (1/2)", 2, "x+"),
+    reported("test (2/2)", 3, ""),
+    reported("docs", 4, "z+"),
   ])
   expect absences_after_shards(later) == "y stopped 2/test (1/2)/2"
 }
 
 test "a report that was carried over doesn't make a run whole" {
   var later = record_of(run_of(2, "b"), [
-    played("test (1/2)", 1, "x+"),
-    played("test (2/2)", 1, "z+", :timed_out),
-    played("test (2/2)", 2, ""),
+    reported("test (1/2)", 1, "x+"),
+    reported("test (2/2)", 1, "z+", :timed_out),
+    reported("test (2/2)", 2, ""),
   ])
   later.files.push(ReportFile { ..later.files[1], job: 2 })
   expect absences_after_shards(later) == ""
 }
 
 test "a rerun of one of two jobs with the same name doesn't make a run whole" {
-  plays = [played("test", 1, "x-"), played("test", 1, "y+"), played("test", 2, "x+")]
-  expect absences_after_shards(record_of(run_of(2, "b"), plays)) == ""
+  jobs = [reported("test", 1, "x-"), reported("test", 1, "y+"), reported("test", 2, "x+")]
+  expect absences_after_shards(record_of(run_of(2, "b"), jobs)) == ""
 }
 
 test "a shard that never started holds back only the platforms that it may be for" {
-  later = record_of(run_of(2, "b"), [played("test (1/2)", 1, "x+")])
+  later = record_of(run_of(2, "b"), [reported("test (1/2)", 1, "x+")])
   runner: Text? = each("ubuntu", "windows", none)
   unstarted = builds.Slot { name: "test (2/2)", runner, attempt: 1 }
   expect absences_after_shards(RunRecord { ..later, unstarted: [unstarted] })
@@ -69,12 +70,13 @@ test "a shard that never started holds back only the platforms that it may be fo
 }
 
 test "shards that were listed alike, with no runner, can still be made up by a rerun" {
-  later = record_of(run_of(2, "b"), [played("test (1/2)", 1, "x+"), played("test (2/2)", 2, "z+")])
+  later =
+    record_of(run_of(2, "b"), [reported("test (1/2)", 1, "x+"), reported("test (2/2)", 2, "z+")])
   unstarted = List.filled(2, builds.Slot { name: "test (2/2)", runner: none, attempt: 1 })
   expect absences_after_shards(RunRecord { ..later, unstarted }) == "y stopped 2/test (2/2)/2"
 }
 
 test "a test that ran in a run that isn't whole did run" {
-  past = history_of([record_of(run_of(1, "a"), [played("test", 1, "x+ y?", :timed_out)])])
+  past = history_of([record_of(run_of(1, "a"), [reported("test", 1, "x+ y?", :timed_out)])])
   expect absences_in(past) == "y never_ran 1/test/1"
 }

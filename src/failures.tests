@@ -1,5 +1,5 @@
 import ./findings
-import ./fixtures { history_of, played, record_of, revisions_of, run_of }
+import ./fixtures { history_of, record_of, reported, revisions_of, run_of }
 import ./summary
 
 fn verdicts(past: History) -> Text {
@@ -28,11 +28,11 @@ test verdicts_after {
 
 test "a pass on another branch or platform doesn't clear a broken test" {
   past = history_of([
-    record_of(run_of(2, "b", branch: "topic"), [played("windows", 1, "x+")]),
+    record_of(run_of(2, "b", branch: "topic"), [reported("windows", 1, "x+")]),
     record_of(run_of(1, "a"), [
-      played("windows", 1, "x-"),
-      played("windows", 2, "x-"),
-      played("linux", 3, "x+"),
+      reported("windows", 1, "x-"),
+      reported("windows", 2, "x-"),
+      reported("linux", 3, "x+"),
     ]),
   ])
   expect verdicts(past) == "broken 1/windows/2 1/windows/1"
@@ -40,16 +40,16 @@ test "a pass on another branch or platform doesn't clear a broken test" {
 
 test "a pass of the same commit on another branch makes a test flaky, and not broken" {
   past = history_of([
-    record_of(run_of(1, "a", branch: "topic"), [played("test", 1, "x+")]),
-    record_of(run_of(2, "a"), [played("test", 1, "x-"), played("test", 2, "x-")]),
+    record_of(run_of(1, "a", branch: "topic"), [reported("test", 1, "x+")]),
+    record_of(run_of(2, "a"), [reported("test", 1, "x-"), reported("test", 2, "x-")]),
   ])
   expect verdicts(past) == "" and flakes.rank(past).map(flaky => flaky.flakes.size) == [2]
 }
 
 test "a late rerun of an old run doesn't clear a test that broke after it" {
   past = history_of([
-    record_of(run_of(2, "b"), [played("test", 1, "x-"), played("test", 2, "x-")]),
-    record_of(run_of(1, "a"), [played("test", 9, "x+")]),
+    record_of(run_of(2, "b"), [reported("test", 1, "x-"), reported("test", 2, "x-")]),
+    record_of(run_of(1, "a"), [reported("test", 9, "x+")]),
   ])
   expect verdicts(past) == "broken 2/test/2 2/test/1"
 }
@@ -90,10 +90,10 @@ test "each branch and platform has one unclear entry, which the output never den
   for id, run in drawn {
     if run.is_new_commit { commit += 1 }
     branch = if run.is_on_topic { "topic" } else { "main" }
-    var plays = List<fixtures.Played>()
+    var jobs = List<fixtures.Reported>()
     for (system, drawn_mark) in [("linux", some(run.linux)), ("windows", run.windows)] {
       mark = drawn_mark else continue
-      plays.push(played(system, 1, mark.cases))
+      jobs.push(reported(system, 1, mark.cases))
       rows.insert(0, Row {
         commit,
         line: "{branch} {system}",
@@ -103,7 +103,7 @@ test "each branch and platform has one unclear entry, which the output never den
       })
     }
 
-    past.add(record_of(run_of(id, "commit{commit}", branch), plays))
+    past.add(record_of(run_of(id, "commit{commit}", branch), jobs))
   }
 
   unclear = rows.filter(row => row.is_unclear(rows))

@@ -145,7 +145,7 @@ fn FakeGithub.page_of(
   }
 }
 
-fn run_json(id: Int, run: FakeRun) -> Text {
+pub fn run_json(id: Int, run: FakeRun) -> Text {
   head = run.repository.map(name => "\{\"full_name\": \"{name}\"}") else "null"
   """
     \{"id": {id}, "path": ".github/workflows/{run.workflow}", "event": "{run.event}",
@@ -154,7 +154,7 @@ fn run_json(id: Int, run: FakeRun) -> Text {
     """
 }
 
-fn job_json(id: Int, job: FakeJob) -> Text {
+pub fn job_json(id: Int, job: FakeJob) -> Text {
   start = 60 * (job.ran_in else job.attempt) + job.delay
   conclusion: Text? = if job.ending == "lost" { "failure" } else { job.ending }
   started_at: Text? = if job.start == :no_time { none } else { time_at(start) }

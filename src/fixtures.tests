@@ -47,28 +47,28 @@ pub fn cases_of(words: Str) -> List<Case> {
 
 // A job and its report, as `cases_of` reads it. With no cases, there's no report. The job fails if
 // a test does, unless it's given an ending.
-pub data Played { name: Text, attempt: Int, cases: Text, ending: Ending?, minutes: Int }
+pub data Reported { name: Text, attempt: Int, cases: Text, ending: Ending?, minutes: Int }
 
-pub fn played(
+pub fn reported(
   name: Str,
   attempt: Int,
   cases: Str,
   ending: Ending? = none,
   minutes: Int = 5,
-) -> Played {
-  Played { name, attempt, cases, ending, minutes }
+) -> Reported {
+  Reported { name, attempt, cases, ending, minutes }
 }
 
-pub fn record_of(run: Run, plays: [Played]) -> RunRecord {
+pub fn record_of(run: Run, jobs: [Reported]) -> RunRecord {
   var record = RunRecord { run, jobs: [], unstarted: [], files: [], gaps: [] }
-  for index, play in plays {
-    start = 100 * play.attempt
-    ending = play.ending else if play.cases.has('-') { Ending.failed } else { Ending.succeeded }
-    job = job_of(play.name, play.attempt, start, start + play.minutes, ending)
+  for index, each in jobs {
+    start = 100 * each.attempt
+    ending = each.ending else if each.cases.has('-') { Ending.failed } else { Ending.succeeded }
+    job = job_of(each.name, each.attempt, start, start + each.minutes, ending)
     record.jobs.push(Job { ..job, url: "{run.id}/{job.url}" })
-    if play.cases.is_empty() { continue }
+    if each.cases.is_empty() { continue }
 
-    report = Report { cases: cases_of(play.cases), is_cut_off: false }
+    report = Report { cases: cases_of(each.cases), is_cut_off: false }
     digest = sha256.sha256(job.url)
     record.files.push(ReportFile { job: index, uploaded: job.started, digest, report })
   }
@@ -87,8 +87,8 @@ pub fn revisions_of(story: Str) -> History {
   var records = List<RunRecord>()
   for index, revision in story.split_text("; ").list() {
     attempts = revision.split_text(", ").list()
-    plays = List.filled_by(attempts.size, at => played("test", at + 1, attempts[at]))
-    records.push(record_of(run_of(index + 1, "commit{index}"), plays))
+    jobs = List.filled_by(attempts.size, at => reported("test", at + 1, attempts[at]))
+    records.push(record_of(run_of(index + 1, "commit{index}"), jobs))
   }
 
   history_of(records.reversed())

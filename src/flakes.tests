@@ -1,17 +1,17 @@
 import ./builds
-import ./fixtures { Played, history_of, played, record_of, run_of }
+import ./fixtures { Reported, history_of, record_of, reported, run_of }
 
 fn ranking(past: History) -> Text {
   rank(past).map(flaky => "{flaky.test.name} {flaky.rerun_ms / 60_000}m").join(", ")
 }
 
-fn ranking_of_run(plays: [Played]) -> Text {
-  ranking(history_of([record_of(run_of(1, "a"), plays)]))
+fn ranking_of_run(jobs: [Reported]) -> Text {
+  ranking(history_of([record_of(run_of(1, "a"), jobs)]))
 }
 
 // Two attempts of one job, which take 6 minutes each.
 fn ranking_of_attempts(first: Str, second: Str) -> Text {
-  ranking_of_run([played("test", 1, first, minutes: 6), played("test", 2, second, minutes: 6)])
+  ranking_of_run([reported("test", 1, first, minutes: 6), reported("test", 2, second, minutes: 6)])
 }
 
 test ranking_of_attempts {
@@ -31,32 +31,33 @@ test ranking_of_attempts {
 }
 
 test "a pass on another platform or revision isn't evidence" {
-  expect ranking_of_run([played("test (3.11)", 1, "x-"), played("test (3.12)", 1, "x+")]) == ""
+  expect ranking_of_run([reported("test (3.11)", 1, "x-"), reported("test (3.12)", 1, "x+")]) == ""
 
-  failure = record_of(run_of(1, "a"), [played("test", 1, "x-")])
-  pass = [played("test", 1, "x+")]
+  failure = record_of(run_of(1, "a"), [reported("test", 1, "x-")])
+  pass = [reported("test", 1, "x+")]
   expect ranking(history_of([failure, record_of(run_of(2, "b"), pass)])) == ""
   expect ranking(history_of([failure, record_of(run_of(2, "a"), pass)])) == "x 0m"
 }
 
 test "a test that moves to another shard is on the same platform" {
-  expect ranking_of_run([played("test (1/2)", 1, "x-"), played("test (2/2)", 2, "x+")]) == "x 0m"
+  expect ranking_of_run([reported("test (1/2)", 1, "x-"), reported("test (2/2)", 2, "x+")])
+    == "x 0m"
 }
 
 test "a failed machine neither blames nor clears a test" {
-  expect ranking_of_run([played("test", 1, "x-", :machine_lost), played("test", 2, "x+")]) == ""
-  expect ranking_of_run([played("test", 1, "x-"), played("test", 2, "x+", :machine_lost)]) == ""
+  expect ranking_of_run([reported("test", 1, "x-", :machine_lost), reported("test", 2, "x+")]) == ""
+  expect ranking_of_run([reported("test", 1, "x-"), reported("test", 2, "x+", :machine_lost)]) == ""
 }
 
 test "one slow rerun outranks many quick ones" {
-  plays = [
-    played("quick", 1, "often-", minutes: 1),
-    played("quick", 2, "often-", minutes: 1),
-    played("quick", 3, "often+", minutes: 1),
-    played("slow", 1, "rare-", minutes: 40),
-    played("slow", 2, "rare+", minutes: 40),
+  jobs = [
+    reported("quick", 1, "often-", minutes: 1),
+    reported("quick", 2, "often-", minutes: 1),
+    reported("quick", 3, "often+", minutes: 1),
+    reported("slow", 1, "rare-", minutes: 40),
+    reported("slow", 2, "rare+", minutes: 40),
   ]
-  expect ranking_of_run(plays) == "rare 40m, often 2m"
+  expect ranking_of_run(jobs) == "rare 40m, often 2m"
 }
 
 table Mark | text: Str {
@@ -73,7 +74,7 @@ test "the flaky tests are just those that the spec describes" (
   samples: Samples,
   is_same_commit: Bool,
 ) {
-  var plays: [List<Played>; 2] = [[], []]
+  var jobs: [List<Reported>; 2] = [[], []]
   for index, sample in samples {
     var cases = "other+"
     for test, mark in sample.marks {
@@ -82,12 +83,12 @@ test "the flaky tests are just those that the spec describes" (
 
     name = if sample.is_windows { "windows" } else { "linux" }
     ending: builds.Ending? = if sample.is_lost { :machine_lost } else { none }
-    plays[if sample.is_second_run { 1 } else { 0 }].push(played(name, index + 1, cases, ending))
+    jobs[if sample.is_second_run { 1 } else { 0 }].push(reported(name, index + 1, cases, ending))
   }
 
   ranked = rank(history_of([
-    record_of(run_of(1, "a"), plays[0]),
-    record_of(run_of(2, if is_same_commit { "a" } else { "b" }), plays[1]),
+    record_of(run_of(1, "a"), jobs[0]),
+    record_of(run_of(2, if is_same_commit { "a" } else { "b" }), jobs[1]),
   ]))
   sound = samples.filter(sample => not sample.is_lost)
   for test in 0..2 {
@@ -112,10 +113,10 @@ data SteadyTest { has_other_name: Bool, shard: Shard, mark: Mark }
 type SteadyTests = List<SteadyTest> where it.size <= 6
 type Reruns = List<Shard> where it.size <= 4
 
-fn shard_played(tests: [SteadyTest], shard: Shard, attempt: Int) -> Played {
+fn shard_played(tests: [SteadyTest], shard: Shard, attempt: Int) -> Reported {
   own = tests.filter(test => test.shard == shard and test.mark != :missing)
   cases = own.map(test => "t{Int(test.has_other_name)}{test.mark.text}")
-  played("test ({shard}/3)", attempt, cases.join(" "))
+  reported("test ({shard}/3)", attempt, cases.join(" "))
 }
 
 test "tests whose results never change aren't flaky, whatever their names and shards" (

@@ -1,14 +1,9 @@
+import ./fake_github { FakeJob, FakeRun, job_json, run_json }
 import ./fixtures { run_of }
 
 fn shop() -> Repository { Repository("https://api.example", none, "acme", "shop") }
 
-fn run_json(id: Int, status: Str = "completed", source: Str = "acme/shop") -> Text {
-  """
-    \{"id": {id}, "path": ".github/workflows/ci.yml", "event": "push", "status": "{status}",
-     "head_branch": "main", "head_sha": "abc", "html_url": "run/{id}",
-     "repository": \{"full_name": "acme/shop"}, "head_repository": \{"full_name": "{source}"}}
-    """
-}
+const push = FakeRun { commit: "abc" }
 
 fn page_of(key: Str, items: [Text], has_next: Bool = false) -> web.SendResult {
   link = if has_next { `<page>; rel="next"` } else { `<page>; rel="prev"` }
@@ -16,11 +11,13 @@ fn page_of(key: Str, items: [Text], has_next: Bool = false) -> web.SendResult {
 }
 
 test "finished runs are read across pages, each once, until there are enough" {
+  unfinished = FakeRun { ..push, status: "in_progress" }
+  forked = FakeRun { ..push, repository: "bo/shop" }
   var http = web.FakeHttp {
     replies: [
-      page_of("workflow_runs", [run_json(9, "in_progress"), run_json(8)], has_next: true),
+      page_of("workflow_runs", [run_json(9, unfinished), run_json(8, push)], has_next: true),
       web.reply(502),
-      page_of("workflow_runs", [run_json(8), run_json(7, source: "bo/shop"), run_json(6)], true),
+      page_of("workflow_runs", [run_json(8, push), run_json(7, forked), run_json(6, push)], true),
     ],
   }
 
@@ -53,7 +50,7 @@ test "a run's workflow is its whole file name, whatever ref follows it" (
   file = spelled(stem).replace("l@", "l-@") + each(".yml", ".yaml")
   path = if ref is some(pieces) { "{file}@{spelled(pieces)}" } else { file }
   var http = web.FakeHttp {
-    replies: [page_of("workflow_runs", [run_json(1).replace("ci.yml", path)])],
+    replies: [page_of("workflow_runs", [run_json(1, FakeRun { ..push, workflow: path })])],
   }
 
   with Http = edit http { expect shop().runs(1, none, none).runs[0].workflow == file }
@@ -61,7 +58,7 @@ test "a run's workflow is its whole file name, whatever ref follows it" (
 
 // A run was added while the list was read, so one comes twice.
 test "a branch's list is known to be cut, despite a repeat and a last page that counts nothing" {
-  items = List.filled_by(999, at => run_json(2000 - at)) + [run_json(1002)]
+  items = List.filled_by(999, at => run_json(2000 - at, push)) + [run_json(1002, push)]
   first = "\{\"total_count\": 2000, \"workflow_runs\": [{items.join(",")}]}"
   var http = web.FakeHttp {
     replies: [
@@ -74,50 +71,60 @@ test "a branch's list is known to be cut, despite a repeat and a last page that 
 }
 
 test "a list that never moves on, or isn't one, is an error" {
-  page = page_of("workflow_runs", [run_json(8)], has_next: true)
+  page = page_of("workflow_runs", [run_json(8, push)], has_next: true)
   var http = web.FakeHttp { replies: [page, each(page, web.reply(200, "<html>"), web.reply(404))] }
   with Http = edit http { expect shop().runs(5, none, none) fails CallFailed { .. } }
 }
 
-fn job_json(id: Int, attempt: Int, conclusion: Str, labels: Str = `["x64", "linux"]`) -> Text {
-  """
-    \{"id": {id}, "name": "test", "run_attempt": {attempt}, "conclusion": "{conclusion}",
-     "started_at": "2027-01-05T10:00:00Z", "completed_at": null, "labels": {labels}}
-    """
+// A job that's listed with no steps.
+const stepless = FakeJob {
+  run: 1,
+  name: "test",
+  attempt: 1,
+  ending: "success",
+  start: :no_steps,
+  labels: ["x64", "linux"],
+}
+
+fn jobs_from(items: [Text]) -> RunJobs {
+  var http = web.FakeHttp { replies: [page_of("jobs", items)] }
+  with Http = edit http { shop().jobs(run_of(1, "abc")) }
 }
 
 test "copies, skipped jobs and posted checks aren't jobs that ran" {
-  listed = [
-    job_json(1, 1, "success"),
-    job_json(2, 2, "success"),
-    job_json(3, 1, "skipped"),
-    job_json(4, 1, "failure", labels: "[]"),
-  ]
-  var http = web.FakeHttp { replies: [page_of("jobs", listed)] }
-  with Http = edit http {
-    expect shop().jobs(run_of(1, "abc")).ran.map(job => (job.attempt, job.runner))
-      == [(1, "linux+x64")]
-  }
+  found = jobs_from([
+    job_json(1, stepless),
+    job_json(2, FakeJob { ..stepless, attempt: 2, ran_in: 1 }),
+    job_json(3, FakeJob { ..stepless, ending: "skipped" }),
+    job_json(4, FakeJob { ..stepless, ending: "failure", start: :no_labels }),
+  ])
+  expect found.ran.map(job => (job.attempt, job.runner)) == [(1, "linux+x64")]
+}
+
+test "a job may be listed with no end, and with no field for its steps or its page" {
+  item = """
+    \{"id": 1, "name": "test", "run_attempt": 1, "conclusion": "success",
+     "started_at": "2027-01-05T10:00:00Z", "completed_at": null, "labels": ["x64"]}
+    """
+  expect jobs_from([item]).ran.map(job => (job.finished is none, job.has_steps, job.url))
+    == [(true, false, "run/1/attempts/1")]
 }
 
 test "jobs that never started are kept apart, without posted checks or a skipped matrix" {
-  listed = [
-    job_json(1, 1, "skipped"),
-    job_json(2, 1, "failure", labels: "[]"),
-    job_json(3, 1, "cancelled").replace(`"2027-01-05T10:00:00Z"`, "null"),
-    job_json(4, 1, "skipped").replace("test", "test (1/2)"),
-    job_json(5, 1, "cancelled", labels: "[]").replace("test", "test (2/2)"),
-  ]
-  var http = web.FakeHttp { replies: [page_of("jobs", listed)] }
-  with Http = edit http {
-    expect shop().jobs(run_of(1, "abc")) == RunJobs {
-      ran: [],
-      unstarted: [
-        Slot { name: "test", runner: "linux+x64", attempt: 1 },
-        Slot { name: "test (1/2)", runner: "linux+x64", attempt: 1 },
-        Slot { name: "test (2/2)", runner: none, attempt: 1 },
-      ],
-    }
+  found = jobs_from([
+    job_json(1, FakeJob { ..stepless, ending: "skipped" }),
+    job_json(2, FakeJob { ..stepless, ending: "failure", start: :no_labels }),
+    job_json(3, FakeJob { ..stepless, ending: "cancelled", start: :no_time }),
+    job_json(4, FakeJob { ..stepless, name: "test (1/2)", ending: "skipped" }),
+    job_json(5, FakeJob { ..stepless, name: "test (2/2)", ending: "cancelled", start: :no_labels }),
+  ])
+  expect found == RunJobs {
+    ran: [],
+    unstarted: [
+      Slot { name: "test", runner: "linux+x64", attempt: 1 },
+      Slot { name: "test (1/2)", runner: "linux+x64", attempt: 1 },
+      Slot { name: "test (2/2)", runner: none, attempt: 1 },
+    ],
   }
 }
 

@@ -1,6 +1,6 @@
 import ./carry_over
 import ./failures
-import ./fixtures { Played, history_of, minute, played, record_of, run_of, test_named }
+import ./fixtures { Reported, history_of, minute, record_of, reported, run_of, test_named }
 import ./flakes
 
 fn History.urls_with(self, name: Str) -> List<Text> {
@@ -11,10 +11,10 @@ fn History.urls_with(self, name: Str) -> List<Text> {
 test "results are lined up by test, without those of a failed machine" {
   all = history_of([
     record_of(run_of(1, "a"), [
-      played("linux", 1, "x- y-", :machine_lost),
-      played("linux", 2, "x+"),
+      reported("linux", 1, "x- y-", :machine_lost),
+      reported("linux", 2, "x+"),
     ]),
-    record_of(run_of(2, "b"), [played("linux", 1, "x+ y+"), played("lint", 1, "", :canceled)]),
+    record_of(run_of(2, "b"), [reported("linux", 1, "x+ y+"), reported("lint", 1, "", :canceled)]),
   ])
   expect all.urls_with("x") == ["1/linux/2", "2/linux/1"]
   expect all.urls_with("y") == ["2/linux/1"]
@@ -22,7 +22,7 @@ test "results are lined up by test, without those of a failed machine" {
 }
 
 test "a job that has only a carried-over report has no results" {
-  var record = record_of(run_of(1, "a"), [played("linux", 1, "x-"), played("linux", 2, "")])
+  var record = record_of(run_of(1, "a"), [reported("linux", 1, "x-"), reported("linux", 2, "")])
   record.files.push(carry_over.ReportFile { ..record.files[0], job: 1 })
   all = history_of([record])
   expect all.urls_with("x") == ["1/linux/1"]
@@ -30,16 +30,16 @@ test "a job that has only a carried-over report has no results" {
 }
 
 test "a job whose only report came from a job that was set aside is listed as missing it" {
-  plays = [played("linux", 1, "x+", :canceled), played("linux", 2, "")]
-  var record = record_of(run_of(1, "a"), plays)
+  jobs = [reported("linux", 1, "x+", :canceled), reported("linux", 2, "")]
+  var record = record_of(run_of(1, "a"), jobs)
   record.files.push(carry_over.ReportFile { ..record.files[0], job: 1 })
   expect history_of([record]).gaps()
     == [Gap { subject: "linux", url: "1/linux/2", problem: :lost_copy, job: 1 }]
 }
 
 test "a job in which most tests failed has no results, and doesn't spoil another's" {
-  plays = [played("linux", 1, "x+ a- b- c- d- e- f- g- h- i- j-"), played("windows", 1, "x+ a-")]
-  all = history_of([record_of(run_of(1, "a"), plays)])
+  jobs = [reported("linux", 1, "x+ a- b- c- d- e- f- g- h- i- j-"), reported("windows", 1, "x+ a-")]
+  all = history_of([record_of(run_of(1, "a"), jobs)])
   expect all.urls_with("x") == ["1/windows/1"] and all.urls_with("a") == ["1/windows/1"]
   expect all.urls_with("b") == []
 }
@@ -47,18 +47,18 @@ test "a job in which most tests failed has no results, and doesn't spoil another
 test "a gap is listed once, and not for a job that never has reports" {
   expired = Gap { subject: "junit", url: "1/linux/1", problem: :expired, job: 0 }
   record = record_of(run_of(1, "a"), [
-    played("linux", 1, ""),
-    played("lint", 1, ""),
-    played("linux", 2, "x+"),
+    reported("linux", 1, ""),
+    reported("lint", 1, ""),
+    reported("linux", 2, "x+"),
   ])
   expect history_of([RunRecord { ..record, gaps: [expired] }]).gaps() == [expired]
 }
 
 test "one job's gap doesn't hide another's, where the server gives them one page" {
   var record = record_of(run_of(1, "a"), [
-    played("test (1/3)", 1, ""),
-    played("test (2/3)", 1, ""),
-    played("test (3/3)", 1, "x+"),
+    reported("test (1/3)", 1, ""),
+    reported("test (2/3)", 1, ""),
+    reported("test (3/3)", 1, "x+"),
   ])
   for edit job in record.jobs { job.url = "run/1/attempts/1" }
   record.gaps.push(Gap { subject: "junit-1", url: "run/1/attempts/1", problem: :expired, job: 0 })
@@ -67,11 +67,11 @@ test "one job's gap doesn't hide another's, where the server gives them one page
 
 // Returns why a later job is set aside, if it is. Job `first` failed tests a to j, and passed k.
 fn reason_after(first: builds.Ending, name: Str, cases: Str, ending: builds.Ending) -> Distrust? {
-  plays = [
-    played("first", 1, "a- b- c- d- e- f- g- h- i- j- k+", first),
-    played(name, 2, "{cases} m+ n+ o+ p+ q+ r+ s+ t+ u+ v+ w+", ending),
+  jobs = [
+    reported("first", 1, "a- b- c- d- e- f- g- h- i- j- k+", first),
+    reported(name, 2, "{cases} m+ n+ o+ p+ q+ r+ s+ t+ u+ v+ w+", ending),
   ]
-  past = history_of([record_of(run_of(1, "a"), plays)])
+  past = history_of([record_of(run_of(1, "a"), jobs)])
   past.set_aside.first_where(each => each.job.attempt == 2)?.reason
 }
 
@@ -93,25 +93,25 @@ type Machines = List<[Bool?; 3]> where 1 <= it.size <= 4
 test "healthy tests aren't blamed for bad machines, though later jobs merge the reports" (
   drawn: Machines,
 ) {
-  var plays = List<Played>(), tainted = List<Text>(), latest: List<Text> = ["", "", ""]
+  var jobs = List<Reported>(), tainted = List<Text>(), latest: List<Text> = ["", "", ""]
   for index, shards in drawn {
     attempt = index + 1
     for shard, machine in shards {
       is_bad = machine else continue
       mark = if is_bad { "-" } else { "+" }
       latest[shard] = List.filled_by(10, at => "s{shard}t{at}{mark}").join(" ")
-      plays.push(played("test ({shard + 1}/3)", attempt, latest[shard]))
+      jobs.push(reported("test ({shard + 1}/3)", attempt, latest[shard]))
       if is_bad { tainted.push("1/test ({shard + 1}/3)/{attempt}") }
     }
 
     merged = latest.join(" ")
     for name in ["merge", "publish"] {
-      plays.push(played(name, attempt, merged, :succeeded))
+      jobs.push(reported(name, attempt, merged, :succeeded))
       if merged.has('-') { tainted.push("1/{name}/{attempt}") }
     }
   }
 
-  var record = record_of(run_of(1, "a"), plays)
+  var record = record_of(run_of(1, "a"), jobs)
   for edit job in record.jobs {
     if not job.name.starts_with("test") {
       job.started = minute(100 * job.attempt + 5)
@@ -135,17 +135,17 @@ test "a test whose result depends only on the version isn't flaky, whichever job
 ) {
   looks =
     versions[..].map(each => ("test{Int(each.has_other_name)}", "os{Int(each.has_other_runner)}"))
-  var plays = List<Played>(), runners = List<Text>(), told_apart = List<Size>()
+  var jobs = List<Reported>(), runners = List<Text>(), told_apart = List<Size>()
   for index, has_run in before[..] + [[true; 3]] + after {
     for at, version in versions {
       if not has_run[at] { continue }
-      if looks.count(look => look == looks[at]) == 1 { told_apart.push(plays.size) }
-      plays.push(played(looks[at].0, index + 1, if version.is_broken { "x-" } else { "x+" }))
+      if looks.count(look => look == looks[at]) == 1 { told_apart.push(jobs.size) }
+      jobs.push(reported(looks[at].0, index + 1, if version.is_broken { "x-" } else { "x+" }))
       runners.push(looks[at].1)
     }
   }
 
-  var record = record_of(run_of(1, "a"), plays)
+  var record = record_of(run_of(1, "a"), jobs)
   for at, edit job in record.jobs { job.runner = runners[at] }
   past = history_of([record])
   expect flakes.rank(past).is_empty()
