@@ -3,7 +3,7 @@ import ./builds { Job }
 import ./guesses
 import ./lost_machines
 import ./pairing
-import ./rules { Rule }
+import ./rules { Rule, any_covers }
 
 pub data Artifact { id: Int, name: Text, uploaded: Moment?, is_expired: Bool }
 
@@ -12,7 +12,7 @@ pub fn Artifact.came_after(self, moment: Moment) -> Bool {
 }
 
 // Returns the position of the job that made each artifact, or none where that's in doubt.
-pub fn find_sources(jobs: [Job], artifacts: [Artifact], given: [Rule] = []) -> List<Size?> {
+pub fn find_sources(jobs: [Job], artifacts: [Artifact], rules: [Rule] = []) -> List<Size?> {
   claim result.size == artifacts.size
 
   // A report with no time could be from any job.
@@ -20,16 +20,16 @@ pub fn find_sources(jobs: [Job], artifacts: [Artifact], given: [Rule] = []) -> L
 
   // One that a rule covers goes only to a job that a rule pairs it with, and that had started.
   claim every index, source in result {
-    if source is some(at) and rules.cover(given, artifacts[index].name) {
-      at < jobs.size and pairing.is_candidate(jobs[at], artifacts[index], given)
+    if source is some(at) and any_covers(rules, artifacts[index].name) {
+      at < jobs.size and pairing.is_candidate(jobs[at], artifacts[index], rules)
     }
   }
 
   // It goes nowhere if a different job could have made it.
   claim every index, source in result {
-    if source is some(at) and rules.cover(given, artifacts[index].name) {
+    if source is some(at) and any_covers(rules, artifacts[index].name) {
       every other, job in jobs {
-        if other != at and pairing.is_candidate(job, artifacts[index], given) {
+        if other != at and pairing.is_candidate(job, artifacts[index], rules) {
           job.name == jobs[at].name and job.attempt != jobs[at].attempt
         }
       }
@@ -38,17 +38,17 @@ pub fn find_sources(jobs: [Job], artifacts: [Artifact], given: [Rule] = []) -> L
 
   // A report that names its attempt never goes to another.
   claim every index, source in result {
-    is_in_attempt(jobs, clues_to(artifacts[index], jobs, given).attempt, source)
+    is_in_attempt(jobs, clues_to(artifacts[index], jobs, rules).attempt, source)
   }
 
   // One that doesn't is never taken for a rerun's while a lost machine still owes one of its name.
   claim every index, source in result {
-    if source is some(at) and clues_to(artifacts[index], jobs, given).attempt is none {
+    if source is some(at) and clues_to(artifacts[index], jobs, rules).attempt is none {
       lost_machines.is_safe(artifacts[index], jobs[at], jobs, artifacts)
     }
   }
 
-  clues = artifacts.map(artifact => clues_to(artifact, jobs, given))
+  clues = artifacts.map(artifact => clues_to(artifact, jobs, rules))
   var sources = List.filled_by(artifacts.size, index => clues[index].choose(jobs, artifacts[index]))
   move_repeats_back(edit sources, jobs, artifacts, clues)
   List.filled_by(artifacts.size, index => {
@@ -99,18 +99,18 @@ data Clues { paired: List<Size>?, words: List<Text>, attempt: Int? }
 
 fn Clues.allow(self, job: Size) -> Bool { @paired?.has(job) else true }
 
-fn clues_to(artifact: Artifact, jobs: [Job], given: [Rule]) -> Clues {
-  claim (result.paired is not none) == rules.cover(given, artifact.name)
-  claim if result.paired is some(paired) { pairing.are_candidates(paired, jobs, artifact, given) }
+fn clues_to(artifact: Artifact, jobs: [Job], rules: [Rule]) -> Clues {
+  claim (result.paired is not none) == any_covers(rules, artifact.name)
+  claim if result.paired is some(paired) { pairing.are_candidates(paired, jobs, artifact, rules) }
 
   // Only a rule's {attempt} can overrule the attempt that's in the name's own words.
   claim result.attempt == guesses.words_and_attempt(artifact.name).1
     or (result.paired is not none
       and result.attempt is some(named)
-      and pairing.is_named_by_rule(named, artifact, jobs, given))
+      and pairing.is_named_by_rule(named, artifact, jobs, rules))
 
   (words, attempt) = guesses.words_and_attempt(artifact.name)
-  by_rule = pairing.of(artifact, jobs, given) else return Clues { paired: none, words, attempt }
+  by_rule = pairing.of(artifact, jobs, rules) else return Clues { paired: none, words, attempt }
   Clues { paired: by_rule.candidates, words, attempt: by_rule.attempt else attempt }
 }
 
@@ -127,7 +127,9 @@ spec fn follows(clues: Clues, jobs: [Job], artifact: Artifact, source: Size?) ->
   at = source else return true
   artifact.uploaded is not none
     and is_in_attempt(jobs, clues.attempt, source)
-    and if clues.paired is some(paired) { paired.has(at) and pairing.are_namesakes(jobs, paired) }
+    and if clues.paired is some(paired) {
+      paired.has(at) and pairing.are_attempts_of_one_name(jobs, paired)
+    }
 }
 
 pub spec fn is_in_attempt(jobs: [Job], named: Int?, source: Size?) -> Bool {

@@ -9,13 +9,13 @@ import ./history { History }
 import ./junit { Case }
 import ./pairing
 import ./records { Gap, Problem, Route, RunRecord }
-import ./rules { Rule }
+import ./rules { Rule, any_covers }
 import ./stale
 
-// An artifact holds reports if `patterns` match its name, or `rules` cover it. `grace` is how long
-// after its job ends a report may still turn up.
+// An artifact holds reports if `artifact_globs` match its name, or `rules` cover it. `grace` is how
+// long after its job ends a report may still turn up.
 pub data Plan {
-  patterns: List<Text>,
+  artifact_globs: List<Text>,
   rules: List<Rule>,
   max_bytes: Size,
   grace: Duration,
@@ -85,7 +85,7 @@ data Listing {
   jobs: List<Job>,
   unstarted: List<Slot>,
   reports: List<Artifact>,
-  sources: List<Size?>,
+  sources: List<Size?>,  // for each report, the position of the job that made it
 } where sources.size == reports.size
 
 fn list_run(repository: Repository, run: Run, plan: Plan) -> Listing {
@@ -110,7 +110,7 @@ fn Listing.routes(self, run: Run, plan: Plan) -> List<Route> {
       artifact: report.name,
       job: job.name,
       runner: job.runner,
-      is_by_rule: rules.cover(plan.rules, report.name),
+      is_by_rule: any_covers(plan.rules, report.name),
     })
   }
 
@@ -271,8 +271,8 @@ spec fn lists_nameless_failures(record: RunRecord) -> Bool {
 
 fn Plan.wants(self, artifact: Artifact) -> Bool {
   name = artifact.name.lower_ascii()
-  @patterns.any(pattern => glob.matches_wildcard(pattern.lower_ascii(), name))
-    or rules.cover(@rules, artifact.name)
+  @artifact_globs.any(each => glob.matches_wildcard(each.lower_ascii(), name))
+    or any_covers(@rules, artifact.name)
 }
 
 fn read_bundle(

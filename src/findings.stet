@@ -38,7 +38,7 @@ pub data Findings {
 pub fn of(
   past: History,
   cut_from: Int? = none,
-  given: [Rule] = [],
+  rules: [Rule] = [],
   patterns: [Pattern] = [],
 ) -> Findings {
   spec chosen_flaky = flakes.rank(past).filter(each => chooses(patterns, each.test.label()))
@@ -99,7 +99,7 @@ pub fn of(
     run_count: past.run_count,
     cut_from,
     jobs_with_reports: past.trials.count(trial => trial.has_report),
-    unused_rules: given.map(rule => rule.text).filter(text => not past.used_rules.has(text)),
+    unused_rules: rules.map(rule => rule.text).filter(text => not past.used_rules.has(text)),
     unused_patterns: patterns.filter(each => not fits_any_test(past, each)).map(each => each.text),
     has_patterns: not patterns.is_empty(),
     flaky: flaky.map(each => describe_flaky(past.trials, each)),

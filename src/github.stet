@@ -5,7 +5,7 @@ import tasks
 import web
 import ./artifacts { Artifact }
 import ./builds { Ending, Job, Run, Slot }
-import ./rules { Rule }
+import ./rules { Rule, find_shard }
 
 pub type Repository { api: web.Client, url: Url, owner: Text, name: Text }
 
@@ -103,17 +103,17 @@ data Step is Json { name: Text, conclusion: Text? }
 pub data RunJobs { ran: List<Job>, unstarted: List<Slot> }
 
 // Returns the jobs of all of a run's attempts, with what the rules say of each.
-pub fn Repository.jobs(self, run: Run, given: [Rule] = []) -> RunJobs {
+pub fn Repository.jobs(self, run: Run, rules: [Rule] = []) -> RunJobs {
   var jobs = List<Job>(), unstarted = List<Slot>()
   _ = @each_item("{@actions()}/runs/{run.id}/jobs?filter=all&per_page=100", "jobs", item => {
     listed = item.decode<ListedJob>()
-    if listed.job(run, given) is some(job) {
+    if listed.job(run, rules) is some(job) {
       jobs.push(job)
       return true
     }
 
     // A shard's tests are missed, however it's listed.
-    shard_at = rules.find_shard(given, listed.name)
+    shard_at = find_shard(rules, listed.name)
     if listed.is_meant_to_run() or builds.names_a_shard(listed.name) or shard_at is not none {
       unstarted.push(Slot {
         name: listed.name,
@@ -139,7 +139,7 @@ fn ListedJob.runner(self) -> Text? {
   if @labels.is_empty() { none } else { @labels.sorted().join("+") }
 }
 
-fn ListedJob.job(self, run: Run, given: [Rule]) -> Job? {
+fn ListedJob.job(self, run: Run, rules: [Rule]) -> Job? {
   if not @is_meant_to_run() { return none }
 
   Job {
@@ -151,8 +151,8 @@ fn ListedJob.job(self, run: Run, given: [Rule]) -> Job? {
     ending: ending_of(@conclusion, @steps),
     has_steps: not @steps.is_empty(),
     url: @html_url else "{run.url}/attempts/{@run_attempt}",
-    shard_at: rules.find_shard(given, @name),
-    owes_report: given.any(rule => rule.names_job(@name)),
+    shard_at: find_shard(rules, @name),
+    owes_report: rules.any(rule => rule.names_job(@name)),
   }
 }
 

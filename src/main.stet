@@ -26,7 +26,7 @@ data Options {
   // names of artifacts with reports, in place of *junit*, *test?result* and *test?report*
   artifacts: List<Name>,
   // which job makes which report, as in 'junit-{os}: test ({os})'
-  sources: List<cli.AnyText>,
+  rules: List<cli.AnyText>,
   show_sources: Bool,          // say which job each report went to
   top: Count = 20,             // how many items to show in each section
   wait: Duration = 1m,         // give a job this long after it ends to deliver its report
@@ -39,7 +39,7 @@ Options is cli.Cli {
   branch as "--branch NAME",
   tests as "--test PATTERN",
   artifacts as "--artifact PATTERN",
-  sources as "--source RULE"
+  rules as "--source RULE"
 }
 
 type RepositoryName = Text where is_repository_name(it), "must be a name such as acme/shop"
@@ -51,7 +51,7 @@ fn is_repository_name(text: Str) -> Bool {
   parts.size == 2 and parts.all(part => part is not "" | "." | "..")
 }
 
-const default_patterns: List<Text> = ["*junit*", "*test?result*", "*test?report*"]
+const default_globs: List<Text> = ["*junit*", "*test?result*", "*test?report*"]
 
 table Exit   | code: u8 {
   complete   | 0
@@ -72,7 +72,7 @@ fn parse_rule(text: Str) -> Rule {
   }
 }
 
-fn run(options: Options, given: [Rule]) -> u8 {
+fn run(options: Options, rules: [Rule]) -> u8 {
   // It exits with 0 or 3 only once it has printed the findings, and with 3 if a download failed.
   claim before findings.of(past, _, _, _) {
     last collect.read_history returned read and identical(read, past)
@@ -101,8 +101,8 @@ fn run(options: Options, given: [Rule]) -> u8 {
   }
 
   plan = collect.Plan {
-    patterns: if options.artifacts.is_empty() { default_patterns } else { options.artifacts },
-    rules: given,
+    artifact_globs: if options.artifacts.is_empty() { default_globs } else { options.artifacts },
+    rules,
     max_bytes: Int(options.max_report_mb) << 20,
     grace: options.wait,
     keeps_routes: options.show_sources,
@@ -110,7 +110,7 @@ fn run(options: Options, given: [Rule]) -> u8 {
 
   patterns = options.tests.map(test => Pattern(test.text()))
   history = collect.read_history(repository, listed.runs, plan)
-  found = findings.of(history, listed.cut_from, given, patterns)
+  found = findings.of(history, listed.cut_from, rules, patterns)
   output = summary.text(found, options.top)
   io.with_stdout(print => print(output)) catch e {
     return io.report(Exit.failed.code, "flaky: the output is incomplete: {e}")
@@ -121,8 +121,8 @@ fn run(options: Options, given: [Rule]) -> u8 {
 
 fn main() -> u8 {
   options = cli.read<Options>("flaky") catch e { return cli.report(e) }
-  given = options.sources.map(source => parse_rule(source.text())) catch e { return cli.report(e) }
+  rules = options.rules.map(rule => parse_rule(rule.text())) catch e { return cli.report(e) }
 
   // The client would log each failed try, even when a retry then succeeds.
-  with Http = client.new_pool(quiet: true) { run(options, given) }
+  with Http = client.new_pool(quiet: true) { run(options, rules) }
 }

@@ -1,23 +1,23 @@
 // Finds the jobs that the --source rules pair with an artifact.
 import ./artifacts { Artifact }
 import ./builds { Job }
-import ./rules { Rule }
+import ./rules { Rule, any_covers }
 
 // `candidates` has the positions of the jobs that could have made the artifact. `attempt` is the
 // one that a rule's {attempt} finds in its name.
 pub data Pairing { candidates: List<Size>, attempt: Int? }
 
 // Returns none if no rule covers the artifact.
-pub fn of(artifact: Artifact, jobs: [Job], given: [Rule]) -> Pairing? {
-  claim (result is not none) == rules.cover(given, artifact.name)
-  claim if result is some(found) { are_candidates(found.candidates, jobs, artifact, given) }
+pub fn of(artifact: Artifact, jobs: [Job], rules: [Rule]) -> Pairing? {
+  claim (result is not none) == any_covers(rules, artifact.name)
+  claim if result is some(found) { are_candidates(found.candidates, jobs, artifact, rules) }
   claim if result is some(found) and found.attempt is some(attempt) {
-    is_named_by_rule(attempt, artifact, jobs, given)
+    is_named_by_rule(attempt, artifact, jobs, rules)
   }
 
-  if not rules.cover(given, artifact.name) { return none }
+  if not any_covers(rules, artifact.name) { return none }
 
-  covering = given.filter(rule => rule.covers(artifact.name))
+  covering = rules.filter(rule => rule.covers(artifact.name))
   positions: List<Size> = List.filled_by(jobs.size, at => at)
   candidates = positions.filter(at => {
     (artifact.uploaded is none or artifact.came_after(jobs[at].started))
@@ -34,18 +34,20 @@ pub fn of(artifact: Artifact, jobs: [Job], given: [Rule]) -> Pairing? {
 }
 
 // True if a rule covers the artifact, but none pairs it with a job that could have made it.
-pub fn fits_no_job(artifact: Artifact, jobs: [Job], given: [Rule]) -> Bool {
+pub fn fits_no_job(artifact: Artifact, jobs: [Job], rules: [Rule]) -> Bool {
   claim result
-    == (rules.cover(given, artifact.name)
-      and every job in jobs { not is_candidate(job, artifact, given) })
+    == (any_covers(rules, artifact.name)
+      and every job in jobs { not is_candidate(job, artifact, rules) })
 
-  of(artifact, jobs, given) is some(found) and found.candidates.is_empty()
+  of(artifact, jobs, rules) is some(found) and found.candidates.is_empty()
 }
 
 // If the candidates are all one job, returns the attempt of it that's named, or else the latest.
 pub fn choose(jobs: [Job], candidates: [Size], attempt: Int?) -> Size? {
   claim artifacts.is_in_attempt(jobs, attempt, result)
-  claim if result is some(at) { candidates.has(at) and are_namesakes(jobs, candidates) }
+  claim if result is some(at) {
+    candidates.has(at) and are_attempts_of_one_name(jobs, candidates)
+  }
 
   if not are_one_job(jobs, candidates) { return none }
   candidates
@@ -54,7 +56,7 @@ pub fn choose(jobs: [Job], candidates: [Size], attempt: Int?) -> Size? {
 }
 
 fn are_one_job(jobs: [Job], positions: [Size]) -> Bool {
-  claim if result { are_namesakes(jobs, positions) }
+  claim if result { are_attempts_of_one_name(jobs, positions) }
 
   positions.all(a => {
     attempts = builds.attempts_of(jobs, jobs[a])
@@ -62,7 +64,7 @@ fn are_one_job(jobs: [Job], positions: [Size]) -> Bool {
   })
 }
 
-pub spec fn are_namesakes(jobs: [Job], positions: [Size]) -> Bool {
+pub spec fn are_attempts_of_one_name(jobs: [Job], positions: [Size]) -> Bool {
   every a in positions {
     every b in positions {
       a < jobs.size
@@ -72,8 +74,8 @@ pub spec fn are_namesakes(jobs: [Job], positions: [Size]) -> Bool {
   }
 }
 
-pub spec fn is_candidate(job: Job, artifact: Artifact, given: [Rule]) -> Bool {
-  job.started <= (artifact.uploaded else job.started) and any rule in given {
+pub spec fn is_candidate(job: Job, artifact: Artifact, rules: [Rule]) -> Bool {
+  job.started <= (artifact.uploaded else job.started) and any rule in rules {
     rule.covers(artifact.name) and rule.pairs(artifact.name, job)
   }
 }
@@ -82,14 +84,14 @@ pub spec fn are_candidates(
   positions: [Size],
   jobs: [Job],
   artifact: Artifact,
-  given: [Rule],
+  rules: [Rule],
 ) -> Bool {
   (every at in positions { at < jobs.size })
-    and every at, job in jobs { positions.has(at) == is_candidate(job, artifact, given) }
+    and every at, job in jobs { positions.has(at) == is_candidate(job, artifact, rules) }
 }
 
-pub spec fn is_named_by_rule(attempt: Int, artifact: Artifact, jobs: [Job], given: [Rule]) -> Bool {
-  any rule in given {
+pub spec fn is_named_by_rule(attempt: Int, artifact: Artifact, jobs: [Job], rules: [Rule]) -> Bool {
+  any rule in rules {
     rule.has_attempt()
       and any job in jobs { rule.pairs(artifact.name, job) and job.attempt == attempt }
   }

@@ -129,14 +129,14 @@ fn shares_its_name(job: Job, readings: [Reading]) -> Bool {
   claim result == not has_known_platform(job, readings)
 
   readings.any(each => {
-    is_namesake(each.job, job)
+    have_same_name_and_runner(each.job, job)
       and readings.count(other => {
-        other.job.attempt == each.job.attempt and is_namesake(other.job, job)
+        other.job.attempt == each.job.attempt and have_same_name_and_runner(other.job, job)
       }) > 1
   })
 }
 
-fn is_namesake(a: Job, b: Job) -> Bool { a.name == b.name and a.runner == b.runner }
+fn have_same_name_and_runner(a: Job, b: Job) -> Bool { a.name == b.name and a.runner == b.runner }
 
 // Nothing says which jobs only merge others' reports. So a job is taken to have merged another's if
 // it came afterwards and has all of its failures, unless it's that job's own rerun.

@@ -1,6 +1,6 @@
 // The rules that --source gives, each of which says which jobs make which artifacts.
 import ./builds { Job }
-import ./patterns { Choice, Goal, Piece }
+import ./templates { Choice, Goal, Piece }
 
 // `text` is the rule as it was given.
 pub type Rule { pub readonly text: Text, artifact: List<Piece>, job: List<Piece> }
@@ -26,17 +26,17 @@ pub fn parse(text: Str) -> Rule {
 
 fn parse_side(side: Str) -> List<Piece> {
   if side.is_blank() { fail Mistake.empty_side }
-  patterns.parse(side.trim(), numbers) else fail Mistake.stray_brace
+  templates.parse(side.trim(), numbers) else fail Mistake.stray_brace
 }
 
 // With no job to go by, {attempt} may be any number, and {runner} any text.
 pub fn Rule.covers(self, artifact: Str) -> Bool {
-  patterns.fit([Goal { pieces: @artifact, name: artifact }])
+  templates.fit([Goal { pieces: @artifact, name: artifact }])
 }
 
-pub fn cover(given: [Rule], artifact: Str) -> Bool { given.any(rule => rule.covers(artifact)) }
+pub fn any_covers(rules: [Rule], artifact: Str) -> Bool { rules.any(rule => rule.covers(artifact)) }
 
-pub fn Rule.names_job(self, job: Str) -> Bool { patterns.fit([Goal { pieces: @job, name: job }]) }
+pub fn Rule.names_job(self, job: Str) -> Bool { templates.fit([Goal { pieces: @job, name: job }]) }
 
 pub fn Rule.has_attempt(self) -> Bool { @artifact.has(attempt) }
 
@@ -44,12 +44,12 @@ pub fn Rule.pairs(self, artifact: Str, job: Job) -> Bool {
   // The job comes first, since its commas and parentheses leave few choices.
   goals = [Goal { pieces: @job, name: job.name }, Goal { pieces: @artifact, name: artifact }]
   its_runner = Choice { word: "runner", text: job.runner }
-  if not @has_attempt() { return patterns.fit(goals, [its_runner]) }
+  if not @has_attempt() { return templates.fit(goals, [its_runner]) }
 
   for start in 0..artifact.size {
-    text = artifact[start..patterns.number_at(artifact, start) else continue]
+    text = artifact[start..templates.number_at(artifact, start) else continue]
     if text.to_int() == job.attempt
-        and patterns.fit(goals, [its_runner, Choice { word: "attempt", text }]) {
+        and templates.fit(goals, [its_runner, Choice { word: "attempt", text }]) {
       return true
     }
   }
@@ -59,8 +59,8 @@ pub fn Rule.pairs(self, artifact: Str, job: Job) -> Bool {
 
 // Returns where a shard's number begins in a job's name, if the rules agree on one place. A job
 // that's named as in "test (1/2)" is a shard already.
-pub fn find_shard(given: [Rule], job: Str) -> Size? {
-  places = Set.of(given.flat_map(rule => rule.shard_places(job))).keys()
+pub fn find_shard(rules: [Rule], job: Str) -> Size? {
+  places = Set.of(rules.flat_map(rule => rule.shard_places(job))).keys()
   if places.size == 1 and not builds.names_a_shard(job) { places[0] } else { none }
 }
 
@@ -70,10 +70,10 @@ fn Rule.shard_places(self, job: Str) -> List<Size> {
     if piece != shard { continue }
 
     for start in 0..job.size {
-      end = patterns.number_at(job, start) else continue
+      end = templates.number_at(job, start) else continue
       before = Goal { pieces: @job[..at], name: job[..start] }
       after = Goal { pieces: @job[at + 1..], name: job[end..] }
-      if patterns.fit([before, after], [Choice { word: "shard", text: job[start..end] }]) {
+      if templates.fit([before, after], [Choice { word: "shard", text: job[start..end] }]) {
         places.push(start)
       }
     }

@@ -103,7 +103,7 @@ test "a right side names the jobs and finds the shards that the model does" (
   filling: Filling,
 ) {
   name = filling.name(drawn[0].right)
-  given = drawn[..].map(rule => parse(rule.text()))
-  expect given.map(rule => rule.names_job(name)) == drawn[..].map(rule => rule.names_job(name))
-  expect find_shard(given, name) == rule_model.shard_in(name, drawn)
+  rules = drawn[..].map(rule => parse(rule.text()))
+  expect rules.map(rule => rule.names_job(name)) == drawn[..].map(rule => rule.names_job(name))
+  expect find_shard(rules, name) == rule_model.shard_in(name, drawn)
 }

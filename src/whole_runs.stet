@@ -75,7 +75,7 @@ fn fills_every_slot(run: RunReading, platform: Platform) -> Bool {
 
   expected = run.record.slots_on(platform)
   expected.all(slot => {
-    has_complete_attempt(run, slot.name, platform) and not has_namesake(slot, expected)
+    has_complete_attempt(run, slot.name, platform) and not is_repeated(slot, expected)
   })
 }
 
@@ -90,7 +90,7 @@ fn has_complete_attempt(run: RunReading, name: Text, platform: Platform) -> Bool
 }
 
 // If two jobs share a name and a runner, there's no telling which of them a later attempt reran.
-fn has_namesake(slot: Slot, slots: [Slot]) -> Bool {
+fn is_repeated(slot: Slot, slots: [Slot]) -> Bool {
   slot.runner is not none and slots.count(other => other == slot) > 1
 }
 

@@ -1,4 +1,4 @@
-// Fits names to patterns such as "junit-{os}-*", where a word stands for the same text throughout.
+// Fits names to templates such as "junit-{os}-*", where a word stands for the same text throughout.
 import unicode
 
 pub type Piece =
@@ -32,7 +32,7 @@ pub fn parse(text: Str, numbers: [Text]) -> List<Piece>? {
 const special = ascii_set(`*{}`)
 const digits = ascii_set("0123456789")
 
-// A name, and the pattern that has to make all of it.
+// A name, and the template that has to make all of it.
 pub data Goal { pieces: [Piece], name: Str }
 
 // The text that a word stands for.
