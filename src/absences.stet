@@ -1,5 +1,5 @@
 // Finds the tests that never ran, or have stopped running.
-import ./history { History, Trial }
+import ./history { History, Trial, in_same_line, ran_in_line }
 import ./junit { TestId }
 import ./sightings { Sighting }
 
@@ -149,7 +149,7 @@ spec fn still_runs_under(
 // This rules out a tie, which would take a run that was added to the history twice.
 spec fn is_only_newest_whole(past: History, whole: Size) -> Bool {
   past.whole.has(whole) and every other in past.whole {
-    if other != whole and in_same_line(past.trials[other], past.trials[whole]) {
+    if other != whole and in_same_line(past.trials, other, whole) {
       past.trials[other].run.id < past.trials[whole].run.id
     }
   }
@@ -163,7 +163,7 @@ spec fn is_shown_stopped(past: History, test: TestId, whole: Size) -> Bool {
 
 spec fn is_newest_whole(past: History, whole: Size) -> Bool {
   past.whole.has(whole) and every other in past.whole {
-    if in_same_line(past.trials[other], past.trials[whole]) {
+    if in_same_line(past.trials, other, whole) {
       past.trials[other].run.id <= past.trials[whole].run.id
     }
   }
@@ -178,37 +178,25 @@ spec fn has_stopped(trials: [Trial], seen: [Sighting], whole: Size) -> Bool {
   }
 }
 
-spec fn ran_in_line(trials: [Trial], sighting: Sighting, whole: Size) -> Bool {
-  tally = sighting.tally
-  tally.passes + tally.failures + tally.passes_on_retry > 0
-    and sighting.trial < trials.size
-    and whole < trials.size
-    and in_same_line(trials[sighting.trial], trials[whole])
-}
-
-spec fn in_same_line(a: Trial, b: Trial) -> Bool {
-  a.run.branch == b.run.branch and a.platform == b.platform
-}
-
 // Returns, for each trial, one from the newest whole run in its line. Any other run may lack a test
 // only because its results are missing.
 fn latest_whole_in_line(past: History) -> List<Size?> {
   claim result.size == past.trials.size
   claim every at, latest in result {
     if latest is some(whole) {
-      is_newest_whole(past, whole) and in_same_line(past.trials[at], past.trials[whole])
+      is_newest_whole(past, whole) and in_same_line(past.trials, at, whole)
     }
   }
 
   claim every at, latest in result {
     every whole in past.whole {
-      if in_same_line(past.trials[at], past.trials[whole]) { latest is not none }
+      if in_same_line(past.trials, at, whole) { latest is not none }
     }
   }
 
   claim every a in 0..result.size {
     every b in 0..result.size {
-      if in_same_line(past.trials[a], past.trials[b]) { result[a] == result[b] }
+      if in_same_line(past.trials, a, b) { result[a] == result[b] }
     }
   }
 

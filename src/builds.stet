@@ -1,4 +1,5 @@
 // A build server's runs and jobs, and what makes two jobs comparable.
+import ./digits
 
 pub data Run { id: Int, workflow: Text, event: Text, branch: Text, commit: Text, url: Text }
 
@@ -67,10 +68,8 @@ pub fn Slot.may_be_on(self, platform: Platform) -> Bool {
 // With a shard's number at 7, this turns "rspec (12)" into "rspec (*)".
 fn name_of_platform(job: Str, shard_at: Size?) -> Text {
   before = job.first_bytes(shard_at else return without_shard(job))
-  "{before}*{job.trim_prefix(before).trim_start_chars(digits)}"
+  "{before}*{digits.trim_start(job.trim_prefix(before))}"
 }
-
-const digits = ascii_set("0123456789")
 
 pub fn names_a_shard(name: Str) -> Bool { without_shard(name) != name }
 

@@ -2,7 +2,7 @@
 // failed but can't be called flaky.
 import ./builds { Platform, Revision }
 import ./flakes
-import ./history { History, Trial }
+import ./history { History, Trial, in_same_line, ran_in_line }
 import ./junit { TestId }
 import ./sightings { Sighting }
 
@@ -120,17 +120,6 @@ spec fn failed_in(seen: [Sighting], at: Size) -> Bool {
 
 spec fn has_flake_in(trials: [Trial], seen: [Sighting], at: Size) -> Bool {
   any each in seen { each.trial == at and flakes.is_flake(trials, seen, each) }
-}
-
-spec fn ran_in_line(trials: [Trial], sighting: Sighting, at: Size) -> Bool {
-  sighting.tally.did_run() and in_same_line(trials, sighting.trial, at)
-}
-
-spec fn in_same_line(trials: [Trial], a: Size, b: Size) -> Bool {
-  a < trials.size
-    and b < trials.size
-    and trials[a].run.branch == trials[b].run.branch
-    and trials[a].platform == trials[b].platform
 }
 
 spec fn is_newer(trials: [Trial], a: Size, b: Size) -> Bool {

@@ -1,6 +1,7 @@
 // Guesses which job made an artifact, from the words in their names and the time of the upload.
 import ./artifacts
 import ./builds { Job }
+import ./digits
 
 // `words` and `attempt` are from the artifact's name. A wrong guess could mix two platforms'
 // results, so a tie is never broken by chance.
@@ -131,13 +132,11 @@ fn closest_by_name(fits: [Fit]) -> List<Fit> {
 fn without_shard_counts(name: Str) -> Text {
   var kept = ""
   for index, part in name.split('/').list() {
-    kept.add(if index == 0 { part } else { " {part[part.skip(0, digits)..]}" })
+    kept.add(if index == 0 { part } else { " {digits.trim_start(part)}" })
   }
 
   kept
 }
-
-const digits = ascii_set("0123456789")
 
 fn telling_words(name: Str) -> Set<Text> {
   Set.of(words_of(name).filter(word => not common_words.has(word)))

@@ -28,6 +28,20 @@ pub fn Trial.is_comparable_to(self, other: Trial) -> Bool {
 // Trials in the same line follow one another, so a later one's result replaces an earlier one's.
 pub fn Trial.line(self) -> (Text, Platform) { (@run.branch, @platform) }
 
+pub spec fn in_same_line(trials: [Trial], a: Size, b: Size) -> Bool {
+  a < trials.size
+    and b < trials.size
+    and trials[a].run.branch == trials[b].run.branch
+    and trials[a].platform == trials[b].platform
+}
+
+// True if the sighting is a pass or a failure, in the line of the trial at `at`.
+pub spec fn ran_in_line(trials: [Trial], sighting: Sighting, at: Size) -> Bool {
+  tally = sighting.tally
+  tally.passes + tally.failures + tally.passes_on_retry > 0
+    and in_same_line(trials, sighting.trial, at)
+}
+
 // Runs are numbered as they're created. Rerunning an old one doesn't make its revision newer.
 pub fn Trial.order(self) -> (Int, Int) { (@run.id, @job.attempt) }
 

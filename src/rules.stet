@@ -1,5 +1,6 @@
 // The rules that --source gives, each of which says which jobs make which artifacts.
 import ./builds { Job }
+import ./digits
 import ./templates { Choice, Goal, Piece }
 
 // `text` is the rule as it was given.
@@ -47,7 +48,7 @@ pub fn Rule.pairs(self, artifact: Str, job: Job) -> Bool {
   if not @has_attempt() { return templates.fit(goals, [its_runner]) }
 
   for start in 0..artifact.size {
-    text = artifact[start..templates.number_at(artifact, start) else continue]
+    text = artifact[start..digits.number_at(artifact, start) else continue]
     if text.to_int() == job.attempt
         and templates.fit(goals, [its_runner, Choice { word: "attempt", text }]) {
       return true
@@ -70,7 +71,7 @@ fn Rule.shard_places(self, job: Str) -> List<Size> {
     if piece != shard { continue }
 
     for start in 0..job.size {
-      end = templates.number_at(job, start) else continue
+      end = digits.number_at(job, start) else continue
       before = Goal { pieces: @job[..at], name: job[..start] }
       after = Goal { pieces: @job[at + 1..], name: job[end..] }
       if templates.fit([before, after], [Choice { word: "shard", text: job[start..end] }]) {

@@ -1,5 +1,6 @@
 // Fits names to templates such as "junit-{os}-*", where a word stands for the same text throughout.
 import unicode
+import ./digits
 
 pub type Piece =
   | literal(Text)
@@ -30,7 +31,6 @@ pub fn parse(text: Str, numbers: [Text]) -> List<Piece>? {
 }
 
 const special = ascii_set(`*{}`)
-const digits = ascii_set("0123456789")
 
 // A name, and the template that has to make all of it.
 pub data Goal { pieces: [Piece], name: Str }
@@ -97,13 +97,6 @@ fn Piece.can_cover(self, name: Str, start: Size, end: Size) -> Bool {
   match self {
     :literal(_) | :wildcard => name.is_boundary(end)
     :word(_) => start < end and name.is_boundary(end)
-    :number(_) => number_at(name, start) == end
+    :number(_) => digits.number_at(name, start) == end
   }
-}
-
-// Returns the end of the whole run of digits that begins at `start`, if there's one.
-pub fn number_at(name: Str, start: Size) -> Size? {
-  if start > 0 and name[start - 1].is_digit() { return none }
-  end = name.skip(start, digits)
-  if end > start { end } else { none }
 }
