@@ -2,19 +2,14 @@
 """Runs the built program, $PROGRAM, on a large history that's served over real sockets, in archives
 that Python compressed, and then again with a --source rule and with --test patterns. RUNS and TESTS
 set the size."""
-import io
-import json
 import os
 import subprocess
-import threading
-import zipfile
-from http.server import BaseHTTPRequestHandler, ThreadingHTTPServer
-from urllib.parse import parse_qs, urlsplit
+
+import fake_github
 
 RUNS = int(os.environ.get("RUNS", 200))
 TESTS = int(os.environ.get("TESTS", 3000))
 BROKEN_ON_WINDOWS = range(100, 100 + TESTS // 30)
-TOKEN = "placeholder-token"
 PASSES = [f'<testcase classname="shop.Suite{n // 50}" name="test_{n}" time="0.{n}"/>' for n in range(TESTS)]
 
 
@@ -26,89 +21,25 @@ def jobs_of(run):
     return jobs
 
 
-def time_at(attempt, minute):
-    return f"2020-01-01T{attempt:02}:{minute:02}:00Z"
+def job_items(run):
+    return [fake_github.job_item(number, system, attempt, bool(failing), f"job/{number}")
+            for number, (system, attempt, failing) in enumerate(jobs_of(run), 10 * run)]
 
 
-def run_item(run):
-    repository = {"full_name": "acme/shop"}
-    return dict(id=run, path=".github/workflows/ci.yml", event="push", status="completed",
-                head_branch="main", head_sha=f"{run:07}" + "f" * 33, html_url=f"run/{run}",
-                repository=repository, head_repository=repository)
+def artifact_items(run):
+    return [fake_github.artifact_item(number, system, attempt)
+            for number, (system, attempt, _) in enumerate(jobs_of(run), 10 * run)]
 
 
-def job_item(number, system, attempt, failing):
-    conclusion = "failure" if failing else "success"
-    return dict(id=number, name=f"test ({system})", run_attempt=attempt, conclusion=conclusion,
-                started_at=time_at(attempt, 0), completed_at=time_at(attempt, 6), labels=[system],
-                steps=[dict(name="Test", conclusion=conclusion)], html_url=f"job/{number}")
-
-
-def artifact_item(number, system, attempt, _failing):
-    return dict(id=number, name=f"junit-{system}", created_at=time_at(attempt, 5), expired=False)
-
-
-def archive_of(number):
+def download(number):
+    """Cuts off the first download of some archives."""
     cases = PASSES.copy()
     for test in jobs_of(number // 10)[number % 10][2]:
         cases[test] = cases[test].replace("/>", "><failure>trace</failure></testcase>")
-    output = io.BytesIO()
-    with zipfile.ZipFile(output, "w", zipfile.ZIP_DEFLATED, compresslevel=1 + number % 6) as archive:
-        archive.writestr("junit.xml", f'<testsuite timestamp="{number}">{"".join(cases)}</testsuite>')
-    return output.getvalue()
-
-
-class Handler(BaseHTTPRequestHandler):
-    def reply(self, status, body=b"", **headers):
-        self.send_response(status)
-        for name, value in headers.items():
-            self.send_header(name, value)
-        self.end_headers()
-        self.wfile.write(body)
-
-    def log_message(self, *_):
-        pass
-
-
-class Api(Handler):
-    def do_GET(self):
-        url = urlsplit(self.path)
-        route = url.path.split("/")[5:]
-        if self.headers["authorization"] != f"Bearer {TOKEN}":
-            return self.reply(401)
-        if route[0] == "artifacts":
-            return self.reply(302, location=f"http://127.0.0.1:{storage.server_port}/{route[1]}")
-
-        if route == ["runs"]:
-            key, items = "workflow_runs", [run_item(run) for run in range(RUNS, 0, -1)]
-        else:
-            key, run = route[2], int(route[1])
-            item = job_item if key == "jobs" else artifact_item
-            items = [item(run * 10 + index, *job) for index, job in enumerate(jobs_of(run))]
-        rest = items[(int(parse_qs(url.query)["page"][0]) - 1) * 100:]
-        link = '<page>; rel="next"' if len(rest) > 100 else '<page>; rel="first"'
-        self.reply(200, json.dumps({key: rest[:100]}).encode(), link=link)
-
-
-class Storage(Handler):
-    """Gives no length, and cuts off the first download of some archives, so that they look whole."""
-    served = set()
-
-    def do_GET(self):
-        if "authorization" in self.headers:
-            return self.reply(400)
-        number = int(self.path[1:])
-        archive = archive_of(number)
-        is_cut = number % 7 == 0 and number not in self.served
-        self.served.add(number)
-        self.reply(200, archive[:len(archive) // 2] if is_cut else archive)
-
-
-def serve(handler):
-    ThreadingHTTPServer.request_queue_size = 64
-    server = ThreadingHTTPServer(("127.0.0.1", 0), handler)
-    threading.Thread(target=server.serve_forever, daemon=True).start()
-    return server
+    archive = fake_github.archive_of(number, cases)
+    is_cut = number % 7 == 0 and number not in served
+    served.add(number)
+    return archive[:len(archive) // 2] if is_cut else archive
 
 
 def reruns_line(test, count):
@@ -120,15 +51,15 @@ def reruns_line(test, count):
 def output_with(*options):
     result = subprocess.run(
         [os.environ["PROGRAM"], "acme/shop", "--runs", str(RUNS), "--top", "2", *options],
-        env=dict(GITHUB_API_URL=f"http://127.0.0.1:{api.server_port}", GITHUB_TOKEN=TOKEN,
-                 STET_TREAT_AS_PUBLIC="127.0.0.1/32"),
-        capture_output=True, text=True, timeout=600)
+        env=settings, capture_output=True, text=True, timeout=600)
     print(result.stdout, result.stderr)
     assert result.returncode == 0 and result.stderr == ""
     return result.stdout
 
 
-api, storage = serve(Api), serve(Storage)
+served = set()
+runs = [fake_github.run_item(run, f"{run:07}" + "f" * 33, f"run/{run}") for run in range(RUNS, 0, -1)]
+settings = fake_github.serve(runs, job_items, artifact_items, download)
 guessed = output_with()
 lines = guessed.replace(",", "").splitlines()
 assert [line for line in lines if "of reruns" in line] == [
