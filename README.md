@@ -1,29 +1,64 @@
 # Flaky Test Finder
 
-Reads a repository's GitHub Actions history and its JUnit XML reports, and separates the tests that
-fail at random from those that are really broken or never ran. Flaky tests are ranked by the rerun
-time that they caused, with example runs for each.
+When a build is red and its rerun is green, it's hard to know which test to blame. This command reads a
+repository's GitHub Actions history and the JUnit XML reports that its jobs uploaded. It separates the
+tests that fail at random from those that are really broken or never ran, and ranks the flaky ones by
+the rerun time that they caused, with links to example jobs.
 
-    stet release -o out/flaky
-    export GITHUB_TOKEN=...    # a token that may read the repository's actions
+Its main rules are proved, and its reading of GitHub and of reports is only tested. **It has never been
+run against GitHub itself.** The last section says more.
+
+## Try it
+You need the Stet toolchain and Python 3.9 or later, but no token or network. In this folder, build the
+program and run it on a made-up repository, which the script serves on your own machine.
+
+```sh
+stet build -o out/flaky
+python3 test/with_shop.py out/flaky acme/shop
+```
+
+The second command prints this, which test/readme.py checks. The links are made up too.
+
+```text
+Read 2 runs, with test reports from 5 jobs.
+
+Flaky, by the rerun time that they caused (1)
+  Cart::pays: 6m 00s of reruns, 1 flake in 5 results
+    main at 3f2a9c1, ci.yml: test (linux) on linux
+      failed https://github.com/acme/shop/actions/runs/1/job/10
+      passed https://github.com/acme/shop/actions/runs/1/job/12
+
+Broken: failed at least twice, and not passed since (1)
+  Cart::adds_tax: failed in 2 jobs
+    main at b81d04e, ci.yml: test (windows) on windows
+      failed https://github.com/acme/shop/actions/runs/2/job/23
+      failed https://github.com/acme/shop/actions/runs/2/job/21
+
+Jobs set aside (1)
+  test (linux): the machine was lost
+      https://github.com/acme/shop/actions/runs/2/job/20
+
+Missing results, which don't count as passes (1)
+  junit-linux: the report has expired
+      https://github.com/acme/shop/actions/runs/2/job/22
+```
+
+`Cart::pays` failed and then passed on the same commit, so it's flaky, and it cost a six-minute rerun.
+`Cart::adds_tax` keeps failing on Windows, so it's broken there. In run 2, the Linux job lost its machine
+and its rerun's report has expired, so neither counts for or against any test.
+
+## Run it on your repository
+You have to supply a token that may read the repository's actions, and the repository's name in place of
+`acme/shop`. Its test jobs have to upload their reports, as "What the workflow has to do" explains.
+
+    export GITHUB_TOKEN=...
     out/flaky acme/shop
     out/flaky acme/shop --workflow ci.yml --branch main --runs 500 --top 50
 
-It reads the latest 100 finished runs unless told otherwise, and prints something like this:
-
-    Read 2 runs, with test reports from 5 jobs.
-
-    Flaky, by the rerun time that they caused (1)
-      Cart::pays: 10m 00s of reruns, 1 flake in 5 results
-        main at 3f2a9c1, ci.yml: test (linux) on ubuntu-latest
-          failed https://github.com/acme/shop/actions/runs/1/job/10
-          passed https://github.com/acme/shop/actions/runs/1/job/13
-
-Further sections list broken tests, tests that failed once, unclear tests (such as those that passed and
-failed in one job with no mark of a retry), tests that never ran or have stopped running, jobs that were
-set aside, and reports that are missing. `--help` has all the options, and NOTES.md has the rules for
-each section. For GitHub Enterprise, set `GITHUB_API_URL`, and if its storage has a private address,
-allow that range with `STET_TREAT_AS_PUBLIC=10.1.0.0/16`.
+It reads the latest 100 finished runs unless you give `--runs`, and `--help` lists all the options. For
+GitHub Enterprise, set `GITHUB_API_URL`. If its storage has a private address, allow that range with
+`STET_TREAT_AS_PUBLIC=10.1.0.0/16`. To make a build for others, run `stet release -o out/flaky`, and
+ship that whole folder.
 
 | Exit code | Meaning |
 |-|-|
@@ -33,6 +68,72 @@ allow that range with `STET_TREAT_AS_PUBLIC=10.1.0.0/16`.
 | 3 | The findings were printed, but a download failed, so another try may find more |
 
 A download that's cut off twice can be taken for a damaged archive, and exit with 0. See Limits.
+
+## Reading the output
+Results are lined up by test, revision and platform.
+- A **test** is known by its class, or its suite if it has none, and its name. An `<error>` is a failure.
+  A test that's skipped or absent has neither passed nor failed.
+- A **revision** is a commit, for pushes, schedules and merge queues. For pull requests and other events,
+  only the attempts of one run are known to test the same code, so each run is a revision of its own.
+- A **platform** is a workflow, a job's name and its runner's labels. Shards such as `test (1/2)` and
+  `test (2/2)` are one platform.
+
+The first line says how many runs were read, and how many jobs have a report that counts. The lines just
+below it warn you if a branch's list was cut short, a download failed, there are no results to judge, or
+one of your rules or patterns fits nothing. If there are results and no listed test is flaky or unclear,
+one says that no test both passed and failed.
+
+The sections follow in this order, and an empty one is left out. Each heading has the full count, and
+`--top` of its items are shown, which is 20 by default. Below a test are its branch, commit and platform,
+and links to its three newest examples at most.
+
+**Flaky** has the tests that fail at random, with the costliest first. A *flake* is a job that failed a
+test which another job passed on the same revision and platform, or whose report marks the test as
+passing on a retry, with `flakyFailure` or `flakyError`. Tests can share a name, so the other job has to
+pass that name more often and never fail it, and a name that has ever run in two shards of one attempt
+is only compared within a shard. A *result* is a job in which the test ran.
+
+Rerun time is job time in a run's attempts after the first. It's charged to the jobs that had failed,
+whose failed tests share it equally, and a test is ranked by its shares in its flakes.
+
+**Broken** has the tests that have failed in two or more jobs, on one branch and platform, since the last
+revision on which they passed. A test can be broken there and also flaky on another revision or platform.
+
+**Failed once** has those that have failed in just one job since then. It's too soon to tell whether
+they're flaky or broken.
+
+**Unclear** has the tests that both passed and failed, but can't be called flaky. Usually one job did
+both, with no mark of a retry. Its test runner may have retried the test, or two tests may share the name.
+
+**Never ran** has the tests that are skipped in every counted report that has them.
+
+**Stopped running** has the tests that used to run on a branch and platform, but have no pass or failure
+there on the revision of the newest whole run, or in any later run. They may have been deleted, renamed
+or skipped. A run is *whole* for a platform if all of its reports match a job, and each of its jobs there
+has a complete attempt: one that delivered its reports in full, wasn't set aside and didn't time out.
+A job that merely failed can be complete, and a shard that never started isn't. The commit and the link
+are from the whole run, and with no whole run nothing is listed.
+
+**Jobs set aside** has the jobs whose results don't count, each with the first of these reasons that
+applies. A job that timed out isn't set aside for that.
+1. Its machine was lost, which means that the job failed though none of its steps did.
+2. Its machine couldn't be set up.
+3. It was canceled, or hasn't finished.
+4. At least 10 of its tests failed, and more than half of those that ran. So a commit that really breaks
+   most of the suite is listed here, and not under Broken.
+5. Two jobs of one attempt of its run have its name and runner, so its platform is unknown.
+6. It repeats all the failures of an earlier job that was set aside for reason 4, as a job that merges
+   reports does.
+
+A job with no report is listed only for reason 1 or 2.
+
+**Missing results** has what couldn't be read or used, with the reason. A report may be absent, expired,
+cut off, damaged, too large or unavailable. It may match no job, have been carried over from another run
+or from a job that was set aside, or have a failure that names no test. A cut-off report's complete cases
+still count. Only a failed download changes the exit code.
+
+**Where the reports went** is added by `--show-sources`, and is explained under "Saying which job makes
+which report".
 
 ## Asking about just your own tests
 `--test PATTERN` lists only the tests whose whole name fits, in the same case. Give it as often as you
@@ -62,10 +163,9 @@ could be a lost machine's late report, even if it's really a good rerun's. **Nam
 that.** Have the test runner write a `timestamp` on its suites, so that a report that's left in a
 workspace or a cache is counted only in the run that uploaded it first.
 
-A test is listed as stopped only by a *whole* run, in which every shard of the platform delivered its
-reports. **A test runner that quits at its first failure leaves a report that looks whole,** so the
-tests that it didn't reach are listed as stopped. Turn off options such as `pytest -x` to avoid that. A
-job that delivers only one of its reports, or reruns only its failed tests, looks whole too (see Limits).
+**A test runner that quits at its first failure leaves a report that looks whole,** so the tests that it
+didn't reach are listed as stopped. Turn off options such as `pytest -x` to avoid that. A job that
+delivers only one of its reports, or reruns only its failed tests, looks whole too (see Limits).
 
 A report with a failure that names no test, as from a class's setup, is treated as one that's cut off:
 its named cases count, and it's listed as missing.
@@ -189,14 +289,24 @@ line at the top of the output says so.
   took 4.2 GB. Lowering `--max-report-mb` lowers that in proportion.
 
 ## What's proved and what's tested
-The rules below are proved, except where they say otherwise. None rules out a crash. These jobs, which
-they all rely on, are only tested:
-- Reading runs, jobs and artifacts from GitHub, including how each job ended and which never started.
-- Unpacking archives, and reading a report's test cases, their results and its timestamp, whether or not
-  it's cut off, and noticing a failure that names no test.
-- Deciding what's one revision or one platform, and which jobs are shards.
-- Guessing which job made a report, and fitting a name to a `--source` rule or a `--test` pattern.
-- Passing each run's results along, from the download to the judging.
+SPEC.md has three rules, and each is proved of the results that were read.
+1. **A test is called flaky only if it both passed and failed on the same revision and platform.**
+   Deciding what's one revision or one platform is only tested.
+2. **A missing result never counts as a pass.** A test has just the passes that were read from a job's
+   own reports. Reading them is only tested.
+3. **A report that's carried over into a later attempt is counted once,** in the earliest attempt that
+   has it. A report is known by its bytes, so cases that are merged into a new file can count again.
+
+No proof rules out a crash, and they all rely on this work, which is only tested.
+- The program reads runs, jobs and artifacts from GitHub, including how each job ended and which never
+  started.
+- It unpacks archives, and reads a report's test cases, their results and its timestamp. It notices if a
+  report is cut off, or has a failure that names no test.
+- It decides what's one revision or one platform, and which jobs are shards.
+- It guesses which job made a report, and fits a name to a `--source` rule or a `--test` pattern.
+- It passes each run's results along, from the download to the judging.
+
+The rest of this section is the full list. Each rule in it is proved, except where it says otherwise.
 
 **Which results count**
 - A test's results in a job are just the passes and failures that were read from that job's counted
@@ -220,13 +330,13 @@ they all rely on, are only tested:
   at least 10 and more than half of the tests that it ran, or has a name and runner that two jobs
   shared in any one attempt of its run. Nor do they count if a job of the run with another name was set
   aside for failing most of its tests, and this one started at or after its end, and failed all of those
-  tests too.
+  tests too. Which reason is given is only tested, except for failing most of its tests.
 
 **What's said of a test**
 
 Only the results that count are judged here.
 - A test is ranked as flaky only if it has a pass and a failure on the same revision and platform.
-  Every test that has a flake, as NOTES.md defines one, is ranked once, with all of its flakes.
+  Every test that has a flake, as "Reading the output" defines one, is ranked once, with all of its flakes.
 - The ranking is in order of rerun time. A run's jobs are charged no more than its reruns took, and
   only if they failed, and then at least for their own rerun. A canceled job with no steps counts as
   taking no time. A job's failed tests get equal shares that add up to no more than its charge. Sharing

@@ -80,7 +80,7 @@ def serve(runs, jobs, artifacts, download):
 
             if route[0] == "runs" and len(route) == 3:
                 key = route[2]
-                items = (jobs if key == "jobs" else artifacts)(int(route[1]))
+                items = list((jobs if key == "jobs" else artifacts)(int(route[1])))
             else:
                 key, items = "workflow_runs", runs
             rest = items[(int(parse_qs(url.query)["page"][0]) - 1) * 100:]
