@@ -336,7 +336,7 @@ The rest of this section is the full list. Each rule in it is proved, except whe
 
 Only the results that count are judged here.
 - A test is ranked as flaky only if it has a pass and a failure on the same revision and platform.
-  Every test that has a flake, as "Reading the output" defines one, is ranked once, with all of its flakes.
+  Every test that has a flake, as defined above, is ranked once, with all of its flakes.
 - The ranking is in order of rerun time. A run's jobs are charged no more than its reruns took, and
   only if they failed, and then at least for their own rerun. A canceled job with no steps counts as
   taking no time. A job's failed tests get equal shares that add up to no more than its charge. Sharing
