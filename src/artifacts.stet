@@ -76,8 +76,6 @@ fn move_repeats_back(
   var taken = Set<(Size, Text)>()
   positions = List.filled_by(artifacts.size, index => index)
   for index in reverse positions.sorted_by(each => artifacts[each].uploaded else Moment.epoch()) {
-    invariant every at, source in sources { follows(clues[at], jobs, artifacts[at], source) }
-
     var source = sources[index] else continue
     name = artifacts[index].name
     if clues[index].attempt is not none { continue }

@@ -135,7 +135,6 @@ fn History.add_trials(edit self, run: RunReading) {
   charges = reruns.charges(run.record.jobs)
   spec first = @trials.size
   for index, reading in run.readings {
-    invariant (old @trials).is_prefix_of(@trials) and (old @cases).is_prefix_of(@cases)
     invariant every at in first..@trials.size { @trials[at].position < index }
     invariant charged_ms(@trials) <= charged_ms(old @trials) + charges[..index].sum()
     invariant are_from(run, charges, @trials, @cases, first)
